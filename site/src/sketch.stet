@@ -1,0 +1,93 @@
+// What the illustrator draws, and how its order and direction are forgotten.
+import json { Json }
+import ./ink { Ink }
+
+pub const pad_size = 400
+
+pub type Coordinate = Int where 0 <= it <= pad_size
+
+pub data Point { x: Coordinate, y: Coordinate }
+pub Point is Json
+pub Point is Ordered
+
+pub data Stroke { points: List<Point>, ink: Ink } where points.size >= 1
+pub Stroke is Json
+
+pub type Example = List<Stroke>
+
+// The nearest point that's on the pad.
+pub fn Point.near(x: F64, y: F64) -> Point {
+  Point { x: x.round().to_int_clamped(0, pad_size), y: y.round().to_int_clamped(0, pad_size) }
+}
+
+pub fn Stroke.backward(self) -> Stroke { Stroke { points: @points.reversed(), ink: @ink } }
+
+// Of a stroke's two directions, this picks the one that sorts first.
+fn undirected(stroke: Stroke) -> Stroke {
+  if stroke.points.reversed() < stroke.points { stroke.backward() } else { stroke }
+}
+
+fn sorts_before(a: Stroke, b: Stroke) -> Bool {
+  a.points < b.points or (a.points == b.points and Int(a.ink) < Int(b.ink))
+}
+
+// Puts an example in a standard form, which doesn't tell how its strokes were made.
+pub fn tidy(example: [Stroke]) -> Example {
+  claim is_permutation(result, example.map(undirected))
+  claim result.sorted(sorts_before)
+
+  var strokes = example.map(undirected)
+  proof can_be_sorted(strokes)
+  strokes.sort_with(sorts_before)
+  strokes
+}
+
+// Two examples are the same drawing if they have each stroke equally often, in either direction.
+pub spec fn is_same_drawing(a: [Stroke], b: [Stroke]) -> Bool {
+  is_permutation(a.map(undirected), b.map(undirected))
+}
+
+pub proof fn only_direction_is_forgotten(stroke: Stroke) {
+  claim identical(undirected(stroke.backward()), undirected(stroke))
+  claim undirected(stroke) == stroke or undirected(stroke) == stroke.backward()
+}
+
+proof fn order_is_total(a: Stroke, b: Stroke, c: Stroke) {
+  claim not (sorts_before(a, b) and sorts_before(b, a))
+  claim sorts_before(a, b) or sorts_before(b, a) or identical(a, b)
+  claim if sorts_before(a, c) { sorts_before(a, b) or sorts_before(b, c) }
+}
+
+proof fn can_be_sorted(strokes: [Stroke]) {
+  claim is_strict_weak_order(strokes, sorts_before)
+
+  prove every a in strokes {
+    every b in strokes { not (sorts_before(a, b) and sorts_before(b, a)) }
+  } by {
+    order_is_total(a, b, b)
+  }
+
+  prove every a in strokes {
+    every b in strokes {
+      every c in strokes {
+        not sorts_before(a, c) or sorts_before(a, b) or sorts_before(b, c)
+      }
+    }
+  } by {
+    order_is_total(a, b, c)
+  }
+}
+
+pub proof fn same_drawings_tidy_alike(a: [Stroke], b: [Stroke]) {
+  require is_same_drawing(a, b)
+  claim identical(tidy(a), tidy(b))
+
+  tidied = tidy(b)
+  prove every i in 1..tidied.size {
+    sorts_before(tidied[i - 1], tidied[i]) or identical(tidied[i - 1], tidied[i])
+  } by {
+    order_is_total(tidied[i - 1], tidied[i], tidied[i])
+  }
+
+  permutation_sorted(tidy(a), tidy(b), sorts_before)
+}

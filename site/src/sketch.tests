@@ -1,0 +1,14 @@
+import random
+
+expect Point.near(-3.0, 1000.0) == Point { x: 0, y: 400 }
+expect Point.near(7.6, 7.4) == Point { x: 8, y: 7 }
+
+test "tidying forgets order and direction, and nothing else" (example: Example, seed: u32) {
+  var rng = random.new(seed)
+  var redrawn = example.map(stroke => if rng.chance(0.5) { stroke.backward() } else { stroke })
+  rng.shuffle(edit redrawn)
+
+  tidied = tidy(redrawn)
+  expect tidied == tidy(example) and tidied.size == example.size
+  expect example.all(stroke => tidied.has(stroke) or tidied.has(stroke.backward()))
+}
