@@ -1,0 +1,121 @@
+// A stroke as evenly spaced points, so that any two can be compared and averaged.
+import vectors { Vec2, vec2 }
+import ./sketch { Point }
+
+pub type Spot = Vec2<F64>
+
+pub const curve_size = 48
+
+// A loop's last point leads back to its first.
+pub data Curve { points: List<Spot>, is_loop: Bool }
+
+pub fn spot_of(point: Point) -> Spot { vec2(F64(point.x), F64(point.y)) }
+
+// Hands seldom close a shape exactly, so a stroke is a loop if it ends near where it began.
+pub fn Curve.through(drawn: [Point]) -> Curve {
+  var line = drawn.map(spot_of)
+  start = line[0]
+  is_loop = (line[line.size - 1] - start).length() <= 0.16 * length_of(line)
+  if is_loop { line.push(start) }
+  gaps = if is_loop { curve_size } else { curve_size - 1 }
+  Curve { points: walk(line, length_of(line) / F64(gaps)), is_loop }
+}
+
+fn walk(line: [Spot], stride: F64) -> List<Spot> {
+  var points: List<Spot> = [line[0]], walked = 0.0
+  for i in 1..line.size {
+    length = (line[i] - line[i - 1]).length()
+    while points.size < curve_size and F64(points.size) * stride < walked + length {
+      points.push(line[i - 1].mix(line[i], (F64(points.size) * stride - walked) / length))
+    }
+
+    walked += length
+  }
+
+  while points.size < curve_size { points.push(line[line.size - 1]) }
+  points
+}
+
+pub fn length_of(line: [Spot]) -> F64 {
+  var length = 0.0
+  for i in 1..line.size { length += (line[i] - line[i - 1]).length() }
+  length
+}
+
+pub fn center_of(points: [Spot]) -> Spot {
+  vec2(points.sum(point => point.x), points.sum(point => point.y)) / F64(points.size)
+}
+
+// How far the points typically are from their center.
+pub fn radius_of(points: [Spot]) -> F64 {
+  center = center_of(points)
+  (points.sum(point => (point - center).length_squared()) / F64(points.size)).sqrt()
+}
+
+// Averages lists of one size, point by point.
+pub fn average_of(shapes: [List<Spot>]) -> List<Spot> {
+  List.filled_by(shapes[0].size, i => center_of(shapes.map(shape => shape[i])))
+}
+
+// The curve's shape alone, centered on zero and with a radius of one.
+fn Curve.silhouette(self) -> List<Spot> {
+  (center, radius) = (center_of(@points), max(radius_of(@points), 0.001))
+  @points.map(point => (point - center) / radius)
+}
+
+// One way to run along a curve: from which point, and with a step of 1 or -1.
+data Route { start: Int, step: Int }
+
+fn Route.index(self, i: Int) -> Int { (@start + @step * i + curve_size) % curve_size }
+
+fn Curve.routes(self, stride: Int) -> List<Route> {
+  if not @is_loop {
+    return [Route { start: 0, step: 1 }, Route { start: curve_size - 1, step: -1 }]
+  }
+
+  var routes = List<Route>()
+  for i in 0..curve_size / stride {
+    routes.push(Route { start: i * stride, step: 1 })
+    routes.push(Route { start: i * stride, step: -1 })
+  }
+
+  routes
+}
+
+// Compares two silhouettes. The result's x is 1 if they agree as they stand, and its length is 1
+// if they would agree once one was turned.
+fn agreement(a: [Spot], route: Route, b: [Spot], stride: Int) -> Spot {
+  var along = 0.0, across = 0.0
+  for i in 0..curve_size / stride {
+    point = a[route.index(i * stride)]
+    along += point.dot(b[i * stride])
+    across += point.cross(b[i * stride])
+  }
+
+  vec2(along, across) / F64(curve_size / stride)
+}
+
+// The same curve, renumbered so that each point is at the same feature as the guide's.
+pub fn Curve.following(self, guide: Curve) -> Curve {
+  (own, other) = (@silhouette(), guide.silhouette())
+  best = @routes(1).max_by(route => {
+    // Allowing a turn keeps a leaf's notch on its notch. Plain agreement settles a near tie.
+    fit = agreement(own, route, other, 1)
+    if @is_loop { fit.length() + 0.06 * fit.x } else { fit.x }
+  }) else panic("a curve has no routes")
+
+  Curve { points: List.filled_by(curve_size, i => @points[best.index(i)]), is_loop: @is_loop }
+}
+
+// How unlike two shapes are, wherever and however large they are. It's 0 for the same shape, and
+// 2 for lines at right angles.
+pub fn unlikeness(a: Curve, b: Curve) -> F64 {
+  if b.is_loop and not a.is_loop { return unlikeness(b, a) }
+
+  // A speck's shape is an accident.
+  if max(radius_of(a.points), radius_of(b.points)) < 4.0 { return 0.0 }
+  (own, other) = (a.silhouette(), b.silhouette())
+  var best = 0.0
+  for route in a.routes(2) { best = max(best, agreement(own, route, other, 3).x) }
+  max(2.0 * (1.0 - best), 0.0) + (if a.is_loop == b.is_loop { 0.0 } else { 0.25 })
+}

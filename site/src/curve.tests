@@ -1,0 +1,33 @@
+import ./helpers { square, stroke_through }
+import ./sketch { Stroke }
+
+fn curve(corners: [(Int, Int)]) -> Curve { Curve.through(stroke_through(corners).points) }
+
+test "points are evenly spaced, however fast the hand moved" {
+  line = curve([(0, 0), (1, 0), (1, 0), (3, 0), (94, 0)])
+  expect not line.is_loop
+  for i, point in line.points { expect point.x.is_near(2.0 * F64(i), 0.001) }
+}
+
+test "any stroke gives a full curve of real points" (stroke: Stroke) {
+  points = Curve.through(stroke.points).points
+  expect points.size == curve_size and points.all(point => point.is_finite())
+}
+
+test "a shape that's almost closed is a loop, and a cup isn't" {
+  expect curve([(0, 0), (60, 0), (60, 60), (0, 60), (0, 20)]).is_loop
+  expect not curve([(0, 0), (60, 0), (60, 60), (0, 60)]).is_loop
+}
+
+test "a loop follows its guide, whichever corner it began at and whichever way it went" {
+  guide = Curve.through(square(0, 0, 60).points)
+  followed = curve([(60, 60), (60, 0), (0, 0), (0, 60), (60, 60)]).following(guide)
+  for i, point in followed.points { expect (point - guide.points[i]).length() < 0.001 }
+}
+
+test "unlikeness sees shape, and not place, size or direction" {
+  upright = curve([(0, 0), (0, 100)])
+  expect unlikeness(upright, curve([(50, 300), (50, 20)])) < 0.01
+  expect unlikeness(upright, curve([(0, 0), (100, 0)])).is_near(2.0, 0.01)
+  expect unlikeness(upright, Curve.through(square(0, 0, 60).points)) > 1.0
+}
