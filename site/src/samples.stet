@@ -24,7 +24,7 @@ pub fn Sample.examples(self) -> List<Example> {
         -110.0, -4.0, 102.0,
       ]),
       clover(vec2(226.0, 136.0), bend: -30.0, leaf: 92.0, width: 0.86, angles: [
-        -106.0, -22.0, 62.0, 146.0,
+        -98.0, -8.0, 82.0, 168.0,
       ]),
     ]
     :toadstools => [

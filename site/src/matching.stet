@@ -1,0 +1,142 @@
+// Works out which strokes of different examples are the same part of the thing that's drawn.
+import graph
+import vectors { vec2 }
+import ./curve { Curve, Spot, average_of, center_of, radius_of, unlikeness }
+
+// For each example, this says which of its strokes is the part, if it has one.
+pub data Part { strokes: List<Int?> }
+
+pub fn Part.sightings(self) -> Int { @strokes.count(stroke => stroke is not none) }
+
+// A stroke that would cost this much to match is a part of its own.
+const match_limit = 1.5
+
+// Moves and scales an example, to lay it over the others.
+data Overlay { scale: F64 = 1.0, shift: Spot = vec2(0.0, 0.0) }
+
+fn Overlay.apply(self, point: Spot) -> Spot { point * @scale + @shift }
+
+fn Overlay.between(from: [Spot], to: [Spot]) -> Overlay {
+  scale = (radius_of(to) + 1.0) / (radius_of(from) + 1.0)
+  Overlay { scale, shift: center_of(to) - center_of(from) * scale }
+}
+
+// Each of `pairs` is a stroke and the guide that it's matched with.
+data Pairing { overlay: Overlay, pairs: List<(Int, Int)>, score: F64 }
+
+pub fn find_parts(examples: [List<Curve>]) -> List<Part> {
+  var parts = List<Part>(), overlays = List.filled(examples.size, Overlay {})
+
+  // An odd example makes a poor start, so those with the usual number of strokes go first. Each
+  // then has a second turn, against all of the others.
+  order = List
+    .filled_by(examples.size, i => i)
+    .sorted_by(i => examples.sum(other => (other.size - examples[i].size).abs()))
+  for example in order + order {
+    for edit part in parts { part.strokes[example] = none }
+    parts.retain(part => part.sightings() > 0)
+
+    pairing =
+      best_pairing(examples[example], parts.map(part => guide_for(part, examples, overlays)))
+    overlays[example] = pairing.overlay
+    for (stroke, guide) in pairing.pairs { parts[guide].strokes[example] = stroke }
+    for stroke in 0..examples[example].size {
+      if pairing.pairs.any(pair => pair.0 == stroke) { continue }
+      var strokes: List<Int?> = List.filled(examples.size, none)
+      strokes[example] = stroke
+      parts.push(Part { strokes })
+    }
+  }
+
+  parts
+}
+
+// The part's curve in each example that has it, all starting at the same place and going one way.
+pub fn Part.curves(self, examples: [List<Curve>]) -> List<Curve?> {
+  found = List.filled_by(examples.size, i => @strokes[i].map(stroke => examples[i][stroke]))
+  present = found.filter_map(curve => curve)
+
+  // A loop can start anywhere, but an open curve can't, so an open one leads.
+  leader = present.first_where(curve => not curve.is_loop) else present[0]
+  found.map(entry => entry.map(curve => curve.following(leader)))
+}
+
+// What a stroke is compared with: a part's average curve, and the share of examples that have it.
+data Guide { curve: Curve, share: F64 }
+
+fn guide_for(part: Part, examples: [List<Curve>], overlays: [Overlay]) -> Guide {
+  var shapes = List<List<Spot>>(), loops = 0
+  for i, entry in part.curves(examples) {
+    curve = entry else continue
+    shapes.push(curve.points.map(point => overlays[i].apply(point)))
+    if curve.is_loop { loops += 1 }
+  }
+
+  Guide {
+    curve: Curve { points: average_of(shapes), is_loop: 2 * loops >= shapes.size },
+    share: F64(shapes.size) / F64(examples.size),
+  }
+}
+
+// An example may have been drawn anywhere on the pad, at any size, or be half finished. So this
+// tries it where it is and stretched over the guides, and refines each by what it matched.
+fn best_pairing(curves: [Curve], guides: [Guide]) -> Pairing {
+  if curves.is_empty() or guides.is_empty() {
+    return Pairing { overlay: Overlay {}, pairs: [], score: 0.0 }
+  }
+
+  shape_costs = curves.flat_map(curve => guides.map(guide => unlikeness(curve, guide.curve)))
+  stretched = Overlay.between(
+    curves.flat_map(curve => curve.points),
+    guides.flat_map(guide => guide.curve.points),
+  )
+  var tries = List<Pairing>()
+  for overlay in [Overlay {}, stretched] {
+    rough = pair_up(curves, guides, shape_costs, overlay)
+    from = rough.pairs.flat_map(pair => curves[pair.0].points)
+    to = rough.pairs.flat_map(pair => guides[pair.1].curve.points)
+    tries.push(rough)
+    if not from.is_empty() {
+      tries.push(pair_up(curves, guides, shape_costs, Overlay.between(from, to)))
+    }
+  }
+
+  tries.max_by(pairing => pairing.score) else panic("no overlay was tried")
+}
+
+// Gives strokes a guide each, so that their scores add up to as much as they can.
+fn pair_up(curves: [Curve], guides: [Guide], shape_costs: [F64], overlay: Overlay) -> Pairing {
+  scores = score_all(curves, guides, shape_costs, overlay)
+  costs = scores.map(score => u32(((match_limit - score) * 1e6).to_int_clamped(0, 10_000_000)))
+  var pairing = Pairing { overlay, pairs: [], score: 0.0 }
+  for stroke, column in graph.min_cost_assignment(curves.size, guides.size, costs) {
+    guide = Int(column else continue)
+    score = scores[stroke * guides.size + guide]
+    if score > 0.0 { pairing.pairs.push((stroke, guide)) }
+    pairing.score += score
+  }
+
+  pairing
+}
+
+// Scores each stroke against each guide by shape, position and size. Zero means no match.
+fn score_all(curves: [Curve], guides: [Guide], shape_costs: [F64], overlay: Overlay) -> List<F64> {
+  extent = radius_of(guides.flat_map(guide => guide.curve.points)) + 10.0
+  targets = guides.map(guide => (center_of(guide.curve.points), radius_of(guide.curve.points)))
+  var scores = List<F64>()
+  for curve in curves {
+    center = overlay.apply(center_of(curve.points))
+    radius = radius_of(curve.points) * overlay.scale
+    for i, (target_center, target_radius) in targets {
+      apart = (center - target_center).length() / extent
+      resized = ((radius + 6.0) / (target_radius + 6.0)).ln()
+      cost = shape_costs[scores.size] + apart * apart + 1.5 * resized * resized
+
+      // A common part is the likelier match. Otherwise an ordinary leaf that happened to lean
+      // toward a fourth one would be taken for it, and the fourth would no longer be rare.
+      scores.push(max(match_limit - cost, 0.0) * guides[i].share.sqrt())
+    }
+  }
+
+  scores
+}

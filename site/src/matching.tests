@@ -1,0 +1,72 @@
+import random
+import ./curve { spot_of }
+import ./helpers { square, stroke_through }
+import ./samples { Sample }
+import ./sketch { Example, Point, Stroke }
+
+fn matched(examples: [Example]) -> List<List<Int?>> {
+  curves = examples.map(example => example.map(stroke => Curve.through(stroke.points)))
+  find_parts(curves).map(part => part.strokes)
+}
+
+expect matched([]) == []
+expect matched([[], [square(0, 0, 9)]]) == [[none, 0]]
+
+test "like shapes are told apart by their position" {
+  (left, right) = (square(50, 100, 80), square(250, 100, 80))
+  expect matched([[left, right], [right, left]]) == [[0, 1], [1, 0]]
+}
+
+test "shapes in one place are told apart by their shape, whatever their ink" {
+  upright = stroke_through([(200, 100), (200, 300)], ink: :poppy)
+  level = stroke_through([(100, 200), (300, 200)], ink: :violet)
+  swapped: Example = [Stroke { ..level, ink: :poppy }, Stroke { ..upright, ink: :violet }]
+  expect matched([[upright, level], swapped]) == [[0, 1], [1, 0]]
+}
+
+test "a new stroke isn't taken for a missing part that it doesn't resemble" {
+  (stem, head) = (stroke_through([(200, 380), (200, 200)]), square(150, 100, 100))
+  parts = matched([[stem, head, square(100, 280, 90)], [stem, head, square(290, 60, 16)]])
+  expect parts.size == 4 and parts.has([2, none]) and parts.has([none, 2])
+}
+
+test "a half-drawn example matches the parts that it has so far" {
+  clovers = Sample.clovers.examples()
+  parts = matched([clovers[0], clovers[1], [clovers[2][0], clovers[2][5]]])
+  expect parts.size == 7 and parts.has([0, 0, 0]) and parts.has([5, 5, 1])
+}
+
+// Redraws an example smaller, elsewhere on the pad, and with each stroke a little out of place.
+fn redrawn(example: Example, edit rng: random.Rng) -> Example {
+  scale = 0.5 + 0.45 * rng.float()
+  corner = vec2(rng.float(), rng.float()) * (400.0 * (1.0 - scale))
+  example.map(stroke => {
+    slip = vec2(rng.float() - 0.5, rng.float() - 0.5) * 8.0
+    spots = stroke.points.map(point => corner + (spot_of(point) + slip) * scale)
+    Stroke { ..stroke, points: spots.map(spot => Point.near(spot.x, spot.y)) }
+  })
+}
+
+test "the samples' parts are found wherever and however large they're drawn" (
+  sample: Sample,
+  seed: u32,
+) {
+  set_time_limit(120s)
+  var rng = random.new(seed)
+  examples = sample.examples().map(example => redrawn(example, edit rng))
+  (parts, last) = (matched(examples), examples.size - 1)
+
+  // The ordinary examples list their strokes in one order, and the last example has two more.
+  expect parts.size == examples[0].size + 2
+  for part in parts {
+    expect part[..last].all(stroke => stroke == part[0]) and part[last] is not none
+  }
+
+  extras = parts.filter(part => part[0] is none).filter_map(part => part[last]).sorted()
+  expect extras == [examples[0].size, examples[0].size + 1]
+}
+
+test "a leaf that leans toward another example's fourth leaf isn't taken for it" {
+  parts = matched(Sample.clovers.examples())
+  expect parts.map(part => part.count(stroke => stroke is not none)) == [5, 5, 5, 5, 5, 5, 5, 1, 1]
+}
