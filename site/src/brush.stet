@@ -1,0 +1,81 @@
+// What the brush learns from the examples: their average, their differences and their rarities.
+import ./anatomy { Body, bodies_of, part_of }
+import ./components { main_components }
+import ./curve { Curve, average_of }
+import ./matching { find_parts }
+import ./sketch { Example, Stroke, is_same_drawing, tidy }
+
+// One stroke of an example, and which part of a body it was found to be.
+pub data Feature { part: Int, stroke: Stroke, is_loop: Bool, is_rare: Bool }
+
+// An example as the brush knows it. Each new plant takes its parts and inks from one parent.
+pub data Parent { features: List<Feature>, body: Body }
+
+// `step` is how a body moves for one standard deviation of this difference.
+pub data Difference { step: Body, share: F64 }
+
+pub data Brush {
+  parents: List<Parent> = [],
+  average: Body = [],
+  differences: List<Difference> = [],
+}
+
+pub const most_differences = 4
+
+pub fn learn(examples: [Example]) -> Brush { learn_tidied(examples.map(example => tidy(example))) }
+
+// The order and the direction of the strokes make no difference at all to what's learned.
+pub proof fn same_drawings_teach_alike(a: [Example], b: [Example]) {
+  require a.size == b.size and every i in 0..a.size { is_same_drawing(a[i], b[i]) }
+  claim identical(learn(a), learn(b))
+
+  prove every i in 0..a.size { identical(tidy(a[i]), tidy(b[i])) } by {
+    sketch.same_drawings_tidy_alike(a[i], b[i])
+  }
+
+  prove identical(a.map(example => tidy(example)), b.map(example => tidy(example)))
+}
+
+fn learn_tidied(pages: [Example]) -> Brush {
+  examples = pages.filter(page => not page.is_empty())
+  if examples.is_empty() { return Brush {} }
+
+  curves = examples.map(example => example.map(stroke => Curve.through(stroke.points)))
+  parts = find_parts(curves)
+  bodies = bodies_of(parts.map(part => part.curves(curves)), examples.size)
+  var parents = bodies.map(body => Parent { features: [], body }), shared = List<Int>()
+  for index, part in parts {
+    // With a single example, there's nothing for a part to be rare among.
+    is_rare = part.sightings() == 1 and examples.size > 1
+    if not is_rare { shared.push(index) }
+    for example, entry in part.strokes {
+      stroke = entry else continue
+      parents[example].features.push(Feature {
+        part: index,
+        stroke: examples[example][stroke],
+        is_loop: curves[example][stroke].is_loop,
+        is_rare,
+      })
+    }
+  }
+
+  average = average_of(bodies)
+  Brush { parents, differences: differences_among(bodies, average, shared), average }
+}
+
+// Only the shared parts decide what the differences are, but a rare part moves along with them.
+fn differences_among(bodies: [Body], average: Body, shared: [Int]) -> List<Difference> {
+  offsets = bodies.map(body => List.filled_by(body.size, i => body[i] - average[i]))
+  compared = offsets.map(offset => shared.flat_map(part => part_of(offset, part)))
+  main_components(compared, most_differences).map(component => {
+    weighted =
+      List.filled_by(offsets.size, i => offsets[i].map(point => point * component.scores[i]))
+    Difference { step: average_of(weighted), share: component.share }
+  })
+}
+
+pub fn Parent.has_rarity(self) -> Bool { @features.any(feature => feature.is_rare) }
+pub fn Parent.has_shared_part(self) -> Bool { @features.any(feature => not feature.is_rare) }
+
+pub fn Brush.has_rarity(self) -> Bool { @parents.any(parent => parent.has_rarity()) }
+pub fn Brush.can_plant(self) -> Bool { @parents.any(parent => parent.has_shared_part()) }

@@ -1,0 +1,64 @@
+import random
+import ./helpers { square, stroke_through }
+import ./samples { Sample }
+
+fn rare_strokes(brush: Brush) -> List<Stroke> {
+  brush.parents.flat_map(
+    parent => parent.features.filter(feature => feature.is_rare).map(feature => feature.stroke)
+  )
+}
+
+fn stem(x: Int, height: Int) -> Stroke { stroke_through([(x, 380), (x, 380 - height)]) }
+
+expect not learn([[], []]).can_plant()
+
+test "stems of 100 and 200 average 150, and differ by 50 either way" {
+  brush = learn([[stem(100, 100)], [stem(300, 200).backward()]])
+  expect brush.average.map(point => point.y.round()).min() == -150.0
+  expect brush.average.all(point => point.x.abs() < 0.001)
+  expect brush.differences.map(difference => difference.share.round_to(3)) == [1.0]
+  expect brush.differences[0].step.map(point => point.length().round()).max() == 50.0
+}
+
+test "a part is rare when just one of several examples has it" {
+  (stalk, bud) = (stem(200, 200), square(180, 140, 40))
+  expect rare_strokes(learn([[stalk, bud], []])) == []
+  expect rare_strokes(learn([[stalk, bud], [stalk]])) == tidy([bud])
+  expect rare_strokes(learn([[stalk, bud], [stalk], [bud, stalk]])) == []
+}
+
+test "a rare part stays attached when it's lent to a shorter example" {
+  brush = learn([[stem(200, 200), square(180, 140, 40)], [stem(200, 150)]])
+  bud = brush.parents[0].features.first_where(feature => feature.is_rare) else panic("no bud")
+  base = part_of(brush.parents[1].body, bud.part).map(point => point.y).max() else 0.0
+  expect (base + 150.0).abs() < 2.0
+}
+
+test "order and direction don't change what's learned" {
+  var rng = random.new(each(0..5))
+  examples = each(Sample.clovers, Sample.toadstools, Sample.tulips).examples()
+  var redrawn = copy examples
+  for edit example in redrawn {
+    rng.shuffle(edit example)
+    for edit stroke in example {
+      if rng.chance(0.5) { stroke = stroke.backward() }
+    }
+  }
+
+  expect redrawn != examples and learn(redrawn) == learn(examples)
+}
+
+type Scribble = List<Stroke> where it.size <= 5
+
+test "any scribbles can be learned, and each stroke is used once" (
+  a: Scribble,
+  b: Scribble,
+  c: Scribble,
+) {
+  set_time_limit(120s)
+  brush = learn([a, b, c])
+  drawn = [a, b, c].filter(example => not example.is_empty()).map(example => tidy(example))
+  expect brush.parents.map(parent => tidy(parent.features.map(feature => feature.stroke))) == drawn
+  expect brush.average.all(point => point.is_finite())
+  expect brush.differences.all(difference => difference.step.all(point => point.is_finite()))
+}
