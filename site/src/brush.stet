@@ -27,7 +27,9 @@ pub fn learn(examples: [Example]) -> Brush { learn_tidied(examples.map(example =
 // The order and the direction of the strokes make no difference at all to what's learned.
 pub proof fn same_drawings_teach_alike(a: [Example], b: [Example]) {
   require a.size == b.size and every i in 0..a.size { is_same_drawing(a[i], b[i]) }
-  claim identical(learn(a), learn(b))
+  claim if learn(a) returns first {
+    if learn(b) returns second { identical(first, second) }
+  }
 
   prove every i in 0..a.size { identical(tidy(a[i]), tidy(b[i])) } by {
     sketch.same_drawings_tidy_alike(a[i], b[i])
@@ -58,6 +60,10 @@ fn learn_tidied(pages: [Example]) -> Brush {
       })
     }
   }
+
+  // The order of drawing is forgotten, so parts are painted from the ground up. That puts a stem
+  // behind its flower, and a marking on top of its leaf.
+  for edit parent in parents { parent.features.sort_by(feature => -feature.stroke.bottom()) }
 
   average = average_of(bodies)
   Brush { parents, differences: differences_among(bodies, average, shared), average }

@@ -22,6 +22,10 @@ pub fn Point.near(x: F64, y: F64) -> Point {
 
 pub fn Stroke.backward(self) -> Stroke { Stroke { points: @points.reversed(), ink: @ink } }
 
+pub fn Stroke.bottom(self) -> Int {
+  @points.map(point => point.y).max() else panic("a stroke has no points")
+}
+
 // Of a stroke's two directions, this picks the one that sorts first.
 fn undirected(stroke: Stroke) -> Stroke {
   if stroke.points.reversed() < stroke.points { stroke.backward() } else { stroke }

@@ -1,0 +1,47 @@
+// A finished drawing of one plant. It owes nothing more to the brush that grew it.
+import json { Json }
+import ./curve { Spot, length_of }
+import ./ink { Ink }
+
+// An average figure is this many units across its longer side, and has its root at zero.
+pub const figure_size = 500.0
+
+pub data Mark { path: Text, ink: Ink, is_filled: Bool, is_rare: Bool }
+pub Mark is Json
+
+// `reach` is the side of a square that stands on the root and holds the figure.
+pub data Figure { marks: List<Mark>, reach: Int }
+pub Figure is Json
+
+pub fn Figure.is_rare(self) -> Bool { @marks.any(mark => mark.is_rare) }
+
+pub fn Mark.fill(self) -> Literal {
+  if @is_filled { @ink.wash } else { "none" }
+}
+
+pub fn reach_of(points: [Spot]) -> Int {
+  (points.map(point => max(2.0 * point.x.abs(), -point.y)).max() else 0.0).to_int_clamped()
+}
+
+// A smooth SVG path, which is kept short because thousands of them are saved. It passes midway
+// between each two knots, where SVG's `t` can work out the rest of the curve by itself.
+pub fn path_through(points: [Spot], is_loop: Bool) -> Text {
+  halves = knots_of(points, is_loop).map(knot => (half(knot.x), half(knot.y)))
+  (a, b, c) = (halves[0], halves[1], halves[2])
+  var pieces: List<Text> = ["M{a.0 + b.0} {a.1 + b.1}Q{2 * b.0} {2 * b.1} {b.0 + c.0} {b.1 + c.1}t"]
+  for i in 3..halves.size {
+    pieces.push("{halves[i].0 - halves[i - 2].0} {halves[i].1 - halves[i - 2].1}")
+  }
+
+  pieces.join(" ")
+}
+
+fn half(x: F64) -> Int { (x / 2.0).round().to_int_clamped(-1_000_000, 1_000_000) }
+
+// A short curve needs few knots. Repeating some closes a loop, or takes a line out to its ends.
+fn knots_of(points: [Spot], is_loop: Bool) -> List<Spot> {
+  stride = (1800.0 / (length_of(points) + 1.0)).to_int_clamped(1, 4)
+  knots = List.filled_by(points.size.ceil_div(stride), i => points[i * stride])
+  last = points[points.size - 1]
+  if is_loop { knots + knots[..2] } else { [points[0]] + knots + [last, last] }
+}

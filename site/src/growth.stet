@@ -1,0 +1,91 @@
+// Grows new figures from a brush.
+import math { pi }
+import random { Rng }
+import vectors { vec2 }
+import ./anatomy { Body, part_of }
+import ./brush { Brush, Parent }
+import ./figure { Figure, Mark, figure_size, path_through, reach_of }
+
+// How far new plants may go along one difference, in standard deviations from the average.
+pub data Leeway { low: F64, high: F64 }
+
+// Grows an ordinary plant or a rare one, as asked. `leeways` has one for each difference.
+pub fn grow(brush: Brush, leeways: [Leeway], is_rare: Bool, edit rng: Rng) -> Figure? {
+  claim if result is some(grown) { grown.is_rare() == is_rare }
+  claim (result is not none) == (if is_rare { brush.has_rarity() } else { brush.can_plant() })
+
+  parents = brush.parents.filter(parent => if is_rare {
+    parent.has_rarity()
+  } else {
+    parent.has_shared_part()
+  })
+
+  if parents.is_empty() { return none }
+  parent = parents[rng.below(parents.size)]
+  figure_of(random_body(brush, parent, leeways, is_rare, edit rng), parent, is_rare)
+}
+
+// An ordinary plant that's exactly these amounts from the average.
+pub fn portrait(brush: Brush, amounts: [F64]) -> Figure? {
+  fullest =
+    try brush.parents.max_by(parent => parent.features.count(feature => not feature.is_rare))
+  if not fullest.has_shared_part() { return none }
+  scale = scale_of(brush)
+  figure_of(body_at(brush, amounts).map(point => point * scale), fullest, false)
+}
+
+fn figure_of(body: Body, parent: Parent, shows_rarity: Bool) -> Figure {
+  claim result.is_rare() == (shows_rarity and parent.has_rarity())
+
+  shown = parent.features.filter(feature => shows_rarity or not feature.is_rare)
+  Figure {
+    marks: shown.map(feature => Mark {
+      path: path_through(part_of(body, feature.part), feature.is_loop),
+      ink: feature.stroke.ink,
+      is_filled: feature.is_loop,
+      is_rare: feature.is_rare,
+    }),
+    reach: reach_of(shown.flat_map(feature => part_of(body, feature.part))),
+  }
+}
+
+pub fn body_at(brush: Brush, amounts: [F64]) -> Body {
+  var body = copy brush.average
+  for which, difference in brush.differences {
+    for i, step in difference.step { body[i] += step * amounts[which] }
+  }
+
+  body
+}
+
+fn random_body(
+  brush: Brush,
+  parent: Parent,
+  leeways: [Leeway],
+  is_rare: Bool,
+  edit rng: Rng,
+) -> Body {
+  // The mean of two draws favors the middle of a range, and never leaves it.
+  amounts = leeways.map(
+    leeway => leeway.low + (leeway.high - leeway.low) * (rng.float() + rng.float()) / 2.0
+  )
+  var body = body_at(brush, amounts)
+
+  // A rare plant takes after its parent, whose other parts made room for the rare one.
+  if is_rare {
+    for i, point in parent.body { body[i] = body[i].mix(point, 0.65) }
+  }
+
+  // A slight wobble keeps plants apart, even those from a single example. It bends the whole plant
+  // as one sheet, so parts that touch go on touching.
+  (across, down, scale) = (rng.float() * 2.0 * pi, rng.float() * 2.0 * pi, scale_of(brush))
+  body.map(point => {
+    at = point * scale
+    at
+      + vec2((at.y / 130.0 + across).sin() - across.sin(), (at.x / 130.0 + down).sin() - down.sin())
+        * 11.0
+  })
+}
+
+// Figures come out the same size, however large the examples were drawn.
+fn scale_of(brush: Brush) -> F64 { figure_size / F64(max(reach_of(brush.average), 30)) }

@@ -1,0 +1,40 @@
+import ./brush { learn }
+import ./helpers { square, stroke_through }
+import ./samples { Sample }
+
+const free = [Leeway { low: -2.0, high: 2.0 }; 4]
+
+expect path_through(List.filled_by(9, i => vec2(0.0, -10.0 * F64(i))), false)
+  == "M0 0Q0 0 0 -20t 0 -40 0 -20 0 0"
+
+fn grown(brush: Brush, leeways: [Leeway], is_rare: Bool) -> List<Figure> {
+  var rng = random.new(1)
+  List.filled_by(200, _ => grow(brush, leeways, is_rare, edit rng) else panic("nothing grew"))
+}
+
+test "an ordinary clover has three leaves, and a rare one has four" {
+  (is_rare, leaves) = each((false, 3), (true, 4))
+  clovers = grown(learn(Sample.clovers.examples()), free, is_rare)
+  expect clovers.all(clover => clover.marks.count(mark => mark.is_filled) == leaves)
+}
+
+test "no two are alike, even from a single example" {
+  clovers = grown(learn(Sample.clovers.examples()[..each(1, 5)]), free, false)
+  expect Set.of(clovers.map(clover => clover.marks.map(mark => mark.path))).size == 200
+}
+
+test "a part that half of the examples have is on about half of the plants" {
+  (stalk, bud) = (stroke_through([(200, 380), (200, 180)]), square(180, 140, 40))
+  plants = grown(learn([[stalk, bud], [stalk], [stalk], [stalk, bud]]), free, false)
+  expect 80 < plants.count(plant => plant.marks.size == 2) < 120
+}
+
+test "plants stay within their leeway" {
+  // The stems average 150 and differ by 50, so one deviation is a third of a figure's 500.
+  brush = learn([[stroke_through([(9, 380), (9, 280)])], [stroke_through([(9, 380), (9, 180)])]])
+  expect ((portrait(brush, [0.0])?.reach else 0) - 500).abs() <= 4
+  gaps = grown(brush, [Leeway { low: 0.6, high: 1.5 }], false).map(stem => (stem.reach - 500).abs())
+  expect gaps.all(gap => 96 <= gap <= 254)
+    and gaps.any(gap => gap < 130)
+    and gaps.any(gap => gap > 220)
+}
