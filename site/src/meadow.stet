@@ -1,0 +1,127 @@
+// The meadow, and everything that can be done to it.
+import json { Json }
+import random { Rng }
+import ./brush { Brush }
+import ./figure { Figure }
+import ./ground { Patch, Place, nearness }
+import ./growth { Leeway, grow }
+
+pub const most_rarities = 12
+
+// Sowing stops at about this many strokes, so that the page stays quick and can be saved.
+pub const most_marks = 8400
+
+// `size` is how tall an average figure would look, halfway up the meadow.
+pub data Plant { key id: Int, place: Place, size: Int, figure: Frozen<Figure> }
+pub Plant is Json
+
+pub fn Plant.is_rare(self) -> Bool { @figure.value.is_rare() }
+
+// Brushing plants only ordinary specimens, and asking plants only rare ones. That's how the number
+// of rare ones stays exact without any plant having to turn into one, or back.
+pub type Meadow {
+  pub readonly ordinary: List<Plant> = [],
+  pub readonly rare: List<Plant> = [],
+  next_id: Int = 0,
+}
+  claim every plant in @ordinary { not plant.is_rare() }
+  claim every plant in @rare { plant.is_rare() }
+
+pub Meadow is Json
+
+pub fn Meadow.new() -> Meadow { Meadow {} }
+
+// What new plants are to be like.
+pub data Seeds { brush: Frozen<Brush>, leeways: List<Leeway>, size: Int }
+
+// Every plant, in the order that they're painted, from the back to the front.
+pub fn Meadow.plants(self) -> List<Plant> {
+  claim is_permutation(result, @ordinary + @rare)
+  claim result.count(plant => plant.is_rare()) == @rare.size
+
+  (@ordinary + @rare).sorted_by(plant => plant.place.y)
+}
+
+pub fn Meadow.size(self) -> Int { @ordinary.size + @rare.size }
+
+pub fn Meadow.is_full(self) -> Bool {
+  @ordinary.sum(plant => plant.figure.marks.size) >= most_marks
+}
+
+// Throws `tries` seeds at the patch. Those that land where there's room come up.
+pub fn Meadow.sow(edit self, patch: Patch, tries: Int, seeds: Seeds, edit rng: Rng) {
+  claim @ordinary.size >= old @ordinary.size
+  claim every i, plant in old @ordinary { identical(@ordinary[i], plant) }
+  claim identical(@rare, old @rare)
+
+  for _ in 0..tries {
+    place = patch.pick(edit rng)
+    spacing = 0.48 * F64(seeds.size) * nearness(F64(place.y))
+    if not patch.covers(place) or @room_at(place) < spacing { continue }
+    if @is_full() { return }
+    grown = grow(seeds.brush.value, seeds.leeways, false, edit rng) else return
+    @ordinary.push(Plant { id: @next_id, place, size: seeds.size, figure: Frozen.of(grown) })
+    @next_id += 1
+  }
+}
+
+// Plants rare specimens, or lifts the newest, until there are `wanted`. It refuses only if it
+// needs more and the brush knows of no rarity.
+pub fn Meadow.request_rare(edit self, wanted: Size, seeds: Seeds, edit rng: Rng) -> Bool {
+  claim result == (wanted <= old @rare.size or seeds.brush.value.has_rarity())
+  claim if result { @rare.size == wanted } else { identical(self, old self) }
+  claim every i in 0..min(wanted, old @rare.size) { identical(@rare[i], (old @rare)[i]) }
+  claim identical(@ordinary, old @ordinary)
+
+  if wanted > @rare.size and not seeds.brush.value.has_rarity() { return false }
+  while @rare.size < wanted {
+    grown = grow(seeds.brush.value, seeds.leeways, true, edit rng) else return false
+    (place, size) = @hiding_place(seeds.size, edit rng)
+    @rare.push(Plant { id: @next_id, place, size, figure: Frozen.of(grown) })
+    @next_id += 1
+  }
+
+  @rare.truncate(wanted)
+  true
+}
+
+// Moves each rare specimen somewhere new among the others.
+pub fn Meadow.hide_again(edit self, edit rng: Rng) {
+  claim @rare.size == old @rare.size and identical(@ordinary, old @ordinary)
+
+  for i in 0..@rare.size {
+    (place, size) = @hiding_place(@rare[i].size, edit rng)
+    @rare[i] = Plant { ..@rare[i], place, size }
+  }
+}
+
+// Pulls up the ordinary plants in a patch, and spares the rare ones.
+pub fn Meadow.weed(edit self, patch: Patch) {
+  claim identical(@rare, old @rare)
+
+  @ordinary.retain(plant => not patch.covers(plant.place))
+}
+
+// A gap beside an ordinary plant, and that plant's size. In a bare meadow, any clear place will do.
+fn Meadow.hiding_place(self, size_alone: Int, edit rng: Rng) -> (Place, Int) {
+  tries = List.filled_by(12, _ => match rng.choice(@ordinary) {
+    some(neighbor) =>
+      (Patch.around(neighbor.place, 0.4 * F64(neighbor.size)).pick(edit rng), neighbor.size)
+    none => (Place.anywhere(edit rng), size_alone)
+  })
+
+  tries.max_by(((place, _)) => @room_at(place)) else panic("no place was tried")
+}
+
+fn Meadow.room_at(self, place: Place) -> F64 {
+  min(distance_to_nearest(@ordinary, place), distance_to_nearest(@rare, place))
+}
+
+fn distance_to_nearest(plants: [Plant], place: Place) -> F64 {
+  var least = F64.max_value()
+  for plant in plants {
+    least = min(least, plant.place.distance_to(F64(place.x), F64(place.y)))
+  }
+
+  least
+}

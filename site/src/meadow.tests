@@ -1,0 +1,78 @@
+import ./brush { learn }
+import ./helpers { square, stroke_through }
+import ./sketch { Example }
+
+const everywhere = Patch { x: 600.0, y: 400.0, radius: 700.0 }
+
+fn seeds_of(examples: [Example], size: Int = 40) -> Seeds {
+  Seeds {
+    brush: Frozen.of(learn(examples)),
+    leeways: List.filled(4, Leeway { low: -1.0, high: 1.0 }),
+    size,
+  }
+}
+
+// An ordinary plant is one stroke, and a rare one is two.
+fn stalks(has_bud: Bool) -> Seeds {
+  var tall: Example = [stroke_through([(200, 380), (200, 180)])]
+  if has_bud { tall.push(square(180, 140, 40)) }
+  seeds_of([tall, [stroke_through([(200, 380), (210, 220)])]])
+}
+
+type Wanted = Int where 0 <= it <= most_rarities
+type Step = sow(u8) | weed(u8) | request(Wanted) | hide | change_brush
+
+test "there are as many rare ones as were asked for, and sowing changes no plant" (
+  steps: List<Step>,
+) {
+  set_time_limit(120s)
+  var meadow = Meadow(), rng = random.new(1), wanted = 0, has_bud = true, seeds = stalks(true)
+  for step in steps {
+    before = meadow.plants()
+    match step {
+      :sow(x) => {
+        meadow.sow(Patch { x: 4.0 * F64(x), y: 400.0, radius: 90.0 }, 4, seeds, edit rng)
+        expect meadow.plants().filter(plant => before.any(other => other.id == plant.id)) == before
+      }
+      :weed(x) => meadow.weed(Patch { x: 4.0 * F64(x), y: 400.0, radius: 300.0 })
+      :request(count) => {
+        is_possible = has_bud or count <= wanted
+        expect meadow.request_rare(count, seeds, edit rng) == is_possible
+        if is_possible { wanted = count }
+      }
+      :hide => meadow.hide_again(edit rng)
+      :change_brush => {
+        has_bud = not has_bud
+        seeds = stalks(has_bud)
+      }
+    }
+
+    expect meadow.plants().count(plant => plant.figure.marks.size == 2) == wanted
+    expect Set.of(meadow.plants().map(plant => plant.id)).size == meadow.size()
+  }
+}
+
+test "plants come up only under the brush, and weeding takes only those under it" {
+  var meadow = Meadow(), rng = random.new(1)
+  meadow.sow(Patch { x: 300.0, y: 40.0, radius: 100.0 }, 50, stalks(true), edit rng)
+  expect meadow.size() == 0
+
+  for x in [300.0, 900.0] {
+    meadow.sow(Patch { x, y: 400.0, radius: 100.0 }, 50, stalks(true), edit rng)
+  }
+
+  left =
+    meadow.plants().filter(plant => 200 <= plant.place.x <= 400 and 340 <= plant.place.y <= 460)
+  meadow.weed(Patch { x: 900.0, y: 400.0, radius: 100.0 })
+  expect left.size > 15 and meadow.plants() == left
+}
+
+test "a full meadow takes no more seeds, but still takes rare specimens" {
+  set_time_limit(120s)
+  grid = List.filled_by(20, i => square(i % 5 * 60, i / 5 * 60, 30))
+  seeds = seeds_of([grid, grid + [stroke_through([(0, 300), (300, 300)])]], size: 5)
+  var meadow = Meadow(), rng = random.new(1)
+  meadow.sow(everywhere, 900, seeds, edit rng)
+  expect meadow.is_full() and meadow.size() == 420
+  expect meadow.request_rare(2, seeds, edit rng) and meadow.size() == 422
+}
