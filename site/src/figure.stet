@@ -5,6 +5,7 @@ import ./ink { Ink }
 
 // An average figure is this many units across its longer side, and has its root at zero.
 pub const figure_size = 500.0
+pub const line_width = 9
 
 pub data Mark { path: Text, ink: Ink, is_filled: Bool, is_rare: Bool }
 pub Mark is Json

@@ -2,7 +2,7 @@
 import json { Json }
 import random { Rng }
 import ./brush { Brush }
-import ./figure { Figure }
+import ./figure { Figure, figure_size }
 import ./ground { Patch, Place, nearness }
 import ./growth { Leeway, grow }
 
@@ -16,6 +16,13 @@ pub data Plant { key id: Int, place: Place, size: Int, figure: Frozen<Figure> }
 pub Plant is Json
 
 pub fn Plant.is_rare(self) -> Bool { @figure.value.is_rare() }
+
+// About how tall it looks where it stands.
+pub fn Plant.height(self) -> F64 { F64(@size) * nearness(F64(@place.y)) }
+
+pub fn Plant.transform(self) -> Text {
+  "translate({@place.x} {@place.y}) scale({(@height() / figure_size).to_fixed(4)})"
+}
 
 // Brushing plants only ordinary specimens, and asking plants only rare ones. That's how the number
 // of rare ones stays exact without any plant having to turn into one, or back.

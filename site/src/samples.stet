@@ -68,11 +68,18 @@ const cup: List<(F64, F64)> = [
   (0.42, -0.7), (0.85, -0.98), (1.0, -0.55), (0.8, -0.18), (0.0, 0.0),
 ]
 
-fn clover(hub: Spot, bend: F64, leaf: F64, width: F64, angles: [F64]) -> Example {
+fn clover(
+  hub: Spot,
+  bend: F64,
+  leaf: F64,
+  width: F64,
+  angles: [F64],
+  ink: Ink = :clover,
+) -> Example {
   var strokes: Example = [stem(hub, bend)]
   for angle in angles {
-    strokes.push(stamp(heart, hub, vec2(leaf * width, leaf), angle, :clover))
-    strokes.push(stamp(chevron, hub, vec2(leaf * width, leaf), angle, :clover))
+    strokes.push(stamp(heart, hub, vec2(leaf * width, leaf), angle, ink))
+    strokes.push(stamp(chevron, hub, vec2(leaf * width, leaf), angle, ink))
   }
 
   strokes

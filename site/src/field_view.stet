@@ -1,0 +1,137 @@
+// The meadow and its tools.
+import icons { Icon }
+import vectors { vec2 }
+import ./curve { Spot }
+import ./desk
+import ./field
+import ./figure { line_width }
+import ./figure_view { Planted }
+import ./ground { foreshortening, meadow_height, meadow_width }
+import ./scenery { Scenery }
+
+pub view Field(...section) {
+  <section class="panel field" aria-label="Meadow" ...>
+    <Tools/>
+    <Picture/>
+    <div class="toolbar">
+      <strong class="tally">{field.current.size().with_noun("plant", "plants")}</strong>
+      <span class="hint" role="status">{@advice}</span>
+      <label class="dial end">
+        "Brush width"
+        <input
+          type="range"
+          min="20"
+          max="180"
+          value={field.patch_radius}
+          on.input={field.set_patch_radius(value)}
+        />
+      </label>
+      <label class="dial">
+        "Plant size"
+        <input
+          type="range"
+          min="30"
+          max="140"
+          value={field.plant_size}
+          on.input={field.set_plant_size(value)}
+        />
+      </label>
+    </div>
+  </section>
+}
+
+live is_full = field.current.is_full()
+live advice = advice_for(field.tool, desk.learned.value.can_plant(), @is_full)
+
+table advice_for(tool: field.Tool, can_plant: Bool, has_no_room: Bool) -> Literal {
+  :weed | _     | _    => "Drag to pull plants up. The rare ones are spared."
+  _     | false | _    => "The brush has nothing to plant yet. See your examples."
+  _     | _     | true => "The meadow is full. Weed some to make room."
+  _     | _     | _    => "Drag across the grass to plant."
+}
+
+view Tools() {
+  <div class="toolbar">
+    <h2>"The meadow"</h2>
+    <div class="segmented" role="group" aria-label="Tool">
+      <button aria-pressed={field.tool == :plant} on.click={field.choose_tool(:plant)}>
+        <Icon name={icons.sprout}/>"Plant"
+      </button>
+      <button aria-pressed={field.tool == :weed} on.click={field.choose_tool(:weed)}>
+        <Icon name={icons.shovel}/>"Weed"
+      </button>
+    </div>
+    <button
+      class="primary"
+      disabled={@is_full or not desk.learned.value.can_plant()}
+      on.click={field.scatter()}
+    >
+      <Icon name={icons.wind}/>"Scatter a patch"
+    </button>
+    <button
+      class="ghost icon end"
+      aria-label="Undo in the meadow"
+      data-tip="Undo"
+      disabled={not field.history.can_undo()}
+      on.click={field.step_back()}
+    >
+      <Icon name={icons.undo_2}/>
+    </button>
+    <button
+      class="ghost icon"
+      aria-label="Redo in the meadow"
+      data-tip="Redo"
+      disabled={not field.history.can_redo()}
+      on.click={field.step_forward()}
+    >
+      <Icon name={icons.redo_2}/>
+    </button>
+    <button class="ghost" disabled={field.current.size() == 0} on.click={field.clear()}>
+      "Clear"
+    </button>
+  </div>
+}
+
+fn spot_under(event: PointerEvent) -> Spot {
+  vec2(event.x, event.y) * (F64(meadow_width) / max(event.width, 1.0))
+}
+
+// What moves is on a layer of its own, so that the browser needn't repaint every plant for it.
+view Picture() {
+  var cursor: Spot? = none
+  live plants = field.current.plants()
+
+  <div class="picture">
+    <svg
+      class="meadow"
+      viewBox="0 0 {meadow_width} {meadow_height}"
+      role="img"
+      aria-label="The planted meadow"
+      on.pointerdown={if event.button == 0 { field.press(event.id, spot_under(event)) }}
+      on.pointermove={
+        @cursor = spot_under(event)
+        field.drag(event.id, spot_under(event))
+      }
+      on.pointerup={field.release(event.id)}
+      on.pointercancel={field.release(event.id)}
+      on.pointerleave={@cursor = none}
+    >
+      <Scenery/>
+      <g stroke-width={line_width}>
+        for plant in @plants { <Planted plant={plant}/> }
+      </g>
+    </svg>
+    <svg class="overlay" viewBox="0 0 {meadow_width} {meadow_height}" aria-hidden="true">
+      if @cursor is some(at) {
+        <ellipse
+          class="cursor"
+          class.weeding={field.tool == :weed}
+          cx={at.x}
+          cy={at.y}
+          rx={field.patch_radius}
+          ry={F64(field.patch_radius) * foreshortening}
+        />
+      }
+    </svg>
+  </div>
+}

@@ -1,0 +1,66 @@
+import test_tabs { BrowserTab, css, open_tab }
+import ./page_helpers { drag_through, drawn_plants, plant_count, position_in }
+
+with test_tabs
+
+fn open_bare() -> BrowserTab {
+  tab = open_tab("/")
+  tab.click("Clear")
+  tab
+}
+
+test "a first visit shows a meadow, and counts its plants" {
+  tab = open_tab("/")
+  expect plant_count(tab) > 200 and tab.texts(css(".tally")) == ["{plant_count(tab)} plants"]
+  tab.click("Clear")
+  expect plant_count(tab) == 0 and tab.texts(css(".tally")) == ["0 plants"]
+}
+
+test "a quick sweep plants all along its way, and is one step to undo" {
+  tab = open_bare()
+  drag_through(tab, ".meadow", [(300, 400), (700, 400)])
+  planted = drawn_plants(tab)
+  places = planted.map(plant => position_in(plant.0))
+  expect places.all(((x, y)) => 229.0 <= x <= 771.0 and 357.0 <= y <= 443.0)
+  expect places.any(((x, _)) => 470.0 < x < 530.0) and places.any(((x, _)) => x > 650.0)
+  expect places == places.sorted_by(((_, y)) => y.to_int_clamped())
+
+  tab.click("Undo in the meadow")
+  expect plant_count(tab) == 0
+  tab.click("Redo in the meadow")
+  tab.reload()
+  expect drawn_plants(tab) == planted
+}
+
+test "weeding pulls up what's under the brush" {
+  tab = open_bare()
+  drag_through(tab, ".meadow", [(200, 400)])
+  left = drawn_plants(tab)
+  drag_through(tab, ".meadow", [(800, 400)])
+  tab.click("Weed")
+  drag_through(tab, ".meadow", [(800, 400)])
+  expect not left.is_empty() and drawn_plants(tab) == left
+}
+
+test "a second finger plants nothing, and an interrupted touch keeps what it planted" {
+  tab = open_bare()
+  tab.finger_down(css(".meadow"), 200.0, 400.0)
+  planted = plant_count(tab)
+  tab.finger_down(css(".meadow"), 800.0, 400.0, finger: 2)
+  tab.finger_move(css(".meadow"), 1000.0, 400.0, finger: 2)
+  tab.cancel_touch()
+  tab.reload()
+  expect planted > 0 and plant_count(tab) == planted
+}
+
+test "two tabs add to one meadow, and neither can undo the other's work" {
+  (first, second) = (open_bare(), open_tab("/"))
+  drag_through(first, ".meadow", [(200, 400)])
+  planted = drawn_plants(first)
+  drag_through(second, ".meadow", [(800, 400)])
+  both = drawn_plants(first)
+  expect both == drawn_plants(second)
+    and both.size > planted.size
+    and planted.all(plant => both.has(plant))
+  expect first.is_disabled("Undo in the meadow")
+}
