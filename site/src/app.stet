@@ -1,4 +1,5 @@
 import widgets/tooltips
+import ./desk_view { Desk }
 import ./field_view { Field }
 
 view Page() {
@@ -9,6 +10,7 @@ view Page() {
         "Draw a few. The brush learns how they vary, and plants hundreds more in your hand."
       </p>
     </header>
+    <div class="side-column"><Desk/></div>
     <div class="work-column">
       <Field/>
     </div>

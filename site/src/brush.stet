@@ -85,3 +85,9 @@ pub fn Parent.has_shared_part(self) -> Bool { @features.any(feature => not featu
 
 pub fn Brush.has_rarity(self) -> Bool { @parents.any(parent => parent.has_rarity()) }
 pub fn Brush.can_plant(self) -> Bool { @parents.any(parent => parent.has_shared_part()) }
+
+// What the brush made of a page's strokes. Blank pages aren't among its parents.
+pub fn Brush.features_on(self, pages: [Example], page: Int) -> List<Feature> {
+  if pages[page].is_empty() { return [] }
+  @parents[pages[..page].count(earlier => not earlier.is_empty())].features
+}

@@ -1,5 +1,44 @@
-// The examples, and the brush that's learned from them.
+// The state of the sketchbook, and the brush that's learned from it.
+import extra/undo
+import storage
 import ./brush { learn }
 import ./samples { Sample }
+import ./sketch { Example, Point, Stroke }
+import ./sketchbook { Sketchbook }
 
-pub live learned = Frozen.of(learn(Sample.clovers.examples()))
+live saved = storage.slot("sketchbook", Sketchbook { pages: Sample.clovers.examples(), open: 4 }, on.outside_change: follow_other_tab())
+
+pub var book: Sketchbook = @saved.value
+pub var history = undo.History<Sketchbook>.new(max_steps: 200)
+
+live pages = @book.pages
+pub live learned = Frozen.of(learn(@pages))
+
+pub fn turn_to(page: Int) {
+  @book.open = page
+  @saved.set(@book)
+}
+
+pub fn draw(stroke: Stroke) { change(it => it.draw(stroke)) }
+pub fn erase_at(point: Point) { change(it => it.erase_at(point)) }
+pub fn turn_to_blank() { change(it => it.turn_to_blank()) }
+pub fn tear_out() { change(it => it.tear_out()) }
+pub fn start_over(examples: List<Example>) { change(it => it = Sketchbook { pages: examples }) }
+
+pub fn step_back() {
+  if @history.undo(edit @book) { @saved.set(@book) }
+}
+
+pub fn step_forward() {
+  if @history.redo(edit @book) { @saved.set(@book) }
+}
+
+fn change(make_change: pure fn(edit Sketchbook)) {
+  @history.change(edit @book, make_change)
+  @saved.set(@book)
+}
+
+fn follow_other_tab() {
+  @book = @saved.value
+  @history.clear()
+}

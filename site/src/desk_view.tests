@@ -1,0 +1,83 @@
+import test_tabs { BrowserTab, css, open_tab }
+import ./page_helpers { attribute_of, drag_through, drawn_plants, plant_count }
+
+with test_tabs
+
+fn open_blank() -> BrowserTab {
+  tab = open_tab("/")
+  tab.click("Clear")
+  tab.click("Start over")
+  tab.click("A blank page")
+  tab
+}
+
+test "only the fourth leaf and its marking glow" {
+  tab = open_tab("/")
+  expect List.filled_by(5, i => tab.count(css(".page:nth-child({i + 1}) .halo"))) == [0, 0, 0, 0, 2]
+  tab.click("Remove this example")
+  expect tab.count(css(".page")) == 4 and tab.count(css(".halo")) == 0
+  tab.click("Undo in the examples")
+  expect tab.count(css(".pad .halo")) == 2
+}
+
+test "adding twice gives one blank page, and removing the last page leaves a blank one" {
+  tab = open_tab("/")
+  for _ in 0..2 { tab.click("Add one") }
+  expect tab.count(css(".page")) == 6
+  for _ in 0..7 { tab.click("Remove this example") }
+  expect tab.count(css(".page")) == 1 and tab.is_disabled("Scatter a patch")
+}
+
+test "strokes drawn in another order and direction are matched, and then planted" {
+  tab = open_blank()
+  drag_through(tab, ".pad", [(200, 380), (200, 200)])
+  drag_through(tab, ".pad", [(200, 200), (140, 100), (260, 100), (200, 200)])
+  tab.click("Add one")
+  tab.click("Violet")
+  drag_through(tab, ".pad", [(280, 130), (160, 130), (220, 220), (280, 130)])
+  drag_through(tab, ".pad", [(220, 220), (210, 370)])
+  tab.click("Show matches")
+  colors = ["200,380", "210,370", "140,100", "160,130"].map(
+    point => attribute_of(tab, ".page .line[points*='{point}']", "stroke")
+  )
+  expect colors[0] == colors[1] and colors[2] == colors[3] and colors[0] != colors[2]
+
+  tab.click("Scatter a patch")
+  expect tab.count(css(".meadow .plant path")) == 2 * plant_count(tab)
+  expect 0 < tab.count(css(".meadow .plant path[fill='#b39ddf']")) < plant_count(tab)
+}
+
+test "new examples and a new patch leave the clovers as they were" {
+  tab = open_tab("/")
+  tab.click("Clear")
+  tab.click("Scatter a patch")
+  clovers = drawn_plants(tab)
+  tab.click("Start over")
+  tab.click("Four tulips")
+  for _ in 0..2 { tab.click("Scatter a patch") }
+  all = drawn_plants(tab)
+  expect all.size > clovers.size > 0 and all.filter(plant => clovers.has(plant)) == clovers
+}
+
+test "the eraser takes the stroke that's clicked, and the rest is saved" {
+  tab = open_blank()
+  drag_through(tab, ".pad", [(100, 50), (100, 350)])
+  drag_through(tab, ".pad", [(300, 200)])
+  tab.click("Eraser")
+  drag_through(tab, ".pad", [(200, 200)])
+  expect tab.count(css(".pad .line")) == 2
+  drag_through(tab, ".pad", [(106, 200)])
+  tab.reload()
+  expect attribute_of(tab, ".pad .line", "points") == "300,200 300,200"
+}
+
+test "an interrupted stroke is dropped, and the pad still works" {
+  tab = open_blank()
+  tab.finger_down(css(".pad"), 100.0, 100.0)
+  tab.finger_move(css(".pad"), 200.0, 200.0)
+  expect tab.count(css(".pad polyline")) == 1
+  tab.cancel_touch()
+  expect tab.count(css(".pad polyline")) == 0
+  drag_through(tab, ".pad", [(100, 50), (100, 350)])
+  expect tab.count(css(".pad .line")) == 1
+}

@@ -1,0 +1,106 @@
+// The pad that an example is drawn on, and its inks.
+import icons { Icon }
+import ./brush { Feature }
+import ./desk
+import ./ink { Ink }
+import ./sketch { Point, Stroke, pad_size }
+import ./sketchbook { most_strokes }
+
+// A stroke that's still being drawn.
+data Wet { pointer: Int, points: List<Point> }
+
+fn points_text(points: [Point]) -> Text {
+  // Repeating the first point makes a dot show.
+  (points[..1] + points).map(point => "{point.x},{point.y}").join(" ")
+}
+
+fn point_under(event: PointerEvent) -> Point {
+  scale = F64(pad_size) / max(event.width, 1.0)
+  Point.near(event.x * scale, event.y * scale)
+}
+
+// With `shows_matches`, each part has its own color, which is the same in every example.
+pub view Drawing(features: [Feature], shows_matches: Bool) {
+  for feature in features key feature.part {
+    points = points_text(feature.stroke.points)
+    hue = feature.part * 137 % 360
+    if feature.is_rare { <polyline class="halo" points={points}/> }
+    if shows_matches {
+      <polyline class="line" class.unfilled={not feature.is_loop} points={points} stroke="hsl({hue} 70% 38%)" fill="hsl({hue} 70% 84%)"/>
+    } else {
+      <polyline class="line" class.unfilled={not feature.is_loop} points={points} stroke={feature.stroke.ink.line} fill={feature.stroke.ink.wash}/>
+    }
+  }
+}
+
+pub view Pad(shows_matches: Bool) {
+  var chosen_ink = Ink.clover
+  var is_erasing = false
+  var wet: Wet? = none
+
+  // A stroke belongs to the page that it began on, and a new page is for drawing on.
+  task start_page {
+    restart on desk.book.open, desk.book.pages.size
+
+    @wet = none
+    @is_erasing = false
+  }
+
+  fn press(event: PointerEvent) {
+    if event.button != 0 or @wet is not none { return }
+    if @is_erasing {
+      desk.erase_at(point_under(event))
+    } else if desk.book.page().size < most_strokes {
+      @wet = Wet { pointer: event.id, points: [point_under(event)] }
+    }
+  }
+
+  fn drag(event: PointerEvent) {
+    if edit @wet is some(line) and line.pointer == event.id {
+      (last, next) = (line.points[line.points.size - 1], point_under(event))
+      if (next.x - last.x).abs() + (next.y - last.y).abs() >= 5 { line.points.push(next) }
+    }
+  }
+
+  fn lift(event: PointerEvent) {
+    if @wet?.pointer != event.id { return }
+    line = @wet.take() else return
+    desk.draw(Stroke { points: line.points, ink: @chosen_ink })
+  }
+
+  <svg
+    class="pad"
+    class.erasing={@is_erasing}
+    viewBox="0 0 {pad_size} {pad_size}"
+    role="img"
+    aria-label="Drawing pad"
+    on.pointerdown={press(event)}
+    on.pointermove={drag(event)}
+    on.pointerup={lift(event)}
+    on.pointercancel={if @wet?.pointer == event.id { @wet = none }}
+  >
+    if desk.book.open > 0 and desk.book.page().size < desk.book.pages[0].size {
+      for i, stroke in desk.book.pages[0] key i { <polyline class="tracing" points={points_text(stroke.points)}/> }
+    }
+    if desk.book.page().is_empty() and @wet is none { <text x="200" y="34">"Draw one here"</text> }
+    <Drawing features={desk.learned.value.features_on(desk.book.pages, desk.book.open)} shows_matches={shows_matches}/>
+    if @wet is some(line) { <polyline class="unfilled" points={points_text(line.points)} stroke={@chosen_ink.line}/> }
+  </svg>
+  <div class="inks" role="group" aria-label="Ink">
+    for choice in Ink.all {
+      <button
+        class="plain swatch"
+        aria-label={choice.label}
+        data-tip={choice.label}
+        aria-pressed={choice == @chosen_ink and not @is_erasing}
+        style.background-color={choice.wash}
+        style.border-color={choice.line}
+        on.click={
+          @chosen_ink = choice
+          @is_erasing = false
+        }
+      ></button>
+    }
+    <button class="ghost icon" aria-label="Eraser" data-tip="Click a stroke to erase it" aria-pressed={@is_erasing} on.click={@is_erasing = not @is_erasing}><Icon name={icons.eraser}/></button>
+  </div>
+}

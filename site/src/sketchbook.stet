@@ -1,0 +1,51 @@
+// The pages that the examples are drawn on.
+import json { Json }
+import ./curve { Spot, spot_of }
+import ./sketch { Example, Point, Stroke }
+
+// Learning happens after every stroke, and these limits keep it quick.
+pub const most_pages = 8
+pub const most_strokes = 30
+
+pub data Sketchbook { pages: List<Example>, open: Int = 0 } where 0 <= open < pages.size
+pub Sketchbook is Json
+
+pub fn Sketchbook.page(self) -> [Stroke] { @pages[@open] }
+
+pub fn Sketchbook.draw(edit self, stroke: Stroke) {
+  if @page().size < most_strokes { @pages[@open].push(stroke) }
+}
+
+// Removes the stroke that passes nearest, if any is close.
+pub fn Sketchbook.erase_at(edit self, point: Point) {
+  gaps = @page().map(stroke => gap_to(stroke, spot_of(point)))
+  nearest = List.filled_by(gaps.size, i => i).min_by(i => gaps[i]) else return
+  if gaps[nearest] <= 18.0 { _ = @pages[@open].remove(nearest) }
+}
+
+// Opens a blank page, and adds one only if there's none already.
+pub fn Sketchbook.turn_to_blank(edit self) {
+  if @pages.find_where(page => page.is_empty()) is some(blank) {
+    @open = blank
+  } else if @pages.size < most_pages {
+    @pages.push([])
+    @open = @pages.size - 1
+  }
+}
+
+pub fn Sketchbook.tear_out(edit self) {
+  var pages = @pages[..@open] + @pages[@open + 1..]
+  if pages.is_empty() { pages.push([]) }
+  self = Sketchbook { open: min(@open, pages.size - 1), pages }
+}
+
+fn gap_to(stroke: Stroke, at: Spot) -> F64 {
+  var least = F64.max_value(), from = spot_of(stroke.points[0])
+  for to in stroke.points.map(spot_of) {
+    along = (at - from).dot(to - from) / max((to - from).length_squared(), 1.0)
+    least = min(least, (from.mix(to, along.clamp(0.0, 1.0)) - at).length())
+    from = to
+  }
+
+  least
+}
