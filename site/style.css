@@ -9,9 +9,9 @@
   --gold: #f0b323;
 }
 
-body { background: #f5efdf }
+:root:has(.studio) { --background: #f5efdf }
 h1 { font-size: 1.9rem; font-style: italic; color: #27553a }
-h2 { font-size: 1.1rem }
+.panel h2 { margin: 0 0.5rem 0 0; font: 700 1.2rem var(--font-heading); letter-spacing: 0 }
 svg { stroke-linecap: round; stroke-linejoin: round }
 
 .studio {
@@ -37,7 +37,6 @@ svg { stroke-linecap: round; stroke-linejoin: round }
   background: var(--paper);
 }
 .toolbar { display: flex; flex-wrap: wrap; align-items: center; gap: 0.35rem }
-.toolbar h2 { margin-right: 0.5rem }
 .hint { font-size: 0.85rem; color: var(--muted-foreground) }
 
 @media (max-width: 60rem) {

@@ -1,6 +1,7 @@
 import widgets/tooltips
 import ./desk_view { Desk }
 import ./field_view { Field }
+import ./sliders { Learned }
 
 view Page() {
   <main class="studio light">
@@ -13,6 +14,7 @@ view Page() {
     <div class="side-column"><Desk/></div>
     <div class="work-column">
       <Field/>
+      <Learned/>
     </div>
     <tooltips.Tooltips/>
   </main>

@@ -3,6 +3,7 @@ import ./anatomy { Body, bodies_of, part_of }
 import ./components { main_components }
 import ./curve { Curve, average_of }
 import ./matching { find_parts }
+import ./naming { Kind, kind_of }
 import ./sketch { Example, Stroke, is_same_drawing, tidy }
 
 // One stroke of an example, and which part of a body it was found to be.
@@ -12,7 +13,7 @@ pub data Feature { part: Int, stroke: Stroke, is_loop: Bool, is_rare: Bool }
 pub data Parent { features: List<Feature>, body: Body }
 
 // `step` is how a body moves for one standard deviation of this difference.
-pub data Difference { step: Body, share: F64 }
+pub data Difference { kind: Kind, step: Body, share: F64 }
 
 pub data Brush {
   parents: List<Parent> = [],
@@ -73,11 +74,23 @@ fn learn_tidied(pages: [Example]) -> Brush {
 fn differences_among(bodies: [Body], average: Body, shared: [Int]) -> List<Difference> {
   offsets = bodies.map(body => List.filled_by(body.size, i => body[i] - average[i]))
   compared = offsets.map(offset => shared.flat_map(part => part_of(offset, part)))
-  main_components(compared, most_differences).map(component => {
-    weighted =
+  shared_average = shared.flat_map(part => part_of(average, part))
+  var differences = List<Difference>()
+  for component in main_components(compared, most_differences) {
+    step = average_of(
       List.filled_by(offsets.size, i => offsets[i].map(point => point * component.scores[i]))
-    Difference { step: average_of(weighted), share: component.share }
-  })
+    )
+    shared_step = shared.flat_map(part => part_of(step, part))
+    kind = kind_of(shared_average, shared_step, differences.map(earlier => earlier.kind))
+    sign = if kind.effect(shared_average, shared_step) < 0.0 { -1.0 } else { 1.0 }
+    differences.push(Difference {
+      kind,
+      step: step.map(point => point * sign),
+      share: component.share,
+    })
+  }
+
+  differences
 }
 
 pub fn Parent.has_rarity(self) -> Bool { @features.any(feature => feature.is_rare) }

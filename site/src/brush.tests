@@ -62,3 +62,15 @@ test "any scribbles can be learned, and each stroke is used once" (
   expect brush.average.all(point => point.is_finite())
   expect brush.differences.all(difference => difference.step.all(point => point.is_finite()))
 }
+
+test "a difference is named for what it does, and points the way that its name says" {
+  (kind, other) = each(
+    (Kind.height, [stem(200, 300), square(160, 0, 80)]),
+    (Kind.lean, [stroke_through([(200, 380), (240, 180)]), square(200, 100, 80)]),
+  )
+  plain: Example = [stem(200, 200), square(160, 100, 80)]
+  brush = learn(if each(true, false) { [plain, tidy(other)] } else { [tidy(other), plain] })
+  expect brush.differences.map(difference => difference.kind) == [kind]
+  expect brush.differences[0].step.sum(point => if kind == :height { -point.y } else { point.x })
+    > 0.0
+}

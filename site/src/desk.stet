@@ -1,12 +1,16 @@
 // The state of the sketchbook, and the brush that's learned from it.
-import extra/undo
 import storage
+import extra/undo
 import ./brush { learn }
 import ./samples { Sample }
 import ./sketch { Example, Point, Stroke }
 import ./sketchbook { Sketchbook }
 
-live saved = storage.slot("sketchbook", Sketchbook { pages: Sample.clovers.examples(), open: 4 }, on.outside_change: follow_other_tab())
+live saved = storage.slot(
+  "sketchbook",
+  Sketchbook { pages: Sample.clovers.examples(), open: 4 },
+  on.outside_change: follow_other_tab(),
+)
 
 pub var book: Sketchbook = @saved.value
 pub var history = undo.History<Sketchbook>.new(max_steps: 200)

@@ -7,6 +7,7 @@ import ./desk
 import ./ground { Patch, Place }
 import ./growth { Leeway }
 import ./meadow { Meadow, Seeds }
+import ./sliders
 import ./welcome { first_meadow }
 
 pub type Tool = plant | weed
@@ -24,11 +25,7 @@ pub var plant_size = 56
 var sweep: Sweep? = none
 var rng = random.new(Random.below(1_000_000_000))
 
-pub live seeds = Seeds {
-  brush: desk.learned,
-  leeways: desk.learned.differences.map(_ => Leeway { low: -2.0, high: 2.0 }),
-  size: @plant_size,
-}
+pub live seeds = Seeds { brush: desk.learned, leeways: sliders.leeways, size: @plant_size }
 
 pub fn choose_tool(chosen: Tool) { @tool = chosen }
 pub fn set_patch_radius(radius: Int) { @patch_radius = radius }

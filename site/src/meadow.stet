@@ -63,7 +63,7 @@ pub fn Meadow.sow(edit self, patch: Patch, tries: Int, seeds: Seeds, edit rng: R
 
   for _ in 0..tries {
     place = patch.pick(edit rng)
-    spacing = 0.48 * F64(seeds.size) * nearness(F64(place.y))
+    spacing = 0.56 * F64(seeds.size) * nearness(F64(place.y))
     if not patch.covers(place) or @room_at(place) < spacing { continue }
     if @is_full() { return }
     grown = grow(seeds.brush.value, seeds.leeways, false, edit rng) else return

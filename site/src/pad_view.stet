@@ -26,9 +26,21 @@ pub view Drawing(features: [Feature], shows_matches: Bool) {
     hue = feature.part * 137 % 360
     if feature.is_rare { <polyline class="halo" points={points}/> }
     if shows_matches {
-      <polyline class="line" class.unfilled={not feature.is_loop} points={points} stroke="hsl({hue} 70% 38%)" fill="hsl({hue} 70% 84%)"/>
+      <polyline
+        class="line"
+        class.unfilled={not feature.is_loop}
+        points={points}
+        stroke="hsl({hue} 70% 38%)"
+        fill="hsl({hue} 70% 84%)"
+      />
     } else {
-      <polyline class="line" class.unfilled={not feature.is_loop} points={points} stroke={feature.stroke.ink.line} fill={feature.stroke.ink.wash}/>
+      <polyline
+        class="line"
+        class.unfilled={not feature.is_loop}
+        points={points}
+        stroke={feature.stroke.ink.line}
+        fill={feature.stroke.ink.wash}
+      />
     }
   }
 }
@@ -80,11 +92,18 @@ pub view Pad(shows_matches: Bool) {
     on.pointercancel={if @wet?.pointer == event.id { @wet = none }}
   >
     if desk.book.open > 0 and desk.book.page().size < desk.book.pages[0].size {
-      for i, stroke in desk.book.pages[0] key i { <polyline class="tracing" points={points_text(stroke.points)}/> }
+      for i, stroke in desk.book.pages[0] key i {
+        <polyline class="tracing" points={points_text(stroke.points)}/>
+      }
     }
     if desk.book.page().is_empty() and @wet is none { <text x="200" y="34">"Draw one here"</text> }
-    <Drawing features={desk.learned.value.features_on(desk.book.pages, desk.book.open)} shows_matches={shows_matches}/>
-    if @wet is some(line) { <polyline class="unfilled" points={points_text(line.points)} stroke={@chosen_ink.line}/> }
+    <Drawing
+      features={desk.learned.value.features_on(desk.book.pages, desk.book.open)}
+      shows_matches={shows_matches}
+    />
+    if @wet is some(line) {
+      <polyline class="unfilled" points={points_text(line.points)} stroke={@chosen_ink.line}/>
+    }
   </svg>
   <div class="inks" role="group" aria-label="Ink">
     for choice in Ink.all {
@@ -101,6 +120,14 @@ pub view Pad(shows_matches: Bool) {
         }
       ></button>
     }
-    <button class="ghost icon" aria-label="Eraser" data-tip="Click a stroke to erase it" aria-pressed={@is_erasing} on.click={@is_erasing = not @is_erasing}><Icon name={icons.eraser}/></button>
+    <button
+      class="ghost icon"
+      aria-label="Eraser"
+      data-tip="Click a stroke to erase it"
+      aria-pressed={@is_erasing}
+      on.click={@is_erasing = not @is_erasing}
+    >
+      <Icon name={icons.eraser}/>
+    </button>
   </div>
 }

@@ -20,9 +20,14 @@ pub fn Sample.examples(self) -> List<Example> {
       clover(vec2(236.0, 200.0), bend: -20.0, leaf: 96.0, width: 0.84, angles: [
         -82.0, 14.0, 114.0,
       ]),
-      clover(vec2(186.0, 218.0), bend: -24.0, leaf: 72.0, width: 1.12, angles: [
-        -110.0, -4.0, 102.0,
-      ]),
+      clover(
+        vec2(186.0, 218.0),
+        bend: -24.0,
+        leaf: 72.0,
+        width: 1.12,
+        angles: [-110.0, -4.0, 102.0],
+        ink: :lime,
+      ),
       clover(vec2(226.0, 136.0), bend: -30.0, leaf: 92.0, width: 0.86, angles: [
         -98.0, -8.0, 82.0, 168.0,
       ]),

@@ -13,7 +13,7 @@ pub fn first_meadow() -> Meadow {
   var planted = Meadow(), rng = random.new(4)
   for (x, y, radius) in [
     (170.0, 500.0, 190.0), (400.0, 560.0, 130.0), (1030.0, 300.0, 150.0), (850.0, 250.0, 90.0),
-    (230.0, 250.0, 90.0), (1110.0, 570.0, 110.0),
+    (230.0, 260.0, 100.0), (100.0, 285.0, 90.0), (570.0, 590.0, 90.0), (1110.0, 570.0, 110.0),
   ] {
     planted.sow(Patch { x, y, radius }, 140, seeds, edit rng)
   }
