@@ -1,0 +1,64 @@
+// The goat strolls, grazes and seeks out rare specimens. It only reads the meadow, and eats none.
+import random { Rng }
+import vectors { vec2 }
+import ./curve { Spot }
+import ./ground { Patch, Place, meadow_width, nearness }
+
+pub type Errand = strolling(to: Spot) | grazing(seconds: F64) | seeking | cheering(seconds: F64)
+
+// It remembers places, so a specimen that's moved has to be found again.
+pub data Goat {
+  at: Spot = vec2(660.0, 410.0),
+  faces_left: Bool = true,
+  errand: Errand = :grazing(2.0),
+  found: List<Place> = [],
+}
+
+const strolling_speed = 50.0
+const seeking_speed = 115.0
+const nose_length = 72.0
+
+pub fn Goat.advance(edit self, seconds: F64, rarities: [Place], edit rng: Rng) {
+  @found.retain(place => rarities.has(place))
+  quarry =
+    rarities.filter(place => not @found.has(place)).min_by(place => place.distance_to(@at.x, @at.y))
+  match copy @errand {
+    :strolling(to) => if @walk(to, strolling_speed * seconds) {
+      @errand = :grazing(1.5 + 2.0 * rng.float())
+    }
+    :grazing(left) if left > seconds => @errand = :grazing(left - seconds)
+    :cheering(left) if left > seconds => @errand = :cheering(left - seconds)
+    :grazing(_) => @errand = :seeking
+    :cheering(_) => @wander(edit rng)
+    :seeking => if quarry is some(place) { @seek(place, seconds) } else { @wander(edit rng) }
+  }
+}
+
+fn Goat.wander(edit self, edit rng: Rng) {
+  to = Patch { x: @at.x, y: @at.y, radius: 220.0 }.pick(edit rng)
+  @errand = :strolling(vec2(F64(to.x.clamp(90, meadow_width - 90)), F64(to.y)))
+}
+
+// It stops with its nose at the plant, on the near side unless that's out of the picture.
+fn Goat.seek(edit self, place: Place, seconds: F64) {
+  stands_right = place.x < 150 or (place.x < meadow_width - 150 and @at.x > F64(place.x))
+  offset = nose_length * nearness(F64(place.y)) * (if stands_right { 1.0 } else { -1.0 })
+  if @walk(vec2(F64(place.x) + offset, F64(place.y)), seeking_speed * seconds) {
+    @faces_left = stands_right
+    @found.push(place)
+    @errand = :cheering(2.4)
+  }
+}
+
+// Returns true on arriving.
+fn Goat.walk(edit self, to: Spot, distance: F64) -> Bool {
+  way = to - @at
+  if way.length() <= distance {
+    @at = to
+    return true
+  }
+
+  @faces_left = way.x < 0.0
+  @at += way.normalize_or_zero() * distance
+  false
+}
