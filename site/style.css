@@ -44,4 +44,5 @@ svg { stroke-linecap: round; stroke-linejoin: round }
   .studio > header { grid-area: auto; order: -3 }
   .side-column, .work-column { display: contents }
   .field { order: -2 }
+  .rarities { order: -1 }
 }

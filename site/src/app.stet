@@ -1,6 +1,7 @@
 import widgets/tooltips
 import ./desk_view { Desk }
 import ./field_view { Field }
+import ./rarities_view { Rarities }
 import ./sliders { Learned }
 
 view Page() {
@@ -11,7 +12,7 @@ view Page() {
         "Draw a few. The brush learns how they vary, and plants hundreds more in your hand."
       </p>
     </header>
-    <div class="side-column"><Desk/></div>
+    <div class="side-column"><Desk/><Rarities/></div>
     <div class="work-column">
       <Field/>
       <Learned/>

@@ -73,6 +73,17 @@ pub fn scatter() {
   record(before)
 }
 
+pub fn request_rare(wanted: Size) {
+  before = begin_step()
+  if @current.request_rare(wanted, @seeds, edit @rng) { record(before) }
+}
+
+pub fn hide_again() {
+  before = begin_step()
+  @current.hide_again(edit @rng)
+  record(before)
+}
+
 pub fn clear() {
   before = begin_step()
   @current = Meadow()

@@ -6,6 +6,7 @@ import ./desk
 import ./field
 import ./figure { line_width }
 import ./figure_view { Planted }
+import ./goat_view { Finds, GoatFigure }
 import ./ground { foreshortening, meadow_height, meadow_width }
 import ./scenery { Scenery }
 
@@ -122,6 +123,8 @@ view Picture() {
       </g>
     </svg>
     <svg class="overlay" viewBox="0 0 {meadow_width} {meadow_height}" aria-hidden="true">
+      <Finds/>
+      <GoatFigure/>
       if @cursor is some(at) {
         <ellipse
           class="cursor"

@@ -1,0 +1,27 @@
+// The state of the goat, which moves once a frame while it's awake.
+import random
+import ./field
+import ./goat { Goat }
+
+pub var hunter = Goat {}
+pub var is_awake = not Window.matches_media("(prefers-reduced-motion: reduce)")
+
+live hiding_places = field.current.rare.map(plant => plant.place)
+live found_places = @hunter.found
+pub live found = field.current.rare.filter(plant => @found_places.has(plant.place))
+
+pub fn set_awake(awake: Bool) { @is_awake = awake }
+
+task roam {
+  run while @is_awake
+
+  var rng = random.new(Random.below(1_000_000_000))
+  var last_frame = await Window.next_frame()
+  loop {
+    now = await Window.next_frame()
+
+    // A hidden tab gets no frames, and the goat shouldn't leap when it's shown again.
+    @hunter.advance(min(now - last_frame, 250.0) / 1000.0, @hiding_places, edit rng)
+    last_frame = now
+  }
+}

@@ -1,0 +1,63 @@
+import test_tabs { BrowserTab, css, open_tab, wait }
+import ./page_helpers { attribute_of, drag_through, plant_count }
+
+with test_tabs
+
+// A clover has a ninth stroke only if it has a fourth leaf.
+fn holds_rare(tab: BrowserTab, count: Int) -> Bool {
+  tab.count(css(".meadow .plant path:nth-child(9)")) == count
+    and tab.texts(css("output")) == ["{count}"]
+}
+
+test "the four-leaf clovers are as many as were asked for, through planting, weeding and undoing" {
+  tab = open_tab("/")
+  expect holds_rare(tab, 3)
+  tab.click("Clear")
+  expect holds_rare(tab, 0) and tab.is_disabled("One fewer rare specimen")
+  for _ in 0..12 { tab.click("One more rare specimen") }
+  expect holds_rare(tab, 12) and tab.is_disabled("One more rare specimen")
+
+  drag_through(tab, ".meadow", [(600, 400)])
+  tab.click("Hide again")
+  expect holds_rare(tab, 12) and plant_count(tab) > 12
+  tab.click("Weed")
+  tab.type("Brush width", "180")
+  drag_through(tab, ".meadow", [(680, 400)])
+  expect holds_rare(tab, 12) and plant_count(tab) == 12
+
+  for _ in 0..2 { tab.click("One fewer rare specimen") }
+  tab.click("Undo in the meadow")
+  tab.reload()
+  expect holds_rare(tab, 11)
+}
+
+test "without a rare part, no more can be asked for, and those planted stay" {
+  tab = open_tab("/")
+  tab.click("Remove this example")
+  expect holds_rare(tab, 3) and tab.is_disabled("One more rare specimen")
+  expect tab.is_visible("To plant rare ones, give just one of your examples an extra part.")
+}
+
+test "the goat finds them all and eats none, and starts over when they're hidden again" {
+  tab = open_tab("/")
+  tab.set_frame_rate(4)
+  expect tab.texts(css(".score")) == ["Found 0 of 3"]
+  wait(60s)
+  expect tab.texts(css(".score")) == ["Found 3 of 3"] and holds_rare(tab, 3)
+  expect tab.count(css(".find path:nth-child(9)")) == 3
+    and tab.count(css(".found path:nth-child(9)")) == 3
+  tab.click("Hide again")
+  expect tab.texts(css(".score")) == ["Found 0 of 3"] and tab.count(css(".find")) == 0
+}
+
+test "a resting goat stays put until it's woken" {
+  tab = open_tab("/")
+  tab.set_frame_rate(4)
+  tab.click("Rest goat")
+  resting_at = attribute_of(tab, ".goat", "transform")
+  wait(5s)
+  expect attribute_of(tab, ".goat", "transform") == resting_at
+  tab.click("Wake goat")
+  wait(5s)
+  expect attribute_of(tab, ".goat", "transform") != resting_at
+}
