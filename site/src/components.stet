@@ -5,7 +5,7 @@ import ./curve { Spot }
 // zero and a variance of one, and `share` is how much of all their variation it accounts for.
 pub data Component { scores: List<F64>, share: F64 }
 
-const least_share = 0.02
+const least_share = 0.002
 
 // Each of `offsets` is a shape less the average shape. The largest component comes first.
 pub fn main_components(offsets: [List<Spot>], most: Int) -> List<Component> {

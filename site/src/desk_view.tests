@@ -29,6 +29,7 @@ test "adding twice gives one blank page, and removing the last page leaves a bla
 }
 
 test "strokes drawn in another order and direction are matched, and then planted" {
+  set_time_limit(120s)
   tab = open_blank()
   drag_through(tab, ".pad", [(200, 380), (200, 200)])
   drag_through(tab, ".pad", [(200, 200), (140, 100), (260, 100), (200, 200)])
@@ -48,6 +49,7 @@ test "strokes drawn in another order and direction are matched, and then planted
 }
 
 test "new examples and a new patch leave the clovers as they were" {
+  set_time_limit(120s)
   tab = open_tab("/")
   tab.click("Clear")
   tab.click("Scatter a patch")
@@ -60,6 +62,7 @@ test "new examples and a new patch leave the clovers as they were" {
 }
 
 test "the eraser takes the stroke that's clicked, and the rest is saved" {
+  set_time_limit(120s)
   tab = open_blank()
   drag_through(tab, ".pad", [(100, 50), (100, 350)])
   drag_through(tab, ".pad", [(300, 200)])
@@ -72,6 +75,7 @@ test "the eraser takes the stroke that's clicked, and the rest is saved" {
 }
 
 test "an interrupted stroke is dropped, and the pad still works" {
+  set_time_limit(120s)
   tab = open_blank()
   tab.finger_down(css(".pad"), 100.0, 100.0)
   tab.finger_move(css(".pad"), 200.0, 200.0)

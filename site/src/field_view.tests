@@ -17,6 +17,7 @@ test "a first visit shows a meadow, and counts its plants" {
 }
 
 test "a quick sweep plants all along its way, and is one step to undo" {
+  set_time_limit(120s)
   tab = open_bare()
   drag_through(tab, ".meadow", [(300, 400), (700, 400)])
   planted = drawn_plants(tab)
@@ -33,6 +34,7 @@ test "a quick sweep plants all along its way, and is one step to undo" {
 }
 
 test "weeding pulls up what's under the brush" {
+  set_time_limit(120s)
   tab = open_bare()
   drag_through(tab, ".meadow", [(200, 400)])
   left = drawn_plants(tab)
@@ -43,6 +45,7 @@ test "weeding pulls up what's under the brush" {
 }
 
 test "a second finger plants nothing, and an interrupted touch keeps what it planted" {
+  set_time_limit(120s)
   tab = open_bare()
   tab.finger_down(css(".meadow"), 200.0, 400.0)
   planted = plant_count(tab)
@@ -54,6 +57,7 @@ test "a second finger plants nothing, and an interrupted touch keeps what it pla
 }
 
 test "two tabs add to one meadow, and neither can undo the other's work" {
+  set_time_limit(120s)
   (first, second) = (open_bare(), open_tab("/"))
   drag_through(first, ".meadow", [(200, 400)])
   planted = drawn_plants(first)

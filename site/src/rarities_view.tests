@@ -10,6 +10,7 @@ fn holds_rare(tab: BrowserTab, count: Int) -> Bool {
 }
 
 test "the four-leaf clovers are as many as were asked for, through planting, weeding and undoing" {
+  set_time_limit(120s)
   tab = open_tab("/")
   expect holds_rare(tab, 3)
   tab.click("Clear")

@@ -28,7 +28,7 @@ pub view Learned() {
   <section class="panel learned" aria-label="What the brush has learned">
     <div class="toolbar">
       <h2>"How yours differ"</h2>
-      <span class="hint">"New plants fall between each pair of handles."</span>
+      <span class="hint">"What you brush falls between each pair of handles."</span>
       <button class="ghost small end" disabled={@ranges == natural} on.click={@ranges = natural}>
         "Reset"
       </button>
@@ -54,12 +54,14 @@ pub view Learned() {
   </section>
 }
 
+fn percent(share: F64) -> Text {
+  if share < 0.01 { "<1%" } else { "{(share * 100.0).to_fixed(0)}%" }
+}
+
 view Slider(which: Int, difference: Difference) {
   <div class="difference">
     <h3>
-      {difference.kind.label} <small>
-        " {(difference.share * 100.0).to_fixed(0)}% of the variety"
-      </small>
+      {difference.kind.label} <small>" {percent(difference.share)} of the variety"</small>
     </h3>
     <div class="ends">
       <End

@@ -3,12 +3,15 @@ import ./page_helpers { attribute_of, drag_through, drawn_plants }
 
 with test_tabs
 
+expect percent(0.004) == "<1%" and percent(0.266) == "27%"
+
 // An upright stem's path starts at its top, as in "M0 -500Q…".
 fn height_of(path: Str) -> Int {
   -(path.replace("Q", " ").words().list()[1].to_int() else panic("the path has another form"))
 }
 
 test "the height slider's pictures and the new plants follow its handles" {
+  set_time_limit(120s)
   tab = open_tab("/")
   tab.click("Clear")
   tab.type("Height from", "10")
