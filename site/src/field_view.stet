@@ -1,6 +1,8 @@
 // The meadow and its tools.
+import browser
 import icons { Icon }
 import vectors { vec2 }
+import ./artwork { svg_of }
 import ./curve { Spot }
 import ./desk
 import ./field
@@ -89,6 +91,12 @@ view Tools() {
     </button>
     <button class="ghost" disabled={field.current.size() == 0} on.click={field.clear()}>
       "Clear"
+    </button>
+    <button
+      disabled={field.current.size() == 0}
+      on.click={Files.download(File([svg_of(field.current)], "meadow.svg"))}
+    >
+      <Icon name={icons.download}/>"Save SVG"
     </button>
   </div>
 }

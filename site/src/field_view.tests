@@ -68,3 +68,19 @@ test "two tabs add to one meadow, and neither can undo the other's work" {
     and planted.all(plant => both.has(plant))
   expect first.is_disabled("Undo in the meadow")
 }
+
+test "the saved SVG has just the plants that are shown" {
+  set_time_limit(120s)
+  tab = open_bare()
+  expect tab.is_disabled("Save SVG")
+  tab.click("Scatter a patch")
+  tab.click("Save SVG")
+  file = tab.downloads()[0].text()
+  lines = file.lines()
+  expect lines.size == plant_count(tab) + 2 and lines[0].contains(`viewBox="0 0 1200 600"`)
+  for i, (transform, path) in drawn_plants(tab) {
+    expect lines[i + 1].starts_with(
+      "<g transform=\"{transform}\"><path d=\"{path}\" fill=\"none\" stroke=\"#27553a\"/>"
+    )
+  }
+}
