@@ -46,7 +46,13 @@ pub fn Meadow.plants(self) -> List<Plant> {
   claim is_permutation(result, @ordinary + @rare)
   claim result.count(plant => plant.is_rare()) == @rare.size
 
-  (@ordinary + @rare).sorted_by(plant => plant.place.y)
+  spec all = @ordinary + @rare
+  painted = (@ordinary + @rare).sorted_by(plant => plant.place.y)
+  prove @ordinary.count(plant => plant.is_rare()) == 0
+  prove @rare.count(plant => plant.is_rare()) == @rare.size
+  prove all.count(plant => plant.is_rare()) == @rare.size
+  proof permutation_filter(painted, all, plant => plant.is_rare())
+  painted
 }
 
 pub fn Meadow.size(self) -> Int { @ordinary.size + @rare.size }
