@@ -4,7 +4,11 @@ import vectors { vec2 }
 import ./curve { Spot }
 import ./ground { Patch, Place, meadow_width, nearness }
 
-pub type Errand = strolling(to: Spot) | grazing(seconds: F64) | seeking | cheering(seconds: F64)
+pub type Errand =
+  | strolling(to: Spot)
+  | grazing(seconds: F64)
+  | seeking(Place)
+  | cheering(seconds: F64)
 
 // It remembers places, so a specimen that's moved has to be found again.
 pub data Goat {
@@ -20,18 +24,23 @@ const nose_length = 72.0
 
 pub fn Goat.advance(edit self, seconds: F64, rarities: [Place], edit rng: Rng) {
   @found.retain(place => rarities.has(place))
-  quarry =
-    rarities.filter(place => not @found.has(place)).min_by(place => place.distance_to(@at.x, @at.y))
+  unfound = rarities.filter(place => not @found.has(place))
   match copy @errand {
     :strolling(to) => if @walk(to, strolling_speed * seconds) {
       @errand = :grazing(1.5 + 2.0 * rng.float())
     }
     :grazing(left) if left > seconds => @errand = :grazing(left - seconds)
     :cheering(left) if left > seconds => @errand = :cheering(left - seconds)
-    :grazing(_) => @errand = :seeking
+    :grazing(_) => @choose_quarry(unfound, edit rng)
     :cheering(_) => @wander(edit rng)
-    :seeking => if quarry is some(place) { @seek(place, seconds) } else { @wander(edit rng) }
+    :seeking(place) => if unfound.has(place) { @seek(place, seconds) } else { @wander(edit rng) }
   }
+}
+
+// It keeps to its choice. Going for whichever is nearest at each step could leave it dithering.
+fn Goat.choose_quarry(edit self, unfound: [Place], edit rng: Rng) {
+  nearest = unfound.min_by(place => place.distance_to(@at.x, @at.y))
+  if nearest is some(place) { @errand = :seeking(place) } else { @wander(edit rng) }
 }
 
 fn Goat.wander(edit self, edit rng: Rng) {

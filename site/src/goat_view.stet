@@ -22,7 +22,7 @@ table pose(is_awake: Bool, errand: Errand) -> Literal {
   false | _             => "asleep"
   _     | :strolling(_) => "strolling"
   _     | :grazing(_)   => "grazing"
-  _     | :seeking      => "seeking"
+  _     | :seeking(_)   => "seeking"
   _     | :cheering(_)  => "cheering"
 }
 
