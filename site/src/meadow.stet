@@ -33,8 +33,29 @@ pub type Meadow {
 }
   claim every plant in @ordinary { not plant.is_rare() }
   claim every plant in @rare { plant.is_rare() }
+  // The page keys on ids, so no two are equal. A saved meadow is tested against these claims as
+  // it's read, which is why they compare neighbors and not every pair.
+  claim have_rising_ids(@ordinary, @next_id) and have_rising_ids(@rare, @next_id)
+  // allow(slow-guard): the page asks for at most 12 rare ones.
+  claim every specimen in @rare {
+    every plant in @ordinary { plant.id != specimen.id }
+  }
 
 pub Meadow is Json
+
+spec fn have_rising_ids(plants: [Plant], limit: Int) -> Bool {
+  (every i in 1..plants.size { plants[i - 1].id < plants[i].id })
+    and (every plant in plants { plant.id < limit })
+}
+
+proof fn rising_ids_differ(plants: [Plant], limit: Int) {
+  require have_rising_ids(plants, limit)
+  claim every later in 0..plants.size {
+    every earlier in 0..later { plants[earlier].id < plants[later].id }
+  }
+
+  if plants.size > 1 { rising_ids_differ(plants[..plants.size - 1], limit) }
+}
 
 pub fn Meadow.new() -> Meadow { Meadow {} }
 
@@ -45,6 +66,7 @@ pub data Seeds { brush: Frozen<Brush>, leeways: List<Leeway>, size: Int }
 pub fn Meadow.plants(self) -> List<Plant> {
   claim is_permutation(result, @ordinary + @rare)
   claim result.count(plant => plant.is_rare()) == @rare.size
+  claim result.all_distinct(plant => plant.id)
 
   spec all = @ordinary + @rare
   painted = (@ordinary + @rare).sorted_by(plant => plant.place.y)
@@ -52,6 +74,10 @@ pub fn Meadow.plants(self) -> List<Plant> {
   prove @rare.count(plant => plant.is_rare()) == @rare.size
   prove all.count(plant => plant.is_rare()) == @rare.size
   proof permutation_filter(painted, all, plant => plant.is_rare())
+  proof rising_ids_differ(@ordinary, @next_id)
+  proof rising_ids_differ(@rare, @next_id)
+  prove all.all_distinct(plant => plant.id)
+  proof permutation_distinct(painted, all, plant => plant.id)
   painted
 }
 
@@ -65,6 +91,7 @@ pub fn Meadow.is_full(self) -> Bool {
 pub fn Meadow.sow(edit self, patch: Patch, tries: Int, seeds: Seeds, edit rng: Rng) {
   claim @ordinary.size >= old @ordinary.size
   claim every i, plant in old @ordinary { identical(@ordinary[i], plant) }
+  claim every i in old @ordinary.size..@ordinary.size { patch.covers(@ordinary[i].place) }
   claim identical(@rare, old @rare)
 
   for _ in 0..tries {
@@ -101,6 +128,9 @@ pub fn Meadow.request_rare(edit self, wanted: Size, seeds: Seeds, edit rng: Rng)
 // Moves each rare specimen somewhere new among the others.
 pub fn Meadow.hide_again(edit self, edit rng: Rng) {
   claim @rare.size == old @rare.size and identical(@ordinary, old @ordinary)
+  claim every i, was in old @rare {
+    identical(@rare[i], Plant { ..was, place: @rare[i].place, size: @rare[i].size })
+  }
 
   for i in 0..@rare.size {
     (place, size) = @hiding_place(@rare[i].size, edit rng)
@@ -110,6 +140,7 @@ pub fn Meadow.hide_again(edit self, edit rng: Rng) {
 
 // Pulls up the ordinary plants in a patch, and spares the rare ones.
 pub fn Meadow.weed(edit self, patch: Patch) {
+  claim identical(@ordinary, (old @ordinary).filter(plant => not patch.covers(plant.place)))
   claim identical(@rare, old @rare)
 
   @ordinary.retain(plant => not patch.covers(plant.place))

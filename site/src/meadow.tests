@@ -1,3 +1,4 @@
+import json
 import ./brush { learn }
 import ./helpers { square, stroke_through }
 import ./sketch { Example }
@@ -75,4 +76,35 @@ test "a full meadow takes no more seeds, but still takes rare specimens" {
   meadow.sow(everywhere, 900, seeds, edit rng)
   expect meadow.is_full() and meadow.size() == 420
   expect meadow.request_rare(2, seeds, edit rng) and meadow.size() == 422
+}
+
+test "hiding again moves each rare specimen to beside an ordinary plant, and gives it that size" {
+  var meadow = Meadow(), rng = random.new(1)
+  expect meadow.request_rare(3, Seeds { ..stalks(true), size: 100 }, edit rng)
+  meadow.sow(Patch { x: 300.0, y: 400.0, radius: 100.0 }, 20, stalks(true), edit rng)
+  before = copy meadow.rare
+  meadow.hide_again(edit rng)
+  for i, specimen in meadow.rare {
+    expect specimen.place != before[i].place and specimen.size == 40
+    expect meadow.ordinary.any(plant => Patch.around(plant.place, 17.0).covers(specimen.place))
+  }
+}
+
+fn saved_plants(ids: [Int], is_rare: Bool) -> Text {
+  mark = `{"path":"M0 0","ink":"clover","is_filled":false,"is_rare":` + "{is_rare}}"
+  rest = `"place":{"x":9,"y":300},"size":56,"figure":{"reach":9,"marks":[` + mark + "]}}"
+  ids.map(id => "\{\"id\":{id},{rest}").join(",")
+}
+
+fn can_be_read(ordinary: [Int], rare: [Int], next_id: Int) -> Bool {
+  lists = "\"ordinary\":[{saved_plants(ordinary, false)}],\"rare\":[{saved_plants(rare, true)}]"
+  json.try_decode<Meadow>("\{{lists},\"next_id\":{next_id}}") is not none
+}
+
+// A saved meadow is refused if it repeats an id, or if its next plant would.
+test can_be_read {
+  [0, 3], [1], 5 => true
+  [3, 3], [1], 5 => false
+  [0, 3], [3], 5 => false
+  [0, 3], [1], 3 => false
 }
