@@ -21,7 +21,7 @@ test "a quick sweep plants all along its way, and is one step to undo" {
   tab = open_bare()
   drag_through(tab, ".meadow", [(300, 400), (700, 400)])
   planted = drawn_plants(tab)
-  places = planted.map(plant => position_in(plant.0))
+  places = planted.map(plant => position_in(plant.transform))
   expect places.all(((x, y)) => 229.0 <= x <= 771.0 and 357.0 <= y <= 443.0)
   expect places.any(((x, _)) => 470.0 < x < 530.0) and places.any(((x, _)) => x > 650.0)
   expect places == places.sorted_by(((_, y)) => y.to_int_clamped())
@@ -74,13 +74,21 @@ test "the saved SVG has just the plants that are shown" {
   tab = open_bare()
   expect tab.is_disabled("Save SVG")
   tab.click("Scatter a patch")
+  tab.click("One more rare specimen")
   tab.click("Save SVG")
   file = tab.downloads()[0].text()
   lines = file.lines()
   expect lines.size == plant_count(tab) + 2 and lines[0].contains(`viewBox="0 0 1200 600"`)
-  for i, (transform, path) in drawn_plants(tab) {
-    expect lines[i + 1].starts_with(
-      "<g transform=\"{transform}\"><path d=\"{path}\" fill=\"none\" stroke=\"#27553a\"/>"
+  plants = drawn_plants(tab)
+  for i, plant in plants {
+    paths = plant.strokes.map(
+      stroke => "<path d=\"{stroke.path}\" fill=\"{stroke.fill}\" stroke=\"{stroke.line}\"/>"
     )
+    expect lines[i + 1] == "<g transform=\"{plant.transform}\">{paths.join("")}</g>"
+    expect plant.strokes[0].fill == "none" and plant.strokes[0].line == "#27553a"
   }
+
+  // The file and the page could both lack a leaf, so the leaves are counted too.
+  leaves = plants.map(plant => plant.strokes.count(stroke => stroke.fill != "none"))
+  expect leaves.sorted() == List.filled(plants.size - 1, 3) + [4]
 }

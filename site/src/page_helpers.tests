@@ -16,11 +16,23 @@ pub fn attribute_of(tab: BrowserTab, selector: Str, name: Str) -> Text {
 
 pub fn plant_count(tab: BrowserTab) -> Int { tab.count(css(".meadow .plant")) }
 
-// Each plant's place and size, and the shape of its first stroke, as they're drawn.
-pub fn drawn_plants(tab: BrowserTab) -> List<(Text, Text)> {
+pub data DrawnStroke { path: Text, fill: Text, line: Text }
+pub data DrawnPlant { transform: Text, strokes: List<DrawnStroke> }
+
+// All that's drawn of each plant: its place and size, and every stroke's shape and colors.
+pub fn drawn_plants(tab: BrowserTab) -> List<DrawnPlant> {
   List.filled_by(plant_count(tab), i => {
     plant = ".meadow .plant:nth-child({i + 1})"
-    (attribute_of(tab, plant, "transform"), attribute_of(tab, "{plant} path:first-child", "d"))
+    strokes = List.filled_by(tab.count(css("{plant} *")), j => {
+      stroke = "{plant} path:nth-child({j + 1})"
+      DrawnStroke {
+        path: attribute_of(tab, stroke, "d"),
+        fill: attribute_of(tab, stroke, "fill"),
+        line: attribute_of(tab, stroke, "stroke"),
+      }
+    })
+
+    DrawnPlant { transform: attribute_of(tab, plant, "transform"), strokes }
   })
 }
 

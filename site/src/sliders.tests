@@ -34,7 +34,7 @@ test "the height slider's pictures and the new plants follow its handles" {
   }
 
   drag_through(tab, ".meadow", [(600, 400)])
-  heights = drawn_plants(tab).map(plant => height_of(plant.1))
+  heights = drawn_plants(tab).map(plant => height_of(plant.strokes[0].path))
   expect heights.size > 3 and heights.all(height => 596 <= height <= 654)
 
   tab.click("Reset")
