@@ -1,8 +1,20 @@
 import widgets/tooltips
 import ./desk_view { Desk }
+import ./field
 import ./field_view { Field }
+import ./plot { Plot }
 import ./rarities_view { Rarities }
 import ./sliders { Learned }
+
+// Plot's claims let these methods off, so each is kept to the part of the page that has its button.
+// The brush, the sketchbook, the sliders and the goat can't reach them.
+claim never uses Plot.request_rare except [Rarities]
+claim never uses Plot.hide_again except [Rarities]
+claim never uses Plot.choose_tool except [field_view.Tools]
+claim never uses Plot.clear except [field_view.Tools]
+claim never uses Plot.step_back except [field_view.Tools]
+claim never uses Plot.step_forward except [field_view.Tools]
+claim never uses Plot.start_from except [field.follow_other_tab]
 
 view Page() {
   <main class="studio light">

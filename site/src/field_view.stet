@@ -10,6 +10,7 @@ import ./figure { line_width }
 import ./figure_view { Planted }
 import ./goat_view { Finds, GoatFigure }
 import ./ground { foreshortening, meadow_height, meadow_width }
+import ./plot { Tool }
 import ./scenery { Scenery }
 
 pub view Field(...section) {
@@ -46,7 +47,7 @@ pub view Field(...section) {
 live is_full = field.current.is_full()
 live advice = advice_for(field.tool, desk.learned.value.can_plant(), @is_full)
 
-table advice_for(tool: field.Tool, can_plant: Bool, has_no_room: Bool) -> Literal {
+table advice_for(tool: Tool, can_plant: Bool, has_no_room: Bool) -> Literal {
   :weed | _     | _    => "Drag to pull plants up. The rare ones are spared."
   _     | false | _    => "The brush has nothing to plant yet. See your examples."
   _     | _     | true => "The meadow is full. Weed some to make room."
@@ -75,7 +76,7 @@ view Tools() {
       class="ghost icon end"
       aria-label="Undo in the meadow"
       data-tip="Undo"
-      disabled={not field.history.can_undo()}
+      disabled={not field.can_undo}
       on.click={field.step_back()}
     >
       <Icon name={icons.undo_2}/>
@@ -84,7 +85,7 @@ view Tools() {
       class="ghost icon"
       aria-label="Redo in the meadow"
       data-tip="Redo"
-      disabled={not field.history.can_redo()}
+      disabled={not field.can_redo}
       on.click={field.step_forward()}
     >
       <Icon name={icons.redo_2}/>

@@ -1,6 +1,9 @@
 // Simple strokes for tests to draw with.
+import ./brush { learn }
+import ./growth { Leeway }
 import ./ink { Ink }
-import ./sketch { Point, Stroke }
+import ./meadow { Seeds }
+import ./sketch { Example, Point, Stroke }
 
 pub fn stroke_through(corners: [(Int, Int)], ink: Ink = :clover) -> Stroke {
   Stroke { points: corners.map(((x, y)) => Point { x, y }), ink }
@@ -8,4 +11,19 @@ pub fn stroke_through(corners: [(Int, Int)], ink: Ink = :clover) -> Stroke {
 
 pub fn square(x: Int, y: Int, side: Int, ink: Ink = :clover) -> Stroke {
   stroke_through([(x, y), (x + side, y), (x + side, y + side), (x, y + side), (x, y)], ink: ink)
+}
+
+pub fn seeds_of(examples: [Example], size: Int = 40) -> Seeds {
+  Seeds {
+    brush: Frozen.of(learn(examples)),
+    leeways: List.filled(4, Leeway { low: -1.0, high: 1.0 }),
+    size,
+  }
+}
+
+// An ordinary plant is one stroke, and a rare one is two.
+pub fn stalks(has_bud: Bool) -> Seeds {
+  var tall: Example = [stroke_through([(200, 380), (200, 180)])]
+  if has_bud { tall.push(square(180, 140, 40)) }
+  seeds_of([tall, [stroke_through([(200, 380), (210, 220)])]])
 }

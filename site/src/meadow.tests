@@ -1,24 +1,7 @@
 import json
-import ./brush { learn }
-import ./helpers { square, stroke_through }
-import ./sketch { Example }
+import ./helpers { seeds_of, square, stalks, stroke_through }
 
 const everywhere = Patch { x: 600.0, y: 400.0, radius: 700.0 }
-
-fn seeds_of(examples: [Example], size: Int = 40) -> Seeds {
-  Seeds {
-    brush: Frozen.of(learn(examples)),
-    leeways: List.filled(4, Leeway { low: -1.0, high: 1.0 }),
-    size,
-  }
-}
-
-// An ordinary plant is one stroke, and a rare one is two.
-fn stalks(has_bud: Bool) -> Seeds {
-  var tall: Example = [stroke_through([(200, 380), (200, 180)])]
-  if has_bud { tall.push(square(180, 140, 40)) }
-  seeds_of([tall, [stroke_through([(200, 380), (210, 220)])]])
-}
 
 type Wanted = Int where 0 <= it <= most_rarities
 type Step = sow(u8) | weed(u8) | request(Wanted) | hide | change_brush

@@ -1,0 +1,188 @@
+// The meadow as it's worked on: the tool in hand, a sweep that's under way, and the steps to undo.
+// A method that can finish a step returns true if it did, and the meadow then has to be saved.
+import random { Rng }
+import extra/undo
+import ./curve { Spot }
+import ./ground { Patch, Place }
+import ./meadow { Meadow, Seeds }
+
+pub type Tool = plant | weed
+
+// One press of the brush. It has the meadow as it was, so that it can be undone as one step.
+data Sweep { pointer: Int, last_dab: Spot, before: Meadow }
+
+pub type Plot {
+  pub readonly meadow: Meadow,
+  pub readonly history: undo.History<Meadow>,
+  pub readonly tool: Tool = :plant,
+  sweep: Sweep? = none,
+  rng: Rng,
+}
+  claim @history.max_steps > 0
+  // Only the listed methods can change the number of rare specimens.
+  claim every pub method except [request_rare, clear, step_back, step_forward, start_from] {
+    @meadow.rare.size == old @meadow.rare.size
+  }
+  // Only they, hiding and the weeding tool can change a plant that's already there.
+  claim every pub method except [
+    request_rare,
+    clear,
+    step_back,
+    step_forward,
+    start_from,
+    hide_again,
+  ] {
+    if old @tool == :plant { only_gained(old @meadow, @meadow) }
+  }
+
+// Every plant is just as it was, and any new ones are ordinary.
+spec fn only_gained(was: Meadow, now: Meadow) -> Bool {
+  identical(now.rare, was.rare)
+    and now.ordinary.size >= was.ordinary.size
+    and every i, plant in was.ordinary { identical(now.ordinary[i], plant) }
+}
+
+// The meadow as the last finished step left it, which is the one that's saved.
+spec fn settled(plot: Plot) -> Meadow {
+  if plot.sweep is some(sweep) { sweep.before } else { plot.meadow }
+}
+
+pub fn Plot.new(take meadow: Meadow, take rng: Rng) -> Plot {
+  Plot { meadow, history: undo.History<Meadow>.new(max_steps: 60), rng }
+}
+
+pub fn Plot.choose_tool(edit self, tool: Tool) { @tool = tool }
+
+pub fn Plot.press(edit self, pointer: Int, at: Spot, radius: Int, seeds: Seeds) {
+  claim settled(self) == settled(old self)
+
+  if @sweep is not none { return }
+  @sweep = Sweep { pointer, last_dab: at, before: @meadow }
+  @dab(at, 14, radius, seeds)
+}
+
+// A quick hand reports few moves, so this dabs all along the way.
+pub fn Plot.drag(edit self, pointer: Int, to: Spot, radius: Int, seeds: Seeds) {
+  claim settled(self) == settled(old self)
+
+  stride = F64(radius) / 2.0
+  while @sweep is some(sweep)
+      and sweep.pointer == pointer
+      and (to - sweep.last_dab).length() >= stride {
+    at = sweep.last_dab + (to - sweep.last_dab).normalize_or_zero() * stride
+    if edit @sweep is some(held) { held.last_dab = at }
+    @dab(at, 7, radius, seeds)
+  }
+}
+
+pub fn Plot.release(edit self, pointer: Int) -> Bool {
+  claim @sweep?.pointer != pointer
+  claim result or settled(self) == settled(old self)
+
+  @sweep?.pointer == pointer and @end_sweep()
+}
+
+// A brush that is wider than usual throws more seeds.
+fn Plot.dab(edit self, at: Spot, usual_tries: Int, radius: Int, seeds: Seeds) {
+  patch = Patch { x: at.x, y: at.y, radius: F64(radius) }
+  match @tool {
+    :plant => @meadow.sow(patch, usual_tries * radius / 70, seeds, edit @rng)
+    :weed => @meadow.weed(patch)
+  }
+}
+
+pub fn Plot.scatter(edit self, seeds: Seeds) -> Bool {
+  claim only_gained(old @meadow, @meadow)
+  claim result or settled(self) == settled(old self)
+
+  @take_step((edit meadow, edit rng) => {
+    patch = Patch.around(Place.anywhere(edit rng), 190.0)
+    meadow.sow(patch, 120, seeds, edit rng)
+  })
+}
+
+pub fn Plot.request_rare(edit self, wanted: Size, seeds: Seeds) -> Bool {
+  claim if wanted <= old @meadow.rare.size or seeds.brush.value.has_rarity() {
+    @meadow.rare.size == wanted
+  } else {
+    identical(@meadow, old @meadow)
+  }
+
+  claim every i in 0..min(wanted, old @meadow.rare.size) {
+    identical(@meadow.rare[i], (old @meadow.rare)[i])
+  }
+
+  claim identical(@meadow.ordinary, old @meadow.ordinary)
+  claim result or settled(self) == settled(old self)
+
+  @take_step((edit meadow, edit rng) => { _ = meadow.request_rare(wanted, seeds, edit rng) })
+}
+
+pub fn Plot.hide_again(edit self) -> Bool {
+  claim every i, was in old @meadow.rare { identical(@meadow.rare[i].figure, was.figure) }
+  claim identical(@meadow.ordinary, old @meadow.ordinary)
+  claim result or settled(self) == settled(old self)
+
+  @take_step((edit meadow, edit rng) => meadow.hide_again(edit rng))
+}
+
+pub fn Plot.clear(edit self) -> Bool {
+  claim @meadow.size() == 0
+  claim result or settled(self) == settled(old self)
+
+  @take_step((edit meadow, edit _rng) => meadow = Meadow())
+}
+
+pub fn Plot.step_back(edit self) -> Bool {
+  claim result or settled(self) == settled(old self)
+
+  has_swept = @end_sweep()
+  @history.undo(edit @meadow) or has_swept
+}
+
+pub fn Plot.step_forward(edit self) -> Bool {
+  claim result or settled(self) == settled(old self)
+
+  has_swept = @end_sweep()
+  @history.redo(edit @meadow) or has_swept
+}
+
+// Nothing calls this. It's here for its claim, which holds even if the brush is down.
+pub fn request_is_one_step(take plot: Plot, wanted: Size, seeds: Seeds) -> Bool {
+  claim result
+
+  before = copy plot.meadow
+  _ = plot.request_rare(wanted, seeds)
+  after = copy plot.meadow
+  if after == before { return true }
+  _ = plot.step_back()
+  is_undone = plot.meadow == before
+  _ = plot.step_forward()
+  is_undone and plot.meadow == after
+}
+
+// Takes up a meadow from elsewhere, which nothing that was done here may undo.
+pub fn Plot.start_from(edit self, take meadow: Meadow) {
+  @meadow = meadow
+  @sweep = none
+  @history.clear()
+}
+
+// A key or a second finger can act while the brush is still down, and that ends its sweep.
+fn Plot.take_step(edit self, change: fn(edit Meadow, edit Rng)) -> Bool {
+  has_swept = @end_sweep()
+  before = copy @meadow
+  change(edit @meadow, edit @rng)
+  @record(before) or has_swept
+}
+
+fn Plot.end_sweep(edit self) -> Bool {
+  ended = @sweep.take() else return false
+  @record(ended.before)
+}
+
+fn Plot.record(edit self, before: Meadow) -> Bool {
+  if before == @meadow { return false }
+  @history.record(before)
+  true
+}
