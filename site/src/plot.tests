@@ -1,5 +1,6 @@
 import vectors { vec2 }
 import ./helpers { stalks }
+import ./timeline { Timeline }
 
 test "a request that's made while the brush is down ends the sweep, and each is a step to undo" {
   seeds = stalks(true)
@@ -22,3 +23,113 @@ test "the last 60 steps can be undone" {
   for _ in 0..60 { expect plot.step_back() }
   expect plot.meadow.rare.size == 5 and not plot.step_back()
 }
+
+type Finger = Int where 1 <= it <= 2
+type Column = Int where 0 <= it <= 4
+type Wanted = Int where 0 <= it <= 4
+type Button = scatter | request(Wanted) | hide | clear | undo | redo
+
+type Step =
+  | press(Finger, Column)
+  | drag(Finger, Column)
+  | release(Finger)
+  | choose(Tool)
+  | change_brush
+  | push(Button)
+
+// These make fewer than 60 steps to undo, so none is forgotten.
+type Steps = List<Step> where it.size < 60
+
+test "any few steps agree with a plain timeline" (steps: Steps) {
+  set_time_limit(120s)
+  check_steps(steps)
+}
+
+// Generated lists are mostly too short to redo anything.
+test "a long session agrees with a plain timeline" (seed: u32) {
+  set_time_limit(120s)
+  var rng = random.new(seed)
+  check_steps(List.filled_by(59, _ => random_step(edit rng)))
+}
+
+fn random_step(edit rng: Rng) -> Step {
+  (finger, column) = (rng.between(1, 2), rng.below(5))
+  match rng.below(20) {
+    0..=2 => :press(finger, column)
+    3..=4 => :drag(finger, column)
+    5 => :release(finger)
+    6..=7 => :choose(Tool.all[rng.below(2)])
+    8 => :change_brush
+    9 => :push(:scatter)
+    10..=11 => :push(:request(rng.below(5)))
+    12 => :push(:hide)
+    13 => :push(:clear)
+    14..=16 => :push(:undo)
+    else => :push(:redo)
+  }
+}
+
+const with_bud = Seeds { ..stalks(true), size: 140 }
+const without_bud = Seeds { ..stalks(false), size: 140 }
+
+fn check_steps(steps: [Step]) {
+  var plot = Plot(Meadow(), random.new(1)), saved = Meadow()
+  var model = Timeline(Meadow()), held: Int? = none, tool = Tool.plant, has_bud = true
+  for step in steps {
+    seeds = if has_bud { with_bud } else { without_bud }
+    before = plot.meadow.plants()
+    if perform(edit plot, step, seeds) { saved = plot.meadow }
+    after = plot.meadow.plants()
+    has_kept_all = after.filter(plant => before.has(plant)) == before
+    has_brushed = if tool == :plant { has_kept_all } else { after.all(plant => before.has(plant)) }
+    if step is :push(_) or (step is :release(finger) and held == finger) {
+      held = none
+      model.end_step()
+    }
+
+    model.now.plants = plot.meadow
+    match step {
+      :press(finger, _) if held is none => {
+        held = finger
+        expect has_brushed
+      }
+      :drag(finger, _) if held == finger => expect has_brushed
+      :press(_, _) | :drag(_, _) | :release(_) => expect after == before
+      :choose(chosen) => tool = chosen
+      :change_brush => has_bud = not has_bud
+      :push(:scatter) => expect has_kept_all and not plot.meadow.ordinary.is_empty()
+      :push(:request(count)) => if has_bud or count < model.now.wanted { model.now.wanted = count }
+      :push(:hide) => expect after.size == before.size
+      :push(:clear) => model.now.wanted = 0
+      :push(:undo) => model.travel(-1)
+      :push(:redo) => model.travel(1)
+    }
+
+    if held is none { model.end_step() }
+    expect after.count(plant => plant.figure.marks.size == 2) == model.now.wanted
+    expect plot.meadow == model.now.plants and saved == model.versions[model.at].plants
+    expect plot.history.can_undo() == (model.at > 0)
+    expect plot.history.can_redo() == (model.at < model.versions.size - 1)
+  }
+}
+
+// Returns true if the meadow has to be saved.
+fn perform(edit plot: Plot, step: Step, seeds: Seeds) -> Bool {
+  match step {
+    :press(finger, column) => plot.press(finger, spot_in(column), 70, seeds)
+    :drag(finger, column) => plot.drag(finger, spot_in(column), 70, seeds)
+    :choose(tool) => plot.choose_tool(tool)
+    :change_brush => {}
+    :release(finger) => return plot.release(finger)
+    :push(:scatter) => return plot.scatter(seeds)
+    :push(:request(count)) => return plot.request_rare(count, seeds)
+    :push(:hide) => return plot.hide_again()
+    :push(:clear) => return plot.clear()
+    :push(:undo) => return plot.step_back()
+    :push(:redo) => return plot.step_forward()
+  }
+
+  false
+}
+
+fn spot_in(column: Column) -> Spot { vec2(400.0 + 100.0 * F64(column), 400.0) }
