@@ -48,6 +48,18 @@ test "strokes drawn in another order and direction are matched, and then planted
   expect 0 < tab.count(css(".meadow .plant path[fill='#b39ddf']")) < plant_count(tab)
 }
 
+test "a slow line is kept the same, whichever end it began at" {
+  set_time_limit(120s)
+  tab = open_blank()
+  line = List.filled_by(12, i => (100 + 2 * i, 200 + i % 3))
+  drag_through(tab, ".pad", line)
+  forward = attribute_of(tab, ".pad .line", "points")
+  tab.click("Undo in the examples")
+  drag_through(tab, ".pad", line.reversed())
+  expect attribute_of(tab, ".pad .line", "points") == forward
+  expect forward == "100,200 100,200 104,202 108,201 112,200 116,202 120,201"
+}
+
 test "new examples and a new patch leave the clovers as they were" {
   set_time_limit(120s)
   tab = open_tab("/")

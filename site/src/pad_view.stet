@@ -3,10 +3,10 @@ import icons { Icon }
 import ./brush { Feature }
 import ./desk
 import ./ink { Ink }
-import ./sketch { Point, Stroke, pad_size }
+import ./sketch { Point, Stroke, pad_size, spaced_out }
 import ./sketchbook { most_strokes }
 
-// A stroke that's still being drawn.
+// A stroke that's still being drawn, with every point that the hand has passed.
 data Wet { pointer: Int, points: List<Point> }
 
 fn points_text(points: [Point]) -> Text {
@@ -69,15 +69,15 @@ pub view Pad(shows_matches: Bool) {
 
   fn drag(event: PointerEvent) {
     if edit @wet is some(line) and line.pointer == event.id {
-      (last, next) = (line.points[line.points.size - 1], point_under(event))
-      if (next.x - last.x).abs() + (next.y - last.y).abs() >= 5 { line.points.push(next) }
+      next = point_under(event)
+      if line.points.last() != next { line.points.push(next) }
     }
   }
 
   fn lift(event: PointerEvent) {
     if @wet?.pointer != event.id { return }
     line = @wet.take() else return
-    desk.draw(Stroke { points: line.points, ink: @chosen_ink })
+    desk.draw(Stroke { points: line.points, ink: @chosen_ink }.thinned())
   }
 
   <svg
@@ -102,7 +102,7 @@ pub view Pad(shows_matches: Bool) {
       shows_matches={shows_matches}
     />
     if @wet is some(line) {
-      <polyline class="unfilled" points={points_text(line.points)} stroke={@chosen_ink.line}/>
+      <polyline class="unfilled" points={points_text(spaced_out(line.points))} stroke={@chosen_ink.line}/>
     }
   </svg>
   <div class="inks" role="group" aria-label="Ink">

@@ -31,6 +31,46 @@ fn undirected(stroke: Stroke) -> Stroke {
   if stroke.points.reversed() < stroke.points { stroke.backward() } else { stroke }
 }
 
+// Drops the points that crowd each other. Which ones go depends on the end that it starts from, so
+// it forgets the direction first.
+pub fn Stroke.thinned(self) -> Stroke {
+  claim result.ink == @ink
+  claim every point in result.points { @points.has(point) }
+  claim every point in @points {
+    any kept in result.points { are_close(point, kept) }
+  }
+
+  Stroke { points: spaced_out(undirected(self).points), ink: @ink }
+}
+
+fn are_close(a: Point, b: Point) -> Bool { (a.x - b.x).abs() + (a.y - b.y).abs() < 5 }
+
+pub fn spaced_out(points: [Point]) -> List<Point> {
+  claim every point in points {
+    any other in result { are_close(point, other) }
+  }
+
+  var kept: List<Point> = [points[0]]
+  for at, point in points {
+    invariant every passed in points[..at] {
+      any other in kept { are_close(passed, other) }
+    }
+
+    if not are_close(point, kept[kept.size - 1]) { kept.push(point) }
+    prove are_close(point, kept[kept.size - 1])
+  }
+
+  kept
+}
+
+pub proof fn either_direction_thins_alike(stroke: Stroke) {
+  claim if stroke.thinned() returns forward {
+    if stroke.backward().thinned() returns backward { identical(forward, backward) }
+  }
+
+  only_direction_is_forgotten(stroke)
+}
+
 fn sorts_before(a: Stroke, b: Stroke) -> Bool {
   a.points < b.points or (a.points == b.points and Int(a.ink) < Int(b.ink))
 }

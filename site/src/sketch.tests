@@ -1,7 +1,11 @@
 import random
+import ./helpers { stroke_through }
 
 expect Point.near(-3.0, 1000.0) == Point { x: 0, y: 400 }
 expect Point.near(7.6, 7.4) == Point { x: 8, y: 7 }
+
+expect stroke_through([(12, 0), (9, 1), (5, 0), (4, 0), (2, 2), (0, 0)]).thinned()
+  == stroke_through([(0, 0), (5, 0), (9, 1)])
 
 test "tidying forgets order and direction, and nothing else" (example: Example, seed: u32) {
   var rng = random.new(seed)
