@@ -1,6 +1,7 @@
 import random
 import ./helpers { square, stroke_through }
 import ./samples { Sample }
+import ./shaky { shaky_clovers }
 
 fn rare_strokes(brush: Brush) -> List<Stroke> {
   brush.parents.flat_map(
@@ -46,6 +47,27 @@ test "order and direction don't change what's learned" {
   }
 
   expect redrawn != examples and learn(redrawn) == learn(examples)
+}
+
+// Each clover has the same stem, three leaves and three markings. What's left is one leaf with its
+// own marking, which is rare if no other clover has a fourth.
+fn is_understood(clovers: [Example]) -> Bool {
+  brush = learn(clovers)
+  features = brush.parents.flat_map(parent => parent.features)
+  sightings = List.filled_by(9, part => features.count(feature => feature.part == part)).sorted()
+  lucky = clovers.filter(clover => clover.size == 9)
+  if sightings != List.filled(2, lucky.size) + List.filled(7, clovers.size) { return false }
+
+  rare = tidy(rare_strokes(brush))
+  [only] = lucky else return rare.is_empty()
+  [1, 3, 5, 7].any(leaf => tidy(only[leaf..leaf + 2]) == rare)
+}
+
+test "a fourth leaf is found among shaky clovers whose heads tilt by up to 35 degrees" {
+  set_time_limit(120s)
+  leaves: List<Int> = each([3, 3, 3, 3, 4], [4, 3, 3], [3, 4], [3, 3, 3], [3, 3, 3, 4, 4])
+  var rng = random.new(each(0..30))
+  expect is_understood(shaky_clovers(leaves, 35.0, edit rng))
 }
 
 type Scribble = List<Stroke> where it.size <= 5

@@ -11,6 +11,11 @@ pub data Curve { points: List<Spot>, is_loop: Bool }
 
 pub fn spot_of(point: Point) -> Spot { vec2(F64(point.x), F64(point.y)) }
 
+// A turn is a vector of length one. On the page, a positive one is clockwise.
+pub fn turn_of(degrees: F64) -> Spot {
+  vec2(degrees.to_radians().cos(), degrees.to_radians().sin())
+}
+
 // Hands seldom close a shape exactly, so a stroke is a loop if it ends near where it began.
 pub fn Curve.through(drawn: [Point]) -> Curve {
   var line = drawn.map(spot_of)
@@ -107,15 +112,21 @@ pub fn Curve.following(self, guide: Curve) -> Curve {
   Curve { points: List.filled_by(curve_size, i => @points[best.index(i)]), is_loop: @is_loop }
 }
 
-// How unlike two shapes are, wherever and however large they are. It's 0 for the same shape, and
-// 2 for lines at right angles.
-pub fn unlikeness(a: Curve, b: Curve) -> F64 {
-  if b.is_loop and not a.is_loop { return unlikeness(b, a) }
+// How unlike two shapes are, wherever and however large they are, once the first is given each of
+// `turns`. It's 0 for the same shape, and 2 for lines at right angles.
+pub fn unlikeness(a: Curve, b: Curve, turns: [Spot]) -> List<F64> {
+  if b.is_loop and not a.is_loop {
+    return unlikeness(b, a, turns.map(turn => vec2(turn.x, -turn.y)))
+  }
 
   // A speck's shape is an accident.
-  if max(radius_of(a.points), radius_of(b.points)) < 4.0 { return 0.0 }
+  if max(radius_of(a.points), radius_of(b.points)) < 4.0 { return List.filled(turns.size, 0.0) }
   (own, other) = (a.silhouette(), b.silhouette())
-  var best = 0.0
-  for route in a.routes(2) { best = max(best, agreement(own, route, other, 3).x) }
-  max(2.0 * (1.0 - best), 0.0) + (if a.is_loop == b.is_loop { 0.0 } else { 0.25 })
+  var best = List.filled(turns.size, 0.0)
+  for route in a.routes(2) {
+    fit = agreement(own, route, other, 3)
+    for i, turn in turns { best[i] = max(best[i], fit.dot(turn)) }
+  }
+
+  best.map(fit => max(2.0 * (1.0 - fit), 0.0) + (if a.is_loop == b.is_loop { 0.0 } else { 0.25 }))
 }

@@ -1,7 +1,7 @@
 // Works out which strokes of different examples are the same part of the thing that's drawn.
 import graph
 import vectors { vec2 }
-import ./curve { Curve, Spot, average_of, center_of, radius_of, unlikeness }
+import ./curve { Curve, Spot, average_of, center_of, radius_of, turn_of, unlikeness }
 
 // For each example, this says which of its strokes is the part, if it has one.
 pub data Part { strokes: List<Int?> }
@@ -11,8 +11,11 @@ pub fn Part.sightings(self) -> Int { @strokes.count(stroke => stroke is not none
 // A stroke that would cost this much to match is a part of its own.
 const match_limit = 1.5
 
-// Moves and scales an example, to lay it over the others.
-data Overlay { scale: F64 = 1.0, shift: Spot = vec2(0.0, 0.0) }
+// The ways in which an example's head may be tilted to fit the others'. The first leaves it alone.
+const tilts: List<Spot> = [0.0, -15.0, 15.0, -30.0, 30.0, -45.0, 45.0, -60.0, 60.0].map(turn_of)
+
+// Tilts an example's head by one of `tilts`, and moves and scales it all to lie over the others.
+data Overlay { tilt: Int = 0, scale: F64 = 1.0, shift: Spot = vec2(0.0, 0.0) }
 
 fn Overlay.apply(self, point: Spot) -> Spot { point * @scale + @shift }
 
@@ -21,11 +24,39 @@ fn Overlay.between(from: [Spot], to: [Spot]) -> Overlay {
   Overlay { scale, shift: center_of(to) - center_of(from) * scale }
 }
 
+// An example's head is all but its lowest stroke, and tilts about the middle of the example.
+data Head { stem: Int, pivot: Spot }
+
+fn head_of(curves: [Curve]) -> Head {
+  bottoms = curves.map(curve => curve.points.map(point => point.y).max() else 0.0)
+  Head {
+    stem: List.filled_by(curves.size, i => i).max_by(i => bottoms[i]) else 0,
+    pivot: center_of(curves.map(curve => center_of(curve.points))),
+  }
+}
+
+fn Head.tilt_of(self, stroke: Int, overlay: Overlay) -> Int {
+  if stroke == @stem { 0 } else { overlay.tilt }
+}
+
+// Where the overlay puts a point of one of the example's strokes.
+fn Head.lay(self, stroke: Int, point: Spot, overlay: Overlay) -> Spot {
+  overlay.apply(@pivot + (point - @pivot).rotate(tilts[@tilt_of(stroke, overlay)]))
+}
+
+fn lay_over(curves: [Curve], overlay: Overlay) -> List<Curve> {
+  head = head_of(curves)
+  List.filled_by(curves.size, i => Curve {
+    ..curves[i],
+    points: curves[i].points.map(point => head.lay(i, point, overlay)),
+  })
+}
+
 // Each of `pairs` is a stroke and the guide that it's matched with.
 data Pairing { overlay: Overlay, pairs: List<(Int, Int)>, score: F64 }
 
 pub fn find_parts(examples: [List<Curve>]) -> List<Part> {
-  var parts = List<Part>(), overlays = List.filled(examples.size, Overlay {})
+  var parts = List<Part>(), laid: List<List<Curve>> = examples
 
   // An odd example makes a poor start, so those with the usual number of strokes go first. Each
   // then has a second turn, against all of the others.
@@ -36,9 +67,8 @@ pub fn find_parts(examples: [List<Curve>]) -> List<Part> {
     for edit part in parts { part.strokes[example] = none }
     parts.retain(part => part.sightings() > 0)
 
-    pairing =
-      best_pairing(examples[example], parts.map(part => guide_for(part, examples, overlays)))
-    overlays[example] = pairing.overlay
+    pairing = best_pairing(examples[example], parts.map(part => guide_for(part, laid)))
+    laid[example] = lay_over(examples[example], pairing.overlay)
     for (stroke, guide) in pairing.pairs { parts[guide].strokes[example] = stroke }
     for stroke in 0..examples[example].size {
       if pairing.pairs.any(pair => pair.0 == stroke) { continue }
@@ -62,30 +92,28 @@ pub fn Part.curves(self, examples: [List<Curve>]) -> List<Curve?> {
 }
 
 // What a stroke is compared with: a part's average curve, and the share of examples that have it.
-data Guide { curve: Curve, share: F64 }
+data Guide { curve: Curve, center: Spot, radius: F64, share: F64 }
 
-fn guide_for(part: Part, examples: [List<Curve>], overlays: [Overlay]) -> Guide {
-  var shapes = List<List<Spot>>(), loops = 0
-  for i, entry in part.curves(examples) {
-    curve = entry else continue
-    shapes.push(curve.points.map(point => overlays[i].apply(point)))
-    if curve.is_loop { loops += 1 }
-  }
-
+fn guide_for(part: Part, laid: [List<Curve>]) -> Guide {
+  curves = part.curves(laid).filter_map(curve => curve)
+  points = average_of(curves.map(curve => curve.points))
   Guide {
-    curve: Curve { points: average_of(shapes), is_loop: 2 * loops >= shapes.size },
-    share: F64(shapes.size) / F64(examples.size),
+    center: center_of(points),
+    radius: radius_of(points),
+    curve: Curve { points, is_loop: 2 * curves.count(curve => curve.is_loop) >= curves.size },
+    share: F64(curves.size) / F64(laid.size),
   }
 }
 
 // An example may have been drawn anywhere on the pad, at any size, or be half finished. So this
-// tries it where it is and stretched over the guides, and refines each by what it matched.
+// tries it where it is and stretched over the guides, and refines each by what it matched. It also
+// tries each tilt, or a tilted clover's third leaf could be taken for another's fourth.
 fn best_pairing(curves: [Curve], guides: [Guide]) -> Pairing {
   if curves.is_empty() or guides.is_empty() {
     return Pairing { overlay: Overlay {}, pairs: [], score: 0.0 }
   }
 
-  shape_costs = curves.flat_map(curve => guides.map(guide => unlikeness(curve, guide.curve)))
+  shape_costs = curves.flat_map(curve => guides.map(guide => unlikeness(curve, guide.curve, tilts)))
   stretched = Overlay.between(
     curves.flat_map(curve => curve.points),
     guides.flat_map(guide => guide.curve.points),
@@ -101,11 +129,20 @@ fn best_pairing(curves: [Curve], guides: [Guide]) -> Pairing {
     }
   }
 
+  for tilt in 1..tilts.size {
+    tries.push(pair_up(curves, guides, shape_costs, Overlay { ..stretched, tilt }))
+  }
+
   tries.max_by(pairing => pairing.score) else panic("no overlay was tried")
 }
 
 // Gives strokes a guide each, so that their scores add up to as much as they can.
-fn pair_up(curves: [Curve], guides: [Guide], shape_costs: [F64], overlay: Overlay) -> Pairing {
+fn pair_up(
+  curves: [Curve],
+  guides: [Guide],
+  shape_costs: [List<F64>],
+  overlay: Overlay,
+) -> Pairing {
   scores = score_all(curves, guides, shape_costs, overlay)
   costs = scores.map(score => u32(((match_limit - score) * 1e6).to_int_clamped(0, 10_000_000)))
   var pairing = Pairing { overlay, pairs: [], score: 0.0 }
@@ -120,21 +157,27 @@ fn pair_up(curves: [Curve], guides: [Guide], shape_costs: [F64], overlay: Overla
 }
 
 // Scores each stroke against each guide by shape, position and size. Zero means no match.
-fn score_all(curves: [Curve], guides: [Guide], shape_costs: [F64], overlay: Overlay) -> List<F64> {
+fn score_all(
+  curves: [Curve],
+  guides: [Guide],
+  shape_costs: [List<F64>],
+  overlay: Overlay,
+) -> List<F64> {
   extent = radius_of(guides.flat_map(guide => guide.curve.points)) + 10.0
-  targets = guides.map(guide => (center_of(guide.curve.points), radius_of(guide.curve.points)))
+  head = head_of(curves)
   var scores = List<F64>()
-  for curve in curves {
-    center = overlay.apply(center_of(curve.points))
+  for stroke, curve in curves {
+    center = head.lay(stroke, center_of(curve.points), overlay)
     radius = radius_of(curve.points) * overlay.scale
-    for i, (target_center, target_radius) in targets {
-      apart = (center - target_center).length() / extent
-      resized = ((radius + 6.0) / (target_radius + 6.0)).ln()
-      cost = shape_costs[scores.size] + apart * apart + 1.5 * resized * resized
+    tilt = head.tilt_of(stroke, overlay)
+    for guide in guides {
+      apart = (center - guide.center).length() / extent
+      resized = ((radius + 6.0) / (guide.radius + 6.0)).ln()
+      cost = shape_costs[scores.size][tilt] + apart * apart + 1.5 * resized * resized
 
       // A common part is the likelier match. Otherwise an ordinary leaf that happened to lean
       // toward a fourth one would be taken for it, and the fourth would no longer be rare.
-      scores.push(max(match_limit - cost, 0.0) * guides[i].share.sqrt())
+      scores.push(max(match_limit - cost, 0.0) * guide.share.sqrt())
     }
   }
 

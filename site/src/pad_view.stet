@@ -102,7 +102,11 @@ pub view Pad(shows_matches: Bool) {
       shows_matches={shows_matches}
     />
     if @wet is some(line) {
-      <polyline class="unfilled" points={points_text(spaced_out(line.points))} stroke={@chosen_ink.line}/>
+      <polyline
+        class="unfilled"
+        points={points_text(spaced_out(line.points))}
+        stroke={@chosen_ink.line}
+      />
     }
   </svg>
   <div class="inks" role="group" aria-label="Ink">

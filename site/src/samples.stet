@@ -1,6 +1,6 @@
 // Ready-made examples. They're ordinary strokes, and the brush is told nothing else about them.
 import vectors { vec2 }
-import ./curve { Spot }
+import ./curve { Spot, turn_of }
 import ./ink { Ink }
 import ./sketch { Example, Point, Stroke }
 
@@ -73,7 +73,7 @@ const cup: List<(F64, F64)> = [
   (0.42, -0.7), (0.85, -0.98), (1.0, -0.55), (0.8, -0.18), (0.0, 0.0),
 ]
 
-fn clover(
+pub fn clover(
   hub: Spot,
   bend: F64,
   leaf: F64,
@@ -140,7 +140,7 @@ fn stem(top: Spot, bend: F64) -> Stroke {
 }
 
 fn stamp(outline: [(F64, F64)], at: Spot, size: Spot, degrees: F64, ink: Ink) -> Stroke {
-  turn = vec2(degrees.to_radians().cos(), degrees.to_radians().sin())
+  turn = turn_of(degrees)
   smooth(outline.map(((x, y)) => at + vec2(x * size.x, y * size.y).rotate(turn)), ink)
 }
 

@@ -1,0 +1,39 @@
+// Clovers as an unsteady hand would draw them.
+import random { Rng }
+import vectors { vec2 }
+import ./curve { Spot, spot_of }
+import ./samples { clover }
+import ./sketch { Example, Point, Stroke }
+
+// Each has a stem, and then each leaf and its marking, clockwise. `leaves` has each one's number
+// of leaves, and each head is tilted by up to `most_tilt` degrees either way.
+pub fn shaky_clovers(leaves: [Int], most_tilt: F64, edit rng: Rng) -> List<Example> {
+  leaves.map(count => {
+    tilt = up_to(most_tilt, edit rng)
+    (first, spacing) = if count == 3 {
+      (-106.0, 106.0)
+    } else {
+      (-112.0 + up_to(23.0, edit rng), 90.0)
+    }
+
+    angles = List.filled_by(count, i => tilt + first + spacing * F64(i) + up_to(8.0, edit rng))
+    hub = vec2(200.0 + up_to(40.0, edit rng), 165.0 + up_to(50.0, edit rng))
+    (bend, leaf) = (up_to(30.0, edit rng), 85.0 + up_to(13.0, edit rng))
+    width = 1.0 + up_to(0.15, edit rng)
+    clover(hub, bend, leaf, width, angles).map(stroke => shaken(stroke, edit rng))
+  })
+}
+
+fn up_to(most: F64, edit rng: Rng) -> F64 { most * (2.0 * rng.float() - 1.0) }
+
+// The hand drifts off the line and back.
+fn shaken(stroke: Stroke, edit rng: Rng) -> Stroke {
+  var drift: Spot = vec2(0.0, 0.0)
+  points = stroke.points.map(point => {
+    drift = drift * 0.8 + vec2(up_to(2.0, edit rng), up_to(2.0, edit rng))
+    at = spot_of(point) + drift
+    Point.near(at.x, at.y)
+  })
+
+  Stroke { ..stroke, points }
+}
