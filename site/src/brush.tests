@@ -1,7 +1,8 @@
 import random
-import ./helpers { square, stroke_through }
+import ./helpers { scrawl, square, stroke_through }
 import ./samples { Sample }
-import ./shaky { shaky_clovers }
+import ./shaky { shaky_clovers, shaky_grids }
+import ./sketch { Point }
 
 fn rare_strokes(brush: Brush) -> List<Stroke> {
   brush.parents.flat_map(
@@ -49,6 +50,44 @@ test "order and direction don't change what's learned" {
   expect redrawn != examples and learn(redrawn) == learn(examples)
 }
 
+// The same outline, begun at a random point of it. An open stroke is left alone.
+fn begun_elsewhere(stroke: Stroke, edit rng: random.Rng) -> Stroke {
+  points = stroke.points
+  if points.first() != points.last() { return stroke }
+  start = rng.between(1, points.size - 2)
+  Stroke { ..stroke, points: points[start..] + points[1..=start] }
+}
+
+// Each part's strokes and whether they're rare, in a form that doesn't tell where they began.
+fn parts_in(brush: Brush) -> List<List<(List<Point>, Bool)>> {
+  var parts = Map<Int, List<(List<Point>, Bool)>>()
+  for feature in brush.parents.flat_map(parent => parent.features) {
+    points = feature.stroke.points[if feature.is_loop { 1 } else { 0 }..]
+    parts.get_or_insert(feature.part, []).push((points.sorted(), feature.is_rare))
+  }
+
+  parts.values().sorted()
+}
+
+fn lies_on(body: Body, other: Body) -> Bool {
+  body.all(point => other.any(twin => (twin - point).length() < 0.001))
+}
+
+test "where a closed stroke begins doesn't change the matches, the average or the differences" {
+  set_time_limit(120s)
+  var rng = random.new(each(0..20))
+  examples = each(Sample.clovers, Sample.toadstools, Sample.tulips).examples()
+  redrawn = examples.map(example => example.map(stroke => begun_elsewhere(stroke, edit rng)))
+  (was, now) = (learn(examples), learn(redrawn))
+  expect redrawn != examples and parts_in(now) == parts_in(was)
+  expect lies_on(now.average, was.average) and lies_on(was.average, now.average)
+  expect now.differences.size == was.differences.size
+  for i, difference in was.differences {
+    expect now.differences[i].kind == difference.kind
+    expect now.differences[i].share.is_near(difference.share, 0.000001)
+  }
+}
+
 // Each clover has the same stem, three leaves and three markings. What's left is one leaf with its
 // own marking, which is rare if no other clover has a fourth.
 fn is_understood(clovers: [Example]) -> Bool {
@@ -68,6 +107,33 @@ test "a fourth leaf is found among shaky clovers whose heads tilt by up to 35 de
   leaves: List<Int> = each([3, 3, 3, 3, 4], [4, 3, 3], [3, 4], [3, 3, 3], [3, 3, 3, 4, 4])
   var rng = random.new(each(0..30))
   expect is_understood(shaky_clovers(leaves, 35.0, edit rng))
+}
+
+test "each part is found in a sketchbook of 8 examples of 30 strokes" {
+  set_time_limit(120s)
+  var rng = random.new(each(0..3))
+  drawn = shaky_grids(edit rng)
+  brush = learn(drawn)
+  grids = drawn.map(grid => grid.flat_map(stroke => tidy([stroke])))
+  for i, parent in brush.parents {
+    expect parent.features.size == 30
+    for feature in parent.features {
+      first = brush.parents[0].features.first_where(other => other.part == feature.part)
+      expect grids[0].find(first?.stroke else panic("no match")) == grids[i].find(feature.stroke)
+    }
+  }
+
+  expect brush.parents.size == 8 and brush.differences.size == 4 and not brush.has_rarity()
+}
+
+test "8 examples of 30 unrelated strokes can be learned, and each stroke is used once" {
+  set_time_limit(120s)
+  var rng = random.new(1)
+  pages = List.filled_by(8, _ => List.filled_by(30, _ => scrawl(6, edit rng)))
+  brush = learn(pages)
+  expect brush.parents.map(parent => tidy(parent.features.map(feature => feature.stroke)))
+    == pages.map(page => tidy(page))
+  expect brush.has_rarity() and brush.average.all(point => point.is_finite())
 }
 
 type Scribble = List<Stroke> where it.size <= 5

@@ -19,11 +19,21 @@ pub fn turn_of(degrees: F64) -> Spot {
 // Hands seldom close a shape exactly, so a stroke is a loop if it ends near where it began.
 pub fn Curve.through(drawn: [Point]) -> Curve {
   var line = drawn.map(spot_of)
-  start = line[0]
-  is_loop = (line[line.size - 1] - start).length() <= 0.16 * length_of(line)
-  if is_loop { line.push(start) }
+  is_loop = (line[line.size - 1] - line[0]).length() <= 0.16 * length_of(line)
+  if is_loop { line = closed_at_tip(drawn).map(spot_of) }
   gaps = if is_loop { curve_size } else { curve_size - 1 }
   Curve { points: walk(line, length_of(line) / F64(gaps)), is_loop }
+}
+
+// Goes once round a loop from its outermost point, so that it's the same wherever the hand began.
+fn closed_at_tip(drawn: [Point]) -> List<Point> {
+  ring = if drawn.size > 1 and drawn.first() == drawn.last() { drawn[1..] } else { drawn }
+  center = center_of(ring.map(spot_of))
+  tip = List
+      .filled_by(ring.size, i => i)
+      .max_by(i => ((spot_of(ring[i]) - center).length_squared().to_int_clamped(), ring[i]))
+    else panic("a stroke has no points")
+  ring[tip..] + ring[..=tip]
 }
 
 fn walk(line: [Spot], stride: F64) -> List<Spot> {

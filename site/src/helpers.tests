@@ -1,4 +1,5 @@
-// Simple strokes for tests to draw with.
+// Simple strokes for tests to draw with, and seeds for them to sow.
+import random { Rng }
 import ./brush { learn }
 import ./growth { Leeway }
 import ./ink { Ink }
@@ -11,6 +12,10 @@ pub fn stroke_through(corners: [(Int, Int)], ink: Ink = :clover) -> Stroke {
 
 pub fn square(x: Int, y: Int, side: Int, ink: Ink = :clover) -> Stroke {
   stroke_through([(x, y), (x + side, y), (x + side, y + side), (x, y + side), (x, y)], ink: ink)
+}
+
+pub fn scrawl(corners: Size, edit rng: Rng) -> Stroke {
+  stroke_through(List.filled_by(corners, _ => (rng.between(0, 400), rng.between(0, 400))))
 }
 
 pub fn seeds_of(examples: [Example], size: Int = 40) -> Seeds {

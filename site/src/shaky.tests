@@ -1,7 +1,8 @@
-// Clovers as an unsteady hand would draw them.
+// Examples as an unsteady hand would draw them.
 import random { Rng }
 import vectors { vec2 }
 import ./curve { Spot, spot_of }
+import ./helpers { square }
 import ./samples { clover }
 import ./sketch { Example, Point, Stroke }
 
@@ -21,6 +22,14 @@ pub fn shaky_clovers(leaves: [Int], most_tilt: F64, edit rng: Rng) -> List<Examp
     (bend, leaf) = (up_to(30.0, edit rng), 85.0 + up_to(13.0, edit rng))
     width = 1.0 + up_to(0.15, edit rng)
     clover(hub, bend, leaf, width, angles).map(stroke => shaken(stroke, edit rng))
+  })
+}
+
+// As much as a sketchbook holds: 8 examples, each with the same 30 squares in the same order.
+pub fn shaky_grids(edit rng: Rng) -> List<Example> {
+  List.filled_by(8, _ => {
+    (across, down) = (rng.between(52, 60), rng.between(52, 60))
+    List.filled_by(30, i => shaken(square(20 + i % 6 * across, 20 + i / 6 * down, 40), edit rng))
   })
 }
 
