@@ -1,9 +1,12 @@
 import json
 import random
-import test_tabs { BrowserTab, css, open_blank_tab }
-import ./helpers { square, stroke_through }
-import ./page_helpers { DrawnPlant, drawn_plants }
-import ./sketch { Example }
+import test_tabs { BrowserTab, css, open_blank_tab, open_tab }
+import ./artwork { svg_of }
+import ./curve { spot_of }
+import ./helpers { scrawl, square, stroke_through }
+import ./meadow { Meadow }
+import ./page_helpers { DrawnPlant, drag_through, drawn_plants, plant_count }
+import ./sketch { Example, Point, Stroke }
 import ./sketchbook { Sketchbook }
 import ./timeline { Timeline }
 
@@ -99,4 +102,55 @@ test "random steps in the meadow agree with a plain timeline" {
 fn reload_with_large_plants(tab: BrowserTab) {
   tab.reload()
   tab.type("Plant size", "140")
+}
+
+fn saved_meadow(tab: BrowserTab) -> Meadow {
+  json.try_decode<Meadow>(tab.stored(:local, "meadow") else "") else panic("no meadow can be read")
+}
+
+// Fills the meadow, and expects to get all of it back from a reload.
+fn fill_and_reload(tab: BrowserTab) {
+  tab.click("Rest goat")
+  tab.click("Clear")
+  tab.type("Plant size", "30")
+  for _ in 0..12 { tab.click("One more rare specimen") }
+  while tab.is_enabled("Scatter a patch") { tab.click("Scatter a patch") }
+  (plants, strokes) = (plant_count(tab), tab.count(css(".meadow .plant path")))
+  tab.click("Save SVG")
+  picture = tab.downloads()[0].text()
+  expect svg_of(saved_meadow(tab)) == picture
+
+  tab.reload()
+  expect tab.is_visible("The meadow is full. Weed some to make room.")
+  expect plant_count(tab) == plants and tab.count(css(".meadow .plant path")) == strokes
+  expect tab.texts(css("output")) == ["12"]
+  tab.click("Save SVG")
+  expect tab.downloads().last()?.text() == picture
+}
+
+test "a meadow that's full of clovers is saved and comes back whole" {
+  set_time_limit(240s)
+  tab = open_tab("/")
+  fill_and_reload(tab)
+  expect plant_count(tab) == 1212 and tab.count(css(".meadow .plant path")) == 1200 * 7 + 12 * 9
+}
+
+// A zigzag across the pad, with a point every 5 units or so, as a slow hand would leave.
+fn long_stroke(edit rng: random.Rng) -> Stroke {
+  corners = scrawl(9, edit rng).points.map(spot_of)
+  spots = List.filled_by(800, i => corners[i / 100].mix(corners[i / 100 + 1], F64(i % 100) / 100.0))
+  Stroke { points: spots.map(spot => Point.near(spot.x, spot.y)), ink: :clover }.thinned()
+}
+
+// Together these take about 4.6 MB, of the 5 MB that a browser allows.
+test "a full sketchbook of long strokes and a meadow that's full of them are both saved" {
+  set_time_limit(240s)
+  var rng = random.new(1)
+  page = List.filled_by(30, _ => long_stroke(edit rng))
+  var pages = List.filled(8, page)
+  pages[0].truncate(29)
+  tab = open_with(pages)
+  drag_through(tab, ".pad", [(100, 50), (100, 90)])
+  fill_and_reload(tab)
+  expect tab.count(css(".page .line")) == 8 * 30 and tab.count(css(".page .halo")) == 1
 }
