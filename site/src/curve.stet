@@ -73,15 +73,22 @@ pub fn average_of(shapes: [List<Spot>]) -> List<Spot> {
 }
 
 // The curve's shape alone, centered on zero and with a radius of one.
-fn Curve.silhouette(self) -> List<Spot> {
+pub type Silhouette { curve: Curve, is_speck: Bool }
+
+pub fn Curve.silhouette(self) -> Silhouette {
   (center, radius) = (center_of(@points), max(radius_of(@points), 0.001))
-  @points.map(point => (point - center) / radius)
+  points = @points.map(point => (point - center) / radius)
+  Silhouette { curve: Curve { points, is_loop: @is_loop }, is_speck: radius < 4.0 }
 }
 
 // One way to run along a curve: from which point, and with a step of 1 or -1.
 data Route { start: Int, step: Int }
 
-fn Route.index(self, i: Int) -> Int { (@start + @step * i + curve_size) % curve_size }
+// Learning calls this millions of times, and a `%` here took a third of its time.
+fn Route.index(self, i: Int) -> Int {
+  at = @start + @step * i
+  if at < 0 { at + curve_size } else if at >= curve_size { at - curve_size } else { at }
+}
 
 fn Curve.routes(self, stride: Int) -> List<Route> {
   if not @is_loop {
@@ -115,7 +122,7 @@ pub fn Curve.following(self, guide: Curve) -> Curve {
   (own, other) = (@silhouette(), guide.silhouette())
   best = @routes(1).max_by(route => {
     // Allowing a turn keeps a leaf's notch on its notch. Plain agreement settles a near tie.
-    fit = agreement(own, route, other, 1)
+    fit = agreement(own.curve.points, route, other.curve.points, 1)
     if @is_loop { fit.length() + 0.06 * fit.x } else { fit.x }
   }) else panic("a curve has no routes")
 
@@ -124,19 +131,19 @@ pub fn Curve.following(self, guide: Curve) -> Curve {
 
 // How unlike two shapes are, wherever and however large they are, once the first is given each of
 // `turns`. It's 0 for the same shape, and 2 for lines at right angles.
-pub fn unlikeness(a: Curve, b: Curve, turns: [Spot]) -> List<F64> {
-  if b.is_loop and not a.is_loop {
+pub fn unlikeness(a: Silhouette, b: Silhouette, turns: [Spot]) -> List<F64> {
+  if b.curve.is_loop and not a.curve.is_loop {
     return unlikeness(b, a, turns.map(turn => vec2(turn.x, -turn.y)))
   }
 
   // A speck's shape is an accident.
-  if max(radius_of(a.points), radius_of(b.points)) < 4.0 { return List.filled(turns.size, 0.0) }
-  (own, other) = (a.silhouette(), b.silhouette())
+  if a.is_speck and b.is_speck { return List.filled(turns.size, 0.0) }
   var best = List.filled(turns.size, 0.0)
-  for route in a.routes(2) {
-    fit = agreement(own, route, other, 3)
+  for route in a.curve.routes(2) {
+    fit = agreement(a.curve.points, route, b.curve.points, 3)
     for i, turn in turns { best[i] = max(best[i], fit.dot(turn)) }
   }
 
-  best.map(fit => max(2.0 * (1.0 - fit), 0.0) + (if a.is_loop == b.is_loop { 0.0 } else { 0.25 }))
+  mismatch = if a.curve.is_loop == b.curve.is_loop { 0.0 } else { 0.25 }
+  best.map(fit => max(2.0 * (1.0 - fit), 0.0) + mismatch)
 }

@@ -25,7 +25,11 @@ test "a loop follows its guide, whichever corner it began at and whichever way i
   for i, point in followed.points { expect (point - guide.points[i]).length() < 0.001 }
 }
 
-fn unturned(a: Curve, b: Curve) -> F64 { unlikeness(a, b, [turn_of(0.0)])[0] }
+fn compared(a: Curve, b: Curve, turns: [Spot]) -> List<F64> {
+  unlikeness(a.silhouette(), b.silhouette(), turns)
+}
+
+fn unturned(a: Curve, b: Curve) -> F64 { compared(a, b, [turn_of(0.0)])[0] }
 
 test "unlikeness sees shape, and not place, size or direction" {
   upright = curve([(0, 0), (0, 100)])
@@ -38,9 +42,9 @@ test "a shape is most like a turned copy when it's given that turn, even if only
   flag = curve([(100, 100), (200, 100), (200, 130), (130, 130), (100, 100)])
   turned: List<(Int, Int)> = [(100, 100), (100, 200), (70, 200), (70, 130)]
   turns = [-90.0, 0.0, 90.0].map(turn_of)
-  closed = unlikeness(flag, curve(turned + turned[..1]), turns)
+  closed = compared(flag, curve(turned + turned[..1]), turns)
   expect closed[2] < 0.001 and closed[0] > 0.01 and closed[1] > 0.01
 
-  (there, back) = (unlikeness(flag, curve(turned), turns), unlikeness(curve(turned), flag, turns))
+  (there, back) = (compared(flag, curve(turned), turns), compared(curve(turned), flag, turns))
   expect there[2] < there[0] and back == there.reversed()
 }

@@ -113,24 +113,30 @@ fn best_pairing(curves: [Curve], guides: [Guide]) -> Pairing {
     return Pairing { overlay: Overlay {}, pairs: [], score: 0.0 }
   }
 
-  shape_costs = curves.flat_map(curve => guides.map(guide => unlikeness(curve, guide.curve, tilts)))
+  head = head_of(curves)
+  guide_shapes = guides.map(guide => guide.curve.silhouette())
+  shape_costs = curves.flat_map(curve => {
+    shape = curve.silhouette()
+    guide_shapes.map(other => unlikeness(shape, other, tilts))
+  })
+
   stretched = Overlay.between(
     curves.flat_map(curve => curve.points),
     guides.flat_map(guide => guide.curve.points),
   )
   var tries = List<Pairing>()
   for overlay in [Overlay {}, stretched] {
-    rough = pair_up(curves, guides, shape_costs, overlay)
+    rough = pair_up(curves, head, guides, shape_costs, overlay)
     from = rough.pairs.flat_map(pair => curves[pair.0].points)
     to = rough.pairs.flat_map(pair => guides[pair.1].curve.points)
     tries.push(rough)
     if not from.is_empty() {
-      tries.push(pair_up(curves, guides, shape_costs, Overlay.between(from, to)))
+      tries.push(pair_up(curves, head, guides, shape_costs, Overlay.between(from, to)))
     }
   }
 
   for tilt in 1..tilts.size {
-    tries.push(pair_up(curves, guides, shape_costs, Overlay { ..stretched, tilt }))
+    tries.push(pair_up(curves, head, guides, shape_costs, Overlay { ..stretched, tilt }))
   }
 
   tries.max_by(pairing => pairing.score) else panic("no overlay was tried")
@@ -139,11 +145,12 @@ fn best_pairing(curves: [Curve], guides: [Guide]) -> Pairing {
 // Gives strokes a guide each, so that their scores add up to as much as they can.
 fn pair_up(
   curves: [Curve],
+  head: Head,
   guides: [Guide],
   shape_costs: [List<F64>],
   overlay: Overlay,
 ) -> Pairing {
-  scores = score_all(curves, guides, shape_costs, overlay)
+  scores = score_all(curves, head, guides, shape_costs, overlay)
   costs = scores.map(score => u32(((match_limit - score) * 1e6).to_int_clamped(0, 10_000_000)))
   var pairing = Pairing { overlay, pairs: [], score: 0.0 }
   for stroke, column in graph.min_cost_assignment(curves.size, guides.size, costs) {
@@ -159,12 +166,12 @@ fn pair_up(
 // Scores each stroke against each guide by shape, position and size. Zero means no match.
 fn score_all(
   curves: [Curve],
+  head: Head,
   guides: [Guide],
   shape_costs: [List<F64>],
   overlay: Overlay,
 ) -> List<F64> {
   extent = radius_of(guides.flat_map(guide => guide.curve.points)) + 10.0
-  head = head_of(curves)
   var scores = List<F64>()
   for stroke, curve in curves {
     center = head.lay(stroke, center_of(curve.points), overlay)
