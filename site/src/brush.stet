@@ -2,7 +2,7 @@
 import ./anatomy { Body, bodies_of, part_of }
 import ./components { main_components }
 import ./curve { Curve, average_of }
-import ./matching { find_parts }
+import ./matching { Part, find_parts }
 import ./naming { Kind, kind_of }
 import ./sketch { Example, Stroke, is_same_drawing, tidy }
 
@@ -23,7 +23,23 @@ pub data Brush {
 
 pub const most_differences = 4
 
-pub fn learn(examples: [Example]) -> Brush { learn_tidied(examples.map(example => tidy(example))) }
+pub fn learn(examples: [Example]) -> Brush {
+  claim marks_just_the_rare(result.parents)
+
+  learn_tidied(examples.map(example => tidy(example)))
+}
+
+// A part is rare exactly when there are other examples, and none of them has it.
+spec fn marks_just_the_rare(parents: [Parent]) -> Bool {
+  every i, parent in parents {
+    every feature in parent.features {
+      feature.is_rare
+        == (parents.size > 1 and every j, other in parents {
+          i == j or every theirs in other.features { theirs.part != feature.part }
+        })
+    }
+  }
+}
 
 // The order and the direction of the strokes make no difference at all to what's learned.
 pub proof fn same_drawings_teach_alike(a: [Example], b: [Example]) {
@@ -40,34 +56,81 @@ pub proof fn same_drawings_teach_alike(a: [Example], b: [Example]) {
 }
 
 fn learn_tidied(pages: [Example]) -> Brush {
+  claim marks_just_the_rare(result.parents)
+
   examples = pages.filter(page => not page.is_empty())
   if examples.is_empty() { return Brush {} }
 
   curves = examples.map(example => example.map(stroke => Curve.through(stroke.points)))
   parts = find_parts(curves)
   bodies = bodies_of(parts.map(part => part.curves(curves)), examples.size)
-  var parents = bodies.map(body => Parent { features: [], body }), shared = List<Int>()
-  for index, part in parts {
-    // With a single example, there's nothing for a part to be rare among.
-    is_rare = part.sightings() == 1 and examples.size > 1
-    if not is_rare { shared.push(index) }
-    for example, entry in part.strokes {
-      stroke = entry else continue
-      parents[example].features.push(Feature {
-        part: index,
-        stroke: examples[example][stroke],
-        is_loop: curves[example][stroke].is_loop,
-        is_rare,
-      })
+  parents = List.filled_by(examples.size, i => Parent {
+    features: features_of(i, examples, curves, parts),
+    body: bodies[i],
+  })
+
+  proof no_other_parent_has_a_rarity(parents, parts)
+  shared = List.filled_by(parts.size, i => i).filter(i => not is_rare(parts[i], examples.size))
+  average = average_of(bodies)
+  Brush { parents, differences: differences_among(bodies, average, shared), average }
+}
+
+// With a single example, there's nothing for a part to be rare among.
+fn is_rare(part: Part, examples: Int) -> Bool {
+  examples > 1 and every later in 0..examples {
+    every earlier in 0..later { not (part.is_in(earlier) and part.is_in(later)) }
+  }
+}
+
+// They're just the parts that this example has, and are marked as those parts are.
+spec fn are_features_of(example: Int, parts: [Part], examples: Int, features: [Feature]) -> Bool {
+  are_its_own = every feature in features {
+    parts.get(feature.part) is some(part)
+      and part.is_in(example)
+      and feature.is_rare == is_rare(part, examples)
+  }
+
+  are_its_own and every index, part in parts {
+    if part.is_in(example) {
+      any feature in features { feature.part == index }
     }
+  }
+}
+
+proof fn no_other_parent_has_a_rarity(parents: [Parent], parts: [Part]) {
+  require every i, parent in parents { are_features_of(i, parts, parents.size, parent.features) }
+  claim marks_just_the_rare(parents)
+
+  prove every index, part in parts {
+    every j, other in parents {
+      part.is_in(j) != every theirs in other.features { theirs.part != index }
+    }
+  }
+}
+
+fn features_of(
+  example: Int,
+  examples: [Example],
+  curves: [List<Curve>],
+  parts: [Part],
+) -> List<Feature> {
+  claim are_features_of(example, parts, examples.size, result)
+
+  var features = List<Feature>()
+  for index, part in parts {
+    stroke = part.strokes[example] else continue
+    features.push(Feature {
+      part: index,
+      stroke: examples[example][stroke],
+      is_loop: curves[example][stroke].is_loop,
+      is_rare: is_rare(part, examples.size),
+    })
   }
 
   // The order of drawing is forgotten, so parts are painted from the ground up. That puts a stem
   // behind its flower, and a marking on top of its leaf.
-  for edit parent in parents { parent.features.sort_by(feature => -feature.stroke.bottom()) }
-
-  average = average_of(bodies)
-  Brush { parents, differences: differences_among(bodies, average, shared), average }
+  features.sort_by(feature => -feature.stroke.bottom())
+  features
 }
 
 // Only the shared parts decide what the differences are, but a rare part moves along with them.

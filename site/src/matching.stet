@@ -6,7 +6,9 @@ import ./curve { Curve, Spot, average_of, center_of, radius_of, turn_of, unliken
 // For each example, this says which of its strokes is the part, if it has one.
 pub data Part { strokes: List<Int?> }
 
-pub fn Part.sightings(self) -> Int { @strokes.count(stroke => stroke is not none) }
+pub fn Part.is_in(self, example: Int) -> Bool { @strokes.get(example) is some(some(_)) }
+
+fn Part.sightings(self) -> Int { @strokes.count(stroke => stroke is not none) }
 
 // A stroke that would cost this much to match is a part of its own.
 const match_limit = 1.5
