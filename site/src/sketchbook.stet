@@ -13,6 +13,10 @@ pub Sketchbook is Json
 pub fn Sketchbook.page(self) -> [Stroke] { @pages[@open] }
 
 pub fn Sketchbook.draw(edit self, stroke: Stroke) {
+  spec was = (old @pages)[old @open]
+  claim @pages
+    == (old @pages).with_item_at(old @open, if was.size < 30 { was + [stroke] } else { was })
+
   if @page().size < most_strokes { @pages[@open].push(stroke) }
 }
 
@@ -25,6 +29,9 @@ pub fn Sketchbook.erase_at(edit self, point: Point) {
 
 // Opens a blank page, and adds one only if there's none already.
 pub fn Sketchbook.turn_to_blank(edit self) {
+  claim @pages.size <= max(old @pages.size, 8)
+  claim every i, page in old @pages { @pages.get(i) == page }
+
   if @pages.find_where(page => page.is_empty()) is some(blank) {
     @open = blank
   } else if @pages.size < most_pages {

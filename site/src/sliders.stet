@@ -76,6 +76,7 @@ view Slider(which: Int, difference: Difference) {
         label="{difference.kind.label} at the right handle"
       />
     </div>
+    // allow(old-index): the ranges are never reordered.
     <range_slider.Slider
       aria-label={difference.kind.label}
       low_label="{difference.kind.label} from"
