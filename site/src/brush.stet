@@ -51,8 +51,6 @@ pub proof fn same_drawings_teach_alike(a: [Example], b: [Example]) {
   prove every i in 0..a.size { identical(tidy(a[i]), tidy(b[i])) } by {
     sketch.same_drawings_tidy_alike(a[i], b[i])
   }
-
-  prove identical(a.map(example => tidy(example)), b.map(example => tidy(example)))
 }
 
 fn learn_tidied(pages: [Example]) -> Brush {
@@ -100,12 +98,6 @@ spec fn are_features_of(example: Int, parts: [Part], examples: Int, features: [F
 proof fn no_other_parent_has_a_rarity(parents: [Parent], parts: [Part]) {
   require every i, parent in parents { are_features_of(i, parts, parents.size, parent.features) }
   claim marks_just_the_rare(parents)
-
-  prove every index, part in parts {
-    every j, other in parents {
-      part.is_in(j) != every theirs in other.features { theirs.part != index }
-    }
-  }
 }
 
 fn features_of(

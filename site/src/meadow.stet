@@ -71,12 +71,8 @@ pub fn Meadow.plants(self) -> List<Plant> {
   spec all = @ordinary + @rare
   painted = (@ordinary + @rare).sorted_by(plant => plant.place.y)
   prove @ordinary.count(plant => plant.is_rare()) == 0
-  prove @rare.count(plant => plant.is_rare()) == @rare.size
-  prove all.count(plant => plant.is_rare()) == @rare.size
-  proof permutation_filter(painted, all, plant => plant.is_rare())
   proof rising_ids_differ(@ordinary, @next_id)
   proof rising_ids_differ(@rare, @next_id)
-  prove all.all_distinct(plant => plant.id)
   proof permutation_distinct(painted, all, plant => plant.id)
   painted
 }

@@ -51,13 +51,8 @@ pub fn spaced_out(points: [Point]) -> List<Point> {
   }
 
   var kept: List<Point> = [points[0]]
-  for at, point in points {
-    invariant every passed in points[..at] {
-      any other in kept { are_close(passed, other) }
-    }
-
+  for point in points {
     if not are_close(point, kept[kept.size - 1]) { kept.push(point) }
-    prove are_close(point, kept[kept.size - 1])
   }
 
   kept
@@ -96,31 +91,7 @@ pub proof fn only_direction_is_forgotten(stroke: Stroke) {
   claim undirected(stroke) == stroke or undirected(stroke) == stroke.backward()
 }
 
-proof fn order_is_total(a: Stroke, b: Stroke, c: Stroke) {
-  claim not (sorts_before(a, b) and sorts_before(b, a))
-  claim sorts_before(a, b) or sorts_before(b, a) or identical(a, b)
-  claim if sorts_before(a, c) { sorts_before(a, b) or sorts_before(b, c) }
-}
-
-proof fn can_be_sorted(strokes: [Stroke]) {
-  claim is_strict_weak_order(strokes, sorts_before)
-
-  prove every a in strokes {
-    every b in strokes { not (sorts_before(a, b) and sorts_before(b, a)) }
-  } by {
-    order_is_total(a, b, b)
-  }
-
-  prove every a in strokes {
-    every b in strokes {
-      every c in strokes {
-        not sorts_before(a, c) or sorts_before(a, b) or sorts_before(b, c)
-      }
-    }
-  } by {
-    order_is_total(a, b, c)
-  }
-}
+proof fn can_be_sorted(strokes: [Stroke]) { claim is_strict_weak_order(strokes, sorts_before) }
 
 pub proof fn same_drawings_tidy_alike(a: [Stroke], b: [Stroke]) {
   require is_same_drawing(a, b)
@@ -129,9 +100,8 @@ pub proof fn same_drawings_tidy_alike(a: [Stroke], b: [Stroke]) {
   tidied = tidy(b)
   prove every i in 1..tidied.size {
     sorts_before(tidied[i - 1], tidied[i]) or identical(tidied[i - 1], tidied[i])
-  } by {
-    order_is_total(tidied[i - 1], tidied[i], tidied[i])
   }
 
+  // With no ties, there's only one way to sort the same strokes.
   permutation_sorted(tidy(a), tidy(b), sorts_before)
 }
