@@ -42,6 +42,11 @@ spec fn only_gained(was: Meadow, now: Meadow) -> Bool {
     and every i, plant in was.ordinary { identical(now.ordinary[i], plant) }
 }
 
+// Every plant that's left is just as it was, and any that have gone were ordinary.
+spec fn only_lost(was: Meadow, now: Meadow) -> Bool {
+  identical(now.rare, was.rare) and every plant in now.ordinary { was.ordinary.has(plant) }
+}
+
 // The meadow as the last finished step left it, which is the one that's saved.
 spec fn settled(plot: Plot) -> Meadow {
   if plot.sweep is some(sweep) { sweep.before } else { plot.meadow }
@@ -54,6 +59,7 @@ pub fn Plot.new(take meadow: Meadow, take rng: Rng) -> Plot {
 pub fn Plot.choose_tool(edit self, tool: Tool) { @tool = tool }
 
 pub fn Plot.press(edit self, pointer: Int, at: Spot, radius: Int, seeds: Seeds) {
+  claim if old @tool == :weed { only_lost(old @meadow, @meadow) }
   claim settled(self) == settled(old self)
 
   if @sweep is not none { return }
@@ -63,6 +69,7 @@ pub fn Plot.press(edit self, pointer: Int, at: Spot, radius: Int, seeds: Seeds) 
 
 // A quick hand reports few moves, so this dabs all along the way.
 pub fn Plot.drag(edit self, pointer: Int, to: Spot, radius: Int, seeds: Seeds) {
+  claim if old @tool == :weed { only_lost(old @meadow, @meadow) }
   claim settled(self) == settled(old self)
 
   stride = F64(radius) / 2.0
