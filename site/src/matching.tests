@@ -4,6 +4,7 @@ import ./curve { spot_of }
 import ./helpers { square, stroke_through }
 import ./neat { petal, three_leaves, zigzag }
 import ./samples { Sample }
+import ./shaky { Extra, shaky_clovers, up_to }
 import ./sketch { Example, Point, Stroke, tidy }
 
 fn matched(examples: [Example]) -> List<List<Int?>> {
@@ -96,4 +97,41 @@ test "a leaf on one stem and a zigzag beside another are two parts" {
     three_leaves(-5.0),
   ]
   expect parts_of(clovers) == [[0, 1, 2, 3, 4], [0, 1, 2, 3, 5], [0, 1, 2, 3]]
+}
+
+// Draws `sets` sets of three clovers, and counts those in which two extra strokes became one part.
+fn merges(first: Extra, second: Extra, are_shaky: Bool, sets: Int) -> Int {
+  List.filled_by(sets, seed => seed).count(seed => {
+    var rng = random.new(seed)
+    clovers = if are_shaky {
+      shaky_clovers([3, 3, 3], 35.0, edit rng)
+    } else {
+      List.filled_by(3, _ => three_leaves(up_to(10.0, edit rng)))
+    }
+
+    extras = [first.drawn(edit rng), second.drawn(edit rng)]
+    parts = parts_of([clovers[0] + [extras[0]], clovers[1] + [extras[1]], clovers[2]])
+    parts[0].last() == parts[1].last()
+  })
+}
+
+// Each limit is how many of the same 100 sets were merged by a matcher that never tilted a head.
+test "allowing for tilted heads merges no more unrelated strokes" {
+  set_time_limit(120s)
+  (first, second, neat_limit, shaky_limit) = each(
+    (Extra.stem_leaf, Extra.low_zigzag, 57, 47),
+    (Extra.stem_leaf, Extra.stray_zigzag, 10, 9),
+    (Extra.stray_zigzag, Extra.stray_zigzag, 20, 10),
+    (Extra.scribble, Extra.scribble, 13, 5),
+  )
+  expect merges(first, second, false, 100) <= neat_limit
+  expect merges(first, second, true, 100) <= shaky_limit
+}
+
+test "strokes beside the stem stay where they are, however the heads are tilted" {
+  (left, right) = (each(-40.0, -20.0, 0.0), each(0.0, 20.0, 40.0))
+  leaf = petal(vec2(200.0, 300.0), 60.0, 12.0, 48.0, 20.0)
+  (other, part) = each((leaf, 4), (zigzag(vec2(130.0, 290.0)), 5))
+  expect parts_of([three_leaves(left) + [leaf], three_leaves(right) + [other], three_leaves(0.0)])
+    == [[0, 1, 2, 3, 4], [0, 1, 2, 3, part], [0, 1, 2, 3]]
 }

@@ -1,4 +1,5 @@
-// Examples drawn exactly, on one straight stem. An angle of 0 points up, and one of 90 points right.
+// Examples drawn exactly, on one straight stem. An angle of 0 points up, and one of 90 points
+// right.
 import vectors { vec2 }
 import ./curve { Spot, turn_of }
 import ./helpers { stroke_through }
@@ -26,9 +27,9 @@ pub fn petal(base: Spot, angle: F64, gap: F64, length: F64, width: F64) -> Strok
   placed(outline, base, angle)
 }
 
-// It's 60 long and 20 high, before it's scaled.
-pub fn zigzag(center: Spot, angle: F64 = 0.0, scale: F64 = 1.0) -> Stroke {
-  corners = List.filled_by(5, i => vec2(15.0 * F64(i - 2), 10.0 - 20.0 * F64(i % 2)) * scale)
+// It's 60 long and 20 high.
+pub fn zigzag(center: Spot, angle: F64 = 0.0) -> Stroke {
+  corners = List.filled_by(5, i => vec2(15.0 * F64(i - 2), 10.0 - 20.0 * F64(i % 2)))
   placed(corners, center, angle)
 }
 

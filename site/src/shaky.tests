@@ -3,6 +3,7 @@ import random { Rng }
 import vectors { vec2 }
 import ./curve { Spot, spot_of }
 import ./helpers { square }
+import ./neat { petal, zigzag }
 import ./samples { clover }
 import ./sketch { Example, Point, Stroke }
 
@@ -25,6 +26,25 @@ pub fn shaky_clovers(leaves: [Int], most_tilt: F64, edit rng: Rng) -> List<Examp
   })
 }
 
+// Strokes that an example might have besides its stem and its head.
+pub type Extra = stem_leaf | low_zigzag | stray_zigzag | scribble
+
+pub fn Extra.drawn(self, edit rng: Rng) -> Stroke {
+  on_stem = vec2(200.0, 305.0 + up_to(30.0, edit rng))
+  anywhere = vec2(200.0 + up_to(150.0, edit rng), 190.0 + up_to(140.0, edit rng))
+  match self {
+    :stem_leaf => petal(on_stem, 60.0 + up_to(20.0, edit rng), 12.0, 48.0, 20.0)
+    :low_zigzag => zigzag(on_stem + vec2(up_to(110.0, edit rng), 0.0))
+    :stray_zigzag => zigzag(anywhere, angle: up_to(90.0, edit rng))
+    :scribble => Stroke {
+      points: List.filled_by(5, _ => {
+        Point.near(anywhere.x + up_to(40.0, edit rng), anywhere.y + up_to(40.0, edit rng))
+      }),
+      ink: :clover,
+    }
+  }
+}
+
 // As much as a sketchbook holds: 8 examples, each with the same 30 squares in the same order.
 pub fn shaky_grids(edit rng: Rng) -> List<Example> {
   List.filled_by(8, _ => {
@@ -33,7 +53,7 @@ pub fn shaky_grids(edit rng: Rng) -> List<Example> {
   })
 }
 
-fn up_to(most: F64, edit rng: Rng) -> F64 { most * (2.0 * rng.float() - 1.0) }
+pub fn up_to(most: F64, edit rng: Rng) -> F64 { most * (2.0 * rng.float() - 1.0) }
 
 // The hand drifts off the line and back.
 fn shaken(stroke: Stroke, edit rng: Rng) -> Stroke {
