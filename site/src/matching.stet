@@ -2,6 +2,7 @@
 import graph
 import vectors { vec2 }
 import ./curve { Curve, Spot, average_of, center_of, radius_of, turn_of, unlikeness }
+import ./head { Head, head_of }
 
 // For each example, this says which of its strokes is the part, if it has one.
 pub data Part { strokes: List<Int?> }
@@ -11,7 +12,7 @@ pub fn Part.is_in(self, example: Int) -> Bool { @strokes.get(example) is some(so
 fn Part.sightings(self) -> Int { @strokes.count(stroke => stroke is not none) }
 
 // A stroke that would cost this much to match is a part of its own.
-const match_limit = 1.5
+const match_limit = 1.35
 
 // The ways in which an example's head may be tilted to fit the others'. The first leaves it alone.
 const tilts: List<Spot> = [0.0, -15.0, 15.0, -30.0, 30.0, -45.0, 45.0, -60.0, 60.0].map(turn_of)
@@ -26,31 +27,20 @@ fn Overlay.between(from: [Spot], to: [Spot]) -> Overlay {
   Overlay { scale, shift: center_of(to) - center_of(from) * scale }
 }
 
-// An example's head is all but its lowest stroke, and tilts about the middle of the example.
-data Head { stem: Int, pivot: Spot }
-
-fn head_of(curves: [Curve]) -> Head {
-  bottoms = curves.map(curve => curve.points.map(point => point.y).max() else 0.0)
-  Head {
-    stem: List.filled_by(curves.size, i => i).max_by(i => bottoms[i]) else 0,
-    pivot: center_of(curves.map(curve => center_of(curve.points))),
-  }
-}
-
-fn Head.tilt_of(self, stroke: Int, overlay: Overlay) -> Int {
-  if stroke == @stem { 0 } else { overlay.tilt }
+fn tilt_of(head: Head, stroke: Int, overlay: Overlay) -> Int {
+  if head.strokes.has(stroke) { overlay.tilt } else { 0 }
 }
 
 // Where the overlay puts a point of one of the example's strokes.
-fn Head.lay(self, stroke: Int, point: Spot, overlay: Overlay) -> Spot {
-  overlay.apply(@pivot + (point - @pivot).rotate(tilts[@tilt_of(stroke, overlay)]))
+fn lay(head: Head, stroke: Int, point: Spot, overlay: Overlay) -> Spot {
+  overlay.apply(head.pivot + (point - head.pivot).rotate(tilts[tilt_of(head, stroke, overlay)]))
 }
 
 fn lay_over(curves: [Curve], overlay: Overlay) -> List<Curve> {
   head = head_of(curves)
   List.filled_by(curves.size, i => Curve {
     ..curves[i],
-    points: curves[i].points.map(point => head.lay(i, point, overlay)),
+    points: curves[i].points.map(point => lay(head, i, point, overlay)),
   })
 }
 
@@ -176,9 +166,9 @@ fn score_all(
   extent = radius_of(guides.flat_map(guide => guide.curve.points)) + 10.0
   var scores = List<F64>()
   for stroke, curve in curves {
-    center = head.lay(stroke, center_of(curve.points), overlay)
+    center = lay(head, stroke, center_of(curve.points), overlay)
     radius = radius_of(curve.points) * overlay.scale
-    tilt = head.tilt_of(stroke, overlay)
+    tilt = tilt_of(head, stroke, overlay)
     for guide in guides {
       apart = (center - guide.center).length() / extent
       resized = ((radius + 6.0) / (guide.radius + 6.0)).ln()
