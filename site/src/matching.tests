@@ -2,7 +2,7 @@ import random
 import ./brush { learn }
 import ./curve { spot_of }
 import ./helpers { square, stroke_through }
-import ./neat { petal, three_leaves, zigzag }
+import ./neat { neat_clover, neat_daisy, petal, three_leaves, zigzag }
 import ./samples { Sample }
 import ./shaky { Extra, shaky_clovers, up_to }
 import ./sketch { Example, Point, Stroke, tidy }
@@ -134,4 +134,30 @@ test "strokes beside the stem stay where they are, however the heads are tilted"
   (other, part) = each((leaf, 4), (zigzag(vec2(130.0, 290.0)), 5))
   expect parts_of([three_leaves(left) + [leaf], three_leaves(right) + [other], three_leaves(0.0)])
     == [[0, 1, 2, 3, 4], [0, 1, 2, 3, part], [0, 1, 2, 3]]
+}
+
+// Each example has its strokes in the order of their parts, and any extra ones last.
+fn is_paired_in_order(examples: [Example]) -> Bool {
+  parts_of(examples) == examples.map(example => List.filled_by(example.size, i => i))
+}
+
+fn jumbled(example: Example, edit rng: random.Rng) -> Example {
+  var strokes = example.map(stroke => if rng.chance(0.5) { stroke.backward() } else { stroke })
+  rng.shuffle(edit strokes)
+  strokes
+}
+
+test "a head that fits in several ways is turned least, and its bottom leaf is the rare one" {
+  (leaning, lucky) = (neat_clover([-110.0, -10.0, 90.0]), neat_clover([-90.0, 0.0, 90.0, 180.0]))
+  examples: List<Example> = each(
+    [leaning, leaning, neat_clover([-75.0, 15.0, 105.0, 195.0])],
+    [-30.0, 0.0, 30.0].map(three_leaves) + [lucky],
+    [-30.0, -30.0, 30.0, 30.0].map(three_leaves) + [lucky],
+    [-10.0, 0.0, 10.0].map(tilt => neat_daisy(8, tilt)),
+    [-5.0, 0.0, 5.0].map(tilt => neat_daisy(12, tilt)),
+  )
+  expect is_paired_in_order(examples)
+
+  var rng = random.new(1)
+  expect learn(examples.map(example => jumbled(example, edit rng))) == learn(examples)
 }

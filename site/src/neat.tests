@@ -17,6 +17,11 @@ pub fn neat_clover(angles: [F64]) -> Example {
 
 pub fn three_leaves(tilt: F64) -> Example { neat_clover([tilt - 105.0, tilt, tilt + 105.0]) }
 
+// A stem, and then evenly spaced petals, clockwise from the top one.
+pub fn neat_daisy(petals: Int, tilt: F64) -> Example {
+  stem() + List.filled_by(petals, i => petal(hub, tilt + 360.0 * F64(i) / F64(petals), 18.0, 72.0, 30.0))
+}
+
 // An oval that begins `gap` away from `base`.
 pub fn petal(base: Spot, angle: F64, gap: F64, length: F64, width: F64) -> Stroke {
   outline = List.filled_by(25, i => {
