@@ -4,7 +4,7 @@ import ./curve { spot_of }
 import ./helpers { square, stroke_through }
 import ./neat { neat_clover, neat_daisy, petal, three_leaves, zigzag }
 import ./samples { Sample }
-import ./shaky { Extra, shaky_clovers, up_to }
+import ./shaky { Extra, shaky_clovers, shaky_daisies, up_to }
 import ./sketch { Example, Point, Stroke, tidy }
 
 fn matched(examples: [Example]) -> List<List<Int?>> {
@@ -160,4 +160,98 @@ test "a head that fits in several ways is turned least, and its bottom leaf is t
 
   var rng = random.new(1)
   expect learn(examples.map(example => jumbled(example, edit rng))) == learn(examples)
+}
+
+type Petals = Int where 3 <= it <= 24
+type Several = Int where 2 <= it <= 4
+
+// No two heads differ by as much as half the angle between petals, so any other turn is larger.
+test "flowers of any number of petals are paired by their least turn" (
+  petals: Petals,
+  count: Several,
+  seed: u32,
+) {
+  set_time_limit(120s)
+  var rng = random.new(seed)
+  most_tilt = 0.22 * 360.0 / F64(petals)
+  expect is_paired_in_order(
+    List.filled_by(count, _ => neat_daisy(petals, up_to(most_tilt, edit rng)))
+  )
+}
+
+test "a four-leaf clover is turned least from the others' average, however they're tilted" (
+  count: Several,
+  seed: u32,
+) {
+  set_time_limit(120s)
+  var rng = random.new(seed)
+  tilts = List.filled_by(count, _ => up_to(35.0, edit rng))
+  tilt = tilts.sum() / F64(count) + up_to(38.0, edit rng)
+  lucky = neat_clover([tilt - 90.0, tilt, tilt + 90.0, tilt + 180.0])
+  expect is_paired_in_order(tilts.map(three_leaves) + [lucky])
+}
+
+test "a head is still turned far when that fits clearly better" {
+  tilt = each(-60.0, -45.0, -30.0, 30.0, 45.0, 60.0)
+  gappy = [0.0, tilt].map(turn => neat_daisy(8, turn)[..8].list())
+  expect is_paired_in_order(gappy)
+}
+
+// How many of `sets` sets of five shaky daisies have a petal that isn't paired with its own kind.
+fn wrong_daisies(petals: Int, most_tilt: F64, sets: Int) -> Int {
+  List.filled_by(sets, seed => seed).count(seed => {
+    var rng = random.new(seed)
+    not is_paired_in_order(shaky_daisies(5, petals, most_tilt, edit rng))
+  })
+}
+
+test "shaky daisies that are nearly upright are paired petal for petal" {
+  set_time_limit(120s)
+  (petals, most_tilt) = each((5, 15.0), (8, 10.0), (12, 5.0))
+  expect wrong_daisies(petals, most_tilt, 60) == 0
+}
+
+// How far a shaky clover's head is tilted, if its leaves are counted from `first`.
+fn tilt_from(clover: Example, first: Int) -> F64 {
+  hub = spot_of(clover[0].points[clover[0].points.size - 1])
+  offsets = List.filled_by(3, i => {
+    leaf = clover[1 + (2 * (first + i)) % (clover.size - 1)]
+    toward = center_of(Curve.through(leaf.points).points) - hub
+    (toward.x.atan2(-toward.y).to_degrees() - 90.0 * F64(i - 1) + 180.0).floor_mod(360.0) - 180.0
+  })
+
+  offsets.sum() / 3.0
+}
+
+// The first clover has three leaves. The others' leaves and markings have to go round in the same
+// order, and from the same left leaf. A four-leaf clover may start from any leaf, unless starting
+// from another would turn its head 15 degrees less.
+fn are_clovers_paired(clovers: [Example]) -> Bool {
+  var tilts = List<F64>()
+  for i, parts in parts_of(clovers) {
+    start = parts.find(1) else return false
+    if parts[0] != 0 or start % 2 == 0 or (parts.size == 7 and start != 1) { return false }
+    from_left = parts[start..] + parts[1..start]
+    if from_left[..6] != [1, 2, 3, 4, 5, 6] or from_left[6..].any(part => part < 7) { return false }
+    tilts.push(tilt_from(clovers[i], start / 2))
+  }
+
+  List.filled_by(clovers.size, i => i).all(i => {
+    others = (tilts.sum() - tilts[i]) / F64(tilts.size - 1)
+    clovers[i].size == 7 or (tilts[i] - others).abs() < 45.0 + 7.5
+  })
+}
+
+fn wrong_clovers(leaves: [Int], most_tilt: F64, sets: Int) -> Int {
+  List.filled_by(sets, seed => seed).count(seed => {
+    var rng = random.new(seed)
+    not are_clovers_paired(shaky_clovers(leaves, most_tilt, edit rng))
+  })
+}
+
+// A shaky four-leaf clover can happen to fit clearly better a leaf further round. README.md has the
+// figures for more sets.
+test "shaky clovers are paired left with left in at least 98 sets of 100" {
+  set_time_limit(120s)
+  expect wrong_clovers([3, 3, 3, 3, 4], each(15.0, 35.0, 45.0), 200) <= 4
 }

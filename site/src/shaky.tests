@@ -26,6 +26,23 @@ pub fn shaky_clovers(leaves: [Int], most_tilt: F64, edit rng: Rng) -> List<Examp
   })
 }
 
+// Each has a stem, and then its petals, clockwise from the top one. The stems lean and differ in
+// length, and each petal is out of place by up to a twelfth of the way to the next.
+pub fn shaky_daisies(count: Int, petals: Int, most_tilt: F64, edit rng: Rng) -> List<Example> {
+  spacing = 360.0 / F64(petals)
+  List.filled_by(count, _ => {
+    (tilt, size) = (up_to(most_tilt, edit rng), 1.0 + up_to(0.15, edit rng))
+    hub = vec2(200.0 + up_to(40.0, edit rng), 165.0 + up_to(40.0, edit rng))
+    var strokes: Example = [clover(hub, up_to(30.0, edit rng), 0.0, 0.0, [])[0]]
+    for i in 0..petals {
+      angle = tilt + spacing * (F64(i) + up_to(1.0 / 12.0, edit rng))
+      strokes.push(petal(hub, angle, 18.0 * size, (72.0 + up_to(5.0, edit rng)) * size, 30.0))
+    }
+
+    strokes.map(stroke => shaken(stroke, edit rng))
+  })
+}
+
 // Strokes that an example might have besides its stem and its head.
 pub type Extra = stem_leaf | low_zigzag | stray_zigzag | scribble
 
