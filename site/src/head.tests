@@ -1,3 +1,4 @@
+import vectors { vec2 }
 import ./helpers { stroke_through }
 import ./neat { petal, three_leaves, zigzag }
 import ./sketch { Example }

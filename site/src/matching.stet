@@ -2,7 +2,7 @@
 import graph
 import vectors { vec2 }
 import ./curve { Curve, Spot, average_of, center_of, radius_of, turn_of, unlikeness }
-import ./head { Head, head_of }
+import ./head { Head, fit_of, head_of, least_turn }
 
 // For each example, this says which of its strokes is the part, if it has one.
 pub data Part { strokes: List<Int?> }
@@ -14,11 +14,11 @@ fn Part.sightings(self) -> Int { @strokes.count(stroke => stroke is not none) }
 // A stroke that would cost this much to match is a part of its own.
 const match_limit = 1.35
 
-// The ways in which an example's head may be tilted to fit the others'. The first leaves it alone.
-const tilts: List<Spot> = [0.0, -15.0, 15.0, -30.0, 30.0, -45.0, 45.0, -60.0, 60.0].map(turn_of)
+// The degrees by which a head is tilted, to find the ways that it fits. The first leaves it alone.
+const tilts: List<F64> = [0.0, -15.0, 15.0, -30.0, 30.0, -45.0, 45.0, -60.0, 60.0]
 
-// Tilts an example's head by one of `tilts`, and moves and scales it all to lie over the others.
-data Overlay { tilt: Int = 0, scale: F64 = 1.0, shift: Spot = vec2(0.0, 0.0) }
+// Moves and scales an example, to lay it over the others.
+data Overlay { scale: F64 = 1.0, shift: Spot = vec2(0.0, 0.0) }
 
 fn Overlay.apply(self, point: Spot) -> Spot { point * @scale + @shift }
 
@@ -27,28 +27,16 @@ fn Overlay.between(from: [Spot], to: [Spot]) -> Overlay {
   Overlay { scale, shift: center_of(to) - center_of(from) * scale }
 }
 
-fn tilt_of(head: Head, stroke: Int, overlay: Overlay) -> Int {
-  if head.strokes.has(stroke) { overlay.tilt } else { 0 }
-}
-
-// Where the overlay puts a point of one of the example's strokes.
-fn lay(head: Head, stroke: Int, point: Spot, overlay: Overlay) -> Spot {
-  overlay.apply(head.pivot + (point - head.pivot).rotate(tilts[tilt_of(head, stroke, overlay)]))
-}
-
 fn lay_over(curves: [Curve], overlay: Overlay) -> List<Curve> {
-  head = head_of(curves)
-  List.filled_by(curves.size, i => Curve {
-    ..curves[i],
-    points: curves[i].points.map(point => lay(head, i, point, overlay)),
-  })
+  curves.map(curve => Curve { ..curve, points: curve.points.map(point => overlay.apply(point)) })
 }
 
 // Each of `pairs` is a stroke and the guide that it's matched with.
 data Pairing { overlay: Overlay, pairs: List<(Int, Int)>, score: F64 }
 
 pub fn find_parts(examples: [List<Curve>]) -> List<Part> {
-  var parts = List<Part>(), laid: List<List<Curve>> = examples
+  heads = examples.map(curves => head_of(curves))
+  var parts = List<Part>(), laid: List<List<Curve>> = examples, turns = Map<Int, F64>()
 
   // An odd example makes a poor start, so those with the usual number of strokes go first. Each
   // then has a second turn, against all of the others.
@@ -59,8 +47,18 @@ pub fn find_parts(examples: [List<Curve>]) -> List<Part> {
     for edit part in parts { part.strokes[example] = none }
     parts.retain(part => part.sightings() > 0)
 
-    pairing = best_pairing(examples[example], parts.map(part => guide_for(part, laid)))
-    laid[example] = lay_over(examples[example], pairing.overlay)
+    // A turn is measured from the others' average tilt, and not from whichever of them came first.
+    _ = turns.swap_remove(example)
+    drift = turns.values().sum() / F64(max(turns.size, 1))
+    for other, edit turn in turns {
+      turn -= drift
+      laid[other] = heads[other].turned(laid[other], -drift)
+    }
+
+    guides = parts.map(part => guide_for(part, laid))
+    (turn, pairing) = turn_and_pair(examples[example], heads[example], guides)
+    turns[example] = turn
+    laid[example] = lay_over(heads[example].turned(examples[example], turn), pairing.overlay)
     for (stroke, guide) in pairing.pairs { parts[guide].strokes[example] = stroke }
     for stroke in 0..examples[example].size {
       if pairing.pairs.any(pair => pair.0 == stroke) { continue }
@@ -97,52 +95,91 @@ fn guide_for(part: Part, laid: [List<Curve>]) -> Guide {
   }
 }
 
-// An example may have been drawn anywhere on the pad, at any size, or be half finished. So this
-// tries it where it is and stretched over the guides, and refines each by what it matched. It also
-// tries each tilt, or a tilted clover's third leaf could be taken for another's fourth.
-fn best_pairing(curves: [Curve], guides: [Guide]) -> Pairing {
+// Tries each tilt, or a tilted clover's third leaf could be taken for another's fourth. The head
+// alone then decides the turn, so that it isn't turned just to make two other strokes meet.
+fn turn_and_pair(curves: [Curve], head: Head, guides: [Guide]) -> (F64, Pairing) {
   if curves.is_empty() or guides.is_empty() {
-    return Pairing { overlay: Overlay {}, pairs: [], score: 0.0 }
+    return (0.0, Pairing { overlay: Overlay {}, pairs: [], score: 0.0 })
   }
 
-  head = head_of(curves)
-  guide_shapes = guides.map(guide => guide.curve.silhouette())
-  shape_costs = curves.flat_map(curve => {
-    shape = curve.silhouette()
-    guide_shapes.map(other => unlikeness(shape, other, tilts))
-  })
-
+  shapes = ShapeCosts(curves, guides)
   stretched = Overlay.between(
     curves.flat_map(curve => curve.points),
     guides.flat_map(guide => guide.curve.points),
   )
+  fits = tilts.map(tilt => {
+    (tilted, costs) = (head.turned(curves, tilt), shapes.at(head, tilt))
+    pairing = if tilt == 0.0 {
+      best_pairing(tilted, guides, costs, stretched)
+    } else {
+      pair_up(tilted, guides, costs, stretched)
+    }
+
+    // A part that few examples have gets little say.
+    pairs = pairing.pairs.filter(pair => head.strokes.has(pair.0))
+    weights = pairs.map(pair => guides[pair.1].share.powi(2))
+    fit_of(
+      pairs.map(pair => tilted[pair.0]),
+      pairs.map(pair => guides[pair.1].curve),
+      weights,
+      tilt,
+    )
+  })
+
+  turn = least_turn(fits)
+  (turn, best_pairing(head.turned(curves, turn), guides, shapes.at(head, turn), stretched))
+}
+
+// How unlike each stroke's shape is to each guide's, at each of `tilts`.
+type ShapeCosts { by_stroke: List<List<List<F64>>> }
+
+fn ShapeCosts.new(curves: [Curve], guides: [Guide]) -> ShapeCosts {
+  (guide_shapes, turns) = (guides.map(guide => guide.curve.silhouette()), tilts.map(turn_of))
+  ShapeCosts {
+    by_stroke: curves.map(curve => {
+      shape = curve.silhouette()
+      guide_shapes.map(other => unlikeness(shape, other, turns))
+    }),
+  }
+}
+
+// The cost for each stroke and guide, with the head at the tilt that's nearest to `turn`.
+fn ShapeCosts.at(self, head: Head, turn: F64) -> List<F64> {
+  nearest = List.filled_by(tilts.size, i => i).min_by(i => (tilts[i] - turn).abs()) else 0
+  var costs = List<F64>()
+  for stroke, by_guide in @by_stroke {
+    tilt = if head.strokes.has(stroke) { nearest } else { 0 }
+    for by_tilt in by_guide { costs.push(by_tilt[tilt]) }
+  }
+
+  costs
+}
+
+// An example may have been drawn anywhere on the pad, at any size, or be half finished. So this
+// tries it where it is and stretched over the guides, and refines each by what it matched.
+fn best_pairing(
+  curves: [Curve],
+  guides: [Guide],
+  shape_costs: [F64],
+  stretched: Overlay,
+) -> Pairing {
   var tries = List<Pairing>()
   for overlay in [Overlay {}, stretched] {
-    rough = pair_up(curves, head, guides, shape_costs, overlay)
+    rough = pair_up(curves, guides, shape_costs, overlay)
     from = rough.pairs.flat_map(pair => curves[pair.0].points)
     to = rough.pairs.flat_map(pair => guides[pair.1].curve.points)
     tries.push(rough)
     if not from.is_empty() {
-      tries.push(pair_up(curves, head, guides, shape_costs, Overlay.between(from, to)))
+      tries.push(pair_up(curves, guides, shape_costs, Overlay.between(from, to)))
     }
-  }
-
-  for tilt in 1..tilts.size {
-    tries.push(pair_up(curves, head, guides, shape_costs, Overlay { ..stretched, tilt }))
   }
 
   tries.max_by(pairing => pairing.score) else panic("no overlay was tried")
 }
 
 // Gives strokes a guide each, so that their scores add up to as much as they can.
-fn pair_up(
-  curves: [Curve],
-  head: Head,
-  guides: [Guide],
-  shape_costs: [List<F64>],
-  overlay: Overlay,
-) -> Pairing {
-  scores = score_all(curves, head, guides, shape_costs, overlay)
+fn pair_up(curves: [Curve], guides: [Guide], shape_costs: [F64], overlay: Overlay) -> Pairing {
+  scores = score_all(curves, guides, shape_costs, overlay)
   costs = scores.map(score => u32(((match_limit - score) * 1e6).to_int_clamped(0, 10_000_000)))
   var pairing = Pairing { overlay, pairs: [], score: 0.0 }
   for stroke, column in graph.min_cost_assignment(curves.size, guides.size, costs) {
@@ -156,23 +193,16 @@ fn pair_up(
 }
 
 // Scores each stroke against each guide by shape, position and size. Zero means no match.
-fn score_all(
-  curves: [Curve],
-  head: Head,
-  guides: [Guide],
-  shape_costs: [List<F64>],
-  overlay: Overlay,
-) -> List<F64> {
+fn score_all(curves: [Curve], guides: [Guide], shape_costs: [F64], overlay: Overlay) -> List<F64> {
   extent = radius_of(guides.flat_map(guide => guide.curve.points)) + 10.0
   var scores = List<F64>()
-  for stroke, curve in curves {
-    center = lay(head, stroke, center_of(curve.points), overlay)
+  for curve in curves {
+    center = overlay.apply(center_of(curve.points))
     radius = radius_of(curve.points) * overlay.scale
-    tilt = tilt_of(head, stroke, overlay)
     for guide in guides {
       apart = (center - guide.center).length() / extent
       resized = ((radius + 6.0) / (guide.radius + 6.0)).ln()
-      cost = shape_costs[scores.size][tilt] + apart * apart + 1.5 * resized * resized
+      cost = shape_costs[scores.size] + apart * apart + 1.5 * resized * resized
 
       // A common part is the likelier match. Otherwise an ordinary leaf that happened to lean
       // toward a fourth one would be taken for it, and the fourth would no longer be rare.

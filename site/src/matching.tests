@@ -115,17 +115,17 @@ fn merges(first: Extra, second: Extra, are_shaky: Bool, sets: Int) -> Int {
   })
 }
 
-// Each limit is how many of the same 100 sets were merged by a matcher that never tilted a head.
+// Each limit is how many of the same 500 sets were merged by a matcher that never tilted a head.
 test "allowing for tilted heads merges no more unrelated strokes" {
   set_time_limit(120s)
   (first, second, neat_limit, shaky_limit) = each(
-    (Extra.stem_leaf, Extra.low_zigzag, 57, 47),
-    (Extra.stem_leaf, Extra.stray_zigzag, 10, 9),
-    (Extra.stray_zigzag, Extra.stray_zigzag, 20, 10),
-    (Extra.scribble, Extra.scribble, 13, 5),
+    (Extra.stem_leaf, Extra.low_zigzag, 290, 202),
+    (Extra.stem_leaf, Extra.stray_zigzag, 60, 48),
+    (Extra.stray_zigzag, Extra.stray_zigzag, 103, 70),
+    (Extra.scribble, Extra.scribble, 56, 36),
   )
-  expect merges(first, second, false, 100) <= neat_limit
-  expect merges(first, second, true, 100) <= shaky_limit
+  expect merges(first, second, false, 500) <= neat_limit
+  expect merges(first, second, true, 500) <= shaky_limit
 }
 
 test "strokes beside the stem stay where they are, however the heads are tilted" {
@@ -253,5 +253,5 @@ fn wrong_clovers(leaves: [Int], most_tilt: F64, sets: Int) -> Int {
 // figures for more sets.
 test "shaky clovers are paired left with left in at least 98 sets of 100" {
   set_time_limit(120s)
-  expect wrong_clovers([3, 3, 3, 3, 4], each(15.0, 35.0, 45.0), 200) <= 4
+  expect wrong_clovers([3, 3, 3, 3, 4], each(15.0, 35.0, 45.0), 500) <= 10
 }
