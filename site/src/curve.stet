@@ -67,6 +67,20 @@ pub fn radius_of(points: [Spot]) -> F64 {
   (points.sum(point => (point - center).length_squared()) / F64(points.size)).sqrt()
 }
 
+// Where a curve lies and how large it is, which is much quicker to work with than its points.
+pub data Place { center: Spot, radius: F64 }
+
+pub fn Curve.place(self) -> Place {
+  Place { center: center_of(@points), radius: radius_of(@points) }
+}
+
+// The place of several curves' points, taken together.
+pub fn span_of(places: [Place]) -> Place {
+  center = center_of(places.map(place => place.center))
+  squares = places.sum(place => (place.center - center).length_squared() + place.radius.powi(2))
+  Place { center, radius: (squares / F64(places.size)).sqrt() }
+}
+
 // Averages lists of one size, point by point.
 pub fn average_of(shapes: [List<Spot>]) -> List<Spot> {
   List.filled_by(shapes[0].size, i => center_of(shapes.map(shape => shape[i])))

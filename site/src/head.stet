@@ -1,5 +1,5 @@
 // An example's head, which may be tilted on its stem, and how far to turn it to fit the others'.
-import ./curve { Curve, Spot, center_of, radius_of, turn_of, unlikeness }
+import ./curve { Curve, Place, Spot, center_of, span_of, turn_of }
 
 pub data Head { strokes: List<Int> }
 
@@ -34,13 +34,24 @@ fn bottom_of(curve: Curve) -> Spot {
 
 // The example, with its head turned clockwise about its own middle.
 pub fn Head.turned(self, curves: [Curve], degrees: F64) -> List<Curve> {
-  (pivot, turn) = (center_of(@strokes.flat_map(i => curves[i].points)), turn_of(degrees))
-  List.filled_by(curves.size, i => Curve {
-    ..curves[i],
-    points: curves[i].points.map(point => {
-      if @strokes.has(i) { pivot + (point - pivot).rotate(turn) } else { point }
-    }),
-  })
+  (pivot, turn) = (center_of(@strokes.map(i => center_of(curves[i].points))), turn_of(degrees))
+  var turned: List<Curve> = curves
+  for i in @strokes {
+    for edit point in turned[i].points { point = pivot + (point - pivot).rotate(turn) }
+  }
+
+  turned
+}
+
+// The same, for just the strokes' places.
+pub fn Head.turned_places(self, places: [Place], degrees: F64) -> List<Place> {
+  (pivot, turn) = (center_of(@strokes.map(i => places[i].center)), turn_of(degrees))
+  var turned: List<Place> = places
+  for i in @strokes {
+    turned[i].center = pivot + (places[i].center - pivot).rotate(turn)
+  }
+
+  turned
 }
 
 // One way to pair a head with the others': how many degrees that turns it, and how well it then
@@ -60,9 +71,15 @@ pub fn least_turn(fits: [Fit]) -> F64 {
 
 // Each of `own` is paired with the same one of `theirs`, and has been turned by `tilt` already.
 // This finds the rest of the turn, so that no pairing wins just by lying nearer a tilt that was
-// tried.
-pub fn fit_of(own: [Curve], theirs: [Curve], weights: [F64], tilt: F64) -> Fit {
-  (from, to) = (layout_of(own), layout_of(theirs))
+// tried. `shape_cost` says how unlike a pair's shapes are, at a whole turn.
+pub fn fit_of(
+  own: [Place],
+  theirs: [Place],
+  weights: [F64],
+  tilt: F64,
+  shape_cost: fn(Int, Spot) -> F64,
+) -> Fit {
+  (from, to) = (normalized(own), normalized(theirs))
   var along = 0.0, across = 0.0
   for i, place in from {
     // Strokes that share one center say nothing of the turn, so their sizes hold it near `tilt`.
@@ -70,28 +87,26 @@ pub fn fit_of(own: [Curve], theirs: [Curve], weights: [F64], tilt: F64) -> Fit {
     across += place.center.cross(to[i].center)
   }
 
-  rest = across.atan2(along).to_degrees()
+  turn = tilt + across.atan2(along).to_degrees()
+  (rest, whole) = (turn_of(turn - tilt), turn_of(turn))
   var closeness = 0.0
   for i, place in from {
-    // Together these are the mean squared distance between the two strokes' points.
-    apart = (place.center.rotate(turn_of(rest)) - to[i].center).length_squared()
+    // These add up to the mean squared distance between the two strokes' points.
+    apart = (place.center.rotate(rest) - to[i].center).length_squared()
     resized = (place.radius - to[i].radius).powi(2)
-    shape = unlikeness(own[i].silhouette(), theirs[i].silhouette(), [turn_of(rest)])[0]
-    closeness += weights[i] * max(1.0 - apart - resized - shape * place.radius * to[i].radius, 0.0)
+    reshaped = shape_cost(i, whole) * place.radius * to[i].radius
+    closeness += weights[i] * max(1.0 - apart - resized - reshaped, 0.0)
   }
 
-  Fit { turn: tilt + rest, closeness }
+  Fit { turn, closeness }
 }
 
-data Place { center: Spot, radius: F64 }
-
-// Where each curve lies, and how large it is, once they're together centered and given a radius of
-// one.
-fn layout_of(curves: [Curve]) -> List<Place> {
-  points = curves.flat_map(curve => curve.points)
-  (center, radius) = (center_of(points), max(radius_of(points), 0.001))
-  curves.map(curve => Place {
-    center: (center_of(curve.points) - center) / radius,
-    radius: radius_of(curve.points) / radius,
+// Together, they're centered on zero and have a radius of one.
+fn normalized(places: [Place]) -> List<Place> {
+  span = span_of(places)
+  scale = 1.0 / max(span.radius, 0.001)
+  places.map(place => Place {
+    center: (place.center - span.center) * scale,
+    radius: place.radius * scale,
   })
 }

@@ -1,7 +1,7 @@
 // Works out which strokes of different examples are the same part of the thing that's drawn.
 import graph
 import vectors { vec2 }
-import ./curve { Curve, Spot, average_of, center_of, radius_of, turn_of, unlikeness }
+import ./curve { Curve, Place, Silhouette, Spot, average_of, span_of, turn_of, unlikeness }
 import ./head { Head, fit_of, head_of, least_turn }
 
 // For each example, this says which of its strokes is the part, if it has one.
@@ -22,9 +22,10 @@ data Overlay { scale: F64 = 1.0, shift: Spot = vec2(0.0, 0.0) }
 
 fn Overlay.apply(self, point: Spot) -> Spot { point * @scale + @shift }
 
-fn Overlay.between(from: [Spot], to: [Spot]) -> Overlay {
-  scale = (radius_of(to) + 1.0) / (radius_of(from) + 1.0)
-  Overlay { scale, shift: center_of(to) - center_of(from) * scale }
+fn Overlay.between(from: [Place], to: [Place]) -> Overlay {
+  (own, other) = (span_of(from), span_of(to))
+  scale = (other.radius + 1.0) / (own.radius + 1.0)
+  Overlay { scale, shift: other.center - own.center * scale }
 }
 
 fn lay_over(curves: [Curve], overlay: Overlay) -> List<Curve> {
@@ -39,7 +40,7 @@ pub fn find_parts(examples: [List<Curve>]) -> List<Part> {
   var parts = List<Part>(), laid: List<List<Curve>> = examples, turns = Map<Int, F64>()
 
   // An odd example makes a poor start, so those with the usual number of strokes go first. Each
-  // then has a second turn, against all of the others.
+  // is then matched again, against all of the others.
   order = List
     .filled_by(examples.size, i => i)
     .sorted_by(i => examples.sum(other => (other.size - examples[i].size).abs()))
@@ -82,15 +83,18 @@ pub fn Part.curves(self, examples: [List<Curve>]) -> List<Curve?> {
 }
 
 // What a stroke is compared with: a part's average curve, and the share of examples that have it.
-data Guide { curve: Curve, center: Spot, radius: F64, share: F64 }
+data Guide { shape: Silhouette, place: Place, share: F64 }
 
 fn guide_for(part: Part, laid: [List<Curve>]) -> Guide {
   curves = part.curves(laid).filter_map(curve => curve)
-  points = average_of(curves.map(curve => curve.points))
+  average = Curve {
+    points: average_of(curves.map(curve => curve.points)),
+    is_loop: 2 * curves.count(curve => curve.is_loop) >= curves.size,
+  }
+
   Guide {
-    center: center_of(points),
-    radius: radius_of(points),
-    curve: Curve { points, is_loop: 2 * curves.count(curve => curve.is_loop) >= curves.size },
+    shape: average.silhouette(),
+    place: average.place(),
     share: F64(curves.size) / F64(laid.size),
   }
 }
@@ -102,54 +106,41 @@ fn turn_and_pair(curves: [Curve], head: Head, guides: [Guide]) -> (F64, Pairing)
     return (0.0, Pairing { overlay: Overlay {}, pairs: [], score: 0.0 })
   }
 
-  shapes = ShapeCosts(curves, guides)
-  stretched = Overlay.between(
-    curves.flat_map(curve => curve.points),
-    guides.flat_map(guide => guide.curve.points),
-  )
+  (places, shapes) = (curves.map(curve => curve.place()), curves.map(curve => curve.silhouette()))
+  tilt_turns = tilts.map(turn_of)
+  by_tilt = shapes.map(shape => guides.map(guide => unlikeness(shape, guide.shape, tilt_turns)))
+  stretched = Overlay.between(places, guides.map(guide => guide.place))
   fits = tilts.map(tilt => {
-    (tilted, costs) = (head.turned(curves, tilt), shapes.at(head, tilt))
+    (tilted, costs) = (head.turned_places(places, tilt), shape_costs_at(by_tilt, head, tilt))
     pairing = if tilt == 0.0 {
       best_pairing(tilted, guides, costs, stretched)
     } else {
       pair_up(tilted, guides, costs, stretched)
     }
 
-    // A part that few examples have gets little say.
     pairs = pairing.pairs.filter(pair => head.strokes.has(pair.0))
+    (own, theirs) = (pairs.map(pair => tilted[pair.0]), pairs.map(pair => guides[pair.1].place))
+
+    // A part that few examples have gets little say.
     weights = pairs.map(pair => guides[pair.1].share.powi(2))
-    fit_of(
-      pairs.map(pair => tilted[pair.0]),
-      pairs.map(pair => guides[pair.1].curve),
-      weights,
-      tilt,
-    )
+    fit_of(own, theirs, weights, tilt, (i, turn) => {
+      unlikeness(shapes[pairs[i].0], guides[pairs[i].1].shape, [turn])[0]
+    })
   })
 
   turn = least_turn(fits)
-  (turn, best_pairing(head.turned(curves, turn), guides, shapes.at(head, turn), stretched))
+  costs = shape_costs_at(by_tilt, head, turn)
+  (turn, best_pairing(head.turned_places(places, turn), guides, costs, stretched))
 }
 
-// How unlike each stroke's shape is to each guide's, at each of `tilts`.
-type ShapeCosts { by_stroke: List<List<List<F64>>> }
-
-fn ShapeCosts.new(curves: [Curve], guides: [Guide]) -> ShapeCosts {
-  (guide_shapes, turns) = (guides.map(guide => guide.curve.silhouette()), tilts.map(turn_of))
-  ShapeCosts {
-    by_stroke: curves.map(curve => {
-      shape = curve.silhouette()
-      guide_shapes.map(other => unlikeness(shape, other, turns))
-    }),
-  }
-}
-
-// The cost for each stroke and guide, with the head at the tilt that's nearest to `turn`.
-fn ShapeCosts.at(self, head: Head, turn: F64) -> List<F64> {
+// `by_tilt` says how unlike each stroke is to each guide, at each of `tilts`. This picks the costs
+// for when the head is at the tilt nearest to `turn`.
+fn shape_costs_at(by_tilt: [List<List<F64>>], head: Head, turn: F64) -> List<F64> {
   nearest = List.filled_by(tilts.size, i => i).min_by(i => (tilts[i] - turn).abs()) else 0
   var costs = List<F64>()
-  for stroke, by_guide in @by_stroke {
+  for stroke, row in by_tilt {
     tilt = if head.strokes.has(stroke) { nearest } else { 0 }
-    for by_tilt in by_guide { costs.push(by_tilt[tilt]) }
+    for choices in row { costs.push(choices[tilt]) }
   }
 
   costs
@@ -158,19 +149,19 @@ fn ShapeCosts.at(self, head: Head, turn: F64) -> List<F64> {
 // An example may have been drawn anywhere on the pad, at any size, or be half finished. So this
 // tries it where it is and stretched over the guides, and refines each by what it matched.
 fn best_pairing(
-  curves: [Curve],
+  places: [Place],
   guides: [Guide],
   shape_costs: [F64],
   stretched: Overlay,
 ) -> Pairing {
   var tries = List<Pairing>()
   for overlay in [Overlay {}, stretched] {
-    rough = pair_up(curves, guides, shape_costs, overlay)
-    from = rough.pairs.flat_map(pair => curves[pair.0].points)
-    to = rough.pairs.flat_map(pair => guides[pair.1].curve.points)
+    rough = pair_up(places, guides, shape_costs, overlay)
+    from = rough.pairs.map(pair => places[pair.0])
+    to = rough.pairs.map(pair => guides[pair.1].place)
     tries.push(rough)
     if not from.is_empty() {
-      tries.push(pair_up(curves, guides, shape_costs, Overlay.between(from, to)))
+      tries.push(pair_up(places, guides, shape_costs, Overlay.between(from, to)))
     }
   }
 
@@ -178,11 +169,11 @@ fn best_pairing(
 }
 
 // Gives strokes a guide each, so that their scores add up to as much as they can.
-fn pair_up(curves: [Curve], guides: [Guide], shape_costs: [F64], overlay: Overlay) -> Pairing {
-  scores = score_all(curves, guides, shape_costs, overlay)
+fn pair_up(places: [Place], guides: [Guide], shape_costs: [F64], overlay: Overlay) -> Pairing {
+  scores = score_all(places, guides, shape_costs, overlay)
   costs = scores.map(score => u32(((match_limit - score) * 1e6).to_int_clamped(0, 10_000_000)))
   var pairing = Pairing { overlay, pairs: [], score: 0.0 }
-  for stroke, column in graph.min_cost_assignment(curves.size, guides.size, costs) {
+  for stroke, column in graph.min_cost_assignment(places.size, guides.size, costs) {
     guide = Int(column else continue)
     score = scores[stroke * guides.size + guide]
     if score > 0.0 { pairing.pairs.push((stroke, guide)) }
@@ -193,15 +184,15 @@ fn pair_up(curves: [Curve], guides: [Guide], shape_costs: [F64], overlay: Overla
 }
 
 // Scores each stroke against each guide by shape, position and size. Zero means no match.
-fn score_all(curves: [Curve], guides: [Guide], shape_costs: [F64], overlay: Overlay) -> List<F64> {
-  extent = radius_of(guides.flat_map(guide => guide.curve.points)) + 10.0
+fn score_all(places: [Place], guides: [Guide], shape_costs: [F64], overlay: Overlay) -> List<F64> {
+  extent = span_of(guides.map(guide => guide.place)).radius + 10.0
   var scores = List<F64>()
-  for curve in curves {
-    center = overlay.apply(center_of(curve.points))
-    radius = radius_of(curve.points) * overlay.scale
+  for place in places {
+    center = overlay.apply(place.center)
+    radius = place.radius * overlay.scale
     for guide in guides {
-      apart = (center - guide.center).length() / extent
-      resized = ((radius + 6.0) / (guide.radius + 6.0)).ln()
+      apart = (center - guide.place.center).length() / extent
+      resized = ((radius + 6.0) / (guide.place.radius + 6.0)).ln()
       cost = shape_costs[scores.size] + apart * apart + 1.5 * resized * resized
 
       // A common part is the likelier match. Otherwise an ordinary leaf that happened to lean
