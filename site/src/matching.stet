@@ -12,7 +12,7 @@ pub fn Part.is_in(self, example: Int) -> Bool { @strokes.get(example) is some(so
 fn Part.sightings(self) -> Int { @strokes.count(stroke => stroke is not none) }
 
 // A stroke that would cost this much to match is a part of its own.
-const match_limit = 1.35
+const match_limit = 1.3
 
 // The degrees by which a head is tilted, to find the ways that it fits. The first leaves it alone.
 const tilts: List<F64> = [0.0, -15.0, 15.0, -30.0, 30.0, -45.0, 45.0, -60.0, 60.0]
