@@ -5,7 +5,8 @@ import ./artwork { svg_of }
 import ./curve { spot_of }
 import ./helpers { scrawl, square, stroke_through }
 import ./meadow { Meadow }
-import ./page_helpers { DrawnPlant, drag_through, drawn_plants, plant_count }
+import ./neat { neat_clover }
+import ./page_helpers { DrawnPlant, attribute_of, drag_through, drawn_plants, plant_count }
 import ./sketch { Example, Point, Stroke }
 import ./sketchbook { Sketchbook }
 import ./timeline { Timeline }
@@ -153,4 +154,25 @@ test "a full sketchbook of long strokes and a meadow that's full of them are bot
   drag_through(tab, ".pad", [(100, 50), (100, 90)])
   fill_and_reload(tab)
   expect tab.count(css(".page .line")) == 8 * 30 and tab.count(css(".page .halo")) == 1
+}
+
+test "a nearly upright four-leaf clover shows its matches, and only its bottom leaf glows" {
+  leaning = neat_clover([-110.0, -10.0, 90.0])
+  clovers = [leaning, leaning, neat_clover([-75.0, 15.0, 105.0, 195.0])]
+  tab = open_with(clovers)
+  tab.click("Show matches")
+
+  // A leaf is known by its notch, which is halfway round its outline.
+  selectors = clovers.map(clover => clover.map(stroke => {
+    point = stroke.points[stroke.points.size / 2]
+    "[points*=' {point.x},{point.y}']"
+  }))
+
+  colors = List.filled_by(3, i => List.filled_by(3, leaf => {
+    attribute_of(tab, ".page:nth-child({i + 1}) .line{selectors[i][leaf + 1]}", "stroke")
+  }))
+
+  expect colors[0] == colors[2] and colors[1] == colors[2] and Set.of(colors[0]).size == 3
+  expect tab.count(css(".page .halo")) == 1
+  expect tab.count(css(".page:nth-child(3) .halo{selectors[2][4]}")) == 1
 }
