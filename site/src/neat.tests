@@ -19,7 +19,8 @@ pub fn three_leaves(tilt: F64) -> Example { neat_clover([tilt - 105.0, tilt, til
 
 // A stem, and then evenly spaced petals, clockwise from the top one.
 pub fn neat_daisy(petals: Int, tilt: F64) -> Example {
-  stem() + List.filled_by(petals, i => petal(hub, tilt + 360.0 * F64(i) / F64(petals), 18.0, 72.0, 30.0))
+  stem()
+    + List.filled_by(petals, i => petal(hub, tilt + 360.0 * F64(i) / F64(petals), 18.0, 72.0, 30.0))
 }
 
 // An oval that begins `gap` away from `base`.
