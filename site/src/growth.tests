@@ -1,6 +1,7 @@
 import ./brush { learn }
 import ./helpers { square, stroke_through }
 import ./samples { Sample }
+import ./sketch { Example }
 
 const free = [Leeway { low: -2.0, high: 2.0 }; 4]
 
@@ -37,4 +38,11 @@ test "plants stay within their leeway" {
   expect gaps.all(gap => 96 <= gap <= 254)
     and gaps.any(gap => gap < 130)
     and gaps.any(gap => gap > 220)
+}
+
+test "a rare vein that starts just below its leaf is painted on the leaf" {
+  leafy: Example = [stroke_through([(200, 380), (200, 250)]), square(140, 140, 120, ink: :lime)]
+  vein = stroke_through([(200, 262), (200, 160)], ink: :poppy)
+  specimen = grown(learn([leafy, leafy + [vein]]), free, true)[0]
+  expect specimen.marks.map(mark => mark.ink) == [:clover, :lime, :poppy]
 }
