@@ -1,4 +1,5 @@
 import random
+import ./curve { Spot }
 import ./helpers { scrawl, square, stroke_through }
 import ./samples { Sample }
 import ./shaky { shaky_clovers, shaky_grids }
@@ -161,4 +162,50 @@ test "a difference is named for what it does, and points the way that its name s
   expect brush.differences.map(difference => difference.kind) == [kind]
   expect brush.differences[0].step.sum(point => if kind == :height { -point.y } else { point.x })
     > 0.0
+}
+
+// An upright square, for which it's plain what lies inside.
+data Tile { x: Int, y: Int, side: Int }
+
+fn Tile.outline(self) -> Stroke { tidy([square(@x, @y, @side)])[0] }
+
+fn Tile.covers(self, point: Spot) -> Bool {
+  F64(@x) < point.x < F64(@x + @side) and F64(@y) < point.y < F64(@y + @side)
+}
+
+type Few = Int where 1 <= it <= 6
+
+// Only a smaller shape may hide a stroke, as a spot hides some of its leaf.
+test "however strokes overlap, the larger shapes leave a good part of each in view" (
+  count: Few,
+  seed: u32,
+) {
+  set_time_limit(120s)
+  var rng = random.new(seed)
+  tiles = List.filled_by(count, i => Tile {
+    x: rng.between(100, 160),
+    y: rng.between(40, 100) + 25 * i,
+    side: 170 - 25 * i,
+  })
+
+  lines = List.filled_by(3, _ => stroke_through([
+    (rng.between(140, 260), rng.between(60, 120)),
+    (rng.between(140, 260), rng.between(200, 280)),
+  ]))
+
+  painted = learn([tiles.map(tile => tile.outline()) + lines]).parents[0].features
+  for i, feature in painted {
+    side = tiles.first_where(tile => tile.outline() == feature.stroke)?.side else 0
+    over = tiles.filter(
+      tile => tile.side > side and painted[i..].any(later => later.stroke == tile.outline())
+    )
+    points = Curve.through(feature.stroke.points).points
+    expect 4 * points.count(point => not over.any(tile => tile.covers(point))) >= points.size
+  }
+}
+
+test "a stem that only reaches into its flower stays behind it" {
+  (stalk, flower) = (stem(200, each(150, 200, 250)), square(140, 120, 120))
+  expect learn([[flower, stalk]]).parents[0].features.map(feature => feature.is_loop)
+    == [false, true]
 }
