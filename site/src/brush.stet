@@ -4,6 +4,7 @@ import ./components { main_components }
 import ./curve { Curve, average_of }
 import ./matching { Part, find_parts }
 import ./naming { Kind, kind_of }
+import ./painting { back_to_front }
 import ./sketch { Example, Stroke, is_same_drawing, tidy }
 
 // One stroke of an example, and which part of a body it was found to be.
@@ -119,9 +120,8 @@ fn features_of(
     })
   }
 
-  // The order of drawing is forgotten, so parts are painted from the ground up. That puts a stem
-  // behind its flower, and a marking on top of its leaf.
-  features.sort_by(feature => -feature.stroke.bottom())
+  painted = back_to_front(examples[example])
+  features.sort_by(feature => painted.find(feature.stroke) else panic("a stroke isn't painted"))
   features
 }
 
