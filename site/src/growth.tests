@@ -46,3 +46,9 @@ test "a rare vein that starts just below its leaf is painted on the leaf" {
   specimen = grown(learn([leafy, leafy + [vein]]), free, true)[0]
   expect specimen.marks.map(mark => mark.ink) == [:clover, :lime, :poppy]
 }
+
+test "a bird in the corner of one example doesn't shrink the ordinary plants" {
+  sprig: Example = [stroke_through([(100, 380), (100, 260)]), square(80, 220, 40)]
+  plants = grown(learn([sprig, sprig, sprig + [square(340, 20, 40)]]), free, false)
+  expect plants.all(plant => 490 <= plant.reach <= 510)
+}
