@@ -1,7 +1,7 @@
 import ./brush { learn }
 import ./helpers { square, stroke_through }
 import ./samples { Sample }
-import ./sketch { Example }
+import ./sketch { Example, Stroke }
 
 const free = [Leeway { low: -2.0, high: 2.0 }; 4]
 
@@ -51,4 +51,21 @@ test "a bird in the corner of one example doesn't shrink the ordinary plants" {
   sprig: Example = [stroke_through([(100, 380), (100, 260)]), square(80, 220, 40)]
   plants = grown(learn([sprig, sprig, sprig + [square(340, 20, 40)]]), free, false)
   expect plants.all(plant => 490 <= plant.reach <= 510)
+}
+
+// A small plant, and an extra part of any size that may be anywhere on the pad.
+fn sprig_and_extra(edit rng: Rng) -> (Example, Stroke) {
+  (x, y, height) = (rng.between(30, 370), rng.between(200, 400), rng.between(20, 170))
+  sprig: Example = [stroke_through([(x, y), (x, y - height)]), square(x - 15, y - height - 30, 30)]
+  (sprig, square(rng.below(340), rng.below(340), rng.between(10, 60), ink: :poppy))
+}
+
+test "ordinary plants come up the same, whatever rare part one example is given" (seed: u32) {
+  set_time_limit(120s)
+  var rng = random.new(seed)
+  (sprig, extra) = sprig_and_extra(edit rng)
+  (plain, lucky) = (learn([sprig, sprig, sprig]), learn([sprig, sprig, sprig + [extra]]))
+  expect lucky.has_rarity()
+  var twin = copy rng
+  expect grow(lucky, free, false, edit rng) == grow(plain, free, false, edit twin)
 }
