@@ -1,7 +1,7 @@
 // What the brush learns from the examples: their average, their differences and their rarities.
 import ./anatomy { Body, bodies_of, part_of }
 import ./components { main_components }
-import ./curve { Curve, average_of }
+import ./curve { Curve, Spot, average_of }
 import ./matching { Part, find_parts }
 import ./naming { Kind, kind_of }
 import ./painting { back_to_front }
@@ -16,8 +16,10 @@ pub data Parent { features: List<Feature>, body: Body }
 // `step` is how a body moves for one standard deviation of this difference.
 pub data Difference { kind: Kind, step: Body, share: F64 }
 
+// `shared` has the parts that aren't rare.
 pub data Brush {
   parents: List<Parent> = [],
+  shared: List<Int> = [],
   average: Body = [],
   differences: List<Difference> = [],
 }
@@ -71,7 +73,7 @@ fn learn_tidied(pages: [Example]) -> Brush {
   proof no_other_parent_has_a_rarity(parents, parts)
   shared = List.filled_by(parts.size, i => i).filter(i => not is_rare(parts[i], examples.size))
   average = average_of(bodies)
-  Brush { parents, differences: differences_among(bodies, average, shared), average }
+  Brush { parents, differences: differences_among(bodies, average, shared), shared, average }
 }
 
 // With a single example, there's nothing for a part to be rare among.
@@ -153,6 +155,11 @@ pub fn Parent.has_shared_part(self) -> Bool { @features.any(feature => not featu
 
 pub fn Brush.has_rarity(self) -> Bool { @parents.any(parent => parent.has_rarity()) }
 pub fn Brush.can_plant(self) -> Bool { @parents.any(parent => parent.has_shared_part()) }
+
+// A body without its rare parts, unless those are all that it has.
+pub fn Brush.usual_parts(self, body: [Spot]) -> List<Spot> {
+  if @shared.is_empty() { body.list() } else { @shared.flat_map(part => part_of(body, part)) }
+}
 
 // What the brush made of a page's strokes. Blank pages aren't among its parents.
 pub fn Brush.features_on(self, pages: [Example], page: Int) -> List<Feature> {

@@ -1,5 +1,4 @@
 import random
-import ./curve { Spot }
 import ./helpers { scrawl, square, stroke_through }
 import ./samples { Sample }
 import ./shaky { shaky_clovers, shaky_grids }

@@ -87,5 +87,7 @@ fn random_body(
   })
 }
 
-// Figures come out the same size, however large the examples were drawn.
-fn scale_of(brush: Brush) -> F64 { figure_size / F64(max(reach_of(brush.average), 30)) }
+// Ordinary figures come out the same size, however large the examples were drawn.
+fn scale_of(brush: Brush) -> F64 {
+  figure_size / F64(max(reach_of(brush.usual_parts(brush.average)), 30))
+}
