@@ -1,6 +1,8 @@
 // Simple strokes for tests to draw with, and seeds for them to sow.
 import random { Rng }
+import vectors { vec2 }
 import ./brush { learn }
+import ./curve { Spot }
 import ./growth { Leeway }
 import ./ink { Ink }
 import ./meadow { Seeds }
@@ -31,4 +33,15 @@ pub fn stalks(has_bud: Bool) -> Seeds {
   var tall: Example = [stroke_through([(200, 380), (200, 180)])]
   if has_bud { tall.push(square(180, 140, 40)) }
   seeds_of([tall, [stroke_through([(200, 380), (210, 220)])]])
+}
+
+// The points that a path such as "M0 0Q0 0 0 -20t 0 -40 0 -20" passes through.
+pub fn points_on(path: Str) -> List<Spot> {
+  spaced = path.replace("M", " ").replace("Q", " ").replace("t", " ")
+  pairs = spaced.words().list().filter_map(word => word.to_float()).chunks(2).map(
+    pair => vec2(pair[0], pair[1])
+  )
+  var points: List<Spot> = [pairs[0], pairs[2]]
+  for step in pairs[3..] { points.push(points[points.size - 1] + step) }
+  points
 }

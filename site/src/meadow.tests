@@ -1,5 +1,7 @@
 import json
-import ./helpers { seeds_of, square, stalks, stroke_through }
+import vectors { vec2 }
+import ./helpers { points_on, seeds_of, square, stalks, stroke_through }
+import ./sketch { Example }
 
 const everywhere = Patch { x: 600.0, y: 400.0, radius: 700.0 }
 
@@ -71,6 +73,23 @@ test "hiding again moves each rare specimen to beside an ordinary plant, and giv
     expect specimen.place != before[i].place and specimen.size == 40
     expect meadow.ordinary.any(plant => Patch.around(plant.place, 17.0).covers(specimen.place))
   }
+}
+
+fn is_in_the_picture(plant: Plant) -> Bool {
+  plant.figure.marks.flat_map(mark => points_on(mark.path)).all(point => {
+    at = vec2(F64(plant.place.x), F64(plant.place.y)) + point * (plant.height() / figure_size)
+    0.0 <= at.x <= 1200.0 and 0.0 <= at.y <= 600.0
+  })
+}
+
+test "a rare bulb or snail isn't hidden outside the picture, even beside plants at its edge" {
+  (extra, x, y) = each((square(170, 260, 60), 600.0, 600.0), (square(60, 220, 40), 0.0, 400.0))
+  sprig: Example = [stroke_through([(200, 260), (200, 100)]), square(170, 40, 60)]
+  seeds = seeds_of([sprig, sprig + [extra]], size: 100)
+  var meadow = Meadow(), rng = random.new(1)
+  meadow.sow(Patch { x, y, radius: 30.0 }, 20, seeds, edit rng)
+  expect meadow.size() > 0 and meadow.request_rare(3, seeds, edit rng)
+  expect meadow.rare.all(is_in_the_picture)
 }
 
 fn saved_plants(ids: [Int], is_rare: Bool) -> Text {
