@@ -1,7 +1,7 @@
 import ./brush { learn }
-import ./helpers { square, stroke_through }
+import ./helpers { points_on, sprig_and_extra, square, stroke_through }
 import ./samples { Sample }
-import ./sketch { Example, Stroke }
+import ./sketch { Example }
 
 const free = [Leeway { low: -2.0, high: 2.0 }; 4]
 
@@ -53,13 +53,6 @@ test "a bird in the corner of one example doesn't shrink the ordinary plants" {
   expect plants.all(plant => 490 <= plant.reach <= 510)
 }
 
-// A small plant, and an extra part of any size that may be anywhere on the pad.
-fn sprig_and_extra(edit rng: Rng) -> (Example, Stroke) {
-  (x, y, height) = (rng.between(30, 370), rng.between(200, 400), rng.between(20, 170))
-  sprig: Example = [stroke_through([(x, y), (x, y - height)]), square(x - 15, y - height - 30, 30)]
-  (sprig, square(rng.below(340), rng.below(340), rng.between(10, 60), ink: :poppy))
-}
-
 test "ordinary plants come up the same, whatever rare part one example is given" (seed: u32) {
   set_time_limit(120s)
   var rng = random.new(seed)
@@ -68,4 +61,18 @@ test "ordinary plants come up the same, whatever rare part one example is given"
   expect lucky.has_rarity()
   var twin = copy rng
   expect grow(lucky, free, false, edit rng) == grow(plain, free, false, edit twin)
+}
+
+// A portrait shows this square, and a little more.
+test "all of a figure is in the square that stands on its root" (is_rare: Bool, seed: u32) {
+  set_time_limit(120s)
+  var rng = random.new(seed)
+  (sprig, extra) = sprig_and_extra(edit rng)
+  figure = grow(learn([sprig, sprig + [extra]]), free, is_rare, edit rng) else panic("nothing grew")
+
+  // A path is rounded to even numbers.
+  side = F64(figure.reach)
+  expect figure.marks
+    .flat_map(mark => points_on(mark.path))
+    .all(point => point.x.abs() <= side / 2.0 + 2.0 and -side - 2.0 <= point.y <= 0.0)
 }

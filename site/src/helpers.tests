@@ -45,3 +45,10 @@ pub fn points_on(path: Str) -> List<Spot> {
   for step in pairs[3..] { points.push(points[points.size - 1] + step) }
   points
 }
+
+// A small plant, and an extra part of any size that may be anywhere on the pad.
+pub fn sprig_and_extra(edit rng: Rng) -> (Example, Stroke) {
+  (x, y, height) = (rng.between(30, 370), rng.between(200, 400), rng.between(20, 170))
+  sprig: Example = [stroke_through([(x, y), (x, y - height)]), square(x - 15, y - height - 30, 30)]
+  (sprig, square(rng.below(340), rng.below(340), rng.between(10, 60), ink: :poppy))
+}

@@ -1,6 +1,6 @@
 import json
 import vectors { vec2 }
-import ./helpers { points_on, seeds_of, square, stalks, stroke_through }
+import ./helpers { points_on, seeds_of, sprig_and_extra, square, stalks, stroke_through }
 import ./sketch { Example }
 
 const everywhere = Patch { x: 600.0, y: 400.0, radius: 700.0 }
@@ -90,6 +90,26 @@ test "a rare bulb or snail isn't hidden outside the picture, even beside plants 
   meadow.sow(Patch { x, y, radius: 30.0 }, 20, seeds, edit rng)
   expect meadow.size() > 0 and meadow.request_rare(3, seeds, edit rng)
   expect meadow.rare.all(is_in_the_picture)
+}
+
+test "every rare specimen is wholly in the picture, wherever it's hidden" (seed: u32) {
+  set_time_limit(120s)
+  var meadow = Meadow(), rng = random.new(seed)
+  (sprig, extra) = sprig_and_extra(edit rng)
+  seeds = seeds_of([sprig, sprig + [extra]], size: rng.between(30, 140))
+  for _ in 0..3 {
+    expect meadow.request_rare(meadow.rare.size + 2, seeds, edit rng)
+    expect meadow.rare.all(is_in_the_picture)
+    edge = Patch {
+      x: 600.0 * F64(rng.below(3)),
+      y: 190.0 + 410.0 * F64(rng.below(2)),
+      radius: 60.0,
+    }
+
+    meadow.sow(edge, 8, Seeds { ..seeds, size: rng.between(30, 140) }, edit rng)
+    meadow.hide_again(edit rng)
+    expect meadow.rare.all(is_in_the_picture)
+  }
 }
 
 fn saved_plants(ids: [Int], is_rare: Bool) -> Text {
