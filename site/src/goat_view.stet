@@ -10,8 +10,8 @@ pub view Finds() {
     <g class="find" stroke-width={line_width}>
       <circle
         cx={plant.place.x}
-        cy={F64(plant.place.y) - 0.6 * plant.height()}
-        r={0.68 * plant.height()}
+        cy={F64(plant.place.y) - 0.6 * plant.extent()}
+        r={0.68 * plant.extent()}
       />
       <Planted plant={plant}/>
     </g>

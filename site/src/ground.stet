@@ -27,6 +27,12 @@ pub fn Place.anywhere(edit rng: Rng) -> Place {
   )
 }
 
+// The nearest place that's this far from both sides, or else the middle.
+pub fn Place.inset(self, margin: F64) -> Place {
+  least = margin.ceil().to_int_clamped(0, meadow_width / 2)
+  Place { x: @x.clamp(least, meadow_width - least), y: @y }
+}
+
 pub fn Place.distance_to(self, x: F64, y: F64) -> F64 {
   (across, back) = (F64(@x) - x, (F64(@y) - y) / foreshortening)
   (across * across + back * back).sqrt()

@@ -3,7 +3,8 @@ import math { pi }
 import random { Rng }
 import vectors { vec2 }
 import ./anatomy { Body, part_of }
-import ./brush { Brush, Parent }
+import ./brush { Brush, Feature, Parent }
+import ./curve { Spot }
 import ./figure { Figure, Mark, figure_size, path_through, reach_of }
 
 // How far new plants may go along one difference, in standard deviations from the average.
@@ -38,15 +39,32 @@ fn figure_of(body: Body, parent: Parent, shows_rarity: Bool) -> Figure {
   claim result.is_rare() == (shows_rarity and parent.has_rarity())
 
   shown = parent.features.filter(feature => shows_rarity or not feature.is_rare)
+  framed = stood_up(body, shown, shows_rarity)
   Figure {
     marks: shown.map(feature => Mark {
-      path: path_through(part_of(body, feature.part), feature.is_loop),
+      path: path_through(part_of(framed, feature.part), feature.is_loop),
       ink: feature.stroke.ink,
       is_filled: feature.is_loop,
       is_rare: feature.is_rare,
     }),
-    reach: reach_of(shown.flat_map(feature => part_of(body, feature.part))),
+    reach: reach_of(points_shown(framed, shown)),
   }
+}
+
+fn points_shown(body: Body, shown: [Feature]) -> List<Spot> {
+  shown.flat_map(feature => part_of(body, feature.part))
+}
+
+// A rare specimen that's no larger than this has room anywhere in the meadow.
+const most_rare_reach = 2.0 * figure_size
+
+// Lifts a body until nothing that shows is below its root, and shrinks a rare one that's too large.
+fn stood_up(body: Body, shown: [Feature], is_rare: Bool) -> Body {
+  depth = points_shown(body, shown).map(point => point.y).max() else 0.0
+  lifted = body.map(point => point - vec2(0.0, max(depth, 0.0)))
+  reach = F64(reach_of(points_shown(lifted, shown)))
+  if not is_rare or reach <= most_rare_reach { return lifted }
+  lifted.map(point => point * (most_rare_reach / reach))
 }
 
 pub fn body_at(brush: Brush, amounts: [F64]) -> Body {

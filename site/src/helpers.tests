@@ -38,9 +38,11 @@ pub fn stalks(has_bud: Bool) -> Seeds {
 // The points that a path such as "M0 0Q0 0 0 -20t 0 -40 0 -20" passes through.
 pub fn points_on(path: Str) -> List<Spot> {
   spaced = path.replace("M", " ").replace("Q", " ").replace("t", " ")
-  pairs = spaced.words().list().filter_map(word => word.to_float()).chunks(2).map(
-    pair => vec2(pair[0], pair[1])
-  )
+  pairs = spaced.words()
+    .list()
+    .filter_map(word => word.to_float())
+    .chunks(2)
+    .map(pair => vec2(pair[0], pair[1]))
   var points: List<Spot> = [pairs[0], pairs[2]]
   for step in pairs[3..] { points.push(points[points.size - 1] + step) }
   points

@@ -20,6 +20,13 @@ pub fn Plant.is_rare(self) -> Bool { @figure.value.is_rare() }
 // About how tall it looks where it stands.
 pub fn Plant.height(self) -> F64 { F64(@size) * nearness(F64(@place.y)) }
 
+// The side of a square that stands on its place and holds it.
+pub fn Plant.extent(self) -> F64 { extent_of(@figure.value, @size, @place) }
+
+fn extent_of(figure: Figure, size: Int, place: Place) -> F64 {
+  F64(size) * nearness(F64(place.y)) * F64(figure.reach) / figure_size
+}
+
 pub fn Plant.transform(self) -> Text {
   "translate({@place.x} {@place.y}) scale({(@height() / figure_size).to_fixed(4)})"
 }
@@ -112,7 +119,7 @@ pub fn Meadow.request_rare(edit self, wanted: Size, seeds: Seeds, edit rng: Rng)
   if wanted > @rare.size and not seeds.brush.value.has_rarity() { return false }
   while @rare.size < wanted {
     grown = grow(seeds.brush.value, seeds.leeways, true, edit rng) else return false
-    (place, size) = @hiding_place(seeds.size, edit rng)
+    (place, size) = @hiding_place(grown, seeds.size, edit rng)
     @rare.push(Plant { id: @next_id, place, size, figure: Frozen.of(grown) })
     @next_id += 1
   }
@@ -129,7 +136,7 @@ pub fn Meadow.hide_again(edit self, edit rng: Rng) {
   }
 
   for i in 0..@rare.size {
-    (place, size) = @hiding_place(@rare[i].size, edit rng)
+    (place, size) = @hiding_place(@rare[i].figure.value, @rare[i].size, edit rng)
     @rare[i] = Plant { ..@rare[i], place, size }
   }
 }
@@ -143,14 +150,17 @@ pub fn Meadow.weed(edit self, patch: Patch) {
 }
 
 // A gap beside an ordinary plant, and that plant's size. In a bare meadow, any clear place will do.
-fn Meadow.hiding_place(self, size_alone: Int, edit rng: Rng) -> (Place, Int) {
+// It's far enough from the sides for all of the figure to be in the picture.
+fn Meadow.hiding_place(self, figure: Figure, size_alone: Int, edit rng: Rng) -> (Place, Int) {
   tries = List.filled_by(12, _ => match rng.choice(@ordinary) {
     some(neighbor) =>
       (Patch.around(neighbor.place, 0.4 * F64(neighbor.size)).pick(edit rng), neighbor.size)
     none => (Place.anywhere(edit rng), size_alone)
   })
 
-  tries.max_by(((place, _)) => @room_at(place)) else panic("no place was tried")
+  in_view =
+    tries.map(((place, size)) => (place.inset(extent_of(figure, size, place) / 2.0 + 1.0), size))
+  in_view.max_by(((place, _)) => @room_at(place)) else panic("no place was tried")
 }
 
 fn Meadow.room_at(self, place: Place) -> F64 {
