@@ -1,4 +1,5 @@
 import ./brush { learn }
+import ./curve { center_of }
 import ./helpers { points_on, sprig_and_extra, square, stroke_through }
 import ./samples { Sample }
 import ./sketch { Example }
@@ -75,4 +76,21 @@ test "all of a figure is in the square that stands on its root" (is_rare: Bool, 
   expect figure.marks
     .flat_map(mark => points_on(mark.path))
     .all(point => point.x.abs() <= side / 2.0 + 2.0 and -side - 2.0 <= point.y <= 0.0)
+}
+
+// A stem with a bud on top, which is `size` times 10 units tall.
+fn sprig_of_size(size: Int) -> Example {
+  [
+    stroke_through([(200, 400), (200, 400 - 8 * size)]),
+    square(200 - size, 400 - 10 * size, 2 * size),
+  ]
+}
+
+fn is_upright(sprig: Figure) -> Bool {
+  middles = sprig.marks.map(mark => center_of(points_on(mark.path)).y)
+  sprig.marks[1].is_filled and middles[1] < middles[0]
+}
+
+test "one large example and one small one give no plant that's upside down" {
+  expect grown(learn([sprig_of_size(40), sprig_of_size(8)]), free, false).all(is_upright)
 }
