@@ -94,3 +94,21 @@ fn is_upright(sprig: Figure) -> Bool {
 test "one large example and one small one give no plant that's upside down" {
   expect grown(learn([sprig_of_size(40), sprig_of_size(8)]), free, false).all(is_upright)
 }
+
+type Several = Int where 2 <= it <= 8
+type Handle = Int where -35 <= it <= 35
+
+test "plants and portraits are upright, whatever the examples' sizes and wherever the handles are" (
+  count: Several,
+  handle: Handle,
+  seed: u32,
+) {
+  set_time_limit(120s)
+  var rng = random.new(seed)
+  brush = learn(List.filled_by(count, _ => sprig_of_size(rng.between(6, 40))))
+  amount = F64(handle) / 10.0
+  plant = grow(brush, [Leeway { low: amount, high: amount }; 4], false, edit rng)
+  for figure in [plant, portrait(brush, [amount; 4])] {
+    expect figure is some(sprig) and is_upright(sprig) and sprig.reach >= 80
+  }
+}
