@@ -54,7 +54,7 @@ fn multiply(matrix: [List<F64>], column: [F64]) -> List<F64> {
   })
 }
 
-fn product(a: [Spot], b: [Spot]) -> F64 {
+pub fn product(a: [Spot], b: [Spot]) -> F64 {
   var sum = 0.0
   for i, point in a { sum += point.dot(b[i]) }
   sum

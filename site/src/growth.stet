@@ -4,6 +4,7 @@ import random { Rng }
 import vectors { vec2 }
 import ./anatomy { Body, part_of }
 import ./brush { Brush, Feature, Parent }
+import ./components { product }
 import ./curve { Spot }
 import ./figure { Figure, Mark, figure_size, path_through, reach_of }
 
@@ -73,7 +74,19 @@ pub fn body_at(brush: Brush, amounts: [F64]) -> Body {
     for i, step in difference.step { body[i] += step * amounts[which] }
   }
 
-  body
+  short_of_vanishing(brush, body)
+}
+
+const least_size = 0.2
+
+// Going far enough toward a small example would shrink a body to nothing, and then turn it upside
+// down. So it goes only until it's `least_size` of the average.
+fn short_of_vanishing(brush: Brush, body: Body) -> Body {
+  usual = brush.usual_parts(brush.average)
+  (whole, left) = (product(usual, usual), product(usual, brush.usual_parts(body)))
+  if left >= least_size * whole { return body }
+  share = (1.0 - least_size) * whole / (whole - left)
+  List.filled_by(body.size, i => brush.average[i].mix(body[i], share))
 }
 
 fn random_body(
