@@ -19,6 +19,25 @@ test "a shape that's almost closed is a loop, and a cup isn't" {
   expect not curve([(0, 0), (60, 0), (60, 60), (0, 60)]).is_loop
 }
 
+// A tuft of grass in one stroke, which ends level with where it began.
+fn tuft(blades: Int, width: Int, height: Int) -> Curve {
+  curve(List.filled_by(2 * blades + 1, i => (width * i / (2 * blades), 400 - height * (i % 2))))
+}
+
+// It goes round by `degrees` from `start`, and its radius changes evenly from `from` to `to`.
+fn arc(start: F64, degrees: F64, from: F64, to: F64, squash: F64 = 1.0) -> Curve {
+  Curve.through(List.filled_by(201, i => {
+    t = F64(i) / 200.0
+    at = turn_of(start + degrees * t) * (from + (to - from) * t)
+    Point.near(200.0 + at.x * squash, 200.0 + at.y)
+  }))
+}
+
+test "a tuft of grass and a fern's curl aren't closed shapes" {
+  expect not tuft(5, 150, 150).is_loop
+  expect not arc(90.0, 900.0, 120.0, 0.0).is_loop
+}
+
 test "a loop follows its guide, whichever corner it began at and whichever way it went" {
   guide = Curve.through(square(0, 0, 60).points)
   followed = curve([(60, 60), (60, 0), (0, 0), (0, 60), (60, 60)]).following(guide)
