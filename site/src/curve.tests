@@ -1,3 +1,4 @@
+import random
 import ./helpers { square, stroke_through }
 import ./sketch { Stroke }
 
@@ -36,6 +37,23 @@ fn arc(start: F64, degrees: F64, from: F64, to: F64, squash: F64 = 1.0) -> Curve
 test "a tuft of grass and a fern's curl aren't closed shapes" {
   expect not tuft(5, 150, 150).is_loop
   expect not arc(90.0, 900.0, 120.0, 0.0).is_loop
+}
+
+test "a line whose ends are far apart is open, however much it winds" (seed: u32) {
+  var rng = random.new(seed)
+  height = rng.between(20, 400)
+  expect not tuft(rng.between(1, 20), rng.between(height / 2, 400), height).is_loop
+  (start, degrees) = (360.0 * rng.float(), 360.0 + 1800.0 * rng.float())
+  expect not arc(start, degrees, F64(rng.between(20, 200)), 0.0).is_loop
+}
+
+test "an oval is closed, wherever it begins and if it stops a little short or runs over" (
+  seed: u32,
+) {
+  var rng = random.new(seed)
+  (start, degrees) = (360.0 * rng.float(), 330.0 + 60.0 * rng.float())
+  radius = F64(rng.between(20, 200))
+  expect arc(start, degrees, radius, radius, squash: 0.2 + 0.8 * rng.float()).is_loop
 }
 
 test "a loop follows its guide, whichever corner it began at and whichever way it went" {
