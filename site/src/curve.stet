@@ -16,13 +16,19 @@ pub fn turn_of(degrees: F64) -> Spot {
   vec2(degrees.to_radians().cos(), degrees.to_radians().sin())
 }
 
-// Hands seldom close a shape exactly, so a stroke is a loop if it ends near where it began.
 pub fn Curve.through(drawn: [Point]) -> Curve {
   var line = drawn.map(spot_of)
-  is_loop = (line[line.size - 1] - line[0]).length() <= 0.16 * length_of(line)
+  is_loop = is_nearly_closed(line)
   if is_loop { line = closed_at_tip(drawn).map(spot_of) }
   gaps = if is_loop { curve_size } else { curve_size - 1 }
   Curve { points: walk(line, length_of(line) / F64(gaps)), is_loop }
+}
+
+// Hands seldom close a shape exactly, so a stroke is a loop if it ends near where it began. The gap
+// has to be small for its size as well as its length, since a line that winds can be any length.
+fn is_nearly_closed(line: [Spot]) -> Bool {
+  (gap, length) = ((line[line.size - 1] - line[0]).length(), length_of(line))
+  gap <= 0.16 * length and gap <= 1.2 * radius_of(walk(line, length / F64(curve_size - 1)))
 }
 
 // Goes once round a loop from its outermost point, so that it's the same wherever the hand began.
