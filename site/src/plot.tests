@@ -24,6 +24,22 @@ test "the last 60 steps can be undone" {
   expect plot.meadow.rare.size == 5 and not plot.step_back()
 }
 
+// A meadow with plants all over it, and the weeding tool in hand.
+fn overgrown() -> Plot {
+  var meadow = Meadow(), rng = random.new(1)
+  meadow.sow(Patch { x: 600.0, y: 400.0, radius: 700.0 }, 400, stalks(true), edit rng)
+  var plot = Plot(meadow, rng)
+  plot.choose_tool(:weed)
+  plot
+}
+
+test "a short drag with a wide brush weeds all that the ring ends up over" {
+  var plot = overgrown()
+  plot.press(1, vec2(400.0, 400.0), 180, stalks(true))
+  plot.drag(1, vec2(485.0, 400.0), 180, stalks(true))
+  expect not plot.meadow.ordinary.any(plant => plant.place.distance_to(485.0, 400.0) <= 180.0)
+}
+
 type Finger = Int where 1 <= it <= 2
 type Column = Int where 0 <= it <= 4
 type Wanted = Int where 0 <= it <= 4
