@@ -4,7 +4,7 @@ import random { Rng }
 import extra/undo
 import ./curve { Spot }
 import ./ground { Patch, Place }
-import ./meadow { Meadow, Seeds }
+import ./meadow { Meadow, Plant, Seeds }
 
 pub type Tool = plant | weed
 
@@ -47,6 +47,10 @@ spec fn only_lost(was: Meadow, now: Meadow) -> Bool {
   identical(now.rare, was.rare) and every plant in now.ordinary { was.ordinary.has(plant) }
 }
 
+spec fn is_under_brush(plant: Plant, at: Spot, radius: Int) -> Bool {
+  plant.place.distance_to(at.x, at.y) <= F64(radius)
+}
+
 // The meadow as the last finished step left it, which is the one that's saved.
 spec fn settled(plot: Plot) -> Meadow {
   if plot.sweep is some(sweep) { sweep.before } else { plot.meadow }
@@ -60,6 +64,13 @@ pub fn Plot.choose_tool(edit self, tool: Tool) { @tool = tool }
 
 pub fn Plot.press(edit self, pointer: Int, at: Spot, radius: Int, seeds: Seeds) {
   claim if old @tool == :weed { only_lost(old @meadow, @meadow) }
+  claim if old @tool == :weed and old @sweep is none {
+    identical(
+      @meadow.ordinary,
+      (old @meadow.ordinary).filter(plant => not is_under_brush(plant, at, radius)),
+    )
+  }
+
   claim settled(self) == settled(old self)
 
   if @sweep is not none { return }
@@ -70,6 +81,10 @@ pub fn Plot.press(edit self, pointer: Int, at: Spot, radius: Int, seeds: Seeds) 
 // A quick hand reports few moves, so this dabs all along the way.
 pub fn Plot.drag(edit self, pointer: Int, to: Spot, radius: Int, seeds: Seeds) {
   claim if old @tool == :weed { only_lost(old @meadow, @meadow) }
+  claim if old @tool == :weed and (old @sweep)?.pointer == pointer {
+    every plant in @meadow.ordinary { not is_under_brush(plant, to, radius) }
+  }
+
   claim settled(self) == settled(old self)
 
   stride = F64(radius) / 2.0

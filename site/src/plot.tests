@@ -40,6 +40,39 @@ test "a short drag with a wide brush weeds all that the ring ends up over" {
   expect not plot.meadow.ordinary.any(plant => plant.place.distance_to(485.0, 400.0) <= 180.0)
 }
 
+// How far a place is from the line between two spots, as it's measured on the ground.
+fn distance_from_line(place: Place, from: Spot, to: Spot) -> F64 {
+  spots = List.filled_by(201, i => from.mix(to, F64(i) / 200.0))
+  spots.map(spot => place.distance_to(spot.x, spot.y)).min() else panic("a line has no spots")
+}
+
+const overgrown_meadow = overgrown().meadow
+
+type Radius = Int where 20 <= it <= 180
+
+// The brush dabs along its way, so it may miss a plant that only the very edge of its ring crossed.
+test "a weeding sweep takes what its ring passed over, and nothing else" (
+  radius: Radius,
+  seed: u32,
+) {
+  set_time_limit(120s)
+  var rng = random.new(seed), plot = Plot(overgrown_meadow, random.new(1))
+  var path: List<Spot> = [vec2(600.0, 400.0)]
+  plot.choose_tool(:weed)
+  plot.press(1, path[0], radius, with_bud)
+  for i in 0..3 {
+    path.push(path[i] + vec2(rng.float() - 0.5, rng.float() - 0.5) * 300.0)
+    plot.drag(1, path[i + 1], radius, with_bud)
+  }
+
+  left = Set.of(plot.meadow.ordinary.map(plant => plant.id))
+  for plant in overgrown_meadow.ordinary {
+    gaps = List.filled_by(3, i => distance_from_line(plant.place, path[i], path[i + 1]))
+    if gaps.any(gap => gap < 0.9 * F64(radius)) { expect not left.has(plant.id) }
+    if gaps.all(gap => gap > F64(radius) + 1.0) { expect left.has(plant.id) }
+  }
+}
+
 type Finger = Int where 1 <= it <= 2
 type Column = Int where 0 <= it <= 4
 type Wanted = Int where 0 <= it <= 4
