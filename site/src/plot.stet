@@ -91,10 +91,11 @@ pub fn Plot.drag(edit self, pointer: Int, to: Spot, radius: Int, seeds: Seeds) {
   while @sweep is some(sweep)
       and sweep.pointer == pointer
       and (to - sweep.last_dab).length() >= stride {
-    at = sweep.last_dab + (to - sweep.last_dab).normalize_or_zero() * stride
-    if edit @sweep is some(held) { held.last_dab = at }
-    @dab(at, 7, radius, seeds)
+    @dab(sweep.last_dab + (to - sweep.last_dab).normalize_or_zero() * stride, 7, radius, seeds)
   }
+
+  // Planting waits for a whole stride, or a slow hand would sow more thickly. Weeding needn't.
+  if @tool == :weed and @sweep?.pointer == pointer { @dab(to, 7, radius, seeds) }
 }
 
 pub fn Plot.release(edit self, pointer: Int) -> Bool {
@@ -106,6 +107,7 @@ pub fn Plot.release(edit self, pointer: Int) -> Bool {
 
 // A brush that is wider than usual throws more seeds.
 fn Plot.dab(edit self, at: Spot, usual_tries: Int, radius: Int, seeds: Seeds) {
+  if edit @sweep is some(held) { held.last_dab = at }
   patch = Patch { x: at.x, y: at.y, radius: F64(radius) }
   match @tool {
     :plant => @meadow.sow(patch, usual_tries * radius / 70, seeds, edit @rng)
