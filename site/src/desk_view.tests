@@ -97,3 +97,13 @@ test "an interrupted stroke is dropped, and the pad still works" {
   drag_through(tab, ".pad", [(100, 50), (100, 350)])
   expect tab.count(css(".pad .line")) == 1
 }
+
+test "looking at an example in another tab doesn't stop this one from undoing a fresh start" {
+  (first, second) = (open_tab("/"), open_tab("/"))
+  first.click("Start over")
+  first.click("Four tulips")
+  second.click("Example 2")
+  expect first.is_enabled("Undo in the examples")
+  first.click("Undo in the examples")
+  expect first.count(css(".page")) == 5 and second.count(css(".page")) == 5
+}
