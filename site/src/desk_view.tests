@@ -1,5 +1,7 @@
+import random
 import test_tabs { BrowserTab, css, open_tab }
 import ./page_helpers { attribute_of, drag_through, drawn_plants, plant_count }
+import ./timeline { Timeline }
 
 with test_tabs
 
@@ -106,4 +108,40 @@ test "looking at an example in another tab doesn't stop this one from undoing a 
   expect first.is_enabled("Undo in the examples")
   first.click("Undo in the examples")
   expect first.count(css(".page")) == 5 and second.count(css(".page")) == 5
+}
+
+fn strokes_by_page(tab: BrowserTab) -> List<Int> {
+  List.filled_by(tab.count(css(".page")), i => tab.count(css(".page:nth-child({i + 1}) .line")))
+}
+
+// Only a change to the examples is a step, and only another tab's step empties this one's Undo.
+test "random steps in two tabs' sketchbooks agree with a plain timeline for each" {
+  set_time_limit(120s)
+  var rng = random.new(each(0..4))
+  tabs = [open_tab("/"), open_tab("/")]
+  var models = List.filled(2, Timeline(strokes_by_page(tabs[0])))
+  for _ in 0..40 {
+    // A person mostly stays in one tab.
+    (own, other) = if rng.chance(0.75) { (0, 1) } else { (1, 0) }
+    before = copy models[own].now.plants
+    button = [
+      "Example {1 + rng.below(before.size)}", "Add one", "Add one", "Remove this example",
+      "Undo in the examples", "Redo in the examples",
+    ][rng.below(6)]
+    if tabs[own].is_disabled(button) { continue }
+    tabs[own].click(button)
+    match button {
+      "Undo in the examples" => models[own].travel(-1)
+      "Redo in the examples" => models[own].travel(1)
+      else => models[own].now.plants = strokes_by_page(tabs[own])
+    }
+
+    models[own].end_step()
+    if models[own].now.plants != before { models[other] = Timeline(models[own].now.plants) }
+    for i, model in models {
+      expect strokes_by_page(tabs[i]) == model.now.plants
+      expect tabs[i].is_enabled("Undo in the examples") == (model.at > 0)
+      expect tabs[i].is_enabled("Redo in the examples") == (model.at < model.versions.size - 1)
+    }
+  }
 }
