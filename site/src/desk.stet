@@ -37,12 +37,16 @@ pub fn step_forward() {
   if @history.redo(edit @book) { @saved.set(@book) }
 }
 
+// Turning to another page isn't a step to undo, here or in another tab.
 fn change(make_change: pure fn(edit Sketchbook)) {
-  @history.change(edit @book, make_change)
+  before = copy @book
+  make_change(edit @book)
+  if @book.pages != before.pages { @history.record(before) }
   @saved.set(@book)
 }
 
 fn follow_other_tab() {
+  if @saved.value.pages == @book.pages { return }
   @book = @saved.value
   @history.clear()
 }
