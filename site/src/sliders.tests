@@ -1,5 +1,13 @@
-import test_tabs { css, open_tab }
+import json
+import random
+import test_tabs { BrowserTab, css, open_tab }
+import ./components { product }
+import ./curve { Spot, center_of }
+import ./helpers { points_on }
 import ./page_helpers { attribute_of, drag_through, drawn_plants }
+import ./shaky { shaky_clovers }
+import ./sketch { Point }
+import ./sketchbook { Sketchbook }
 
 with test_tabs
 
@@ -39,4 +47,45 @@ test "the height slider's pictures and the new plants follow its handles" {
 
   tab.click("Reset")
   expect tab.value("Height to") == "20" and tab.is_disabled("Reset")
+}
+
+// How the slider's right-hand picture differs from its left-hand one, at the middle of each stroke.
+fn change_along(tab: BrowserTab, slider: Int) -> List<Spot> {
+  middles = ["first", "last"].map(end => List.filled_by(7, stroke => {
+    picture = ".difference:nth-child({slider + 1}) .extreme:{end}-child"
+    center_of(points_on(attribute_of(tab, "{picture} path:nth-child({stroke + 1})", "d")))
+  }))
+
+  List.filled_by(7, i => middles[1][i] - middles[0][i])
+}
+
+fn left_handle(slider: Int) -> Text {
+  css(".difference:nth-child({slider + 1}) input[aria-label$='from']")
+}
+
+// Narrows each slider on five shaky clovers, and then moves one marking a little. Afterward each
+// slider has to run the same way, or else have started over.
+fn touch_up(seed: Int) -> BrowserTab {
+  var rng = random.new(seed)
+  var pages = shaky_clovers([3, 3, 3, 3, 3], 15.0, edit rng)
+  tab = open_tab("/")
+  tab.store(:local, "sketchbook", json.encode(Sketchbook { pages }))
+  before = List.filled_by(tab.count(css(".difference")), slider => {
+    tab.type(left_handle(slider), "-10")
+    change_along(tab, slider)
+  })
+
+  for edit point in pages[4][2].points { point = Point.near(F64(point.x + 2), F64(point.y)) }
+  tab.store(:local, "sketchbook", json.encode(Sketchbook { pages }))
+  for slider in 0..tab.count(css(".difference")) {
+    expect tab.value(left_handle(slider)) == "-20"
+      or product(before[slider], change_along(tab, slider)) > 0.0
+  }
+
+  tab
+}
+
+test "a touch-up doesn't turn the detail slider round under its handles, and height keeps its own" {
+  tab = touch_up(5)
+  expect tab.value("Height from") == "-10"
 }
