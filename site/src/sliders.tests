@@ -89,3 +89,8 @@ test "a touch-up doesn't turn the detail slider round under its handles, and hei
   tab = touch_up(5)
   expect tab.value("Height from") == "-10"
 }
+
+test "on any shaky clovers, a slider that keeps its handles keeps its direction" {
+  set_time_limit(120s)
+  _ = touch_up(each(10..40))
+}
