@@ -22,6 +22,17 @@ task follow_examples {
   @ranges = natural
 }
 
+live details = desk.learned.differences.filter(difference => difference.kind == :detail)
+
+// A detail has no name to tell its ends apart, and the least change to it may swap them.
+task follow_details {
+  restart on @details
+
+  for which, kind in @kinds {
+    if kind == :detail { @ranges[which] = natural[which] }
+  }
+}
+
 pub view Learned() {
   live average = portrait(desk.learned.value, [0.0; most_differences])
 
