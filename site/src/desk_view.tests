@@ -145,3 +145,14 @@ test "random steps in two tabs' sketchbooks agree with a plain timeline for each
     }
   }
 }
+
+test "the keyboard can draw a stroke and erase it" {
+  tab = open_blank()
+  for key in ["down", "enter", "up", "up", "right", "enter"] { tab.press_in(css(".pad"), key) }
+  expect tab.count(css(".pad .line")) == 1
+  expect attribute_of(tab, ".pad .line", "points") == "200,210 200,210 200,200 200,190 210,190"
+
+  tab.press_in("Eraser", "enter")
+  tab.press_in(css(".pad"), "space")
+  expect tab.count(css(".pad .line")) == 0
+}

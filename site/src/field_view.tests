@@ -92,3 +92,17 @@ test "the saved SVG has just the plants that are shown" {
   leaves = plants.map(plant => plant.strokes.count(stroke => stroke.fill != "none"))
   expect leaves.sorted() == List.filled(plants.size - 1, 3) + [4]
 }
+
+test "the keyboard can plant and weed at a chosen spot" {
+  tab = open_bare()
+  for key in ["left", "left", "down", "enter"] { tab.press_in(css(".meadow"), key) }
+  places = drawn_plants(tab).map(plant => position_in(plant.transform))
+  expect places.size > 3 and places.all(((x, y)) => 490.0 <= x <= 630.0 and 378.0 <= y <= 462.0)
+
+  tab.press_in("Weed", "enter")
+  tab.press_in(css(".meadow"), "space")
+  expect plant_count(tab) == 0
+  tab.click("Undo in the meadow")
+  tab.reload()
+  expect plant_count(tab) == places.size
+}
