@@ -156,3 +156,10 @@ test "the keyboard can draw a stroke and erase it" {
   tab.press_in(css(".pad"), "space")
   expect tab.count(css(".pad .line")) == 0
 }
+
+test "a stroke that's begun by keyboard is kept when the focus leaves, and dropped by Escape" {
+  (key, lines) = each(("tab", 1), ("escape", 0))
+  tab = open_blank()
+  for pressed in ["enter", "up", "up", key] { tab.press_in(css(".pad"), pressed) }
+  expect tab.count(css(".pad .line")) == lines and tab.count(css(".pad polyline")) == lines
+}
