@@ -16,7 +16,7 @@ claim never uses Plot.step_back except [field_view.Tools]
 claim never uses Plot.step_forward except [field_view.Tools]
 claim never uses Plot.start_from except [field.follow_other_tab]
 
-// Nothing but the pointer on the grass can pull a plant up.
+// Nothing but the brush on the grass can pull a plant up.
 claim never uses Plot.press except [field_view.Picture]
 claim never uses Plot.drag except [field_view.Picture]
 

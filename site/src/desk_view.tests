@@ -163,3 +163,11 @@ test "a stroke that's begun by keyboard is kept when the focus leaves, and dropp
   for pressed in ["enter", "up", "up", key] { tab.press_in(css(".pad"), pressed) }
   expect tab.count(css(".pad .line")) == lines and tab.count(css(".pad polyline")) == lines
 }
+
+test "a stray key on the pad leaves no dot, and doesn't stop the pointer from drawing" {
+  set_time_limit(120s)
+  tab = open_blank()
+  tab.press_in(css(".pad"), "space")
+  drag_through(tab, ".pad", [(100, 50), (100, 350)])
+  expect attribute_of(tab, ".pad .line", "points") == "100,50 100,50 100,350"
+}

@@ -6,3 +6,6 @@
 .tally { margin-right: 0.4rem; font-variant-numeric: tabular-nums }
 .dial { display: flex; align-items: center; gap: 0.5rem; padding-right: 0.6rem; font-size: 0.85rem }
 .dial input { width: 6.5rem }
+.meadow:focus-visible { outline-offset: -3px }
+.for-keys { display: none; font: italic 24px var(--font-heading); fill: #27553a; text-anchor: middle }
+.meadow:focus-visible + .overlay .for-keys { display: inline }

@@ -10,6 +10,7 @@ import ./figure { line_width }
 import ./figure_view { Planted }
 import ./goat_view { Finds, GoatFigure }
 import ./ground { foreshortening, meadow_height, meadow_width }
+import ./keys { gesture_of, keyboard }
 import ./plot { Tool }
 import ./scenery { Scenery }
 
@@ -106,17 +107,39 @@ fn spot_under(event: PointerEvent) -> Spot {
   vec2(event.x, event.y) * (F64(meadow_width) / max(event.width, 1.0))
 }
 
+const key_help = "Arrows move the brush. Enter plants or weeds."
+const corner: Spot = vec2(F64(meadow_width), F64(meadow_height))
+
 // What moves is on a layer of its own, so that the browser needn't repaint every plant for it.
 view Picture() {
   var cursor: Spot? = none
+  var aim: Spot = vec2(600.0, 400.0)  // Where the keys last left the brush.
   live plants = field.current.plants()
+
+  fn follow_key(event: KeyEvent) {
+    gesture = gesture_of(event) else return
+    event.prevent_default()
+    @aim = @cursor else @aim
+    match gesture {
+      :move(way) => @aim = (@aim + way * 20.0).max(vec2(0.0, 0.0)).min(corner)
+      :press if event.repeat => {}
+      :press => {
+        field.press(keyboard, @aim)
+        field.release(keyboard)
+      }
+    }
+
+    @cursor = @aim
+  }
 
   <div class="picture">
     <svg
       class="meadow"
       viewBox="0 0 {meadow_width} {meadow_height}"
-      role="img"
+      role="application"
       aria-label="The planted meadow"
+      aria-description={key_help}
+      tabindex="0"
       on.pointerdown={if event.button == 0 { field.press(event.id, spot_under(event)) }}
       on.pointermove={
         @cursor = spot_under(event)
@@ -125,6 +148,9 @@ view Picture() {
       on.pointerup={field.release(event.id)}
       on.pointercancel={field.release(event.id)}
       on.pointerleave={@cursor = none}
+      on.keydown={follow_key(event)}
+      on.keyup.tab={@cursor = @aim}
+      on.blur={@cursor = none}
     >
       <Scenery/>
       <g stroke-width={line_width}>
@@ -144,6 +170,7 @@ view Picture() {
           ry={F64(field.patch_radius) * foreshortening}
         />
       }
+      <text class="for-keys" x="600" y="40">{key_help}</text>
     </svg>
   </div>
 }

@@ -12,6 +12,10 @@
 }
 .pad.erasing { cursor: pointer }
 .pad text { font: italic 22px var(--font-heading); fill: #7d6a4c; text-anchor: middle }
+.for-keys { display: none }
+.pad:focus-visible .for-keys { display: inline }
+.for-keys circle { fill: #ffffff80; stroke: #43301f; stroke-width: 2.5 }
+.pad .for-keys text { font-size: 17px }
 .unfilled { fill: none }
 .halo { fill: none; stroke: var(--gold); stroke-width: 20; opacity: 0.75 }
 .tracing { fill: none; stroke: #d9d2bd; stroke-width: 3; stroke-dasharray: 2 8 }

@@ -1,10 +1,14 @@
 // The pad that an example is drawn on, and its inks.
 import icons { Icon }
 import ./brush { Feature }
+import ./curve { spot_of }
 import ./desk
 import ./ink { Ink }
+import ./keys { gesture_of, keyboard }
 import ./sketch { Point, Stroke, pad_size, spaced_out }
 import ./sketchbook { most_strokes }
+
+const key_help = "Arrows move the pen. Enter lowers or lifts it."
 
 // A stroke that's still being drawn, with every point that the hand has passed.
 data Wet { pointer: Int, points: List<Point> }
@@ -49,6 +53,7 @@ pub view Pad(shows_matches: Bool) {
   var chosen_ink = Ink.clover
   var is_erasing = false
   var wet: Wet? = none
+  var nib = Point { x: 200, y: 200 }
 
   // A stroke belongs to the page that it began on, and a new page is for drawing on.
   task start_page {
@@ -58,38 +63,65 @@ pub view Pad(shows_matches: Bool) {
     @is_erasing = false
   }
 
-  fn press(event: PointerEvent) {
-    if event.button != 0 or @wet is not none { return }
+  fn press(pointer: Int, at: Point) {
+    if @wet is not none { return }
     if @is_erasing {
-      desk.erase_at(point_under(event))
+      desk.erase_at(at)
     } else if desk.book.page().size < most_strokes {
-      @wet = Wet { pointer: event.id, points: [point_under(event)] }
+      @wet = Wet { pointer, points: [at] }
     }
   }
 
-  fn drag(event: PointerEvent) {
-    if edit @wet is some(line) and line.pointer == event.id {
-      next = point_under(event)
-      if line.points.last() != next { line.points.push(next) }
+  fn drag(pointer: Int, to: Point) {
+    if edit @wet is some(line) and line.pointer == pointer and line.points.last() != to {
+      line.points.push(to)
     }
   }
 
-  fn lift(event: PointerEvent) {
-    if @wet?.pointer != event.id { return }
+  fn lift(pointer: Int) {
+    if @wet?.pointer != pointer { return }
     line = @wet.take() else return
     desk.draw(Stroke { points: line.points, ink: @chosen_ink }.thinned())
+  }
+
+  // What the keys have drawn is kept, but a stray press of one leaves no dot.
+  fn leave_keys() {
+    if @wet?.pointer == keyboard and @wet?.points.size == 1 { @wet = none }
+    lift(keyboard)
+  }
+
+  fn follow_key(event: KeyEvent) {
+    gesture = gesture_of(event) else return
+    event.prevent_default()
+    match gesture {
+      :move(way) => {
+        to = spot_of(@nib) + way * 10.0
+        @nib = Point.near(to.x, to.y)
+        drag(keyboard, @nib)
+      }
+      :press if event.repeat => {}
+      :press => if @wet is none { press(keyboard, @nib) } else { lift(keyboard) }
+    }
   }
 
   <svg
     class="pad"
     class.erasing={@is_erasing}
     viewBox="0 0 {pad_size} {pad_size}"
-    role="img"
+    role="application"
     aria-label="Drawing pad"
-    on.pointerdown={press(event)}
-    on.pointermove={drag(event)}
-    on.pointerup={lift(event)}
+    aria-description={key_help}
+    tabindex="0"
+    on.pointerdown={
+      leave_keys()
+      if event.button == 0 { press(event.id, point_under(event)) }
+    }
+    on.pointermove={drag(event.id, point_under(event))}
+    on.pointerup={lift(event.id)}
     on.pointercancel={if @wet?.pointer == event.id { @wet = none }}
+    on.keydown={follow_key(event)}
+    on.keydown.escape={@wet = none}
+    on.blur={leave_keys()}
   >
     if desk.book.open > 0 and desk.book.page().size < desk.book.pages[0].size {
       for i, stroke in desk.book.pages[0] key i {
@@ -108,6 +140,10 @@ pub view Pad(shows_matches: Bool) {
         stroke={@chosen_ink.line}
       />
     }
+    <g class="for-keys">
+      <circle cx={@nib.x} cy={@nib.y} r="7"/>
+      <text x="200" y="392">{key_help}</text>
+    </g>
   </svg>
   <div class="inks" role="group" aria-label="Ink">
     for choice in Ink.all {
