@@ -14,6 +14,10 @@ pub data Leeway { low: F64, high: F64 }
 // Grows an ordinary plant or a rare one, as asked. `leeways` has one for each difference.
 pub fn grow(brush: Brush, leeways: [Leeway], is_rare: Bool, edit rng: Rng) -> Figure? {
   claim if result is some(grown) { grown.is_rare() == is_rare }
+  claim if result is some(grown) {
+    any parent in brush.parents { takes_after(grown, parent, is_rare) }
+  }
+
   claim (result is not none) == (if is_rare { brush.has_rarity() } else { brush.can_plant() })
 
   parents = brush.parents.filter(parent => if is_rare {
@@ -27,6 +31,13 @@ pub fn grow(brush: Brush, leeways: [Leeway], is_rare: Bool, edit rng: Rng) -> Fi
   figure_of(random_body(brush, parent, leeways, is_rare, edit rng), parent, is_rare)
 }
 
+// It has a stroke for each of the parent's shared parts. A rare one has a stroke for each of its
+// rare parts too, and an ordinary one has no others.
+spec fn takes_after(figure: Figure, parent: Parent, is_rare: Bool) -> Bool {
+  shared = parent.features.count(feature => not feature.is_rare)
+  figure.marks.size == if is_rare { parent.features.size } else { shared }
+}
+
 // An ordinary plant that's exactly these amounts from the average.
 pub fn portrait(brush: Brush, amounts: [F64]) -> Figure? {
   fullest =
@@ -38,6 +49,7 @@ pub fn portrait(brush: Brush, amounts: [F64]) -> Figure? {
 
 fn figure_of(body: Body, parent: Parent, shows_rarity: Bool) -> Figure {
   claim result.is_rare() == (shows_rarity and parent.has_rarity())
+  claim takes_after(result, parent, shows_rarity)
 
   shown = parent.features.filter(feature => shows_rarity or not feature.is_rare)
   framed = stood_up(body, shown, shows_rarity)
