@@ -14,6 +14,7 @@ claim never uses Plot.choose_tool except [field_view.Tools]
 claim never uses Plot.clear except [field_view.Tools]
 claim never uses Plot.step_back except [field_view.Tools]
 claim never uses Plot.step_forward except [field_view.Tools]
+claim never uses Plot.new except [field.worked]
 claim never uses Plot.start_from except [field.follow_other_tab]
 
 // Nothing but the brush on the grass can pull a plant up.

@@ -27,7 +27,17 @@ pub fn set_plant_size(size: Int) { @plant_size = size }
 pub fn press(pointer: Int, at: Spot) { @worked.press(pointer, at, @patch_radius, @seeds) }
 pub fn drag(pointer: Int, to: Spot) { @worked.drag(pointer, to, @patch_radius, @seeds) }
 pub fn release(pointer: Int) { save_if(@worked.release(pointer)) }
-pub fn scatter() { save_if(@worked.scatter(@seeds)) }
+
+// Its button is among the meadow's tools, which the claims in app.stet let off.
+pub fn scatter() {
+  claim never uses Plot.choose_tool
+  claim never uses Plot.clear
+  claim never uses Plot.step_back
+  claim never uses Plot.step_forward
+
+  save_if(@worked.scatter(@seeds))
+}
+
 pub fn request_rare(wanted: Size) { save_if(@worked.request_rare(wanted, @seeds)) }
 pub fn hide_again() { save_if(@worked.hide_again()) }
 pub fn clear() { save_if(@worked.clear()) }

@@ -2,6 +2,7 @@
 import random
 import ./field
 import ./goat { Goat }
+import ./plot { Plot }
 
 pub var hunter = Goat {}
 pub var is_awake = not Window.matches_media("(prefers-reduced-motion: reduce)")
@@ -10,7 +11,13 @@ live hiding_places = field.current.rare.map(plant => plant.place)
 live found_places = @hunter.found
 pub live found = field.current.rare.filter(plant => @found_places.has(plant.place))
 
-pub fn set_awake(awake: Bool) { @is_awake = awake }
+// Its button is beside those for the rare specimens, which the claims in app.stet let off.
+pub fn set_awake(awake: Bool) {
+  claim never uses Plot.request_rare
+  claim never uses Plot.hide_again
+
+  @is_awake = awake
+}
 
 task roam {
   run while @is_awake
