@@ -1,5 +1,6 @@
 import random
-import ./helpers { scrawl, square, stroke_through }
+import ./curve { spot_of }
+import ./helpers { parts_of, scrawl, square, stroke_through }
 import ./samples { Sample }
 import ./shaky { shaky_clovers, shaky_grids }
 import ./sketch { Point }
@@ -86,6 +87,24 @@ test "where a closed stroke begins doesn't change the matches, the average or th
     expect now.differences[i].kind == difference.kind
     expect now.differences[i].share.is_near(difference.share, 0.000001)
   }
+}
+
+// The stroke as the pad keeps it, when a slow hand begins it at a random point.
+fn traced(stroke: Stroke, edit rng: random.Rng) -> Stroke {
+  corners = begun_elsewhere(stroke, edit rng).points.map(spot_of)
+  spots = List.filled_by(6 * corners.size - 5, i => {
+    corners[i / 6].mix(corners[i.ceil_div(6)], F64(i % 6) / 6.0)
+  })
+
+  Stroke { ..stroke, points: spots.map(spot => Point.near(spot.x, spot.y)) }.thinned()
+}
+
+test "outlines that are begun anywhere on the pad, and thinned, are still matched alike" {
+  set_time_limit(120s)
+  var rng = random.new(each(0..20))
+  examples = each(Sample.clovers, Sample.toadstools, Sample.tulips).examples()
+  redrawn = examples.map(example => example.map(stroke => traced(stroke, edit rng)))
+  expect parts_of(redrawn) == parts_of(examples)
 }
 
 // Each clover has the same stem, three leaves and three markings. What's left is one leaf with its

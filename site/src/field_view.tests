@@ -106,3 +106,14 @@ test "the keyboard can plant and weed at a chosen spot" {
   tab.reload()
   expect plant_count(tab) == places.size
 }
+
+test "a save that fails says so, and the meadow stays on the page to be downloaded" {
+  tab = open_bare()
+  notice = "Your changes couldn't be saved on this device."
+  expect not tab.has_text(css("body"), notice)
+  tab.set_storage_full(true)
+  tab.click("Scatter a patch")
+  tab.click("Save SVG")
+  expect tab.has_text(css("body"), notice)
+  expect plant_count(tab) > 0 and tab.downloads()[0].text().lines().size == plant_count(tab) + 2
+}

@@ -6,7 +6,7 @@ import ./curve { Spot }
 import ./growth { Leeway }
 import ./ink { Ink }
 import ./meadow { Seeds }
-import ./sketch { Example, Point, Stroke }
+import ./sketch { Example, Point, Stroke, tidy }
 
 pub fn stroke_through(corners: [(Int, Int)], ink: Ink = :clover) -> Stroke {
   Stroke { points: corners.map(((x, y)) => Point { x, y }), ink }
@@ -53,4 +53,19 @@ pub fn sprig_and_extra(edit rng: Rng) -> (Example, Stroke) {
   (x, y, height) = (rng.between(30, 370), rng.between(200, 400), rng.between(20, 170))
   sprig: Example = [stroke_through([(x, y), (x, y - height)]), square(x - 15, y - height - 30, 30)]
   (sprig, square(rng.below(340), rng.below(340), rng.between(10, 60), ink: :poppy))
+}
+
+// The part that the brush takes each stroke for, numbered in the order that they first appear.
+pub fn parts_of(examples: [Example]) -> List<List<Int>> {
+  brush = learn(examples)
+  var numbers = Map<Int, Int>(), parts = List<List<Int>>()
+  for i, example in examples {
+    parts.push(example.map(stroke => {
+      feature = brush.parents[i].features.first_where(it => [it.stroke] == tidy([stroke]))
+      next = numbers.size
+      numbers.get_or_insert(feature?.part else panic("a stroke was lost"), next)
+    }))
+  }
+
+  parts
 }

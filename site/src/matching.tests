@@ -1,11 +1,11 @@
 import random
 import ./brush { learn }
 import ./curve { spot_of }
-import ./helpers { square, stroke_through }
+import ./helpers { parts_of, square, stroke_through }
 import ./neat { neat_clover, neat_daisy, petal, three_leaves, zigzag }
 import ./samples { Sample }
 import ./shaky { Extra, shaky_clovers, shaky_daisies, up_to }
-import ./sketch { Example, Point, Stroke, tidy }
+import ./sketch { Example, Point, Stroke }
 
 fn matched(examples: [Example]) -> List<List<Int?>> {
   curves = examples.map(example => example.map(stroke => Curve.through(stroke.points)))
@@ -72,21 +72,6 @@ test "the samples' parts are found wherever and however large they're drawn" (
 test "a leaf that leans toward another example's fourth leaf isn't taken for it" {
   parts = matched(Sample.clovers.examples())
   expect parts.map(part => part.count(stroke => stroke is not none)) == [5, 5, 5, 5, 5, 5, 5, 1, 1]
-}
-
-// The part that the brush takes each stroke for, numbered in the order that they first appear.
-fn parts_of(examples: [Example]) -> List<List<Int>> {
-  brush = learn(examples)
-  var numbers = Map<Int, Int>(), parts = List<List<Int>>()
-  for i, example in examples {
-    parts.push(example.map(stroke => {
-      feature = brush.parents[i].features.first_where(it => [it.stroke] == tidy([stroke]))
-      next = numbers.size
-      numbers.get_or_insert(feature?.part else panic("a stroke was lost"), next)
-    }))
-  }
-
-  parts
 }
 
 test "a leaf on one stem and a zigzag beside another are two parts" {
