@@ -62,3 +62,12 @@ test "a resting goat stays put until it's woken" {
   wait(5s)
   expect attribute_of(tab, ".goat", "transform") != resting_at
 }
+
+// SVG paints in the document's order, so this holds wherever the specimens stand.
+test "no glow is painted over a specimen that's been found" {
+  tab = open_tab("/")
+  tab.set_frame_rate(4)
+  wait(60s)
+  expect tab.count(css(".overlay circle")) == 3 and tab.count(css(".overlay .plant")) == 3
+  expect tab.count(css(".find ~ circle")) + tab.count(css(".find ~ * circle")) == 0
+}
