@@ -1,4 +1,4 @@
-.find circle { fill: #fff6cfe0; stroke: var(--gold); stroke-width: 2.5 }
+.glow { fill: #fff6cfe0; stroke: var(--gold); stroke-width: 2.5 }
 
 .animal { fill: #fffaf0; stroke: #43301f; stroke-width: 2 }
 .far { fill: #e3d8c1 }
@@ -16,7 +16,7 @@ text {
 }
 
 .leg { transform-box: fill-box; transform-origin: top }
-.eye, .find circle { transform-box: fill-box; transform-origin: center }
+.eye, .glow { transform-box: fill-box; transform-origin: center }
 .tail { transform-origin: -29px -58px }
 .head { transform-origin: 30px -70px }
 .grazing .head { rotate: 52deg }
@@ -30,7 +30,7 @@ text {
   .goat .leg.offbeat { animation-direction: alternate-reverse }
   .grazing .head { animation: chew 0.3s ease-in-out infinite alternate }
   .cheering .animal { animation: hop 0.3s ease-out 6 alternate }
-  .find circle { animation: bloom 0.5s ease-out }
+  .glow { animation: bloom 0.5s ease-out }
 }
 
 @keyframes swing { from { rotate: -17deg } to { rotate: 17deg } }

@@ -5,16 +5,18 @@ import ./ground { nearness }
 import ./hunt
 
 // Each specimen that's been found is drawn again, in a glow, over whatever was hiding it.
+// The glows go first, so that none covers another specimen.
 pub view Finds() {
   for plant in hunt.found {
-    <g class="find" stroke-width={line_width}>
-      <circle
-        cx={plant.place.x}
-        cy={F64(plant.place.y) - 0.6 * plant.extent()}
-        r={0.68 * plant.extent()}
-      />
-      <Planted plant={plant}/>
-    </g>
+    <circle
+      class="glow"
+      cx={plant.place.x}
+      cy={F64(plant.place.y) - 0.6 * plant.extent()}
+      r={0.68 * plant.extent()}
+    />
+  }
+  for plant in hunt.found {
+    <g class="find" stroke-width={line_width}><Planted plant={plant}/></g>
   }
 }
 
