@@ -13,6 +13,7 @@
 h1 { font-size: 1.9rem; font-style: italic; color: #27553a }
 .panel h2 { margin: 0 0.5rem 0 0; font: 700 1.2rem var(--font-heading); letter-spacing: 0 }
 svg { stroke-linecap: round; stroke-linejoin: round }
+svg:focus:not(:focus-visible) { outline: none }
 
 .studio {
   display: grid;
