@@ -2,6 +2,7 @@
 import ./anatomy { Body, bodies_of, part_of }
 import ./components { main_components }
 import ./curve { Curve, Spot, average_of }
+import ./joints { Joint, joints_among, lined_up }
 import ./matching { Part, find_parts }
 import ./naming { Kind, kind_of }
 import ./painting { back_to_front }
@@ -22,6 +23,7 @@ pub data Brush {
   shared: List<Int> = [],
   average: Body = [],
   differences: List<Difference> = [],
+  joints: List<Joint> = [],
 }
 
 pub const most_differences = 4
@@ -64,7 +66,8 @@ fn learn_tidied(pages: [Example]) -> Brush {
 
   curves = examples.map(example => example.map(stroke => Curve.through(stroke.points)))
   parts = find_parts(curves)
-  bodies = bodies_of(parts.map(part => part.curves(curves)), examples.size)
+  lined = lined_up(parts.map(part => part.curves(curves)))
+  bodies = bodies_of(lined, examples.size)
   parents = List.filled_by(examples.size, i => Parent {
     features: features_of(i, examples, curves, parts),
     body: bodies[i],
@@ -73,7 +76,13 @@ fn learn_tidied(pages: [Example]) -> Brush {
   proof no_other_parent_has_a_rarity(parents, parts)
   shared = List.filled_by(parts.size, i => i).filter(i => not is_rare(parts[i], examples.size))
   average = average_of(bodies)
-  Brush { parents, differences: differences_among(bodies, average, shared), shared, average }
+  Brush {
+    parents,
+    differences: differences_among(bodies, average, shared),
+    joints: joints_among(lined, shared),
+    shared,
+    average,
+  }
 }
 
 // With a single example, there's nothing for a part to be rare among.

@@ -73,6 +73,46 @@ pub fn radius_of(points: [Spot]) -> F64 {
   (points.sum(point => (point - center).length_squared()) / F64(points.size)).sqrt()
 }
 
+pub fn farthest_from(spot: Spot, points: [Spot]) -> Spot {
+  points.max_by(point => (point - spot).length_squared()) else panic("there are no points")
+}
+
+// The nearest place on a line, which may be between two of its points.
+pub fn nearest_on(line: [Spot], spot: Spot) -> Spot {
+  var nearest = line[0], least = (line[0] - spot).length_squared()
+  for i in 1..line.size {
+    (from, way) = (line[i - 1], line[i] - line[i - 1])
+    along = (spot - from).dot(way) / max(way.length_squared(), 0.001)
+    place = from + way * along.clamp(0.0, 1.0)
+    squared = (place - spot).length_squared()
+    if squared < least {
+      nearest = place
+      least = squared
+    }
+  }
+
+  nearest
+}
+
+// Its points, and for a loop the first one again.
+pub fn Curve.line(self) -> List<Spot> {
+  if @is_loop { @points + @points[..1] } else { @points }
+}
+
+pub fn Curve.top(self) -> Spot {
+  @points.min_by(point => point.y) else panic("a curve has no points")
+}
+
+pub fn Curve.bottom(self) -> Spot {
+  @points.max_by(point => point.y) else panic("a curve has no points")
+}
+
+// A stem reaches lowest, but height counts too, so that it isn't a line for the ground.
+pub fn Curve.likeness_to_stem(self) -> F64 {
+  (high, low) = (@top().y, @bottom().y)
+  low + (low - high) / 2.0
+}
+
 // Where a curve lies and how large it is, which is much quicker to work with than its points.
 pub data Place { center: Spot, radius: F64 }
 
@@ -102,10 +142,10 @@ pub fn Curve.silhouette(self) -> Silhouette {
 }
 
 // One way to run along a curve: from which point, and with a step of 1 or -1.
-data Route { start: Int, step: Int }
+pub data Route { start: Int, step: Int }
 
 // Learning calls this millions of times, and a `%` here took a third of its time.
-fn Route.index(self, i: Int) -> Int {
+pub fn Route.index(self, i: Int) -> Int {
   at = @start + @step * i
   if at < 0 { at + curve_size } else if at >= curve_size { at - curve_size } else { at }
 }
@@ -124,6 +164,11 @@ fn Curve.routes(self, stride: Int) -> List<Route> {
   routes
 }
 
+// The routes that turn a curve. Running a loop backward would mirror it.
+pub fn Curve.turnings(self) -> List<Route> {
+  @routes(1).filter(route => route.step == 1 or not @is_loop)
+}
+
 // Compares two silhouettes. The result's x is 1 if they agree as they stand, and its length is 1
 // if they would agree once one was turned.
 fn agreement(a: [Spot], route: Route, b: [Spot], stride: Int) -> Spot {
@@ -138,15 +183,19 @@ fn agreement(a: [Spot], route: Route, b: [Spot], stride: Int) -> Spot {
 }
 
 // The same curve, renumbered so that each point is at the same feature as the guide's.
-pub fn Curve.following(self, guide: Curve) -> Curve {
+pub fn Curve.following(self, guide: Curve) -> Curve { @along(@best_route(guide, @routes(1))) }
+
+pub fn Curve.best_route(self, guide: Curve, choices: [Route]) -> Route {
   (own, other) = (@silhouette(), guide.silhouette())
-  best = @routes(1).max_by(route => {
+  choices.max_by(route => {
     // Allowing a turn keeps a leaf's notch on its notch. Plain agreement settles a near tie.
     fit = agreement(own.curve.points, route, other.curve.points, 1)
     if @is_loop { fit.length() + 0.06 * fit.x } else { fit.x }
   }) else panic("a curve has no routes")
+}
 
-  Curve { points: List.filled_by(curve_size, i => @points[best.index(i)]), is_loop: @is_loop }
+pub fn Curve.along(self, route: Route) -> Curve {
+  Curve { points: List.filled_by(curve_size, i => @points[route.index(i)]), is_loop: @is_loop }
 }
 
 // How unlike two shapes are, wherever and however large they are, once the first is given each of

@@ -37,6 +37,21 @@ pub fn path_through(points: [Spot], is_loop: Bool) -> Text {
   pieces.join(" ")
 }
 
+// Points along that path, which cuts its corners.
+pub fn traced_through(points: [Spot], is_loop: Bool) -> List<Spot> {
+  knots = knots_of(points, is_loop)
+  var traced: List<Spot> = [knots[0].mix(knots[1], 0.5)]
+  for i in 1..knots.size - 1 {
+    traced.push((knots[i - 1] + knots[i] * 6.0 + knots[i + 1]) / 8.0)
+    traced.push(knots[i].mix(knots[i + 1], 0.5))
+  }
+
+  traced
+}
+
+// Knots are rounded to even numbers, which can put two paths up to this much further apart.
+pub const rounding_error = 3.0
+
 fn half(x: F64) -> Int { (x / 2.0).round().to_int_clamped(-1_000_000, 1_000_000) }
 
 // A short curve needs few knots. Repeating some closes a loop, or takes a line out to its ends.

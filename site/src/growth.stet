@@ -28,7 +28,7 @@ pub fn grow(brush: Brush, leeways: [Leeway], is_rare: Bool, edit rng: Rng) -> Fi
 
   if parents.is_empty() { return none }
   parent = parents[rng.below(parents.size)]
-  figure_of(random_body(brush, parent, leeways, is_rare, edit rng), parent, is_rare)
+  figure_of(brush, random_body(brush, parent, leeways, is_rare, edit rng), parent, is_rare)
 }
 
 // It has a stroke for each of the parent's shared parts. A rare one has a stroke for each of its
@@ -44,15 +44,15 @@ pub fn portrait(brush: Brush, amounts: [F64]) -> Figure? {
     try brush.parents.max_by(parent => parent.features.count(feature => not feature.is_rare))
   if not fullest.has_shared_part() { return none }
   scale = scale_of(brush)
-  figure_of(body_at(brush, amounts).map(point => point * scale), fullest, false)
+  figure_of(brush, body_at(brush, amounts).map(point => point * scale), fullest, false)
 }
 
-fn figure_of(body: Body, parent: Parent, shows_rarity: Bool) -> Figure {
+fn figure_of(brush: Brush, body: Body, parent: Parent, shows_rarity: Bool) -> Figure {
   claim result.is_rare() == (shows_rarity and parent.has_rarity())
   claim takes_after(result, parent, shows_rarity)
 
   shown = parent.features.filter(feature => shows_rarity or not feature.is_rare)
-  framed = stood_up(body, shown, shows_rarity)
+  framed = stood_up(joined(brush, body, shown), shown, shows_rarity)
   Figure {
     marks: shown.map(feature => Mark {
       path: path_through(part_of(framed, feature.part), feature.is_loop),
@@ -62,6 +62,16 @@ fn figure_of(body: Body, parent: Parent, shows_rarity: Bool) -> Figure {
     }),
     reach: reach_of(points_shown(framed, shown)),
   }
+}
+
+fn joined(brush: Brush, take body: Body, shown: [Feature]) -> Body {
+  for joint in brush.joints {
+    own = shown.first_where(feature => feature.part == joint.part) else continue
+    host = shown.first_where(feature => feature.part == joint.host) else panic("a host is missing")
+    joint.close(edit body, own.is_loop, host.is_loop)
+  }
+
+  body
 }
 
 fn points_shown(body: Body, shown: [Feature]) -> List<Spot> {

@@ -7,14 +7,8 @@ pub data Head { strokes: List<Int> }
 // them, or turning the head would swing it onto whatever another example has nearby.
 pub fn head_of(curves: [Curve]) -> Head {
   all = List.filled_by(curves.size, i => i)
-
-  // The stem reaches lowest, but height counts too, so that it isn't a line for the ground.
-  stem = all.max_by(i => {
-    (high, low) = (top_of(curves[i]).y, bottom_of(curves[i]).y)
-    low + (low - high) / 2.0
-  }) else return Head { strokes: [] }
-
-  top = top_of(curves[stem])
+  stem = all.max_by(i => curves[i].likeness_to_stem()) else return Head { strokes: [] }
+  top = curves[stem].top()
   distances = curves.map(curve => (center_of(curve.points) - top).length())
   others = all.filter(i => i != stem)
   if others.is_empty() { return Head { strokes: [] } }
@@ -22,14 +16,6 @@ pub fn head_of(curves: [Curve]) -> Head {
   // A head reaches halfway down its stem, or further if most of its strokes do.
   median = others.map(i => distances[i]).sorted()[(others.size - 1) / 2]
   Head { strokes: others.filter(i => distances[i] <= max(distances[stem], 1.5 * median)) }
-}
-
-fn top_of(curve: Curve) -> Spot {
-  curve.points.min_by(point => point.y) else panic("a curve has no points")
-}
-
-fn bottom_of(curve: Curve) -> Spot {
-  curve.points.max_by(point => point.y) else panic("a curve has no points")
 }
 
 // The example, with its head turned clockwise about its own middle.

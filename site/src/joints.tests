@@ -5,7 +5,7 @@ import ./brush { Brush, learn }
 import ./curve { Curve, Spot, center_of, radius_of, spot_of, turn_of }
 import ./figure { Figure }
 import ./growth { Leeway, grow, portrait }
-import ./helpers { points_on }
+import ./helpers { points_on, square, stroke_through }
 import ./neat { neat_clover, petal, three_leaves }
 import ./samples { clover }
 import ./shaky { shaky_clovers, up_to }
@@ -39,10 +39,18 @@ fn is_adrift(leaf: [Spot], from: Spot) -> Bool {
   leaf.all(point => (point - base).length() < 10.0 * (base - from).length())
 }
 
-// A clover's stem is its longest open stroke.
+// Each example's first stroke is its stem. A slider can make that shorter than a leaf's marking, so
+// it's given an ink to be known by.
+fn learn_stemmed(examples: [Example]) -> Brush {
+  learn(examples.map(example => [Stroke { ..example[0], ink: :bark }] + example[1..]))
+}
+
+fn stem_of(plant: Figure) -> List<Spot> {
+  traced(plant.marks.first_where(mark => mark.ink == :bark)?.path else panic("there's no stem"))
+}
+
 fn top_of_stem(plant: Figure) -> Spot {
-  lines = plant.marks.filter(mark => not mark.is_filled).map(mark => traced(mark.path))
-  stem = lines.max_by(line => radius_of(line)) else panic("there's no stem")
+  stem = stem_of(plant)
   [stem[0], stem[stem.size - 1]].min_by(end => end.y) else panic("a stem has no ends")
 }
 
@@ -102,18 +110,21 @@ fn figures_of(brush: Brush, low: F64, high: F64, count: Size, edit rng: Rng) -> 
 test "heads tilted 35 degrees each way give three hearts with their points on top of the stem" {
   (low, high) = each((-2.0, 2.0), (-3.5, -3.5), (3.5, 3.5), (-3.5, 3.5))
   var rng = random.new(1)
-  clovers = figures_of(learn([three_leaves(-35.0), three_leaves(35.0)]), low, high, 200, edit rng)
+  clovers =
+    figures_of(learn_stemmed([three_leaves(-35.0), three_leaves(35.0)]), low, high, 200, edit rng)
   expect clovers.count(has_leaf_adrift) == 0
   for plant in clovers {
     expect leaves_of(plant).count(leaf => is_heart_pointing_at(leaf, top_of_stem(plant))) == 3
   }
 }
 
+expect learn([three_leaves(-35.0), three_leaves(35.0)]).differences.map(it => it.kind) == [:twist]
+
 // How many of `sets` sets of five shaky clovers give any figure with a leaf adrift.
 fn sets_adrift(most_tilt: F64, low: F64, high: F64, sets: Int) -> Int {
   List.filled_by(sets, seed => seed).count(seed => {
     var rng = random.new(seed)
-    brush = learn(shaky_clovers([3, 3, 3, 3, 4], most_tilt, edit rng))
+    brush = learn_stemmed(shaky_clovers([3, 3, 3, 3, 4], most_tilt, edit rng))
     figures_of(brush, low, high, 10, edit rng).any(has_leaf_adrift)
   })
 }
@@ -127,6 +138,12 @@ test "shaky clovers keep their leaves, however they're tilted and wherever the h
 type Several = Int where 2 <= it <= 5
 type Handle = Int where -35 <= it <= 35
 
+// The middle of the leaves' innermost points.
+fn hub_of(leaves: [List<Spot>]) -> Spot {
+  middle = center_of(leaves.map(leaf => center_of(leaf)))
+  center_of(leaves.map(leaf => leaf[nearest_to(middle, leaf)]))
+}
+
 test "hearts meet by their points, with or without a stem" (
   has_stem: Bool,
   count: Several,
@@ -134,20 +151,17 @@ test "hearts meet by their points, with or without a stem" (
 ) {
   set_time_limit(120s)
   var rng = random.new(seed)
-  examples =
-    List.filled_by(count, _ => three_leaves(up_to(if has_stem { 50.0 } else { 35.0 }, edit rng)))
-  brush = learn(examples.map(example => example[if has_stem { 0 } else { 1 }..].list()))
+  most_tilt = if has_stem { 50.0 } else { 35.0 }
+  heads = List.filled_by(count, _ => three_leaves(up_to(most_tilt, edit rng)))
+  brush = if has_stem { learn_stemmed(heads) } else { learn(heads.map(head => head[1..].list())) }
   for plant in figures_of(brush, -1.0, 1.0, 3, edit rng) {
     leaves = leaves_of(plant)
-    hub = if has_stem {
-      top_of_stem(plant)
-    } else {
-      center_of(
-        leaves.map(leaf => leaf[nearest_to(center_of(leaves.map(it => center_of(it))), leaf)])
-      )
+    hub = if has_stem { top_of_stem(plant) } else { hub_of(leaves) }
+    for leaf in leaves {
+      others = leaves.filter(other => other != leaf).flat_map(other => other)
+      holder = if has_stem { hub } else { others[nearest_to(leaf[nearest_to(hub, leaf)], others)] }
+      expect not is_adrift(leaf, holder) and is_heart_pointing_at(leaf, hub)
     }
-
-    expect leaves.all(leaf => not is_adrift(leaf, hub) and is_heart_pointing_at(leaf, hub))
   }
 }
 
@@ -174,6 +188,14 @@ test "a leaf that meets a bent stem anywhere, at any angle, meets it in every fi
   seed: u32,
 ) {
   set_time_limit(120s)
+  check_leaf(leaf, is_on_top, count, handle, seed)
+}
+
+test "a heart that's smoothed differently once it's stretched still meets the stem" {
+  check_leaf(:heart, false, 2, -33, 48)
+}
+
+fn check_leaf(leaf: Leaf, is_on_top: Bool, count: Several, handle: Handle, seed: u32) {
   var rng = random.new(seed)
   examples: List<Example> = List.filled_by(count, _ => {
     top = vec2(200.0 + up_to(40.0, edit rng), 130.0 + up_to(30.0, edit rng))
@@ -183,12 +205,34 @@ test "a leaf that meets a bent stem anywhere, at any angle, meets it in every fi
   })
 
   amount = F64(handle) / 10.0
-  for plant in figures_of(learn(examples), amount, amount, 2, edit rng) {
-    stem = plant.marks.first_where(mark => mark.ink == :clover) else panic("there's no stem")
-    places = if is_on_top { [top_of_stem(plant)].list() } else { traced(stem.path) }
+  for plant in figures_of(learn_stemmed(examples), amount, amount, 2, edit rng) {
+    places = if is_on_top { [top_of_stem(plant)].list() } else { stem_of(plant) }
     for mark in plant.marks.filter(mark => mark.ink == :lime) {
       outline = traced(mark.path)
       expect places.any(place => not is_adrift(outline, place))
+    }
+  }
+}
+
+test "both ends of a handle stay on a cup, wherever the sliders' handles are" (
+  handle: Handle,
+  seed: u32,
+) {
+  set_time_limit(120s)
+  var rng = random.new(seed)
+  cups: List<Example> = List.filled_by(4, _ => {
+    (high, low) = (rng.between(200, 220), rng.between(300, 320))
+    (first, last) = (260 + rng.between(-6, 6), 260 + rng.between(-6, 6))
+    [square(60, 170, 200), stroke_through([(first, high), (330, high), (330, low), (last, low)])]
+  })
+
+  amount = F64(handle) / 10.0
+  for cup in figures_of(learn_stemmed(cups), amount, amount, 2, edit rng) {
+    (side, grip) =
+      (stem_of(cup), traced(cup.marks.first_where(mark => not mark.is_filled)?.path else ""))
+    for end in [grip[0], grip[grip.size - 1]] {
+      expect 10.0 * (nearest_on(side, end) - end).length()
+        <= (farthest_from(end, grip) - end).length()
     }
   }
 }

@@ -20,14 +20,20 @@ pub fn kind_of(body: [Spot], step: [Spot], used: [Kind]) -> Kind {
 
 // How much taller, wider and so on `step` makes a body. It's negative for the opposite.
 pub fn Kind.effect(self, body: [Spot], step: [Spot]) -> F64 {
-  moved = List.filled_by(body.size, i => body[i] + step[i])
   match self {
-    :height => span(moved.map(point => point.y)) - span(body.map(point => point.y))
-    :width => span(moved.map(point => point.x)) - span(body.map(point => point.x))
+    :height => stretch(body.map(point => point.y), step.map(point => point.y))
+    :width => stretch(body.map(point => point.x), step.map(point => point.x))
     :lean => center_of(step).x
     :twist => clockwise_motion(body, step)
     :detail => 0.0
   }
+}
+
+// A head that's twisted either way gets wider, and that's no difference of width.
+fn stretch(places: [F64], step: [F64]) -> F64 {
+  forward = span(List.filled_by(places.size, i => places[i] + step[i])) - span(places)
+  back = span(List.filled_by(places.size, i => places[i] - step[i])) - span(places)
+  if forward * back > 0.0 { 0.0 } else { forward }
 }
 
 fn span(numbers: [F64]) -> F64 { (numbers.max() else 0.0) - (numbers.min() else 0.0) }
