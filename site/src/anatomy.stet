@@ -10,24 +10,23 @@ pub fn part_of(body: [Spot], part: Int) -> [Spot] {
 }
 
 // `parts` has each part's curve in each example, if it's there. An example that lacks a part is
-// lent one, so that every body is whole. Each has its root at zero.
+// lent one, so that every body is whole.
 pub fn bodies_of(parts: [List<Curve?>], examples: Size) -> List<Body> {
-  bodies = List.filled_by(examples, example => parts.flat_map(part => {
+  List.filled_by(examples, example => parts.flat_map(part => {
     if part[example] is some(curve) { copy curve.points } else { lend(part, example, parts) }
   }))
+}
 
-  root = root_of(parts, average_of(bodies))
-  bodies.map(body => {
-    origin = center_of(root.map(i => body[i]))
-    body.map(point => point - origin)
-  })
+// Moves a body so that these points of it are at zero.
+pub fn rooted(body: Body, root: [Int]) -> Body {
+  origin = center_of(root.map(i => body[i]))
+  body.map(point => point - origin)
 }
 
 // Where the average meets the ground. A rare part doesn't count, since most plants lack it.
-fn root_of(parts: [List<Curve?>], average: [Spot]) -> List<Int> {
+pub fn root_of(average: [Spot], shared: [Int]) -> List<Int> {
   all = List.filled_by(average.size, i => i)
-  shared = all.filter(i => parts[i / curve_size].count(curve => curve is not none) > 1)
-  candidates = if shared.is_empty() { all } else { shared }
+  candidates = all.filter(i => shared.is_empty() or shared.has(i / curve_size))
   bottom = candidates.map(i => average[i].y).max() else panic("a body has no points")
   candidates.filter(i => average[i].y > bottom - 2.0)
 }

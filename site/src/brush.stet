@@ -1,9 +1,10 @@
 // What the brush learns from the examples: their average, their differences and their rarities.
-import ./anatomy { Body, bodies_of, part_of }
+import ./anatomy { Body, bodies_of, part_of, root_of, rooted }
 import ./components { main_components }
 import ./curve { Curve, Spot, average_of }
 import ./joints { Joint, joints_among, lined_up }
-import ./matching { Part, find_parts }
+import ./marking { has_unmarked, is_marked_truly, parts_among }
+import ./matching { Part }
 import ./naming { Kind, kind_of }
 import ./painting { back_to_front }
 import ./sketch { Example, Stroke, is_same_drawing, tidy }
@@ -17,9 +18,10 @@ pub data Parent { features: List<Feature>, body: Body }
 // `step` is how a body moves for one standard deviation of this difference.
 pub data Difference { kind: Kind, step: Body, share: F64 }
 
-// `shared` has the parts that aren't rare.
+// `shared` has the parts that aren't rare. `compared` counts the examples with an unmarked stroke.
 pub data Brush {
   parents: List<Parent> = [],
+  compared: Int = 0,
   shared: List<Int> = [],
   average: Body = [],
   differences: List<Difference> = [],
@@ -29,19 +31,26 @@ pub data Brush {
 pub const most_differences = 4
 
 pub fn learn(examples: [Example]) -> Brush {
-  claim marks_just_the_rare(result.parents)
+  claim knows_just_the_rare(result.parents, result.compared)
+  claim result.compared == examples.count(has_unmarked)
 
   learn_tidied(examples.map(example => tidy(example)))
 }
 
-// A part is rare exactly when there are other examples, and none of them has it.
-spec fn marks_just_the_rare(parents: [Parent]) -> Bool {
+// A marked stroke is rare, and is matched with none in another example. Any other is rare exactly
+// when there are other examples to compare it with, and none of them has it.
+spec fn knows_just_the_rare(parents: [Parent], compared: Int) -> Bool {
   every i, parent in parents {
     every feature in parent.features {
-      feature.is_rare
-        == (parents.size > 1 and every j, other in parents {
-          i == j or every theirs in other.features { theirs.part != feature.part }
-        })
+      is_alone = every j, other in parents {
+        i == j or every theirs in other.features { theirs.part != feature.part }
+      }
+
+      if feature.stroke.is_marked {
+        feature.is_rare and is_alone
+      } else {
+        feature.is_rare == (compared > 1 and is_alone)
+      }
     }
   }
 }
@@ -59,25 +68,35 @@ pub proof fn same_drawings_teach_alike(a: [Example], b: [Example]) {
 }
 
 fn learn_tidied(pages: [Example]) -> Brush {
-  claim marks_just_the_rare(result.parents)
+  claim knows_just_the_rare(result.parents, result.compared)
+  claim result.compared == pages.count(has_unmarked)
 
   examples = pages.filter(page => not page.is_empty())
   if examples.is_empty() { return Brush {} }
 
+  compared = pages.count(has_unmarked)
   curves = examples.map(example => example.map(stroke => Curve.through(stroke.points)))
-  parts = find_parts(curves)
+  parts = parts_among(examples, curves)
+  shared =
+    List.filled_by(parts.size, i => i).filter(i => not is_rare(parts[i], examples.size, compared))
   lined = lined_up(parts.map(part => part.curves(curves)))
-  bodies = bodies_of(lined, examples.size)
+  as_drawn = bodies_of(lined, examples.size)
+
+  // An example that's all marked has no say in the average, unless they all are.
+  averaged =
+    List.filled_by(examples.size, i => i).filter(i => compared == 0 or has_unmarked(examples[i]))
+  root = root_of(average_of(averaged.map(i => as_drawn[i])), shared)
   parents = List.filled_by(examples.size, i => Parent {
-    features: features_of(i, examples, curves, parts),
-    body: bodies[i],
+    features: features_of(i, examples, curves, parts, compared),
+    body: rooted(as_drawn[i], root),
   })
 
-  proof no_other_parent_has_a_rarity(parents, parts)
-  shared = List.filled_by(parts.size, i => i).filter(i => not is_rare(parts[i], examples.size))
+  proof no_other_parent_has_a_rarity(parents, parts, compared)
+  bodies = averaged.map(i => parents[i].body)
   average = average_of(bodies)
   Brush {
     parents,
+    compared,
     differences: differences_among(bodies, average, shared),
     joints: joints_among(lined, shared),
     shared,
@@ -85,19 +104,29 @@ fn learn_tidied(pages: [Example]) -> Brush {
   }
 }
 
-// With a single example, there's nothing for a part to be rare among.
-fn is_rare(part: Part, examples: Int) -> Bool {
-  examples > 1 and every later in 0..examples {
-    every earlier in 0..later { not (part.is_in(earlier) and part.is_in(later)) }
-  }
+// With a single example, there's nothing for an unmarked part to be rare among.
+fn is_rare(part: Part, examples: Int, compared: Int) -> Bool {
+  part.is_marked
+    or (compared > 1 and every later in 0..examples {
+      every earlier in 0..later { not (part.is_in(earlier) and part.is_in(later)) }
+    })
 }
 
-// They're just the parts that this example has, and are marked as those parts are.
-spec fn are_features_of(example: Int, parts: [Part], examples: Int, features: [Feature]) -> Bool {
+// They're just the parts that this example has, and are rare or marked as those parts are.
+spec fn are_features_of(
+  example: Int,
+  parts: [Part],
+  examples: Int,
+  compared: Int,
+  features: [Feature],
+) -> Bool {
   are_its_own = every feature in features {
     parts.get(feature.part) is some(part)
       and part.is_in(example)
-      and feature.is_rare == is_rare(part, examples)
+      and feature.is_rare == is_rare(part, examples, compared)
+      and feature.stroke.is_marked == part.is_marked
+      and (not part.is_marked
+        or every other in 0..examples { other == example or not part.is_in(other) })
   }
 
   are_its_own and every index, part in parts {
@@ -107,9 +136,12 @@ spec fn are_features_of(example: Int, parts: [Part], examples: Int, features: [F
   }
 }
 
-proof fn no_other_parent_has_a_rarity(parents: [Parent], parts: [Part]) {
-  require every i, parent in parents { are_features_of(i, parts, parents.size, parent.features) }
-  claim marks_just_the_rare(parents)
+proof fn no_other_parent_has_a_rarity(parents: [Parent], parts: [Part], compared: Int) {
+  require every i, parent in parents {
+    are_features_of(i, parts, parents.size, compared, parent.features)
+  }
+
+  claim knows_just_the_rare(parents, compared)
 }
 
 fn features_of(
@@ -117,8 +149,10 @@ fn features_of(
   examples: [Example],
   curves: [List<Curve>],
   parts: [Part],
+  compared: Int,
 ) -> List<Feature> {
-  claim are_features_of(example, parts, examples.size, result)
+  proved require every part in parts { is_marked_truly(part, examples) }
+  claim are_features_of(example, parts, examples.size, compared, result)
 
   var features = List<Feature>()
   for index, part in parts {
@@ -127,7 +161,7 @@ fn features_of(
       part: index,
       stroke: examples[example][stroke],
       is_loop: curves[example][stroke].is_loop,
-      is_rare: is_rare(part, examples.size),
+      is_rare: is_rare(part, examples.size, compared),
     })
   }
 
@@ -139,10 +173,10 @@ fn features_of(
 // Only the shared parts decide what the differences are, but a rare part moves along with them.
 fn differences_among(bodies: [Body], average: Body, shared: [Int]) -> List<Difference> {
   offsets = bodies.map(body => List.filled_by(body.size, i => body[i] - average[i]))
-  compared = offsets.map(offset => shared.flat_map(part => part_of(offset, part)))
+  shared_offsets = offsets.map(offset => shared.flat_map(part => part_of(offset, part)))
   shared_average = shared.flat_map(part => part_of(average, part))
   var differences = List<Difference>()
-  for component in main_components(compared, most_differences) {
+  for component in main_components(shared_offsets, most_differences) {
     step = average_of(
       List.filled_by(offsets.size, i => offsets[i].map(point => point * component.scores[i]))
     )

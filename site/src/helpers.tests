@@ -16,6 +16,12 @@ pub fn square(x: Int, y: Int, side: Int, ink: Ink = :clover) -> Stroke {
   stroke_through([(x, y), (x + side, y), (x + side, y + side), (x, y + side), (x, y)], ink: ink)
 }
 
+pub fn marked(example: [Stroke], stroke: Int) -> Example {
+  var strokes = example.list()
+  strokes[stroke].is_marked = true
+  strokes
+}
+
 pub fn scrawl(corners: Size, edit rng: Rng) -> Stroke {
   stroke_through(List.filled_by(corners, _ => (rng.between(0, 400), rng.between(0, 400))))
 }

@@ -5,7 +5,7 @@ import ./curve { Curve, Place, Silhouette, Spot, average_of, span_of, turn_of, u
 import ./head { Head, fit_of, head_of, least_turn }
 
 // For each example, this says which of its strokes is the part, if it has one.
-pub data Part { strokes: List<Int?> }
+pub data Part { strokes: List<Int?>, is_marked: Bool = false }
 
 pub fn Part.is_in(self, example: Int) -> Bool { @strokes.get(example) is some(some(_)) }
 

@@ -17,6 +17,8 @@ pub fn neat_clover(angles: [F64]) -> Example {
 
 pub fn three_leaves(tilt: F64) -> Example { neat_clover([tilt - 105.0, tilt, tilt + 105.0]) }
 
+pub fn four_leaves() -> Example { neat_clover([-90.0, 0.0, 90.0, 180.0]) }
+
 // A stem, and then evenly spaced petals, clockwise from the top one.
 pub fn neat_daisy(petals: Int, tilt: F64) -> Example {
   stem()

@@ -10,7 +10,8 @@ pub data Point { x: Coordinate, y: Coordinate }
 pub Point is Json
 pub Point is Ordered
 
-pub data Stroke { points: List<Point>, ink: Ink } where points.size >= 1
+// A marked stroke is one that she has said is rare.
+pub data Stroke { points: List<Point>, ink: Ink, is_marked: Bool = false } where points.size >= 1
 pub Stroke is Json
 
 pub type Example = List<Stroke>
@@ -20,7 +21,7 @@ pub fn Point.near(x: F64, y: F64) -> Point {
   Point { x: x.round().to_int_clamped(0, pad_size), y: y.round().to_int_clamped(0, pad_size) }
 }
 
-pub fn Stroke.backward(self) -> Stroke { Stroke { points: @points.reversed(), ink: @ink } }
+pub fn Stroke.backward(self) -> Stroke { Stroke { ..self, points: @points.reversed() } }
 
 pub fn Stroke.bottom(self) -> Int {
   @points.map(point => point.y).max() else panic("a stroke has no points")
@@ -40,7 +41,7 @@ pub fn Stroke.thinned(self) -> Stroke {
     any kept in result.points { are_close(point, kept) }
   }
 
-  Stroke { points: spaced_out(undirected(self).points), ink: @ink }
+  Stroke { ..self, points: spaced_out(undirected(self).points) }
 }
 
 fn are_close(a: Point, b: Point) -> Bool { (a.x - b.x).abs() + (a.y - b.y).abs() < 5 }
@@ -67,7 +68,8 @@ pub proof fn either_direction_thins_alike(stroke: Stroke) {
 }
 
 fn sorts_before(a: Stroke, b: Stroke) -> Bool {
-  a.points < b.points or (a.points == b.points and Int(a.ink) < Int(b.ink))
+  a.points < b.points
+    or (a.points == b.points and (Int(a.ink), a.is_marked) < (Int(b.ink), b.is_marked))
 }
 
 // Puts an example in a standard form, which doesn't tell how its strokes were made.

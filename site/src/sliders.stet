@@ -48,7 +48,7 @@ pub view Learned() {
       if @average is some(average) {
         <figure>
           <Portrait class="average" shown={average} frame={0} aria-label="The average shape"/>
-          <figcaption>"Average of {desk.learned.parents.size}"</figcaption>
+          <figcaption>"Average of {desk.learned.compared}"</figcaption>
         </figure>
       }
       <div class="differences">
