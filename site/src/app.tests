@@ -6,19 +6,12 @@ import ./curve { spot_of }
 import ./helpers { scrawl, square, stroke_through }
 import ./meadow { Meadow }
 import ./neat { neat_clover }
-import ./page_helpers { DrawnPlant, attribute_of, drag_through, drawn_plants, plant_count }
+import ./page_helpers { DrawnPlant, attribute_of, drag_through, drawn_plants, open_with, plant_count }
 import ./sketch { Example, Point, Stroke }
 import ./sketchbook { Sketchbook }
 import ./timeline { Timeline }
 
 with test_tabs
-
-fn open_with(pages: List<Example>) -> BrowserTab {
-  tab = open_blank_tab()
-  tab.store(:local, "sketchbook", json.encode(Sketchbook { pages }))
-  tab.visit("/")
-  tab
-}
 
 table Step | button: Str {
   brush    | ""

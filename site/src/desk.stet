@@ -17,6 +17,7 @@ pub var history = undo.History<Sketchbook>.new(max_steps: 200)
 
 live pages = @book.pages
 pub live learned = Frozen.of(learn(@pages))
+pub live has_marks = @pages.any(page => page.any(stroke => stroke.is_marked))
 
 pub fn turn_to(page: Int) {
   @book.open = page
@@ -25,6 +26,7 @@ pub fn turn_to(page: Int) {
 
 pub fn draw(stroke: Stroke) { change(it => it.draw(stroke)) }
 pub fn erase_at(point: Point) { change(it => it.erase_at(point)) }
+pub fn toggle_mark_at(point: Point) { change(it => it.toggle_mark_at(point)) }
 pub fn turn_to_blank() { change(it => it.turn_to_blank()) }
 pub fn tear_out() { change(it => it.tear_out()) }
 pub fn start_over(examples: List<Example>) { change(it => it = Sketchbook { pages: examples }) }

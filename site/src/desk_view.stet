@@ -47,6 +47,7 @@ pub view Desk(...section) {
         desk.book.page().size >= most_strokes,
         desk.learned.parents.size,
         desk.learned.value.can_plant(),
+        desk.has_marks,
       )}
     </p>
     <div class="toolbar">
@@ -66,12 +67,14 @@ pub view Desk(...section) {
   </section>
 }
 
-table advice(is_page_full: Bool, examples: Int, can_plant: Bool) -> Literal {
-  true | _ | _     => "This page is full. Erase a stroke to draw another."
-  _    | 0 | _     => "Draw one thing, with a stroke for each part. Closed shapes fill with color."
-  _    | 1 | _     => "Now add another of the same thing, a little different."
-  _    | _ | false => "These examples have no part in common yet. Draw the same thing in each."
-  _    | _ | _     => "Draw strokes in any order or direction. A part that only one example has glows gold."
+table advice(is_page_full: Bool, examples: Int, can_plant: Bool, has_marks: Bool) -> Literal {
+  true | _ | _     | _    => "This page is full. Erase a stroke to draw another."
+  _    | 0 | _     | _    => "Draw one thing, with a stroke for each part. Closed shapes fill with color."
+  _    | _ | false | true => "Every stroke is rare, so nothing ordinary is left to plant. Unmark one, or draw more."
+  _    | _ | _     | true => "Rare parts glow gold, and those that you marked have a star."
+  _    | 1 | _     | _    => "Now add another of the same thing, a little different."
+  _    | _ | false | _    => "These examples have no part in common yet. Draw the same thing in each."
+  _    | _ | _     | _    => "Draw strokes in any order or direction. A part that only one example has glows gold."
 }
 
 view Pages(shows_matches: Bool) {

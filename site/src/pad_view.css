@@ -10,7 +10,7 @@
   touch-action: none;
   user-select: none;
 }
-.pad.erasing { cursor: pointer }
+.pad.picking { cursor: pointer }
 .pad text { font: italic 22px var(--font-heading); fill: #7d6a4c; text-anchor: middle }
 .for-keys { display: none }
 .pad:focus-visible .for-keys { display: inline }
@@ -18,6 +18,9 @@
 .pad .for-keys text { font-size: 17px }
 .unfilled { fill: none }
 .halo { fill: none; stroke: var(--gold); stroke-width: 20; opacity: 0.75 }
+.marked { fill: none; stroke: #8f6412; stroke-width: 26 }
+.marked + .halo { opacity: 1 }
+.star { fill: #fff6cf; stroke: #8f6412; stroke-width: 4 }
 .tracing { fill: none; stroke: #d9d2bd; stroke-width: 3; stroke-dasharray: 2 8 }
 
 .inks { display: flex; align-items: center; justify-content: space-between }

@@ -1,14 +1,18 @@
 // The pad that an example is drawn on, and its inks.
 import icons { Icon }
 import ./brush { Feature }
-import ./curve { spot_of }
+import ./curve { Curve, Spot, curve_size, spot_of }
 import ./desk
 import ./ink { Ink }
 import ./keys { gesture_of, keyboard }
 import ./sketch { Point, Stroke, pad_size, spaced_out }
 import ./sketchbook { most_strokes }
 
-const key_help = "Arrows move the pen. Enter lowers or lifts it."
+table Tool | key_help: Str {
+  pen      | "Arrows move the pen. Enter lowers or lifts it."
+  eraser   | "Arrows move the eraser. Enter erases."
+  marker   | "Arrows move the tool. Enter marks or unmarks."
+}
 
 // A stroke that's still being drawn, with every point that the hand has passed.
 data Wet { pointer: Int, points: List<Point> }
@@ -28,6 +32,7 @@ pub view Drawing(features: [Feature], shows_matches: Bool) {
   for feature in features key feature.part {
     points = points_text(feature.stroke.points)
     hue = feature.part * 137 % 360
+    if feature.stroke.is_marked { <polyline class="marked" points={points}/> }
     if feature.is_rare { <polyline class="halo" points={points}/> }
     if shows_matches {
       <polyline
@@ -47,11 +52,25 @@ pub view Drawing(features: [Feature], shows_matches: Bool) {
       />
     }
   }
+
+  // The stars go last, so that no shape hides one.
+  for feature in features key feature.part {
+    if not feature.stroke.is_marked { continue }
+    at = star_place(feature.stroke)
+    <path
+      class="star"
+      transform="translate({at.x} {at.y}) scale(0.8)"
+      d="M0-19l5.6 11.3 12.5 1.8-9 8.8 2.1 12.5-11.2-5.9-11.2 5.9 2.1-12.5-9-8.8 12.5-1.8z"
+    />
+  }
 }
+
+// A third of the way along, which keeps it clear of the places where parts meet.
+fn star_place(stroke: Stroke) -> Spot { Curve.through(stroke.points).points[curve_size / 3] }
 
 pub view Pad(shows_matches: Bool) {
   var chosen_ink = Ink.clover
-  var is_erasing = false
+  var tool = Tool.pen
   var wet: Wet? = none
   var nib = Point { x: 200, y: 200 }
 
@@ -60,15 +79,19 @@ pub view Pad(shows_matches: Bool) {
     restart on desk.book.open, desk.book.pages.size
 
     @wet = none
-    @is_erasing = false
+    @tool = :pen
+  }
+
+  fn toggle(chosen: Tool) {
+    @tool = if @tool == chosen { :pen } else { chosen }
   }
 
   fn press(pointer: Int, at: Point) {
     if @wet is not none { return }
-    if @is_erasing {
-      desk.erase_at(at)
-    } else if desk.book.page().size < most_strokes {
-      @wet = Wet { pointer, points: [at] }
+    match @tool {
+      :pen => if desk.book.page().size < most_strokes { @wet = Wet { pointer, points: [at] } }
+      :eraser => desk.erase_at(at)
+      :marker => desk.toggle_mark_at(at)
     }
   }
 
@@ -106,11 +129,11 @@ pub view Pad(shows_matches: Bool) {
 
   <svg
     class="pad"
-    class.erasing={@is_erasing}
+    class.picking={@tool != :pen}
     viewBox="0 0 {pad_size} {pad_size}"
     role="application"
     aria-label="Drawing pad"
-    aria-description={key_help}
+    aria-description={@tool.key_help}
     tabindex="0"
     on.pointerdown={
       leave_keys()
@@ -142,7 +165,7 @@ pub view Pad(shows_matches: Bool) {
     }
     <g class="for-keys">
       <circle cx={@nib.x} cy={@nib.y} r="7"/>
-      <text x="200" y="392">{key_help}</text>
+      <text x="200" y="392">{@tool.key_help}</text>
     </g>
   </svg>
   <div class="inks" role="group" aria-label="Ink">
@@ -151,23 +174,32 @@ pub view Pad(shows_matches: Bool) {
         class="plain swatch"
         aria-label={choice.label}
         data-tip={choice.label}
-        aria-pressed={choice == @chosen_ink and not @is_erasing}
+        aria-pressed={choice == @chosen_ink and @tool == :pen}
         style.background-color={choice.wash}
         style.border-color={choice.line}
         on.click={
           @chosen_ink = choice
-          @is_erasing = false
+          @tool = :pen
         }
       ></button>
     }
+  </div>
+  <div class="toolbar">
     <button
-      class="ghost icon"
-      aria-label="Eraser"
+      class="ghost small"
       data-tip="Click a stroke to erase it"
-      aria-pressed={@is_erasing}
-      on.click={@is_erasing = not @is_erasing}
+      aria-pressed={@tool == :eraser}
+      on.click={toggle(:eraser)}
     >
-      <Icon name={icons.eraser}/>
+      <Icon name={icons.eraser}/>"Eraser"
+    </button>
+    <button
+      class="ghost small"
+      data-tip="Click a stroke to mark or unmark it"
+      aria-pressed={@tool == :marker}
+      on.click={toggle(:marker)}
+    >
+      <Icon name={icons.star}/>"Mark rare"
     </button>
   </div>
 }

@@ -1,5 +1,15 @@
 // Steps and questions that the page tests share.
-import test_tabs { BrowserTab, css }
+import json
+import test_tabs { BrowserTab, css, open_blank_tab }
+import ./sketch { Example }
+import ./sketchbook { Sketchbook }
+
+pub fn open_with(pages: List<Example>) -> BrowserTab {
+  tab = open_blank_tab()
+  tab.store(:local, "sketchbook", json.encode(Sketchbook { pages }))
+  tab.visit("/")
+  tab
+}
 
 pub fn drag_through(tab: BrowserTab, selector: Str, points: [(Int, Int)]) {
   for i, (x, y) in points {

@@ -45,7 +45,9 @@ pub view Rarities(...section) {
       </ul>
     }
     if not @has_rarity {
-      <p class="hint">"To plant rare ones, give just one of your examples an extra part."</p>
+      <p class="hint">
+        "To plant rare ones, give just one of your examples an extra part, or mark a stroke as rare."
+      </p>
     }
     <div class="toolbar">
       <span class="hint score" role="status">

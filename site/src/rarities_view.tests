@@ -36,7 +36,9 @@ test "without a rare part, no more can be asked for, and those planted stay" {
   tab = open_tab("/")
   tab.click("Remove this example")
   expect holds_rare(tab, 3) and tab.is_disabled("One more rare specimen")
-  expect tab.is_visible("To plant rare ones, give just one of your examples an extra part.")
+  expect tab.is_visible(
+    "To plant rare ones, give just one of your examples an extra part, or mark a stroke as rare."
+  )
 }
 
 test "the goat finds them all and eats none, and starts over when they're hidden again" {

@@ -20,11 +20,21 @@ pub fn Sketchbook.draw(edit self, stroke: Stroke) {
   if @page().size < most_strokes { @pages[@open].push(stroke) }
 }
 
-// Removes the stroke that passes nearest, if any is close.
-pub fn Sketchbook.erase_at(edit self, point: Point) {
+// The stroke that passes nearest, if any is close.
+fn Sketchbook.stroke_at(self, point: Point) -> Int? {
   gaps = @page().map(stroke => gap_to(stroke, spot_of(point)))
-  nearest = List.filled_by(gaps.size, i => i).min_by(i => gaps[i]) else return
-  if gaps[nearest] <= 18.0 { _ = @pages[@open].remove(nearest) }
+  nearest = try List.filled_by(gaps.size, i => i).min_by(i => gaps[i])
+  if gaps[nearest] <= 18.0 { nearest } else { none }
+}
+
+pub fn Sketchbook.erase_at(edit self, point: Point) {
+  if @stroke_at(point) is some(stroke) { _ = @pages[@open].remove(stroke) }
+}
+
+pub fn Sketchbook.toggle_mark_at(edit self, point: Point) {
+  index = @stroke_at(point) else return
+  edit stroke = @pages[@open][index]
+  stroke.is_marked = not stroke.is_marked
 }
 
 // Opens a blank page, and adds one only if there's none already.

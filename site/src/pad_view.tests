@@ -1,0 +1,120 @@
+import test_tabs { BrowserTab, css, open_blank_tab }
+import ./helpers { stroke_through }
+import ./neat { four_leaves, three_leaves }
+import ./page_helpers { attribute_of, drag_through, drawn_plants, open_with, plant_count }
+
+with test_tabs
+
+fn press_stroke(tab: BrowserTab, x: Int, y: Int) { drag_through(tab, ".pad", [(x, y)]) }
+
+// For each example, how many strokes glow and how many have a star.
+fn glows(tab: BrowserTab) -> List<(Int, Int)> {
+  List.filled_by(tab.count(css(".page")), i => {
+    page = ".page:nth-child({i + 1})"
+    (tab.count(css("{page} .halo")), tab.count(css("{page} .star")))
+  })
+}
+
+fn replant(tab: BrowserTab, specimens: Int) {
+  tab.click("Clear")
+  drag_through(tab, ".meadow", [(600, 400)])
+  for _ in 0..specimens { tab.click("One more rare specimen") }
+}
+
+// Each plant's number of strokes, from the fewest.
+fn stroke_counts(tab: BrowserTab) -> List<Int> {
+  drawn_plants(tab).map(plant => plant.strokes.size).sorted()
+}
+
+test "marking parts a zigzag from a line, and undoing it or reloading leaves the meadow alone" {
+  set_time_limit(120s)
+  zigzag = stroke_through([(215, 300), (230, 280), (245, 300), (260, 280), (275, 300)])
+  (line, plain) = (stroke_through([(215, 290), (275, 290)]), three_leaves(0.0))
+  tab = open_with([plain + [zigzag], plain + [line], plain])
+  expect glows(tab) == [(0, 0), (0, 0), (0, 0)]
+  tab.click("Mark rare")
+  press_stroke(tab, 245, 300)
+  expect glows(tab) == [(1, 1), (1, 0), (0, 0)]
+  expect attribute_of(tab, ".pad .marked", "points").contains("230,280")
+
+  replant(tab, 4)
+  planted = drawn_plants(tab)
+  expect planted.size > 7
+  expect stroke_counts(tab) == List.filled(planted.size - 4, 4) + List.filled(4, 5)
+
+  tab.click("Undo in the examples")
+  expect glows(tab) == [(0, 0), (0, 0), (0, 0)] and tab.is_disabled("Undo in the examples")
+  expect drawn_plants(tab) == planted and tab.texts(css("output")) == ["4"]
+  tab.click("Redo in the examples")
+  tab.reload()
+  expect glows(tab) == [(1, 1), (1, 0), (0, 0)]
+  expect drawn_plants(tab) == planted and tab.texts(css("output")) == ["4"]
+}
+
+test "the only example's marked leaf is on just the specimens that were asked for" {
+  set_time_limit(120s)
+  tab = open_with([four_leaves()])
+  expect tab.is_disabled("One more rare specimen")
+  tab.click("Mark rare")
+  press_stroke(tab, 240, 220)
+  replant(tab, 3)
+  expect plant_count(tab) > 6
+  expect stroke_counts(tab) == List.filled(plant_count(tab) - 3, 4) + List.filled(3, 5)
+}
+
+test "with two fourth leaves marked, just those glow and new plants have three leaves" {
+  set_time_limit(120s)
+  tab = open_with([four_leaves(), four_leaves(), three_leaves(0.0), three_leaves(0.0)])
+  expect glows(tab) == List.filled(4, (0, 0))
+  for example in 1..=2 {
+    tab.click("Example {example}")
+    tab.click("Mark rare")
+    press_stroke(tab, 240, 220)
+  }
+
+  expect glows(tab) == [(1, 1), (1, 1), (0, 0), (0, 0)] and tab.is_visible("Average of 4")
+  replant(tab, 0)
+  expect plant_count(tab) > 3 and stroke_counts(tab) == List.filled(plant_count(tab), 4)
+}
+
+test "with every stroke marked the page says why nothing grows, and a redrawn one is unmarked" {
+  set_time_limit(120s)
+  tab = open_with([three_leaves(0.0)])
+  tab.click("Mark rare")
+  for (x, y) in [(200, 330), (200, 70), (125, 170), (275, 170)] { press_stroke(tab, x, y) }
+  replant(tab, 0)
+  why = "Nothing to plant: every stroke is rare. Unmark one."
+  expect glows(tab) == [(4, 4)] and plant_count(tab) == 0 and tab.is_visible(why)
+  expect tab.has_text(css(".desk"), "nothing ordinary is left to plant")
+
+  tab.click("Eraser")
+  press_stroke(tab, 200, 70)
+  tab.click("Clover green")
+  drag_through(tab, ".pad", [(200, 150), (160, 70), (240, 70), (200, 150)])
+  expect glows(tab) == [(3, 3)] and tab.count(css(".pad .line")) == 4 and not tab.is_visible(why)
+}
+
+test "the keyboard marks and unmarks, each is one step, and a miss is none" {
+  tab = open_with([[stroke_through([(200, 370), (200, 150)])]])
+  tab.press_in("Mark rare", "enter")
+  for key in ["right", "right", "enter"] { tab.press_in(css(".pad"), key) }
+  expect glows(tab) == [(0, 0)] and tab.is_disabled("Undo in the examples")
+  for key in ["left", "enter"] { tab.press_in(css(".pad"), key) }
+  expect glows(tab) == [(1, 1)]
+  tab.press_in(css(".pad"), "space")
+  expect glows(tab) == [(0, 0)] and tab.count(css(".pad .line")) == 1
+  for marks in [1, 0] {
+    tab.click("Undo in the examples")
+    expect glows(tab) == [(marks, marks)]
+  }
+
+  expect tab.is_disabled("Undo in the examples")
+}
+
+test "a sketchbook from before there were marks opens with none" {
+  tab = open_blank_tab()
+  stroke = `{"points":[{"x":200,"y":370},{"x":200,"y":150}],"ink":"clover"}`
+  tab.store(:local, "sketchbook", `{"pages":[[` + stroke + `]],"open":0}`)
+  tab.visit("/")
+  expect tab.count(css(".pad .line")) == 1 and glows(tab) == [(0, 0)]
+}
