@@ -6,9 +6,10 @@ import ./curve { spot_of }
 import ./helpers { scrawl, square, stroke_through }
 import ./meadow { Meadow }
 import ./neat { neat_clover }
-import ./page_helpers { DrawnPlant, attribute_of, drag_through, drawn_plants, open_with, plant_count }
+import ./page_helpers {
+  DrawnPlant, attribute_of, drag_through, drawn_plants, open_with, plant_count,
+}
 import ./sketch { Example, Point, Stroke }
-import ./sketchbook { Sketchbook }
 import ./timeline { Timeline }
 
 with test_tabs
@@ -222,4 +223,38 @@ test "the keyboard draws, erases and weeds just as a pointer does at the same po
   drag_through(by_hand, ".meadow", [spot])
   expect plant_count(by_keys) < before
   expect by_keys.stored(:local, "meadow") == by_hand.stored(:local, "meadow")
+}
+
+const lost_meadow = "Your saved meadow couldn't be read, so this is the first meadow again."
+const lost_examples = "Your saved examples couldn't be read, so these are the sample clovers."
+
+fn losses_shown(tab: BrowserTab) -> (Bool, Bool) {
+  (tab.is_visible(lost_meadow), tab.is_visible(lost_examples))
+}
+
+fn open_with_own_work() -> BrowserTab {
+  tab = open_with([[stroke_through([(200, 380), (200, 180)])]])
+  tab.click("Clear")
+  tab.click("Scatter a patch")
+  tab
+}
+
+fn cut_short(tab: BrowserTab, key: Str) {
+  text = tab.stored(:local, key) else panic("nothing is saved")
+  tab.store(:local, key, text[..text.size - 20], is_heard: false)
+}
+
+test "a damaged meadow is announced, and the examples open as usual" {
+  tab = open_with_own_work()
+  cut_short(tab, "meadow")
+  tab.reload()
+  expect losses_shown(tab) == (true, false) and tab.count(css(".page .line")) == 1
+}
+
+test "damaged examples are announced, and the meadow opens as usual" {
+  tab = open_with_own_work()
+  planted = drawn_plants(tab)
+  cut_short(tab, "sketchbook")
+  tab.reload()
+  expect losses_shown(tab) == (false, true) and drawn_plants(tab) == planted
 }
