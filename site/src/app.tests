@@ -1,13 +1,13 @@
 import json
 import random
-import test_tabs { BrowserTab, css, open_blank_tab, open_tab }
+import test_tabs { BrowserTab, css, open_tab, wait }
 import ./artwork { svg_of }
 import ./curve { spot_of }
 import ./helpers { scrawl, square, stroke_through }
 import ./meadow { Meadow }
 import ./neat { neat_clover }
 import ./page_helpers {
-  DrawnPlant, attribute_of, drag_through, drawn_plants, open_with, plant_count,
+  DrawnPlant, attribute_of, drag_through, drawn_plants, is_in_view, open_with, plant_count,
 }
 import ./sketch { Example, Point, Stroke }
 import ./timeline { Timeline }
@@ -257,4 +257,60 @@ test "damaged examples are announced, and the meadow opens as usual" {
   cut_short(tab, "sketchbook")
   tab.reload()
   expect losses_shown(tab) == (false, true) and drawn_plants(tab) == planted
+}
+
+type Damage = cut | emptied | wrong_shape | broken_rule
+
+fn Damage.done_to(self, text: Str) -> Text {
+  match self {
+    :cut => text[..text.size / 2]
+    :emptied => ""
+    :wrong_shape => "[7]"
+    :broken_rule => text.replace(`"x":`, `"x":9999`)
+  }
+}
+
+test "whatever is lost, and whenever, the page names just that until it's dismissed" {
+  set_time_limit(120s)
+  (damage, is_heard) = (Damage.all[each(0..Damage.all.size)], each(false, true))
+  lost = each((true, false), (false, true), (true, true))
+  tab = open_with([[stroke_through([(200, 380), (200, 180)])]])
+  for button in ["Rest goat", "Clear", "Scatter a patch"] { tab.click(button) }
+  expect losses_shown(tab) == (false, false)
+  for (key, is_lost) in [("meadow", lost.0), ("sketchbook", lost.1)] {
+    text = tab.stored(:local, key) else panic("nothing is saved")
+    if is_lost {
+      tab.store(:local, key, damage.done_to(text), is_heard: is_heard)
+    }
+  }
+
+  if not is_heard {
+    tab.reload()
+    tab.click("Rest goat")
+  }
+
+  expect losses_shown(tab) == lost
+  for button in ["Clear", "Add one"] { tab.click(button) }
+  wait(1m)
+  expect losses_shown(tab) == lost
+  while tab.count(css(".toast")) > 0 { tab.click(css(".toast:first-child button")) }
+  expect losses_shown(tab) == (false, false)
+}
+
+test "a first visit and a sound save say nothing of a loss" {
+  tab = open_tab("/")
+  expect losses_shown(tab) == (false, false)
+  for button in ["Clear", "Add one"] { tab.click(button) }
+  tab.reload()
+  expect losses_shown(tab) == (false, false)
+}
+
+test "the notice of a loss is in view without scrolling" {
+  (width, height) = each((1280, 800), (390, 700))
+  tab = open_with_own_work()
+  tab.resize(width, height)
+  for key in ["meadow", "sketchbook"] { cut_short(tab, key) }
+  tab.reload()
+  notices = tab.bounding_boxes(css(".toast"))
+  expect notices.size == 2 and notices.all(box => is_in_view(box, width, height))
 }

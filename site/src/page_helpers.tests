@@ -1,6 +1,6 @@
 // Steps and questions that the page tests share.
 import json
-import test_tabs { BrowserTab, css, open_blank_tab }
+import test_tabs { BoundingBox, BrowserTab, css, open_blank_tab }
 import ./sketch { Example }
 import ./sketchbook { Sketchbook }
 
@@ -51,4 +51,8 @@ pub fn position_in(transform: Str) -> (F64, F64) {
   numbers =
     transform.replace("(", " ").replace(")", " ").words().list().filter_map(word => word.to_float())
   (numbers[0], numbers[1])
+}
+
+pub fn is_in_view(box: BoundingBox, width: Int, height: Int) -> Bool {
+  box.x >= 0.0 and box.y >= 0.0 and box.x + box.width <= F64(width) and box.y + box.height <= F64(height)
 }
