@@ -1,3 +1,4 @@
+import widgets/toasts
 import widgets/tooltips
 import ./desk_view { Desk }
 import ./field
@@ -35,5 +36,6 @@ view Page() {
       <Learned/>
     </div>
     <tooltips.Tooltips/>
+    <toasts.ToastList/>
   </main>
 }

@@ -1,6 +1,7 @@
 // The state of the sketchbook, and the brush that's learned from it.
 import storage
 import extra/undo
+import widgets/toasts
 import ./brush { learn }
 import ./samples { Sample }
 import ./sketch { Example, Point, Stroke }
@@ -18,6 +19,12 @@ pub var history = undo.History<Sketchbook>.new(max_steps: 200)
 live pages = @book.pages
 pub live learned = Frozen.of(learn(@pages))
 pub live has_marks = @pages.any(page => page.any(stroke => stroke.is_marked))
+
+task report_loss {
+  run while @saved.is_unreadable
+
+  toasts.show("Your saved examples couldn't be read, so these are the sample clovers.", kind: :error, duration: 0s)
+}
 
 pub fn turn_to(page: Int) {
   @book.open = page

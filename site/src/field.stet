@@ -1,6 +1,7 @@
 // The state of the meadow and of the brush that's in hand. The rules for changing it are in plot.
 import random
 import storage
+import widgets/toasts
 import ./curve { Spot }
 import ./desk
 import ./meadow { Meadow, Seeds }
@@ -19,6 +20,12 @@ pub live tool = @worked.tool
 pub live can_undo = @worked.history.can_undo()
 pub live can_redo = @worked.history.can_redo()
 live seeds = Seeds { brush: desk.learned, leeways: sliders.leeways, size: @plant_size }
+
+task report_loss {
+  run while @saved.is_unreadable
+
+  toasts.show("Your saved meadow couldn't be read, so this is the first meadow again.", kind: :error, duration: 0s)
+}
 
 pub fn choose_tool(chosen: Tool) { @worked.choose_tool(chosen) }
 pub fn set_patch_radius(radius: Int) { @patch_radius = radius }
