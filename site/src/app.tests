@@ -314,3 +314,14 @@ test "the notice of a loss is in view without scrolling" {
   notices = tab.bounding_boxes(css(".toast"))
   expect notices.size == 2 and notices.all(box => is_in_view(box, width, height))
 }
+
+test "clearing the meadow that stands in for a damaged one is saved" {
+  tab = open_with_own_work()
+  cut_short(tab, "meadow")
+  damaged = tab.stored(:local, "meadow")
+  tab.reload()
+  tab.click("Clear")
+  tab.reload()
+  expect plant_count(tab) == 0 and losses_shown(tab) == (false, false)
+  expect tab.stored(:local, "meadow.unread") == damaged
+}
