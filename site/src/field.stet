@@ -52,7 +52,11 @@ pub fn step_back() { save_if(@worked.step_back()) }
 pub fn step_forward() { save_if(@worked.step_forward()) }
 
 fn save_if(has_changed: Bool) {
-  if has_changed { @saved.set(@worked.meadow) }
+  if not has_changed { return }
+
+  // The slot holds its default, an empty meadow, for damaged text, and would skip saving another.
+  if @saved.is_unreadable { @saved.set(first_meadow()) }
+  @saved.set(@worked.meadow)
 }
 
 fn follow_other_tab() { @worked.start_from(@saved.found else first_meadow()) }
