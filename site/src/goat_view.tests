@@ -1,7 +1,10 @@
 import json
-import test_tabs { BrowserTab, css, open_tab }
+import test_tabs { BrowserTab, css, open_tab, wait }
+import ./figure { figure_size }
+import ./ground { nearness }
+import ./helpers { points_on }
 import ./meadow { Meadow, Plant }
-import ./page_helpers { drag_through }
+import ./page_helpers { attribute_of, drag_through, position_in }
 
 with test_tabs
 
@@ -28,4 +31,45 @@ test "a row of tall plants in front of the goat covers its legs, and the saved S
 
   tab.click("Save SVG")
   expect tab.downloads()[0].text().lines().size == saved_plants(tab).size + 2
+}
+
+// The goat is about 130 wide and 110 tall, halfway up the meadow.
+fn is_drawn_over(plant: Plant, x: F64, y: F64) -> Bool {
+  plant.figure.value.marks.flat_map(mark => points_on(mark.path)).any(point => {
+    offset = point * (plant.height() / figure_size)
+    across = (F64(plant.place.x) + offset.x - x) / nearness(y)
+    down = (F64(plant.place.y) + offset.y - y) / nearness(y)
+    across.abs() < 65.0 and -110.0 < down < 0.0
+  })
+}
+
+test "wherever the goat roams, the plants in front cover it, and those behind don't" {
+  set_time_limit(120s)
+  tab = open_tab("/")
+  tab.set_frame_rate(4)
+  tab.type("Plant size", each("56", "140"))
+  for _ in 0..6 { tab.click("Scatter a patch") }
+  var overlaps = 0
+  plants = saved_plants(tab)
+  for _ in 0..10 {
+    wait(3s)
+    (x, y) = position_in(attribute_of(tab, ".goat", "transform"))
+    for plant in plants.filter(plant => is_drawn_over(plant, x, y) and F64(plant.place.y) != y) {
+      expect covers_goat(tab, plant) == (F64(plant.place.y) > y)
+      if F64(plant.place.y) > y { overlaps += 1 }
+    }
+  }
+
+  expect overlaps > 0
+}
+
+test "a pin shows where the goat is, but only among plants that are taller than it" {
+  set_time_limit(120s)
+  (size, pins) = each(("30", 0), ("140", 1))
+  tab = open_tab("/")
+  for button in ["Rest goat", "Clear"] { tab.click(button) }
+  tab.type("Plant size", size)
+  drag_through(tab, ".meadow", [(560, 440), (760, 440)])
+  expect tab.count(css(".cover .plant")) > 0
+  expect tab.count(css(".pin.shown")) == pins and tab.count(css("[mask] .pin")) == 0
 }
