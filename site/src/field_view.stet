@@ -8,7 +8,7 @@ import ./desk
 import ./field
 import ./figure { line_width }
 import ./figure_view { Planted }
-import ./goat_view { Finds, GoatFigure }
+import ./goat_view { Cover, Finds, GoatFigure }
 import ./ground { foreshortening, meadow_height, meadow_width }
 import ./keys { gesture_of, keyboard }
 import ./plot { Tool }
@@ -159,6 +159,7 @@ view Picture() {
       </g>
     </svg>
     <svg class="overlay" viewBox="0 0 {meadow_width} {meadow_height}" aria-hidden="true">
+      <Cover/>
       <Finds/>
       <GoatFigure/>
       if @cursor is some(at) {

@@ -3,6 +3,7 @@ import random { Rng }
 import vectors { vec2 }
 import ./curve { Spot }
 import ./ground { Patch, Place, meadow_width, nearness }
+import ./meadow { Plant }
 
 pub type Errand =
   | strolling(to: Spot)
@@ -21,6 +22,21 @@ pub data Goat {
 const strolling_speed = 50.0
 const seeking_speed = 115.0
 const nose_length = 72.0
+const eye_height = 80.0
+const shadow_depth = 8.0
+
+// Whether the plant is rooted in front of it, and is near and tall enough to overlap it.
+pub fn Goat.is_behind(self, plant: Plant) -> Bool {
+  (x, y, scale) = (F64(plant.place.x), F64(plant.place.y), nearness(@at.y))
+  y > @at.y
+    and y - plant.extent() < @at.y + shadow_depth * scale
+    and (x - @at.x).abs() < plant.extent() / 2.0 + nose_length * scale
+}
+
+// Whether the plant reaches above its eyes.
+pub fn Goat.is_dwarfed_by(self, plant: Plant) -> Bool {
+  F64(plant.place.y) - plant.extent() < @at.y - eye_height * nearness(@at.y)
+}
 
 pub fn Goat.advance(edit self, seconds: F64, rarities: [Place], edit rng: Rng) {
   @found.retain(place => rarities.has(place))

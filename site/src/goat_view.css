@@ -1,6 +1,12 @@
 .glow { fill: #fff6cfe0; stroke: var(--gold); stroke-width: 2.5 }
 
-.animal { fill: #fffaf0; stroke: #43301f; stroke-width: 2 }
+.cover :global(path) { stroke: black }
+.cover :global(path:not([fill="none"])) { fill: black }
+.pin { opacity: 0; transition: opacity 0.4s }
+.pin.shown { opacity: 1 }
+.plate { fill: #e4604a; stroke: #43301f; stroke-width: 2.5 }
+
+.animal, .face { fill: #fffaf0; stroke: #43301f; stroke-width: 2 }
 .far { fill: #e3d8c1 }
 .dark { fill: #43301f }
 .horn { fill: #d9b982 }

@@ -11,6 +11,10 @@ live hiding_places = field.current.rare.map(plant => plant.place)
 live found_places = @hunter.found
 pub live found = field.current.rare.filter(plant => @found_places.has(plant.place))
 
+live plants = field.current.plants()
+pub live in_front = @plants.filter(plant => @hunter.is_behind(plant))
+pub live is_hidden = @in_front.any(plant => @hunter.is_dwarfed_by(plant))
+
 // Its button is beside those for the rare specimens, which the claims in app.stet let off.
 pub fn set_awake(awake: Bool) {
   claim never uses Plot.request_rare

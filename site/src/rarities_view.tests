@@ -70,6 +70,6 @@ test "no glow is painted over a specimen that's been found" {
   tab = open_tab("/")
   tab.set_frame_rate(4)
   wait(60s)
-  expect tab.count(css(".overlay circle")) == 3 and tab.count(css(".overlay .plant")) == 3
+  expect tab.count(css(".overlay > circle")) == 3 and tab.count(css(".overlay > g > .plant")) == 3
   expect tab.count(css(".find ~ circle")) + tab.count(css(".find ~ * circle")) == 0
 }
