@@ -49,11 +49,11 @@ live is_full = field.current.is_full()
 live advice = advice_for(field.tool, desk.learned.value.can_plant(), desk.has_marks, @is_full)
 
 table advice_for(tool: Tool, can_plant: Bool, has_marks: Bool, has_no_room: Bool) -> Literal {
-  :weed | _ | _ | _ => "Drag to pull plants up. The rare ones are spared."
-  _ | false | true | _ => "Nothing to plant: every stroke is rare. Unmark one."
-  _ | false | _ | _ => "The brush has nothing to plant yet. See your examples."
-  _ | _ | _ | true => "The meadow is full. Weed some to make room."
-  _ | _ | _ | _ => "Drag across the grass to plant."
+  :weed | _     | _    | _    => "Drag to pull plants up. The rare ones are spared."
+  _     | false | true | _    => "Nothing to plant: every stroke is rare. Unmark one."
+  _     | false | _    | _    => "The brush has nothing to plant yet. See your examples."
+  _     | _     | _    | true => "The meadow is full. Weed some to make room."
+  _     | _     | _    | _    => "Drag across the grass to plant."
 }
 
 view Tools() {

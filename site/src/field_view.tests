@@ -1,4 +1,4 @@
-import test_tabs { BrowserTab, css, open_tab }
+import test_tabs { BrowserTab, css, open_blank_tab, open_tab }
 import ./page_helpers { drag_through, drawn_plants, plant_count, position_in }
 
 with test_tabs
@@ -116,4 +116,27 @@ test "a save that fails says so, and the meadow stays on the page to be download
   tab.click("Save SVG")
   expect tab.has_text(css("body"), notice)
   expect plant_count(tab) > 0 and tab.downloads()[0].text().lines().size == plant_count(tab) + 2
+}
+
+test "on a phone, the meadow's buttons fill two rows, and its dials are side by side" {
+  tab = open_blank_tab()
+  if each(false, true) { tab.add_touch_screen() }
+  tab.resize(each(360, 390, 430), 800)
+  tab.visit("/")
+  picture = tab.bounding_box(css(".meadow"))
+  rows: List<List<Text>> = [
+    [css(".segmented"), "Scatter a patch"],
+    ["Undo in the meadow", "Redo in the meadow", "Clear", "Save SVG"],
+    ["Brush width", "Plant size"],
+  ]
+
+  for row in rows {
+    boxes = row.map(target => tab.bounding_box(target))
+    (first, last) = (boxes[0], boxes[boxes.size - 1])
+    expect boxes.all(box => (box.y + box.height / 2.0).is_near(first.y + first.height / 2.0, 1.0))
+    expect first.x.is_near(picture.x, 3.0)
+    expect (last.x + last.width).is_near(picture.x + picture.width, 3.0)
+  }
+
+  expect not tab.overflows_horizontally(css("html"))
 }

@@ -1,5 +1,5 @@
 import test_tabs { BrowserTab, css, open_tab, wait }
-import ./page_helpers { attribute_of, drag_through, plant_count }
+import ./page_helpers { attribute_of, drag_through, is_in_view, plant_count }
 
 with test_tabs
 
@@ -72,4 +72,17 @@ test "no glow is painted over a specimen that's been found" {
   wait(60s)
   expect tab.count(css(".overlay > circle")) == 3 and tab.count(css(".overlay > g > .plant")) == 3
   expect tab.count(css(".find ~ circle")) + tab.count(css(".find ~ * circle")) == 0
+}
+
+test "at 1280 by 800, the portraits and the score are in view with the whole meadow" {
+  set_time_limit(120s)
+  (more, has_rarity) = each((0, true), (9, true), (9, false))
+  tab = open_tab("/")
+  tab.resize(1280, 800)
+  tab.press_in("Rest goat", "enter")
+  for _ in 0..more { tab.click("One more rare specimen") }
+  if not has_rarity { tab.click("Remove this example") }
+  tab.reload()
+  boxes = tab.bounding_boxes(css(".studio > header, .meadow, .specimens li, .score"))
+  expect boxes.size == 6 + more and boxes.all(box => is_in_view(box, 1280, 800))
 }
