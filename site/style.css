@@ -25,7 +25,7 @@ svg:focus:not(:focus-visible) { outline: none }
   padding: 0.8rem 1.25rem;
 }
 .studio > header { grid-area: title; display: flex; flex-wrap: wrap; align-items: baseline; gap: 0 1.2rem }
-.side-column { grid-area: side; display: grid; gap: inherit }
+.desk { grid-area: side }
 .work-column { grid-area: work; display: grid; gap: inherit }
 
 .panel {
@@ -39,11 +39,18 @@ svg:focus:not(:focus-visible) { outline: none }
 }
 .toolbar { display: flex; flex-wrap: wrap; align-items: center; gap: 0.35rem }
 .hint { font-size: 0.85rem; color: var(--muted-foreground) }
+.field { container-type: inline-size }
+
+/* The finds are one low strip, so that they're in view under the meadow. */
+@media (min-width: 75rem) {
+  .rarities { grid-template-columns: auto minmax(0, 1fr) auto; align-items: center }
+}
 
 @media (max-width: 60rem) {
   .studio { grid-template: none / minmax(0, 1fr); padding: 0.6rem }
   .studio > header { grid-area: auto; order: -3 }
-  .side-column, .work-column { display: contents }
+  .desk { grid-area: auto }
+  .work-column { display: contents }
   .field { order: -2 }
   .rarities { order: -1 }
 }

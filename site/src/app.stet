@@ -30,9 +30,10 @@ view Page() {
         "Draw a few. The brush learns how they vary, and plants hundreds more in your hand."
       </p>
     </header>
-    <div class="side-column"><Desk/><Rarities/></div>
+    <Desk/>
     <div class="work-column">
       <Field/>
+      <Rarities/>
       <Learned/>
     </div>
     <tooltips.Tooltips/>

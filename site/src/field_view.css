@@ -4,8 +4,21 @@
 .cursor { fill: #ffffff28; stroke: #27553a; stroke-width: 1.5; stroke-dasharray: 2 6 }
 .cursor.weeding { fill: #e4604a22; stroke: #8a2b22 }
 .tally { margin-right: 0.4rem; font-variant-numeric: tabular-nums }
+.dials { display: flex; gap: 0.35rem }
 .dial { display: flex; align-items: center; gap: 0.5rem; padding-right: 0.6rem; font-size: 0.85rem }
 .dial input { width: 6.5rem }
 .meadow:focus-visible { outline-offset: -3px }
 .for-keys { display: none; font: italic 24px var(--font-heading); fill: #27553a; text-anchor: middle }
 .meadow:focus-visible + .overlay .for-keys { display: inline }
+
+@container (max-width: 46rem) {
+  .tools { display: grid; grid-template-columns: 1fr 1fr 1.4fr 3.2fr }
+  .tools h2 { grid-column: 1 / -1 }
+  .tools > button { width: 100%; margin: 0; padding-inline: 0 }
+  .tools .ghost { box-shadow: inset 0 0 0 1px var(--edge) }
+  .tools .segmented { grid-column: span 3; width: 100% }
+  .segmented button { flex: 1 }
+  .dials { width: 100%; gap: 1rem }
+  .dial { flex: 1; display: grid; gap: 0; padding: 0 }
+  .dial input { width: 100% }
+}

@@ -21,26 +21,28 @@ pub view Field(...section) {
     <div class="toolbar">
       <strong class="tally">{field.current.size().with_noun("plant", "plants")}</strong>
       <span class="hint" role="status">{@advice}</span>
-      <label class="dial end">
-        "Brush width"
-        <input
-          type="range"
-          min="20"
-          max="180"
-          value={field.patch_radius}
-          on.input={field.set_patch_radius(value)}
-        />
-      </label>
-      <label class="dial">
-        "Plant size"
-        <input
-          type="range"
-          min="30"
-          max="140"
-          value={field.plant_size}
-          on.input={field.set_plant_size(value)}
-        />
-      </label>
+      <div class="dials end">
+        <label class="dial">
+          "Brush width"
+          <input
+            type="range"
+            min="20"
+            max="180"
+            value={field.patch_radius}
+            on.input={field.set_patch_radius(value)}
+          />
+        </label>
+        <label class="dial">
+          "Plant size"
+          <input
+            type="range"
+            min="30"
+            max="140"
+            value={field.plant_size}
+            on.input={field.set_plant_size(value)}
+          />
+        </label>
+      </div>
     </div>
   </section>
 }
@@ -57,7 +59,7 @@ table advice_for(tool: Tool, can_plant: Bool, has_marks: Bool, has_no_room: Bool
 }
 
 view Tools() {
-  <div class="toolbar">
+  <div class="toolbar tools">
     <h2>"The meadow"</h2>
     <div class="segmented" role="group" aria-label="Tool">
       <button aria-pressed={field.tool == :plant} on.click={field.choose_tool(:plant)}>

@@ -49,7 +49,7 @@ pub view Rarities(...section) {
         "To plant rare ones, give just one of your examples an extra part, or mark a stroke as rare."
       </p>
     }
-    <div class="toolbar">
+    <div class="toolbar hunt">
       <span class="hint score" role="status">
         if @count > 0 { "Found {hunt.found.size} of {@count}" } else { "None to find" }
       </span>
