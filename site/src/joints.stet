@@ -100,23 +100,26 @@ fn routes_for(limbs: [Limb], targets: [Target]) -> List<Route> {
   // For each meeting, the points that have touched in every example so far.
   var common = meetings.map(lists => lists[leader]), routes = List<Route>()
   for i, limb in limbs {
-    own = meetings.map(lists => lists[i])
-    choices = limb.curve.turnings().map(route => {
-      (route, still_touching(common, own, route).count(points => not points.is_empty()))
-    })
-
+    own = meetings.map(lists => all_points.map(point => lists[i].has(point)))
+    choices = limb.curve.turnings().map(route => (route, meetings_kept(common, own, route)))
     most = choices.map(((_, kept)) => kept).max()
     best = choices.filter(((_, kept)) => kept == most).map(((route, _)) => route)
     route = limb.curve.best_route(limbs[leader].curve, best)
-    common = still_touching(common, own, route)
+    for j, edit points in common { points.retain(point => own[j][route.index(point)]) }
     routes.push(route)
   }
 
   routes
 }
 
-fn still_touching(common: [List<Int>], own: [List<Int>], route: Route) -> List<List<Int>> {
-  List.filled_by(common.size, i => common[i].filter(point => own[i].has(route.index(point))))
+// `own` says, for each meeting, whether each of a curve's points touches.
+fn meetings_kept(common: [List<Int>], own: [List<Bool>], route: Route) -> Int {
+  var kept = 0
+  for i, points in common {
+    if points.any(point => own[i][route.index(point)]) { kept += 1 }
+  }
+
+  kept
 }
 
 // One point of a part, which meets `host` at that end of it, or else anywhere along it.
