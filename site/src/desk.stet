@@ -23,7 +23,11 @@ pub live has_marks = @pages.any(page => page.any(stroke => stroke.is_marked))
 task report_loss {
   run while @saved.is_unreadable
 
-  toasts.show("Your saved examples couldn't be read, so these are the sample clovers.", kind: :error, duration: 0s)
+  toasts.show(
+    "Your saved examples couldn't be read, so these are the sample clovers.",
+    kind: :error,
+    duration: 0s,
+  )
 }
 
 pub fn turn_to(page: Int) {

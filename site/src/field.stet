@@ -24,7 +24,11 @@ live seeds = Seeds { brush: desk.learned, leeways: sliders.leeways, size: @plant
 task report_loss {
   run while @saved.is_unreadable
 
-  toasts.show("Your saved meadow couldn't be read, so this is the first meadow again.", kind: :error, duration: 0s)
+  toasts.show(
+    "Your saved meadow couldn't be read, so this is the first meadow again.",
+    kind: :error,
+    duration: 0s,
+  )
 }
 
 pub fn choose_tool(chosen: Tool) { @worked.choose_tool(chosen) }

@@ -54,5 +54,8 @@ pub fn position_in(transform: Str) -> (F64, F64) {
 }
 
 pub fn is_in_view(box: BoundingBox, width: Int, height: Int) -> Bool {
-  box.x >= 0.0 and box.y >= 0.0 and box.x + box.width <= F64(width) and box.y + box.height <= F64(height)
+  box.x >= 0.0
+    and box.y >= 0.0
+    and box.x + box.width <= F64(width)
+    and box.y + box.height <= F64(height)
 }
