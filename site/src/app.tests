@@ -108,7 +108,7 @@ fn fill_and_reload(tab: BrowserTab) {
   tab.click("Rest goat")
   tab.click("Clear")
   tab.type("Plant size", "30")
-  for _ in 0..12 { tab.click("One more rare specimen") }
+  for _ in 0..24 { tab.click("One more rare specimen") }
   while tab.is_enabled("Scatter a patch") { tab.click("Scatter a patch") }
   (plants, strokes) = (plant_count(tab), tab.count(css(".meadow .plant path")))
   tab.click("Save SVG")
@@ -118,7 +118,7 @@ fn fill_and_reload(tab: BrowserTab) {
   tab.reload()
   expect tab.is_visible("The meadow is full. Weed some to make room.")
   expect plant_count(tab) == plants and tab.count(css(".meadow .plant path")) == strokes
-  expect tab.texts(css("output")) == ["12"]
+  expect tab.texts(css("output")) == ["24"]
   tab.click("Save SVG")
   expect tab.downloads().last()?.text() == picture
 }
@@ -127,7 +127,7 @@ test "a meadow that's full of clovers is saved and comes back whole" {
   set_time_limit(240s)
   tab = open_tab("/")
   fill_and_reload(tab)
-  expect plant_count(tab) == 1212 and tab.count(css(".meadow .plant path")) == 1200 * 7 + 12 * 9
+  expect plant_count(tab) == 1224 and tab.count(css(".meadow .plant path")) == 1200 * 7 + 24 * 9
 }
 
 // A zigzag across the pad, with a point every 5 units or so, as a slow hand would leave.

@@ -6,6 +6,7 @@ import ./curve { Spot }
 import ./desk
 import ./meadow { Meadow, Seeds }
 import ./plot { Plot, Tool }
+import ./shelf { first_brush }
 import ./sliders
 import ./welcome { first_meadow }
 
@@ -19,7 +20,7 @@ pub live current = @worked.meadow
 pub live tool = @worked.tool
 pub live can_undo = @worked.history.can_undo()
 pub live can_redo = @worked.history.can_redo()
-live seeds = Seeds { brush: desk.learned, leeways: sliders.leeways, size: @plant_size }
+live seeds = Seeds { owner: first_brush, brush: desk.learned, leeways: sliders.leeways, size: @plant_size }
 
 task report_loss {
   run while @saved.is_unreadable

@@ -28,6 +28,7 @@ pub fn scrawl(corners: Size, edit rng: Rng) -> Stroke {
 
 pub fn seeds_of(examples: [Example], size: Int = 40) -> Seeds {
   Seeds {
+    owner: 0,
     brush: Frozen.of(learn(examples)),
     leeways: List.filled(4, Leeway { low: -1.0, high: 1.0 }),
     size,

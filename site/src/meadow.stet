@@ -5,14 +5,24 @@ import ./brush { Brush }
 import ./figure { Figure, figure_size }
 import ./ground { Patch, Place, nearness }
 import ./growth { Leeway, grow }
+import ./shelf { BrushId, first_brush }
 
-pub const most_rarities = 12
+// Both limits are for all the brushes together.
+pub const most_rarities = 24
 
 // Sowing stops at about this many strokes, so that the page stays quick and can be saved.
 pub const most_marks = 8400
 
-// `size` is how tall an average figure would look, halfway up the meadow.
-pub data Plant { key id: Int, place: Place, size: Int, figure: Frozen<Figure> }
+// `size` is how tall an average figure would look, halfway up the meadow. `owner` is the brush that
+// grew it.
+pub data Plant {
+  key id: Int,
+  place: Place,
+  size: Int,
+  figure: Frozen<Figure>,
+  owner: BrushId = first_brush,
+}
+
 pub Plant is Json
 
 pub fn Plant.is_rare(self) -> Bool { @figure.value.is_rare() }
@@ -43,7 +53,7 @@ pub type Meadow {
   // The page keys on ids, so no two are equal. A saved meadow is tested against these claims as
   // it's read, which is why they compare neighbors and not every pair.
   claim have_rising_ids(@ordinary, @next_id) and have_rising_ids(@rare, @next_id)
-  // allow(slow-guard): the page asks for at most 12 rare ones.
+  // allow(slow-guard): the page asks for at most 24 rare ones.
   claim every specimen in @rare {
     every plant in @ordinary { plant.id != specimen.id }
   }
@@ -67,7 +77,7 @@ proof fn rising_ids_differ(plants: [Plant], limit: Int) {
 pub fn Meadow.new() -> Meadow { Meadow {} }
 
 // What new plants are to be like.
-pub data Seeds { brush: Frozen<Brush>, leeways: List<Leeway>, size: Int }
+pub data Seeds { owner: BrushId, brush: Frozen<Brush>, leeways: List<Leeway>, size: Int }
 
 // Every plant, in the order that they're painted, from the back to the front.
 pub fn Meadow.plants(self) -> List<Plant> {
@@ -86,49 +96,96 @@ pub fn Meadow.plants(self) -> List<Plant> {
 
 pub fn Meadow.size(self) -> Int { @ordinary.size + @rare.size }
 
+// A brush's rare specimens, from the oldest.
+pub fn Meadow.rare_of(self, owner: BrushId) -> List<Plant> {
+  @rare.filter(plant => plant.owner == owner)
+}
+
 pub fn Meadow.is_full(self) -> Bool {
   @ordinary.sum(plant => plant.figure.marks.size) >= most_marks
 }
 
-// Throws `tries` seeds at the patch. Those that land where there's room come up.
+// Every other brush has just the plants that it had.
+pub spec fn spares_others(was: Meadow, now: Meadow, owner: BrushId) -> Bool {
+  identical(apart_from(owner, now.ordinary), apart_from(owner, was.ordinary))
+    and identical(apart_from(owner, now.rare), apart_from(owner, was.rare))
+}
+
+spec fn apart_from(owner: BrushId, plants: [Plant]) -> [Plant] {
+  plants.filter(plant => plant.owner != owner)
+}
+
+// Throws `tries` seeds at the patch. Those that land where their own kind leaves room come up.
 pub fn Meadow.sow(edit self, patch: Patch, tries: Int, seeds: Seeds, edit rng: Rng) {
   claim @ordinary.size >= old @ordinary.size
   claim every i, plant in old @ordinary { identical(@ordinary[i], plant) }
   claim every i in old @ordinary.size..@ordinary.size { patch.covers(@ordinary[i].place) }
   claim identical(@rare, old @rare)
+  claim spares_others(old self, self, seeds.owner)
 
   for _ in 0..tries {
     place = patch.pick(edit rng)
     spacing = 0.56 * F64(seeds.size) * nearness(F64(place.y))
-    if not patch.covers(place) or @room_at(place) < spacing { continue }
+    if not patch.covers(place) or @room_at(place, seeds.owner) < spacing { continue }
     if @is_full() { return }
     grown = grow(seeds.brush.value, seeds.leeways, false, edit rng) else return
-    @ordinary.push(Plant { id: @next_id, place, size: seeds.size, figure: Frozen.of(grown) })
+    @ordinary.push(Plant {
+      id: @next_id,
+      place,
+      size: seeds.size,
+      figure: Frozen.of(grown),
+      owner: seeds.owner,
+    })
+
     @next_id += 1
   }
 }
 
-// Plants rare specimens, or lifts the newest, until there are `wanted`. It refuses only if it
-// needs more and the brush knows of no rarity.
-pub fn Meadow.request_rare(edit self, wanted: Size, seeds: Seeds, edit rng: Rng) -> Bool {
-  claim result == (wanted <= old @rare.size or seeds.brush.value.has_rarity())
-  claim if result { @rare.size == wanted } else { identical(self, old self) }
-  claim every i in 0..min(wanted, old @rare.size) { identical(@rare[i], (old @rare)[i]) }
-  claim identical(@ordinary, old @ordinary)
+// A brush can always have fewer. For more, it has to know of a rarity, and they have to fit.
+pub spec fn can_have(meadow: Meadow, wanted: Int, seeds: Seeds) -> Bool {
+  more = wanted - meadow.rare_of(seeds.owner).size
+  more <= 0 or (seeds.brush.value.has_rarity() and meadow.rare.size + more <= 24)
+}
 
-  if wanted > @rare.size and not seeds.brush.value.has_rarity() { return false }
-  while @rare.size < wanted {
+// The brush has this many, and its oldest are just as they were.
+pub spec fn has_as_requested(was: Meadow, now: Meadow, wanted: Int, owner: BrushId) -> Bool {
+  (had, has) = (was.rare_of(owner), now.rare_of(owner))
+  has.size == wanted and every i in 0..min(wanted, had.size) { identical(has[i], had[i]) }
+}
+
+// Plants a brush's rare specimens, or lifts its newest, until it has `wanted`.
+pub fn Meadow.request_rare(edit self, wanted: Size, seeds: Seeds, edit rng: Rng) -> Bool {
+  claim result == can_have(old self, wanted, seeds)
+  claim if result {
+    has_as_requested(old self, self, wanted, seeds.owner)
+  } else {
+    identical(self, old self)
+  }
+
+  claim identical(@ordinary, old @ordinary)
+  claim spares_others(old self, self, seeds.owner)
+
+  (owner, more) = (seeds.owner, wanted - @rare_of(seeds.owner).size)
+  if more > 0 and (not seeds.brush.value.has_rarity() or @rare.size + more > most_rarities) {
+    return false
+  }
+
+  for _ in 0..more {
     grown = grow(seeds.brush.value, seeds.leeways, true, edit rng) else return false
-    (place, size) = @hiding_place(grown, seeds.size, edit rng)
-    @rare.push(Plant { id: @next_id, place, size, figure: Frozen.of(grown) })
+    (place, size) = @hiding_place(grown, owner, seeds.size, edit rng)
+    @rare.push(Plant { id: @next_id, place, size, figure: Frozen.of(grown), owner })
     @next_id += 1
   }
 
-  @rare.truncate(wanted)
+  for _ in more..0 {
+    newest = @rare.find_last_where(plant => plant.owner == owner) else panic("none is left to lift")
+    _ = @rare.remove(newest)
+  }
+
   true
 }
 
-// Moves each rare specimen somewhere new among the others.
+// Moves each rare specimen somewhere new among its own kind.
 pub fn Meadow.hide_again(edit self, edit rng: Rng) {
   claim @rare.size == old @rare.size and identical(@ordinary, old @ordinary)
   claim every i, was in old @rare {
@@ -136,7 +193,7 @@ pub fn Meadow.hide_again(edit self, edit rng: Rng) {
   }
 
   for i in 0..@rare.size {
-    (place, size) = @hiding_place(@rare[i].figure.value, @rare[i].size, edit rng)
+    (place, size) = @hiding_place(@rare[i].figure.value, @rare[i].owner, @rare[i].size, edit rng)
     @rare[i] = Plant { ..@rare[i], place, size }
   }
 }
@@ -149,10 +206,17 @@ pub fn Meadow.weed(edit self, patch: Patch) {
   @ordinary.retain(plant => not patch.covers(plant.place))
 }
 
-// A gap beside an ordinary plant, and that plant's size. In a bare meadow, any clear place will do.
-// It's far enough from the sides for all of the figure to be in the picture.
-fn Meadow.hiding_place(self, figure: Figure, size_alone: Int, edit rng: Rng) -> (Place, Int) {
-  tries = List.filled_by(12, _ => match rng.choice(@ordinary) {
+// A gap beside an ordinary plant of the same brush, and that plant's size. If there's none, any
+// clear place will do. It's far enough from the sides for all of the figure to be in the picture.
+fn Meadow.hiding_place(
+  self,
+  figure: Figure,
+  owner: BrushId,
+  size_alone: Int,
+  edit rng: Rng,
+) -> (Place, Int) {
+  kin = @ordinary.filter(plant => plant.owner == owner)
+  tries = List.filled_by(12, _ => match rng.choice(kin) {
     some(neighbor) =>
       (Patch.around(neighbor.place, 0.4 * F64(neighbor.size)).pick(edit rng), neighbor.size)
     none => (Place.anywhere(edit rng), size_alone)
@@ -160,16 +224,17 @@ fn Meadow.hiding_place(self, figure: Figure, size_alone: Int, edit rng: Rng) -> 
 
   in_view =
     tries.map(((place, size)) => (place.inset(extent_of(figure, size, place) / 2.0 + 1.0), size))
-  in_view.max_by(((place, _)) => @room_at(place)) else panic("no place was tried")
+  in_view.max_by(((place, _)) => @room_at(place, owner)) else panic("no place was tried")
 }
 
-fn Meadow.room_at(self, place: Place) -> F64 {
-  min(distance_to_nearest(@ordinary, place), distance_to_nearest(@rare, place))
+fn Meadow.room_at(self, place: Place, owner: BrushId) -> F64 {
+  min(distance_to_nearest(@ordinary, place, owner), distance_to_nearest(@rare, place, owner))
 }
 
-fn distance_to_nearest(plants: [Plant], place: Place) -> F64 {
+fn distance_to_nearest(plants: [Plant], place: Place, owner: BrushId) -> F64 {
   var least = F64.max_value()
   for plant in plants {
+    if plant.owner != owner { continue }
     least = min(least, plant.place.distance_to(F64(place.x), F64(place.y)))
   }
 

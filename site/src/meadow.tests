@@ -130,3 +130,69 @@ test can_be_read {
   [0, 3], [3], 5 => false
   [0, 3], [1], 3 => false
 }
+
+fn stalks_of(owner: BrushId, size: Int = 40) -> Seeds { Seeds { ..stalks(true), owner, size } }
+
+test "a plant saved when there was only one brush belongs to the first" {
+  text = `{"ordinary":[` + saved_plants([0], false) + `],"next_id":1}`
+  expect json.decode<Meadow>(text).ordinary[0].owner == first_brush
+}
+
+test "a kind comes up among another just as it would on bare grass, but not among its own" {
+  patch = Patch { x: 300.0, y: 400.0, radius: 100.0 }
+  var bare = Meadow(), mixed = Meadow(), rng = random.new(1)
+  mixed.sow(patch, 2000, stalks_of(0), edit rng)
+  expect mixed.request_rare(5, stalks_of(0), edit rng)
+  var same_rng = copy rng
+  bare.sow(patch, 50, stalks_of(1), edit same_rng)
+  mixed.sow(patch, 50, stalks_of(1), edit rng)
+  among = mixed.ordinary.filter(plant => plant.owner == 1)
+  expect among.size > 15 and among.map(it => it.place) == bare.ordinary.map(it => it.place)
+
+  before = mixed.size()
+  mixed.sow(patch, 50, stalks_of(0), edit rng)
+  expect mixed.size() - before < 3
+}
+
+test "the limit on strokes is shared" {
+  set_time_limit(120s)
+  seeds = seeds_of([List.filled_by(20, i => square(i % 5 * 60, i / 5 * 60, 30))], size: 5)
+  var meadow = Meadow(), rng = random.new(1)
+  for owner in 0..3 {
+    meadow.sow(everywhere, 350, Seeds { ..seeds, owner }, edit rng)
+  }
+
+  expect meadow.size() == 420 and Set.of(meadow.ordinary.map(plant => plant.owner)).size == 2
+}
+
+test "a brush loses its own newest specimen, and all of them together stop at 24" {
+  var meadow = Meadow(), rng = random.new(1)
+  for (owner, wanted) in [(0, 19), (1, 2), (0, 20), (1, 4)] {
+    expect meadow.request_rare(wanted, stalks_of(owner), edit rng)
+  }
+
+  full = copy meadow
+  expect not meadow.request_rare(5, stalks_of(1), edit rng) and meadow == full
+  expect meadow.request_rare(19, stalks_of(0), edit rng)
+  expect meadow.rare == full.rare[..21] + full.rare[22..]
+  expect meadow.request_rare(5, stalks_of(1), edit rng) and meadow.rare.size == 24
+}
+
+test "a specimen hides among its own kind, or anywhere at its own size if there's none" (
+  seed: u32,
+) {
+  set_time_limit(120s)
+  var meadow = Meadow(), rng = random.new(seed)
+  meadow.sow(Patch { x: 200.0, y: 400.0, radius: 90.0 }, 9, stalks_of(0, size: 40), edit rng)
+  meadow.sow(Patch { x: 900.0, y: 400.0, radius: 90.0 }, 9, stalks_of(1, size: 100), edit rng)
+  for owner in 0..3 {
+    expect meadow.request_rare(2, stalks_of(owner, size: 77), edit rng)
+  }
+
+  for _ in 0..3 {
+    expect meadow.rare_of(0).all(plant => plant.place.x < 310 and plant.size == 40)
+    expect meadow.rare_of(1).all(plant => plant.place.x > 760 and plant.size == 100)
+    expect meadow.rare_of(2).map(plant => plant.size) == [77, 77]
+    meadow.hide_again(edit rng)
+  }
+}

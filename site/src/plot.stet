@@ -4,7 +4,7 @@ import random { Rng }
 import extra/undo
 import ./curve { Spot }
 import ./ground { Patch, Place }
-import ./meadow { Meadow, Plant, Seeds }
+import ./meadow { Meadow, Plant, Seeds, can_have, has_as_requested, spares_others }
 
 pub type Tool = plant | weed
 
@@ -19,9 +19,10 @@ pub type Plot {
   rng: Rng,
 }
   claim @history.max_steps > 0
-  // Only the listed methods can change the number of rare specimens.
+  // Only the listed methods can change any brush's number of rare specimens.
   claim every pub method except [request_rare, clear, step_back, step_forward, start_from] {
     @meadow.rare.size == old @meadow.rare.size
+      and every i, was in old @meadow.rare { @meadow.rare[i].owner == was.owner }
   }
   // Only they, hiding and the weeding tool can change a plant that's already there.
   claim every pub method except [
@@ -64,6 +65,7 @@ pub fn Plot.choose_tool(edit self, tool: Tool) { @tool = tool }
 
 pub fn Plot.press(edit self, pointer: Int, at: Spot, radius: Int, seeds: Seeds) {
   claim if old @tool == :weed { only_lost(old @meadow, @meadow) }
+  claim if old @tool == :plant { spares_others(old @meadow, @meadow, seeds.owner) }
   claim if old @tool == :weed and old @sweep is none {
     identical(
       @meadow.ordinary,
@@ -81,6 +83,7 @@ pub fn Plot.press(edit self, pointer: Int, at: Spot, radius: Int, seeds: Seeds) 
 // A quick hand reports few moves, so this dabs all along the way.
 pub fn Plot.drag(edit self, pointer: Int, to: Spot, radius: Int, seeds: Seeds) {
   claim if old @tool == :weed { only_lost(old @meadow, @meadow) }
+  claim if old @tool == :plant { spares_others(old @meadow, @meadow, seeds.owner) }
   claim if old @tool == :weed and (old @sweep)?.pointer == pointer {
     every plant in @meadow.ordinary { not is_under_brush(plant, to, radius) }
   }
@@ -117,6 +120,7 @@ fn Plot.dab(edit self, at: Spot, usual_tries: Int, radius: Int, seeds: Seeds) {
 
 pub fn Plot.scatter(edit self, seeds: Seeds) -> Bool {
   claim only_gained(old @meadow, @meadow)
+  claim spares_others(old @meadow, @meadow, seeds.owner)
   claim result or settled(self) == settled(old self)
 
   @take_step((edit meadow, edit rng) => {
@@ -126,16 +130,13 @@ pub fn Plot.scatter(edit self, seeds: Seeds) -> Bool {
 }
 
 pub fn Plot.request_rare(edit self, wanted: Size, seeds: Seeds) -> Bool {
-  claim if wanted <= old @meadow.rare.size or seeds.brush.value.has_rarity() {
-    @meadow.rare.size == wanted
+  claim if can_have(old @meadow, wanted, seeds) {
+    has_as_requested(old @meadow, @meadow, wanted, seeds.owner)
   } else {
     identical(@meadow, old @meadow)
   }
 
-  claim every i in 0..min(wanted, old @meadow.rare.size) {
-    identical(@meadow.rare[i], (old @meadow.rare)[i])
-  }
-
+  claim spares_others(old @meadow, @meadow, seeds.owner)
   claim identical(@meadow.ordinary, old @meadow.ordinary)
   claim result or settled(self) == settled(old self)
 

@@ -15,21 +15,21 @@ test "the four-leaf clovers are as many as were asked for, through planting, wee
   expect holds_rare(tab, 3)
   tab.click("Clear")
   expect holds_rare(tab, 0) and tab.is_disabled("One fewer rare specimen")
-  for _ in 0..12 { tab.click("One more rare specimen") }
-  expect holds_rare(tab, 12) and tab.is_disabled("One more rare specimen")
+  for _ in 0..24 { tab.click("One more rare specimen") }
+  expect holds_rare(tab, 24) and tab.is_disabled("One more rare specimen")
 
   drag_through(tab, ".meadow", [(600, 400)])
   tab.click("Hide again")
-  expect holds_rare(tab, 12) and plant_count(tab) > 12
+  expect holds_rare(tab, 24) and plant_count(tab) > 24
   tab.click("Weed")
   tab.type("Brush width", "180")
   drag_through(tab, ".meadow", [(680, 400)])
-  expect holds_rare(tab, 12) and plant_count(tab) == 12
+  expect holds_rare(tab, 24) and plant_count(tab) == 24
 
   for _ in 0..2 { tab.click("One fewer rare specimen") }
   tab.click("Undo in the meadow")
   tab.reload()
-  expect holds_rare(tab, 11)
+  expect holds_rare(tab, 23)
 }
 
 test "without a rare part, no more can be asked for, and those planted stay" {
