@@ -77,9 +77,9 @@ test "random steps in the meadow agree with a plain timeline" {
         model = Timeline { versions: [model.now], at: 0, now: model.now }
         is_weeding = false
       }
-      :more => model.now.wanted += 1
-      :fewer => model.now.wanted -= 1
-      :clear => model.now.wanted = 0
+      :more => model.now.wanted[0] += 1
+      :fewer => model.now.wanted[0] -= 1
+      :clear => model.now.wanted[0] = 0
       :undo => model.travel(-1)
       :redo => model.travel(1)
       else => {}
@@ -87,8 +87,8 @@ test "random steps in the meadow agree with a plain timeline" {
 
     if not is_mid_sweep { model.end_step() }
     expect after == model.now.plants
-    expect after.count(plant => plant.strokes.size == 2) == model.now.wanted
-    expect tab.texts(css("output")) == ["{model.now.wanted}"]
+    expect after.count(plant => plant.strokes.size == 2) == model.now.wanted[0]
+    expect tab.texts(css("output")) == ["{model.now.wanted[0]}"]
     expect tab.is_enabled(Step.undo.button) == (model.at > 0)
     expect tab.is_enabled(Step.redo.button) == (model.at < model.versions.size - 1)
   }

@@ -18,6 +18,7 @@ pub var plant_size = 56
 
 pub live current = @worked.meadow
 pub live tool = @worked.tool
+pub live weeds_only_own = @worked.weeds_only_own
 pub live can_undo = @worked.history.can_undo()
 pub live can_redo = @worked.history.can_redo()
 live seeds = Seeds { owner: first_brush, brush: desk.learned, leeways: sliders.leeways, size: @plant_size }
@@ -33,6 +34,7 @@ task report_loss {
 }
 
 pub fn choose_tool(chosen: Tool) { @worked.choose_tool(chosen) }
+pub fn set_weeds_only_own(is_on: Bool) { @worked.set_weeds_only_own(is_on) }
 pub fn set_patch_radius(radius: Int) { @patch_radius = radius }
 pub fn set_plant_size(size: Int) { @plant_size = size }
 
@@ -43,6 +45,7 @@ pub fn release(pointer: Int) { save_if(@worked.release(pointer)) }
 // Its button is among the meadow's tools, which the claims in app.stet let off.
 pub fn scatter() {
   claim never uses Plot.choose_tool
+  claim never uses Plot.set_weeds_only_own
   claim never uses Plot.clear
   claim never uses Plot.step_back
   claim never uses Plot.step_forward

@@ -69,6 +69,15 @@ view Tools() {
         <Icon name={icons.shovel}/>"Weed"
       </button>
     </div>
+    <label class="only-own" data-tip="Weed only the plants of the brush in hand">
+      <input
+        type="checkbox"
+        role="switch"
+        checked={field.weeds_only_own}
+        on.change={field.set_weeds_only_own(checked)}
+      />
+      "Only this brush"
+    </label>
     <button
       class="primary"
       disabled={@is_full or not desk.learned.value.can_plant()}

@@ -198,13 +198,19 @@ pub fn Meadow.hide_again(edit self, edit rng: Rng) {
   }
 }
 
-// Pulls up the ordinary plants in a patch, and spares the rare ones.
-pub fn Meadow.weed(edit self, patch: Patch) {
-  claim identical(@ordinary, (old @ordinary).filter(plant => not patch.covers(plant.place)))
+// Pulls up the ordinary plants in a patch, or `only` one brush's, and spares the rare ones.
+pub fn Meadow.weed(edit self, patch: Patch, only: BrushId? = none) {
+  claim identical(
+    @ordinary,
+    (old @ordinary).filter(plant => not (patch.covers(plant.place) and plant.is_of(only))),
+  )
   claim identical(@rare, old @rare)
+  claim if only is some(owner) { spares_others(old self, self, owner) }
 
-  @ordinary.retain(plant => not patch.covers(plant.place))
+  @ordinary.retain(plant => not (patch.covers(plant.place) and plant.is_of(only)))
 }
+
+fn Plant.is_of(self, only: BrushId?) -> Bool { only is none or only == @owner }
 
 // A gap beside an ordinary plant of the same brush, and that plant's size. If there's none, any
 // clear place will do. It's far enough from the sides for all of the figure to be in the picture.

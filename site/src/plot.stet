@@ -15,6 +15,7 @@ pub type Plot {
   pub readonly meadow: Meadow,
   pub readonly history: undo.History<Meadow>,
   pub readonly tool: Tool = :plant,
+  pub readonly weeds_only_own: Bool = false,
   sweep: Sweep? = none,
   rng: Rng,
 }
@@ -48,8 +49,10 @@ spec fn only_lost(was: Meadow, now: Meadow) -> Bool {
   identical(now.rare, was.rare) and every plant in now.ordinary { was.ordinary.has(plant) }
 }
 
-spec fn is_under_brush(plant: Plant, at: Spot, radius: Int) -> Bool {
+// It's under the brush, and is of a kind that's being weeded.
+spec fn is_weed(plant: Plant, at: Spot, radius: Int, only_own: Bool, seeds: Seeds) -> Bool {
   plant.place.distance_to(at.x, at.y) <= F64(radius)
+    and (not only_own or plant.owner == seeds.owner)
 }
 
 // The meadow as the last finished step left it, which is the one that's saved.
@@ -62,14 +65,20 @@ pub fn Plot.new(take meadow: Meadow, take rng: Rng) -> Plot {
 }
 
 pub fn Plot.choose_tool(edit self, tool: Tool) { @tool = tool }
+pub fn Plot.set_weeds_only_own(edit self, is_on: Bool) { @weeds_only_own = is_on }
 
 pub fn Plot.press(edit self, pointer: Int, at: Spot, radius: Int, seeds: Seeds) {
   claim if old @tool == :weed { only_lost(old @meadow, @meadow) }
-  claim if old @tool == :plant { spares_others(old @meadow, @meadow, seeds.owner) }
+  claim if old @tool == :plant or old @weeds_only_own {
+    spares_others(old @meadow, @meadow, seeds.owner)
+  }
+
   claim if old @tool == :weed and old @sweep is none {
     identical(
       @meadow.ordinary,
-      (old @meadow.ordinary).filter(plant => not is_under_brush(plant, at, radius)),
+      (old @meadow.ordinary).filter(
+        plant => not is_weed(plant, at, radius, old @weeds_only_own, seeds)
+      ),
     )
   }
 
@@ -83,9 +92,12 @@ pub fn Plot.press(edit self, pointer: Int, at: Spot, radius: Int, seeds: Seeds) 
 // A quick hand reports few moves, so this dabs all along the way.
 pub fn Plot.drag(edit self, pointer: Int, to: Spot, radius: Int, seeds: Seeds) {
   claim if old @tool == :weed { only_lost(old @meadow, @meadow) }
-  claim if old @tool == :plant { spares_others(old @meadow, @meadow, seeds.owner) }
+  claim if old @tool == :plant or old @weeds_only_own {
+    spares_others(old @meadow, @meadow, seeds.owner)
+  }
+
   claim if old @tool == :weed and (old @sweep)?.pointer == pointer {
-    every plant in @meadow.ordinary { not is_under_brush(plant, to, radius) }
+    every plant in @meadow.ordinary { not is_weed(plant, to, radius, old @weeds_only_own, seeds) }
   }
 
   claim settled(self) == settled(old self)
@@ -114,7 +126,7 @@ fn Plot.dab(edit self, at: Spot, usual_tries: Int, radius: Int, seeds: Seeds) {
   patch = Patch { x: at.x, y: at.y, radius: F64(radius) }
   match @tool {
     :plant => @meadow.sow(patch, usual_tries * radius / 70, seeds, edit @rng)
-    :weed => @meadow.weed(patch)
+    :weed => @meadow.weed(patch, only: if @weeds_only_own { seeds.owner } else { none })
   }
 }
 
@@ -201,7 +213,10 @@ fn Plot.take_step(edit self, change: fn(edit Meadow, edit Rng)) -> Bool {
   @record(before) or has_swept
 }
 
-fn Plot.end_sweep(edit self) -> Bool {
+pub fn Plot.end_sweep(edit self) -> Bool {
+  claim @sweep is none and identical(@meadow, old @meadow)
+  claim result or settled(self) == settled(old self)
+
   ended = @sweep.take() else return false
   @record(ended.before)
 }

@@ -76,6 +76,7 @@ test "a weeding sweep takes what its ring passed over, and nothing else" (
 type Finger = Int where 1 <= it <= 2
 type Column = Int where 0 <= it <= 4
 type Wanted = Int where 0 <= it <= 4
+type Owner = Int where 0 <= it <= 1
 type Button = scatter | request(Wanted) | hide | clear | undo | redo
 
 type Step =
@@ -83,7 +84,9 @@ type Step =
   | drag(Finger, Column)
   | release(Finger)
   | choose(Tool)
-  | change_brush
+  | only_own(Bool)
+  | redraw
+  | take_up(Owner)
   | push(Button)
 
 // These make fewer than 60 steps to undo, so none is forgotten.
@@ -103,18 +106,20 @@ test "a long session agrees with a plain timeline" (seed: u32) {
 
 fn random_step(edit rng: Rng) -> Step {
   (finger, column) = (rng.between(1, 2), rng.below(5))
-  match rng.below(20) {
+  match rng.below(23) {
     0..=2 => :press(finger, column)
     3..=4 => :drag(finger, column)
     5 => :release(finger)
     6..=7 => :choose(Tool.all[rng.below(2)])
-    8 => :change_brush
+    8 => :redraw
     9 => :push(:scatter)
     10..=11 => :push(:request(rng.below(5)))
     12 => :push(:hide)
     13 => :push(:clear)
     14..=16 => :push(:undo)
-    else => :push(:redo)
+    17..=19 => :push(:redo)
+    20 => :only_own(rng.chance(0.5))
+    else => :take_up(rng.below(2))
   }
 }
 
@@ -124,14 +129,15 @@ const without_bud = Seeds { ..stalks(false), size: 140 }
 fn check_steps(steps: [Step]) {
   var plot = Plot(Meadow(), random.new(1)), saved = Meadow()
   var model = Timeline(Meadow()), held: Int? = none, tool = Tool.plant, has_bud = true
+  var owner: Owner = 0, only_own = false
   for step in steps {
-    seeds = if has_bud { with_bud } else { without_bud }
+    seeds = Seeds { ..if has_bud { with_bud } else { without_bud }, owner }
     before = plot.meadow.plants()
     if perform(edit plot, step, seeds) { saved = plot.meadow }
     after = plot.meadow.plants()
     has_kept_all = after.filter(plant => before.has(plant)) == before
     has_brushed = if tool == :plant { has_kept_all } else { after.all(plant => before.has(plant)) }
-    if step is :push(_) or (step is :release(finger) and held == finger) {
+    if step is :push(_) | :take_up(_) or (step is :release(finger) and held == finger) {
       held = none
       model.end_step()
     }
@@ -145,17 +151,30 @@ fn check_steps(steps: [Step]) {
       :drag(finger, _) if held == finger => expect has_brushed
       :press(_, _) | :drag(_, _) | :release(_) => expect after == before
       :choose(chosen) => tool = chosen
-      :change_brush => has_bud = not has_bud
+      :only_own(is_on) => only_own = is_on
+      :redraw => has_bud = not has_bud
+      :take_up(other) => owner = other
       :push(:scatter) => expect has_kept_all and not plot.meadow.ordinary.is_empty()
-      :push(:request(count)) => if has_bud or count < model.now.wanted { model.now.wanted = count }
+      :push(:request(count)) => if has_bud or count < model.now.wanted[owner] {
+        model.now.wanted[owner] = count
+      }
       :push(:hide) => expect after.size == before.size
-      :push(:clear) => model.now.wanted = 0
+      :push(:clear) => model.now.wanted.fill(0)
       :push(:undo) => model.travel(-1)
       :push(:redo) => model.travel(1)
     }
 
     if held is none { model.end_step() }
-    expect after.count(plant => plant.figure.marks.size == 2) == model.now.wanted
+    for id, wanted in model.now.wanted {
+      expect after.count(plant => plant.owner == id and plant.figure.marks.size == 2) == wanted
+    }
+
+    is_for_all = step is :push(:hide | :clear | :undo | :redo)
+      or (step is :press(_, _) | :drag(_, _) and tool == :weed and not only_own)
+    if not is_for_all {
+      expect after.filter(it => it.owner != owner) == before.filter(it => it.owner != owner)
+    }
+
     expect plot.meadow == model.now.plants and saved == model.versions[model.at].plants
     expect plot.history.can_undo() == (model.at > 0)
     expect plot.history.can_redo() == (model.at < model.versions.size - 1)
@@ -168,7 +187,9 @@ fn perform(edit plot: Plot, step: Step, seeds: Seeds) -> Bool {
     :press(finger, column) => plot.press(finger, spot_in(column), 70, seeds)
     :drag(finger, column) => plot.drag(finger, spot_in(column), 70, seeds)
     :choose(tool) => plot.choose_tool(tool)
-    :change_brush => {}
+    :only_own(is_on) => plot.set_weeds_only_own(is_on)
+    :redraw => {}
+    :take_up(_) => return plot.end_sweep()
     :release(finger) => return plot.release(finger)
     :push(:scatter) => return plot.scatter(seeds)
     :push(:request(count)) => return plot.request_rare(count, seeds)

@@ -1,13 +1,13 @@
 // A plain model of undo, for the tests that take random steps.
 
-// What was planted, and how many rare specimens had been asked for.
-pub data Version<T> { plants: T, wanted: Int }
+// What was planted, and how many rare specimens had been asked of each brush.
+pub data Version<T> { plants: T, wanted: List<Int> }
 
 // `now` is ahead of the version at `at` only while the brush is down.
 pub data Timeline<T> { versions: List<Version<T>>, at: Int, now: Version<T> }
 
 pub fn Timeline.new<T: Copy>(bare: T) -> Timeline<T> {
-  first = Version { plants: bare, wanted: 0 }
+  first = Version { plants: bare, wanted: List.filled(6, 0) }
   Timeline { versions: [first], at: 0, now: first }
 }
 
