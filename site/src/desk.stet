@@ -1,8 +1,8 @@
-// The state of the sketchbook, and the brush that's learned from it.
+// The state of the sketchbook and the sliders, and the brush that's learned from them.
 import storage
-import extra/undo
+import widgets/range_slider { Range }
 import widgets/toasts
-import ./brush { learn }
+import ./kit { Kit, natural }
 import ./samples { Sample }
 import ./sketch { Example, Point, Stroke }
 import ./sketchbook { Sketchbook }
@@ -13,12 +13,11 @@ live saved = storage.slot(
   on.outside_change: follow_other_tab(),
 )
 
-pub var book: Sketchbook = @saved.value
-pub var history = undo.History<Sketchbook>.new(max_steps: 200)
+pub var held = Kit(@saved.value)
 
-live pages = @book.pages
-pub live learned = Frozen.of(learn(@pages))
-pub live has_marks = @pages.any(page => page.any(stroke => stroke.is_marked))
+pub live book = @held.book
+pub live learned = @held.learned
+pub live has_marks = @book.pages.any(page => page.any(stroke => stroke.is_marked))
 
 task report_loss {
   run while @saved.is_unreadable
@@ -30,11 +29,7 @@ task report_loss {
   )
 }
 
-pub fn turn_to(page: Int) {
-  @book.open = page
-  @saved.set(@book)
-}
-
+pub fn turn_to(page: Int) { change(it => it.open = page) }
 pub fn draw(stroke: Stroke) { change(it => it.draw(stroke)) }
 pub fn erase_at(point: Point) { change(it => it.erase_at(point)) }
 pub fn toggle_mark_at(point: Point) { change(it => it.toggle_mark_at(point)) }
@@ -42,24 +37,18 @@ pub fn turn_to_blank() { change(it => it.turn_to_blank()) }
 pub fn tear_out() { change(it => it.tear_out()) }
 pub fn start_over(examples: List<Example>) { change(it => it = Sketchbook { pages: examples }) }
 
-pub fn step_back() {
-  if @history.undo(edit @book) { @saved.set(@book) }
-}
+pub fn step_back() { work_on_examples(it => it.step_back()) }
+pub fn step_forward() { work_on_examples(it => it.step_forward()) }
 
-pub fn step_forward() {
-  if @history.redo(edit @book) { @saved.set(@book) }
-}
+pub fn set_range(which: Int, range: Range) { @held.ranges[which] = range }
+pub fn reset_ranges() { @held.ranges = natural }
+pub fn set_plant_size(size: Int) { @held.plant_size = size }
 
-// Turning to another page isn't a step to undo, here or in another tab.
-fn change(make_change: pure fn(edit Sketchbook)) {
-  before = copy @book
-  make_change(edit @book)
-  if @book.pages != before.pages { @history.record(before) }
+fn change(make_change: pure fn(edit Sketchbook)) { work_on_examples(it => it.change(make_change)) }
+
+fn work_on_examples(work: pure fn(edit Kit)) {
+  work(edit @held)
   @saved.set(@book)
 }
 
-fn follow_other_tab() {
-  if @saved.value.pages == @book.pages { return }
-  @book = @saved.value
-  @history.clear()
-}
+fn follow_other_tab() { @held.follow(@saved.value) }

@@ -17,7 +17,7 @@ pub view Desk(...section) {
         class="ghost icon small end"
         aria-label="Undo in the examples"
         data-tip="Undo"
-        disabled={not desk.history.can_undo()}
+        disabled={not desk.held.history.can_undo()}
         on.click={desk.step_back()}
       >
         <Icon name={icons.undo_2}/>
@@ -26,7 +26,7 @@ pub view Desk(...section) {
         class="ghost icon small"
         aria-label="Redo in the examples"
         data-tip="Redo"
-        disabled={not desk.history.can_redo()}
+        disabled={not desk.held.history.can_redo()}
         on.click={desk.step_forward()}
       >
         <Icon name={icons.redo_2}/>

@@ -7,21 +7,19 @@ import ./desk
 import ./meadow { Meadow, Seeds }
 import ./plot { Plot, Tool }
 import ./shelf { first_brush }
-import ./sliders
 import ./welcome { first_meadow }
 
 live saved = storage.slot("meadow", Meadow(), on.outside_change: follow_other_tab())
 
 var worked = Plot(@saved.found else first_meadow(), random.new(Random.below(1_000_000_000)))
 pub var patch_radius = 70
-pub var plant_size = 56
 
 pub live current = @worked.meadow
 pub live tool = @worked.tool
 pub live weeds_only_own = @worked.weeds_only_own
 pub live can_undo = @worked.history.can_undo()
 pub live can_redo = @worked.history.can_redo()
-live seeds = Seeds { owner: first_brush, brush: desk.learned, leeways: sliders.leeways, size: @plant_size }
+live seeds = Seeds { owner: first_brush, brush: desk.learned, leeways: desk.held.leeways(), size: desk.held.plant_size }
 
 task report_loss {
   run while @saved.is_unreadable
@@ -36,7 +34,6 @@ task report_loss {
 pub fn choose_tool(chosen: Tool) { @worked.choose_tool(chosen) }
 pub fn set_weeds_only_own(is_on: Bool) { @worked.set_weeds_only_own(is_on) }
 pub fn set_patch_radius(radius: Int) { @patch_radius = radius }
-pub fn set_plant_size(size: Int) { @plant_size = size }
 
 pub fn press(pointer: Int, at: Spot) { @worked.press(pointer, at, @patch_radius, @seeds) }
 pub fn drag(pointer: Int, to: Spot) { @worked.drag(pointer, to, @patch_radius, @seeds) }

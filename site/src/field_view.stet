@@ -38,8 +38,8 @@ pub view Field(...section) {
             type="range"
             min="30"
             max="140"
-            value={field.plant_size}
-            on.input={field.set_plant_size(value)}
+            value={desk.held.plant_size}
+            on.input={desk.set_plant_size(value)}
           />
         </label>
       </div>

@@ -1,37 +1,12 @@
 // Shows what the brush has learned, with a slider for each difference.
-import widgets/range_slider { Range }
+import widgets/range_slider
 import ./brush { Difference, most_differences }
 import ./desk
 import ./figure_view { Portrait }
-import ./growth { Leeway, portrait }
+import ./growth { portrait }
+import ./kit { natural }
 
-// The sliders count in tenths of a standard deviation.
-const natural: List<Range> = List.filled(most_differences, Range { low: -20, high: 20 })
-
-var ranges: List<Range> = natural
-
-pub live leeways =
-  @ranges.map(range => Leeway { low: F64(range.low) / 10.0, high: F64(range.high) / 10.0 })
-
-live kinds = desk.learned.differences.map(difference => difference.kind)
-
-// A range that was chosen for height means nothing once its slider stands for something else.
-task follow_examples {
-  restart on @kinds
-
-  @ranges = natural
-}
-
-live details = desk.learned.differences.filter(difference => difference.kind == :detail)
-
-// A detail has no name to tell its ends apart, and the least change to it may swap them.
-task follow_details {
-  restart on @details
-
-  for which, kind in @kinds {
-    if kind == :detail { @ranges[which] = natural[which] }
-  }
-}
+live leeways = desk.held.leeways()
 
 pub view Learned() {
   live average = portrait(desk.learned.value, [0.0; most_differences])
@@ -40,7 +15,11 @@ pub view Learned() {
     <div class="toolbar">
       <h2>"How yours differ"</h2>
       <span class="hint">"What you brush falls between each pair of handles."</span>
-      <button class="ghost small end" disabled={@ranges == natural} on.click={@ranges = natural}>
+      <button
+        class="ghost small end"
+        disabled={desk.held.ranges == natural}
+        on.click={desk.reset_ranges()}
+      >
         "Reset"
       </button>
     </div>
@@ -55,7 +34,7 @@ pub view Learned() {
         for which, difference in desk.learned.differences key which {
           <Slider which={which} difference={difference}/>
         }
-        if @kinds.is_empty() {
+        if desk.learned.differences.is_empty() {
           <p class="hint">
             "Once two examples differ, each kind of difference gets a slider here."
           </p>
@@ -70,6 +49,15 @@ fn percent(share: F64) -> Text {
 }
 
 view Slider(which: Int, difference: Difference) {
+  live kept = desk.held.ranges[which]
+  var shown = @kept  // The widget needs a var of this file's to edit.
+
+  task follow_brush {
+    restart on @kept
+
+    @shown = @kept
+  }
+
   <div class="difference">
     <h3>
       {difference.kind.label} <small>" {percent(difference.share)} of the variety"</small>
@@ -87,14 +75,14 @@ view Slider(which: Int, difference: Difference) {
         label="{difference.kind.label} at the right handle"
       />
     </div>
-    // allow(old-index): the ranges are never reordered.
     <range_slider.Slider
       aria-label={difference.kind.label}
       low_label="{difference.kind.label} from"
       high_label="{difference.kind.label} to"
       min={-35}
       max={35}
-      value={edit @ranges[which]}
+      value={edit @shown}
+      on.input={desk.set_range(which, @shown)}
     />
   </div>
 }

@@ -94,3 +94,16 @@ test "on any shaky clovers, a slider that keeps its handles keeps its direction"
   set_time_limit(120s)
   _ = touch_up(each(10..40))
 }
+
+test "a handle that's dragged or moved by a key is kept" {
+  set_time_limit(120s)
+  tab = open_tab("/")
+  tab.press_in("Height from", "right")
+  expect tab.is_enabled("Reset")
+  tab.click("Reset")
+  tab.point_at("Height to", 8.0, 8.0)
+  tab.pointer_down()
+  tab.point_at("Height to", 40.0, 8.0)
+  tab.pointer_up()
+  expect tab.value("Height to") != "20" and tab.is_enabled("Reset")
+}
