@@ -25,7 +25,7 @@ svg:focus:not(:focus-visible) { outline: none }
   padding: 0.8rem 1.25rem;
 }
 .studio > header { grid-area: title; display: flex; flex-wrap: wrap; align-items: baseline; gap: 0 1.2rem }
-.desk { grid-area: side }
+.side-column { grid-area: side; display: grid; gap: inherit }
 .work-column { grid-area: work; display: grid; gap: inherit }
 
 .panel {
@@ -48,9 +48,9 @@ svg:focus:not(:focus-visible) { outline: none }
 
 @media (max-width: 60rem) {
   .studio { grid-template: none / minmax(0, 1fr); padding: 0.6rem }
-  .studio > header { grid-area: auto; order: -3 }
-  .desk { grid-area: auto }
-  .work-column { display: contents }
+  .studio > header { grid-area: auto; order: -4 }
+  .side-column, .work-column { display: contents }
+  .shelf { order: -3 }
   .field { order: -2 }
   .rarities { order: -1 }
 }

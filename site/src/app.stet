@@ -5,6 +5,7 @@ import ./field
 import ./field_view { Field }
 import ./plot { Plot }
 import ./rarities_view { Rarities }
+import ./shelf_view { Brushes }
 import ./sliders { Learned }
 
 // Plot's claims let these methods off, so each is kept to the part of the page that has its button.
@@ -31,7 +32,10 @@ view Page() {
         "Draw a few. The brush learns how they vary, and plants hundreds more in your hand."
       </p>
     </header>
-    <Desk/>
+    <div class="side-column">
+      <Brushes/>
+      <Desk/>
+    </div>
     <div class="work-column">
       <Field/>
       <Rarities/>

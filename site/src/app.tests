@@ -4,10 +4,9 @@ import test_tabs { BrowserTab, css, open_tab, wait }
 import ./artwork { svg_of }
 import ./curve { spot_of }
 import ./helpers { scrawl, square, stroke_through }
-import ./meadow { Meadow }
 import ./neat { neat_clover }
 import ./page_helpers {
-  DrawnPlant, attribute_of, drag_through, drawn_plants, is_in_view, open_with, plant_count,
+  DrawnPlant, attribute_of, drag_through, drawn_plants, is_in_view, open_with, plant_count, saved_meadow,
 }
 import ./sketch { Example, Point, Stroke }
 import ./timeline { Timeline }
@@ -97,10 +96,6 @@ test "random steps in the meadow agree with a plain timeline" {
 fn reload_with_large_plants(tab: BrowserTab) {
   tab.reload()
   tab.type("Plant size", "140")
-}
-
-fn saved_meadow(tab: BrowserTab) -> Meadow {
-  json.try_decode<Meadow>(tab.stored(:local, "meadow") else "") else panic("no meadow can be read")
 }
 
 // Fills the meadow, and expects to get all of it back from a reload.

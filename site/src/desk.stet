@@ -1,32 +1,56 @@
-// The state of the sketchbook and the sliders, and the brush that's learned from them.
+// The state of the shelf, and of each brush's examples and settings. The rules are in rack and kit.
 import storage
 import widgets/range_slider { Range }
 import widgets/toasts
+import ./books
+import ./field
 import ./kit { Kit, natural }
-import ./samples { Sample }
+import ./rack { Rack }
+import ./shelf { BrushId, Shelf, first_brush }
 import ./sketch { Example, Point, Stroke }
 import ./sketchbook { Sketchbook }
 
-live saved = storage.slot(
-  "sketchbook",
-  Sketchbook { pages: Sample.clovers.examples(), open: 4 },
-  on.outside_change: follow_other_tab(),
-)
+live saved = storage.slot<Shelf?>("shelf", none, on.outside_change: follow_other_tab())
 
-pub var held = Kit(@saved.value)
+pub var brushes = Rack(shelf_as_saved(), books.all.map(it => it.book))
 
+pub live in_hand = @brushes.shelf.label_of(@brushes.shelf.in_hand)
+pub live held = @brushes.kits[@in_hand.id]
 pub live book = @held.book
 pub live learned = @held.learned
 pub live has_marks = @book.pages.any(page => page.any(stroke => stroke.is_marked))
 
+fn shelf_as_saved() -> Shelf {
+  has_old_work =
+    field.is_saved or books.all[first_brush].is_found or books.all[first_brush].is_unreadable
+  @saved.value else Shelf(first_brush, if has_old_work { "My brush" } else { "Clovers" })
+}
+
 task report_loss {
-  run while @saved.is_unreadable
+  run while books.all[first_brush].is_unreadable
 
   toasts.show(
     "Your saved examples couldn't be read, so these are the sample clovers.",
     kind: :error,
     duration: 0s,
   )
+}
+
+pub fn choose(id: BrushId) {
+  if id == @in_hand.id { return }
+  field.end_sweep()
+  @brushes.choose(id)
+  save_shelf()
+}
+
+pub fn add(stem: Str, examples: List<Example>) {
+  field.end_sweep()
+  save_shelf()
+  if not @brushes.add(stem, Sketchbook { pages: examples }) { return }
+
+  // The examples go first, so that no other tab hears of a brush that has none.
+  books.save(@in_hand.id, @book)
+  save_shelf()
 }
 
 pub fn turn_to(page: Int) { change(it => it.open = page) }
@@ -40,15 +64,33 @@ pub fn start_over(examples: List<Example>) { change(it => it = Sketchbook { page
 pub fn step_back() { work_on_examples(it => it.step_back()) }
 pub fn step_forward() { work_on_examples(it => it.step_forward()) }
 
-pub fn set_range(which: Int, range: Range) { @held.ranges[which] = range }
-pub fn reset_ranges() { @held.ranges = natural }
-pub fn set_plant_size(size: Int) { @held.plant_size = size }
+pub fn set_range(which: Int, range: Range) { @brushes.work(it => it.ranges[which] = range) }
+pub fn reset_ranges() { @brushes.work(it => it.ranges = natural) }
+pub fn set_plant_size(size: Int) { @brushes.work(it => it.plant_size = size) }
 
 fn change(make_change: pure fn(edit Sketchbook)) { work_on_examples(it => it.change(make_change)) }
 
 fn work_on_examples(work: pure fn(edit Kit)) {
-  work(edit @held)
-  @saved.set(@book)
+  @brushes.work(work)
+  save_shelf()
+  books.save(@in_hand.id, @book)
 }
 
-fn follow_other_tab() { @held.follow(@saved.value) }
+// This comes before every other save, since work with no shelf is taken to be from before there was
+// one.
+pub fn save_shelf() {
+  if @saved.value == @brushes.shelf and not @saved.has_failed { return }
+  books.retry_failed()
+  @saved.set(@brushes.shelf)
+}
+
+// A tab that has been asleep hears of several saves late, so any one has it read them all.
+pub fn follow_other_tab() {
+  @saved.read_again()
+  books.read_again()
+  field.read_again()
+
+  before = copy @brushes.shelf
+  @brushes.follow(shelf_as_saved(), books.all.map(it => it.book))
+  if @brushes.shelf.in_hand != before.in_hand { field.end_sweep() }
+}

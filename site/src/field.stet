@@ -1,4 +1,4 @@
-// The state of the meadow and of the brush that's in hand. The rules for changing it are in plot.
+// The state of the meadow and of its tools. The rules for changing it are in plot.
 import random
 import storage
 import widgets/toasts
@@ -6,7 +6,6 @@ import ./curve { Spot }
 import ./desk
 import ./meadow { Meadow, Seeds }
 import ./plot { Plot, Tool }
-import ./shelf { first_brush }
 import ./welcome { first_meadow }
 
 live saved = storage.slot("meadow", Meadow(), on.outside_change: follow_other_tab())
@@ -15,11 +14,18 @@ var worked = Plot(@saved.found else first_meadow(), random.new(Random.below(1_00
 pub var patch_radius = 70
 
 pub live current = @worked.meadow
+pub live is_saved = @saved.found is not none or @saved.is_unreadable
 pub live tool = @worked.tool
 pub live weeds_only_own = @worked.weeds_only_own
 pub live can_undo = @worked.history.can_undo()
 pub live can_redo = @worked.history.can_redo()
-live seeds = Seeds { owner: first_brush, brush: desk.learned, leeways: desk.held.leeways(), size: desk.held.plant_size }
+
+live seeds = Seeds {
+  owner: desk.in_hand.id,
+  brush: desk.learned,
+  leeways: desk.held.leeways(),
+  size: desk.held.plant_size,
+}
 
 task report_loss {
   run while @saved.is_unreadable
@@ -38,6 +44,7 @@ pub fn set_patch_radius(radius: Int) { @patch_radius = radius }
 pub fn press(pointer: Int, at: Spot) { @worked.press(pointer, at, @patch_radius, @seeds) }
 pub fn drag(pointer: Int, to: Spot) { @worked.drag(pointer, to, @patch_radius, @seeds) }
 pub fn release(pointer: Int) { save_if(@worked.release(pointer)) }
+pub fn end_sweep() { save_if(@worked.end_sweep()) }
 
 // Its button is among the meadow's tools, which the claims in app.stet let off.
 pub fn scatter() {
@@ -58,10 +65,16 @@ pub fn step_forward() { save_if(@worked.step_forward()) }
 
 fn save_if(has_changed: Bool) {
   if not has_changed { return }
+  desk.save_shelf()
 
   // The slot holds its default, an empty meadow, for damaged text, and would skip saving another.
   if @saved.is_unreadable { @saved.set(first_meadow()) }
   @saved.set(@worked.meadow)
 }
 
-fn follow_other_tab() { @worked.start_from(@saved.found else first_meadow()) }
+pub fn read_again() { @saved.read_again() }
+
+fn follow_other_tab() {
+  @worked.start_from(@saved.found else first_meadow())
+  desk.follow_other_tab()
+}

@@ -96,6 +96,11 @@ pub fn Meadow.plants(self) -> List<Plant> {
 
 pub fn Meadow.size(self) -> Int { @ordinary.size + @rare.size }
 
+// How many plants a brush has, counting its rare specimens.
+pub fn Meadow.size_of(self, owner: BrushId) -> Int {
+  @ordinary.count(plant => plant.owner == owner) + @rare_of(owner).size
+}
+
 // A brush's rare specimens, from the oldest.
 pub fn Meadow.rare_of(self, owner: BrushId) -> List<Plant> {
   @rare.filter(plant => plant.owner == owner)

@@ -76,7 +76,7 @@ pub view Pad(shows_matches: Bool) {
 
   // A stroke belongs to the page that it began on, and a new page is for drawing on.
   task start_page {
-    restart on desk.book.open, desk.book.pages.size
+    restart on desk.in_hand.serial, desk.book.open, desk.book.pages.size
 
     @wet = none
     @tool = :pen

@@ -1,6 +1,7 @@
 // Steps and questions that the page tests share.
 import json
-import test_tabs { BoundingBox, BrowserTab, css, open_blank_tab }
+import test_tabs { BoundingBox, BrowserTab, css, open_blank_tab, open_tab, role }
+import ./meadow { Meadow }
 import ./sketch { Example }
 import ./sketchbook { Sketchbook }
 
@@ -58,4 +59,37 @@ pub fn is_in_view(box: BoundingBox, width: Int, height: Int) -> Bool {
     and box.y >= 0.0
     and box.x + box.width <= F64(width)
     and box.y + box.height <= F64(height)
+}
+
+pub fn saved_meadow(tab: BrowserTab) -> Meadow {
+  json.try_decode<Meadow>(tab.stored(:local, "meadow") else "") else panic("no meadow can be read")
+}
+
+// A tab is much quicker to drive while the goat is still.
+pub fn open_resting() -> BrowserTab {
+  tab = open_blank_tab()
+  tab.set_reduced_motion(true)
+  tab.visit("/")
+  tab
+}
+
+pub fn add_brush(tab: BrowserTab, choice: Str) {
+  tab.click("Add a brush")
+  tab.click(role(:menuitem, choice))
+}
+
+pub fn choose_brush(tab: BrowserTab, name: Str) { tab.click(css(".brush .name", text: name)) }
+
+pub fn ask_for(tab: BrowserTab, more: Int) {
+  for _ in 0..more { tab.click("One more rare specimen") }
+}
+
+pub fn brush_names(tab: BrowserTab) -> List<Text> { tab.texts(css(".brush .name")) }
+pub fn in_hand(tab: BrowserTab) -> Text { tab.texts(css(".brush[aria-pressed='true'] .name")).join(",") }
+pub fn number_shown(tab: BrowserTab) -> Text { tab.texts(css("output")).join(",") }
+
+// The numbers of plants and of specimens that the shelf shows for each brush.
+pub fn tallies(tab: BrowserTab) -> List<(Int, Int)> {
+  numbers = tab.texts(css(".brush small")).map(text => text.cut(' ').0.to_int() else panic("no number"))
+  numbers.chunks(2).map(pair => (pair[0], pair[1]))
 }

@@ -7,7 +7,8 @@ import ./hunt
 import ./meadow { most_rarities }
 
 pub view Rarities(...section) {
-  live count = field.current.rare.size
+  live count = field.current.rare_of(desk.in_hand.id).size
+  live total = field.current.rare.size
   live has_rarity = desk.learned.value.has_rarity()
 
   <section class="panel rarities" aria-label="Rare specimens" ...>
@@ -21,17 +22,17 @@ pub view Rarities(...section) {
       >
         <Icon name={icons.minus}/>
       </button>
-      <output aria-label="Rare specimens in the meadow">{@count}</output>
+      <output aria-label="Rare specimens of {desk.in_hand.name}">{@count}</output>
       <button
         class="icon small"
         aria-label="One more rare specimen"
-        disabled={@count >= most_rarities or not @has_rarity}
+        disabled={@total >= most_rarities or not @has_rarity}
         on.click={field.request_rare(@count + 1)}
       >
         <Icon name={icons.plus}/>
       </button>
     </div>
-    if @count > 0 {
+    if @total > 0 {
       <ul class="specimens">
         for plant in field.current.rare {
           if hunt.found.any(other => other.id == plant.id) {
@@ -44,16 +45,20 @@ pub view Rarities(...section) {
         }
       </ul>
     }
-    if not @has_rarity {
+    if @total >= most_rarities {
+      <p class="hint">
+        "The meadow holds {most_rarities} rare specimens in all. Lift one to make room."
+      </p>
+    } else if not @has_rarity {
       <p class="hint">
         "To plant rare ones, give just one of your examples an extra part, or mark a stroke as rare."
       </p>
     }
     <div class="toolbar hunt">
       <span class="hint score" role="status">
-        if @count > 0 { "Found {hunt.found.size} of {@count}" } else { "None to find" }
+        if @total > 0 { "Found {hunt.found.size} of {@total}" } else { "None to find" }
       </span>
-      <button class="small end" disabled={@count == 0} on.click={field.hide_again()}>
+      <button class="small end" disabled={@total == 0} on.click={field.hide_again()}>
         "Hide again"
       </button>
       <button class="small" on.click={hunt.set_awake(not hunt.is_awake)}>

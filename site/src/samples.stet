@@ -4,10 +4,10 @@ import ./curve { Spot, turn_of }
 import ./ink { Ink }
 import ./sketch { Example, Point, Stroke }
 
-pub table Sample | label: Str {
-  clovers        | "Five clovers"
-  toadstools     | "Four toadstools"
-  tulips         | "Four tulips"
+pub table Sample | label: Str        | brush_name: Str {
+  clovers        | "Five clovers"    | "Clovers"
+  toadstools     | "Four toadstools" | "Toadstools"
+  tulips         | "Four tulips"     | "Tulips"
 }
 
 pub fn Sample.examples(self) -> List<Example> {

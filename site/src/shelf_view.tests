@@ -1,0 +1,169 @@
+import test_tabs { BrowserTab, css, open_tab, role, wait }
+import ./page_helpers {
+  add_brush, ask_for, attribute_of, brush_names, choose_brush, drag_through, in_hand, number_shown,
+  open_resting, plant_count, saved_meadow, tallies,
+}
+import ./welcome { first_meadow }
+
+with test_tabs
+
+// The first meadow, with a patch of tulips and two rare ones.
+fn open_with_tulips() -> BrowserTab {
+  tab = open_resting()
+  add_brush(tab, "Tulips")
+  drag_through(tab, ".meadow", [(600, 400)])
+  ask_for(tab, 2)
+  tab
+}
+
+test "each brush has its own number of specimens, and the goat finds them all" {
+  set_time_limit(120s)
+  tab = open_resting()
+  expect brush_names(tab) == ["Clovers"] and tallies(tab) == [(227, 3)]
+  add_brush(tab, "Tulips")
+  expect in_hand(tab) == "Tulips" and number_shown(tab) == "0"
+  expect tab.is_disabled("One fewer rare specimen") and tab.is_enabled("Hide again")
+  drag_through(tab, ".meadow", [(600, 400)])
+  ask_for(tab, 2)
+  expect plant_count(tab) > 232 and tallies(tab) == [(227, 3), (plant_count(tab) - 227, 2)]
+  expect tab.texts(css(".score")) == ["Found 0 of 5"]
+
+  tab.set_frame_rate(4)
+  tab.click("Wake goat")
+  wait(80s)
+  expect tab.texts(css(".score")) == ["Found 5 of 5"] and tab.count(css(".found")) == 5
+
+  before = saved_meadow(tab)
+  choose_brush(tab, "Clovers")
+  expect number_shown(tab) == "3"
+  tab.click("One fewer rare specimen")
+  expect saved_meadow(tab).ordinary == before.ordinary
+  expect saved_meadow(tab).rare == before.rare[..2] + before.rare[3..]
+  expect number_shown(tab) == "2" and plant_count(tab) == before.size() - 1
+}
+
+fn settings(tab: BrowserTab) -> List<Text> {
+  ["Height from", "Height to", "Plant size"].map(control => tab.value(control))
+}
+
+test "a brush's marks, undo, sliders and size are as she left them" {
+  set_time_limit(120s)
+  tab = open_resting()
+  tab.click("Mark rare")
+  drag_through(tab, ".pad", [(262, 212)])
+  expect tab.count(css(".pad .star")) == 1
+  for handle in ["Height to", "Height from"] { tab.type(handle, "35") }
+  tab.type("Plant size", "40")
+
+  add_brush(tab, "Tulips")
+  expect settings(tab) == ["-20", "20", "56"] and tab.is_disabled("Undo in the examples")
+  strokes = tab.count(css(".pad .line"))
+  drag_through(tab, ".pad", [(40, 300), (60, 380)])
+
+  choose_brush(tab, "Clovers")
+  expect settings(tab) == ["35", "35", "40"] and tab.count(css(".pad .star")) == 1
+  tab.click("Undo in the examples")
+  expect tab.count(css(".star")) == 0 and tab.is_disabled("Undo in the examples")
+  choose_brush(tab, "Tulips")
+  expect tab.count(css(".pad .line")) == strokes + 1 and tab.is_enabled("Undo in the examples")
+}
+
+test "each brush shows its own average, and a fresh start changes only the one in hand" {
+  tab = open_resting()
+  clover = attribute_of(tab, ".average path:first-child", "d")
+  add_brush(tab, "A blank brush")
+  expect in_hand(tab) == "New brush" and tab.count(css(".page .line")) == 0
+  expect tab.count(css(".likeness [role='img']")) == 1 and tab.is_disabled("Scatter a patch")
+  tab.click("Start over")
+  tab.click("Four toadstools")
+  toadstool = attribute_of(tab, ".average path:first-child", "d")
+  tab.reload()
+  for i, path in [clover, toadstool] {
+    expect attribute_of(tab, ".brush:nth-child({i + 1}) path:first-child", "d") == path
+  }
+
+  expect clover != toadstool and in_hand(tab) == "New brush"
+}
+
+test "changing brushes ends a sweep and drops a wet stroke, and isn't a step to undo" {
+  set_time_limit(120s)
+  tab = open_resting()
+  add_brush(tab, "Tulips")
+  tab.point_at(css(".meadow"), 600.0, 400.0)
+  tab.pointer_down()
+  swept = tallies(tab)
+  tab.press_in(css(".brush:first-child"), "enter")
+  tab.point_at(css(".meadow"), 700.0, 500.0)
+  expect in_hand(tab) == "Clovers" and swept[1].0 > 0 and tallies(tab) == swept
+  expect saved_meadow(tab).size() == plant_count(tab)
+  tab.pointer_up()
+  tab.click("Undo in the meadow")
+  expect tallies(tab) == [(227, 3), (0, 0)] and tab.is_disabled("Undo in the meadow")
+
+  // Both are open at their first example, of four.
+  add_brush(tab, "Toadstools")
+  tab.point_at(css(".pad"), 40.0, 300.0)
+  tab.pointer_down()
+  tab.press_in(css(".brush:nth-child(2)"), "space")
+  tab.pointer_up()
+  expect in_hand(tab) == "Tulips" and tab.is_disabled("Undo in the examples")
+}
+
+test "the keyboard adds brushes until there are six, and they outlast a reload" {
+  tab = open_resting()
+  for _ in 0..5 {
+    tab.press_in("Add a brush", "enter")
+    for key in ["end", "enter"] { tab.press(key) }
+    expect tab.is_focused(css(".brush:last-child"))
+  }
+
+  tab.press_in(css(".brush:nth-child(3)"), "enter")
+  tab.reload()
+  expect brush_names(tab) == ["Clovers", "Tulips", "Tulips 2", "Tulips 3", "Tulips 4", "Tulips 5"]
+  expect in_hand(tab) == "Tulips 2" and tab.is_disabled("Shelf is full")
+}
+
+test "a first visit's brush is still the clovers after any work and a reload" {
+  tab = open_resting()
+  tab.click(each("Example 2", "Add one", "Scatter a patch", "Clear"))
+  tab.reload()
+  expect brush_names(tab) == ["Clovers"]
+}
+
+test "a stroke saves no other brush's examples, nor the shelf" {
+  tab = open_with_tulips()
+  for key in ["shelf", "sketchbook", "meadow"] {
+    tab.store(:local, key, "untouched", is_heard: false)
+  }
+
+  for key in ["enter", "up", "enter"] { tab.press_in(css(".pad"), key) }
+  expect tab.is_enabled("Undo in the examples")
+  for key in ["shelf", "sketchbook", "meadow"] { expect tab.stored(:local, key) == "untouched" }
+}
+
+test "another tab follows the shelf, and loses only the undo of what was changed" {
+  (first, second) = (open_resting(), open_resting())
+  for button in ["Add one", "Scatter a patch"] { second.click(button) }
+  second.type("Plant size", "40")
+  add_brush(first, "Tulips")
+  first.click("Add one")
+  expect in_hand(second) == "Tulips" and second.count(css(".page")) == 5
+  choose_brush(first, "Clovers")
+  expect in_hand(second) == "Clovers" and second.value("Plant size") == "40"
+  expect second.is_enabled("Undo in the examples") and second.is_enabled("Undo in the meadow")
+
+  choose_brush(second, "Tulips")
+  first.click("Scatter a patch")
+  expect tallies(second) == tallies(first) and tallies(second)[1].0 > 0
+}
+
+test "a brush that's added while storage is full is saved once there's room" {
+  tab = open_resting()
+  tab.set_storage_full(true)
+  add_brush(tab, "Tulips")
+  expect tab.has_text(css("body"), "Your changes couldn't be saved on this device.")
+  tab.set_storage_full(false)
+  tab.click("Scatter a patch")
+  tab.reload()
+  expect in_hand(tab) == "Tulips" and tab.count(css(".page")) == 4
+}
