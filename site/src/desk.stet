@@ -6,7 +6,7 @@ import ./books
 import ./field
 import ./kit { Kit, natural }
 import ./rack { Rack }
-import ./shelf { BrushId, Shelf, first_brush }
+import ./shelf { BrushId, NameProblem, Shelf, first_brush }
 import ./sketch { Example, Point, Stroke }
 import ./sketchbook { Sketchbook }
 
@@ -51,6 +51,13 @@ pub fn add(stem: Str, examples: List<Example>) {
   // The examples go first, so that no other tab hears of a brush that has none.
   books.save(@in_hand.id, @book)
   save_shelf()
+}
+
+// Returns why the name is refused, if it is.
+pub fn rename(id: BrushId, typed: Str) -> NameProblem? {
+  problem = @brushes.rename(id, typed)
+  if problem is none { save_shelf() }
+  problem
 }
 
 pub fn turn_to(page: Int) { change(it => it.open = page) }

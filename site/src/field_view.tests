@@ -80,11 +80,12 @@ test "the saved SVG has just the plants that are shown" {
   lines = file.lines()
   expect lines.size == plant_count(tab) + 2 and lines[0].contains(`viewBox="0 0 1200 600"`)
   plants = drawn_plants(tab)
+  names = `data-name="Clovers" inkscape:label="Clovers"`
   for i, plant in plants {
     paths = plant.strokes.map(
       stroke => "<path d=\"{stroke.path}\" fill=\"{stroke.fill}\" stroke=\"{stroke.line}\"/>"
     )
-    expect lines[i + 1] == "<g transform=\"{plant.transform}\">{paths.join("")}</g>"
+    expect lines[i + 1] == "<g {names} transform=\"{plant.transform}\">{paths.join("")}</g>"
     expect plant.strokes[0].fill == "none" and plant.strokes[0].line == "#27553a"
   }
 

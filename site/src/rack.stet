@@ -1,6 +1,6 @@
 // The shelf, with each brush's kit. All work goes through here, so it reaches only the one in hand.
 import ./kit { Kit }
-import ./shelf { BrushId, Shelf, most_brushes }
+import ./shelf { BrushId, NameProblem, Shelf, most_brushes }
 import ./sketchbook { Sketchbook }
 
 // A kit's position is its brush's id. Those of ids that aren't on the shelf are never read.
@@ -39,6 +39,12 @@ pub fn Rack.add(edit self, stem: Str, take book: Sketchbook) -> Bool {
   if not @shelf.add(stem) { return false }
   @kits[@shelf.in_hand] = Kit(book)
   true
+}
+
+pub fn Rack.rename(edit self, id: BrushId, typed: Str) -> NameProblem? {
+  claim identical(@kits, old @kits)
+
+  @shelf.rename(id, typed)
 }
 
 // Takes up what another tab has saved. A brush that was here already keeps its settings.

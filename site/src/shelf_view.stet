@@ -1,5 +1,6 @@
 // The shelf of brushes, and what can be done with them.
 import icons { Icon }
+import widgets/dialog
 import widgets/menus
 import ./brush { Brush, most_differences }
 import ./desk
@@ -7,11 +8,12 @@ import ./field
 import ./figure_view { Portrait }
 import ./growth { portrait }
 import ./samples { Sample }
-import ./shelf { Label }
+import ./shelf { Label, NameProblem, longest_name }
 import ./sketch { Example }
 
 pub view Brushes(...section) {
   live shelf = desk.brushes.shelf
+  var renaming: Label? = none
 
   <section class="panel shelf" aria-label="Brushes" ...>
     <div class="toolbar">
@@ -27,10 +29,21 @@ pub view Brushes(...section) {
           </menus.MenuItem>
         }
       </menus.Menu>
+      <button
+        class="ghost icon small"
+        aria-label="Rename this brush"
+        data-tip="Rename this brush"
+        on.click={@renaming = desk.in_hand}
+      >
+        <Icon name={icons.pencil}/>
+      </button>
     </div>
     <div class="brushes">
       for label in @shelf.labels { <Tile label={label}/> }
     </div>
+    if @renaming is some(label) and @shelf.still_has(label) {
+      <Rename key={label.serial} label={label} on.close={@renaming = none}/>
+    }
   </section>
 }
 
@@ -68,4 +81,43 @@ view Likeness(learned: Frozen<Brush>) {
       <Icon name={icons.paintbrush}/>
     }
   </span>
+}
+
+table reason_for(problem: NameProblem) -> Text {
+  :empty    => "A brush needs a name."
+  :too_long => "A name can have up to {longest_name} characters."
+  :taken    => "Another brush already has that name."
+}
+
+view Rename(label: Label, on.close) {
+  var typed: Text = label.name
+  var problem: NameProblem? = none
+
+  fn submit() {
+    @problem = desk.rename(label.id, @typed)
+    if @problem is none { on.close() }
+  }
+
+  <dialog.Dialog aria-labelledby="rename-title" on.close={on.close()}>
+    <form on.submit={submit()}>
+      <h2 id="rename-title">"Rename “{label.name}”"</h2>
+      <label>
+        "Name"
+        <input
+          autofocus
+          autocomplete="off"
+          aria-invalid={@problem is not none}
+          value={edit @typed}
+          on.input={@problem = none}
+        />
+      </label>
+      if @problem is some(problem) {
+        <p class="field-error" role="alert">{reason_for(problem)}</p>
+      }
+      <footer>
+        <button type="button" on.click={on.close()}>"Cancel"</button>
+        <button class="primary">"Rename"</button>
+      </footer>
+    </form>
+  </dialog.Dialog>
 }

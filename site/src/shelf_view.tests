@@ -167,3 +167,46 @@ test "a brush that's added while storage is full is saved once there's room" {
   tab.reload()
   expect in_hand(tab) == "Tulips" and tab.count(css(".page")) == 4
 }
+
+test "a name is refused with its reason, or else is on her plants after a reload" {
+  set_time_limit(120s)
+  tab = open_with_tulips()
+  (planted, counted) = (saved_meadow(tab), tallies(tab))
+  tab.press_in("Rename this brush", "enter")
+  expect tab.is_focused("Name") and tab.value("Name") == "Tulips"
+  for (typed, reason) in [
+    (" clovers ", "Another brush already has that name."),
+    ("", "A brush needs a name."),
+    ("abcdefghijklmnopqrstu", "A name can have up to 20 characters."),
+  ] {
+    tab.type("Name", typed)
+    tab.press("enter")
+    expect tab.texts(css("dialog [role='alert']")) == [reason] and in_hand(tab) == "Tulips"
+  }
+
+  name = `Bells & <"buds">`
+  tab.type("Name", name)
+  tab.click("Rename")
+  expect tab.count(css("dialog")) == 0 and tab.is_focused("Rename this brush")
+  tab.reload()
+  expect in_hand(tab) == name and tallies(tab) == counted and saved_meadow(tab) == planted
+
+  tab.click("Save SVG")
+  lines = tab.downloads()[0].text().lines()
+  expect lines.size == planted.size() + 2 and lines[0].contains("xmlns:inkscape=")
+  for i, plant in planted.plants() {
+    label = if plant.id < 227 { "Clovers" } else { "Bells &amp; &lt;&quot;buds&quot;&gt;" }
+    names = "data-name=\"{label}\" inkscape:label=\"{label}\""
+    expect lines[i + 1].starts_with("<g {names} transform=\"{plant.transform()}\">")
+  }
+}
+
+test "a rename can be canceled, and one that's made shows in another tab" {
+  (first, second) = (open_resting(), open_resting())
+  for (key, name) in [("escape", "Clovers"), ("enter", "Trefoil")] {
+    first.click("Rename this brush")
+    first.type("Name", " Trefoil ")
+    first.press(key)
+    expect first.count(css("dialog")) == 0 and in_hand(first) == name and in_hand(second) == name
+  }
+}
