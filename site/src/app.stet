@@ -1,10 +1,13 @@
+import widgets/dialog
 import widgets/toasts
 import widgets/tooltips
+import ./desk
 import ./desk_view { Desk }
 import ./field
 import ./field_view { Field }
 import ./plot { Plot }
 import ./rarities_view { Rarities }
+import ./shelf { Shelf }
 import ./shelf_view { Brushes }
 import ./sliders { Learned }
 
@@ -18,9 +21,14 @@ claim never uses Plot.clear except [field_view.Tools]
 claim never uses Plot.step_back except [field_view.Tools]
 claim never uses Plot.step_forward except [field_view.Tools]
 claim never uses Plot.new except [field.worked]
-claim never uses Plot.start_from except [field.follow_other_tab]
+claim never uses Plot.start_from except [field.follow_other_tab, desk.follow_other_tab]
 
-// Nothing but the brush on the grass can pull a plant up.
+// A brush and its plants are removed only once she has said yes.
+claim never uses Plot.uproot except [desk.remove]
+claim never uses Shelf.remove except [desk.remove]
+claim before desk.remove(_) { dialog.confirm returned true }
+
+// Apart from those, nothing but the brush on the grass can pull a plant up.
 claim never uses Plot.press except [field_view.Picture]
 claim never uses Plot.drag except [field_view.Picture]
 
@@ -41,6 +49,7 @@ view Page() {
       <Rarities/>
       <Learned/>
     </div>
+    <dialog.ConfirmDialog/>
     <tooltips.Tooltips/>
     <toasts.ToastList/>
   </main>

@@ -60,6 +60,15 @@ pub fn rename(id: BrushId, typed: Str) -> NameProblem? {
   problem
 }
 
+// The plants go first and the examples last, so that whatever is saved meanwhile is whole.
+pub fn remove(id: BrushId) {
+  if @brushes.shelf.labels.size == 1 { return }
+  field.uproot(id)
+  if not @brushes.remove(id) { return }
+  save_shelf()
+  books.save(id, Sketchbook { pages: [[]] })
+}
+
 pub fn turn_to(page: Int) { change(it => it.open = page) }
 pub fn draw(stroke: Stroke) { change(it => it.draw(stroke)) }
 pub fn erase_at(point: Point) { change(it => it.erase_at(point)) }
@@ -99,5 +108,8 @@ pub fn follow_other_tab() {
 
   before = copy @brushes.shelf
   @brushes.follow(shelf_as_saved(), books.all.map(it => it.book))
+
+  // This tab's sweep or its Undo may hold plants of a brush that has gone.
+  if before.labels.any(label => not @brushes.shelf.still_has(label)) { field.start_from_save() }
   if @brushes.shelf.in_hand != before.in_hand { field.end_sweep() }
 }

@@ -6,6 +6,7 @@ import ./curve { Spot }
 import ./desk
 import ./meadow { Meadow, Seeds }
 import ./plot { Plot, Tool }
+import ./shelf { BrushId }
 import ./welcome { first_meadow }
 
 live saved = storage.slot("meadow", Meadow(), on.outside_change: follow_other_tab())
@@ -60,6 +61,7 @@ pub fn scatter() {
 pub fn request_rare(wanted: Size) { save_if(@worked.request_rare(wanted, @seeds)) }
 pub fn hide_again() { save_if(@worked.hide_again()) }
 pub fn clear() { save_if(@worked.clear()) }
+pub fn uproot(owner: BrushId) { save_if(@worked.uproot(owner)) }
 pub fn step_back() { save_if(@worked.step_back()) }
 pub fn step_forward() { save_if(@worked.step_forward()) }
 
@@ -74,7 +76,9 @@ fn save_if(has_changed: Bool) {
 
 pub fn read_again() { @saved.read_again() }
 
+pub fn start_from_save() { @worked.start_from(@saved.found else first_meadow()) }
+
 fn follow_other_tab() {
-  @worked.start_from(@saved.found else first_meadow())
+  start_from_save()
   desk.follow_other_tab()
 }

@@ -215,6 +215,15 @@ pub fn Meadow.weed(edit self, patch: Patch, only: BrushId? = none) {
   @ordinary.retain(plant => not (patch.covers(plant.place) and plant.is_of(only)))
 }
 
+// Pulls up all that a brush has grown.
+pub fn Meadow.uproot(edit self, owner: BrushId) {
+  claim @size_of(owner) == 0
+  claim spares_others(old self, self, owner)
+
+  @ordinary.retain(plant => plant.owner != owner)
+  @rare.retain(plant => plant.owner != owner)
+}
+
 fn Plant.is_of(self, only: BrushId?) -> Bool { only is none or only == @owner }
 
 // A gap beside an ordinary plant of the same brush, and that plant's size. If there's none, any

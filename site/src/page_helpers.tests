@@ -80,6 +80,10 @@ pub fn add_brush(tab: BrowserTab, choice: Str) {
 
 pub fn choose_brush(tab: BrowserTab, name: Str) { tab.click(css(".brush .name", text: name)) }
 
+pub fn remove_brush(tab: BrowserTab) {
+  for button in ["Remove this brush", "Remove"] { tab.click(button) }
+}
+
 pub fn ask_for(tab: BrowserTab, more: Int) {
   for _ in 0..more { tab.click("One more rare specimen") }
 }

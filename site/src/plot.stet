@@ -5,6 +5,7 @@ import extra/undo
 import ./curve { Spot }
 import ./ground { Patch, Place }
 import ./meadow { Meadow, Plant, Seeds, can_have, has_as_requested, spares_others }
+import ./shelf { BrushId }
 
 pub type Tool = plant | weed
 
@@ -21,7 +22,7 @@ pub type Plot {
 }
   claim @history.max_steps > 0
   // Only the listed methods can change any brush's number of rare specimens.
-  claim every pub method except [request_rare, clear, step_back, step_forward, start_from] {
+  claim every pub method except [request_rare, clear, uproot, step_back, step_forward, start_from] {
     @meadow.rare.size == old @meadow.rare.size
       and every i, was in old @meadow.rare { @meadow.rare[i].owner == was.owner }
   }
@@ -29,6 +30,7 @@ pub type Plot {
   claim every pub method except [
     request_rare,
     clear,
+    uproot,
     step_back,
     step_forward,
     start_from,
@@ -168,6 +170,17 @@ pub fn Plot.clear(edit self) -> Bool {
   claim result or settled(self) == settled(old self)
 
   @take_step((edit meadow, edit _rng) => meadow = Meadow())
+}
+
+// A brush's removal is final, so no step is kept that could bring its plants back.
+pub fn Plot.uproot(edit self, owner: BrushId) -> Bool {
+  claim @meadow.size_of(owner) == 0 and spares_others(old @meadow, @meadow, owner)
+  claim @sweep is none and not @history.can_undo() and not @history.can_redo()
+  claim result or settled(self) == settled(old self)
+
+  has_changed = @take_step((edit meadow, edit _rng) => meadow.uproot(owner))
+  @history.clear()
+  has_changed
 }
 
 pub fn Plot.step_back(edit self) -> Bool {

@@ -77,7 +77,7 @@ type Finger = Int where 1 <= it <= 2
 type Column = Int where 0 <= it <= 4
 type Wanted = Int where 0 <= it <= 4
 type Owner = Int where 0 <= it <= 1
-type Button = scatter | request(Wanted) | hide | clear | undo | redo
+type Button = scatter | request(Wanted) | hide | clear | undo | redo | uproot
 
 type Step =
   | press(Finger, Column)
@@ -106,7 +106,7 @@ test "a long session agrees with a plain timeline" (seed: u32) {
 
 fn random_step(edit rng: Rng) -> Step {
   (finger, column) = (rng.between(1, 2), rng.below(5))
-  match rng.below(23) {
+  match rng.below(24) {
     0..=2 => :press(finger, column)
     3..=4 => :drag(finger, column)
     5 => :release(finger)
@@ -119,6 +119,7 @@ fn random_step(edit rng: Rng) -> Step {
     14..=16 => :push(:undo)
     17..=19 => :push(:redo)
     20 => :only_own(rng.chance(0.5))
+    21 => :push(:uproot)
     else => :take_up(rng.below(2))
   }
 }
@@ -160,6 +161,11 @@ fn check_steps(steps: [Step]) {
       }
       :push(:hide) => expect after.size == before.size
       :push(:clear) => model.now.wanted.fill(0)
+      :push(:uproot) => {
+        expect after.all(plant => plant.owner != owner)
+        model.now.wanted[owner] = 0
+        model = Timeline { versions: [model.now], at: 0, now: model.now }
+      }
       :push(:undo) => model.travel(-1)
       :push(:redo) => model.travel(1)
     }
@@ -195,6 +201,7 @@ fn perform(edit plot: Plot, step: Step, seeds: Seeds) -> Bool {
     :push(:request(count)) => return plot.request_rare(count, seeds)
     :push(:hide) => return plot.hide_again()
     :push(:clear) => return plot.clear()
+    :push(:uproot) => return plot.uproot(seeds.owner)
     :push(:undo) => return plot.step_back()
     :push(:redo) => return plot.step_forward()
   }

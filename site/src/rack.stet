@@ -47,6 +47,12 @@ pub fn Rack.rename(edit self, id: BrushId, typed: Str) -> NameProblem? {
   @shelf.rename(id, typed)
 }
 
+pub fn Rack.remove(edit self, id: BrushId) -> Bool {
+  claim identical(@kits, old @kits)
+
+  @shelf.remove(id)
+}
+
 // Takes up what another tab has saved. A brush that was here already keeps its settings.
 pub fn Rack.follow(edit self, take shelf: Shelf, books: [Sketchbook]) {
   for label in shelf.labels {

@@ -14,6 +14,22 @@ import ./sketch { Example }
 pub view Brushes(...section) {
   live shelf = desk.brushes.shelf
   var renaming: Label? = none
+  var leaving: Label? = none
+
+  // Another tab can change what would be lost, and then she's asked afresh.
+  task ask_to_remove {
+    run while @leaving is some(label) and @shelf.still_has(label)
+    restart on field.current
+
+    title = "Remove “{label.name}”?"
+    is_sure =
+      await dialog.confirm(title, detail: loss_of(label), accept: "Remove", is_destructive: true)
+    @leaving = none
+    if is_sure {
+      desk.remove(label.id)
+      focus_in_hand()
+    }
+  }
 
   <section class="panel shelf" aria-label="Brushes" ...>
     <div class="toolbar">
@@ -37,6 +53,15 @@ pub view Brushes(...section) {
       >
         <Icon name={icons.pencil}/>
       </button>
+      <button
+        class="ghost icon small"
+        aria-label="Remove this brush"
+        data-tip="Remove this brush"
+        disabled={@shelf.labels.size == 1}
+        on.click={@leaving = desk.in_hand}
+      >
+        <Icon name={icons.trash}/>
+      </button>
     </div>
     <div class="brushes">
       for label in @shelf.labels { <Tile label={label}/> }
@@ -53,6 +78,12 @@ fn focus_in_hand() { Window.focus("brush-{desk.in_hand.id}") }
 fn add(stem: Str, examples: List<Example>) {
   desk.add(stem, examples)
   focus_in_hand()
+}
+
+fn loss_of(label: Label) -> Text {
+  plants = field.current.size_of(label.id).with_noun("plant", "plants")
+  specimens = field.current.rare_of(label.id).size.with_noun("rare specimen", "rare specimens")
+  "Its examples go too, and its {plants}, including {specimens}. This can't be undone, and it empties the meadow's Undo and Redo."
 }
 
 view Tile(label: Label) {

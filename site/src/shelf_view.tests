@@ -1,7 +1,7 @@
 import test_tabs { BrowserTab, css, open_tab, role, wait }
 import ./page_helpers {
   add_brush, ask_for, attribute_of, brush_names, choose_brush, drag_through, in_hand, number_shown,
-  open_resting, plant_count, saved_meadow, tallies,
+  open_resting, plant_count, remove_brush, saved_meadow, tallies,
 }
 import ./welcome { first_meadow }
 
@@ -209,4 +209,86 @@ test "a rename can be canceled, and one that's made shows in another tab" {
     first.press(key)
     expect first.count(css("dialog")) == 0 and in_hand(first) == name and in_hand(second) == name
   }
+}
+
+fn has_steps(tab: BrowserTab) -> Bool {
+  tab.is_enabled("Undo in the meadow") or tab.is_enabled("Redo in the meadow")
+}
+
+test "removing a brush asks first, takes just its plants, and is final" {
+  set_time_limit(120s)
+  tab = open_with_tulips()
+  for button in ["Scatter a patch", "Undo in the meadow", "Add one"] { tab.click(button) }
+  tab.type("Plant size", "90")
+  (planted, counted) = (saved_meadow(tab), tallies(tab))
+  tab.click("Remove this brush")
+  expect tab.has_text(
+    css("dialog"),
+    "its {planted.size() - 227} plants, including 2 rare specimens",
+  )
+  tab.click("Cancel")
+  expect saved_meadow(tab) == planted and tallies(tab) == counted and in_hand(tab) == "Tulips"
+  expect tab.is_enabled("Undo in the meadow") and tab.is_enabled("Redo in the meadow")
+
+  remove_brush(tab)
+  expect saved_meadow(tab).plants() == first_meadow().plants() and plant_count(tab) == 227
+  expect tab.texts(css(".score")) == ["Found 0 of 3"] and not has_steps(tab)
+  expect in_hand(tab) == "Clovers" and tab.is_focused(css(".brush"))
+  expect tab.is_disabled("Remove this brush")
+
+  add_brush(tab, "Tulips")
+  expect tallies(tab) == [(227, 3), (0, 0)] and tab.value("Plant size") == "56"
+  expect tab.count(css(".page")) == 4 and tab.is_disabled("Undo in the examples")
+}
+
+test "the first brush can be removed, and its clovers don't come back with a reload" {
+  tab = open_resting()
+  add_brush(tab, "Tulips")
+  choose_brush(tab, "Clovers")
+  remove_brush(tab)
+  tab.reload()
+  expect brush_names(tab) == ["Tulips"] and plant_count(tab) == 0
+}
+
+test "no tab's Undo or sweep brings back the plants of a brush that another has removed" {
+  set_time_limit(120s)
+  (first, second) = (open_resting(), open_resting())
+  add_brush(first, "Tulips")
+  for button in ["Scatter a patch", "Undo in the meadow"] { second.click(button) }
+  expect has_steps(second)
+  if each(false, true) {
+    second.point_at(css(".meadow"), 600.0, 400.0)
+    second.pointer_down()
+    expect plant_count(second) > 227
+  }
+
+  remove_brush(first)
+  expect tallies(second) == [(227, 3)] and plant_count(second) == 227 and not has_steps(second)
+}
+
+test "the question follows another tab's planting, and goes if that removes the brush" {
+  (first, second) = (open_resting(), open_resting())
+  add_brush(first, "Tulips")
+  first.click("Remove this brush")
+  ask_for(second, 1)
+  expect first.has_text(css("dialog"), "its 1 plant, including 1 rare specimen.")
+  remove_brush(second)
+  add_brush(second, "Toadstools")
+  expect first.count(css("dialog")) == 0 and brush_names(first) == ["Clovers", "Toadstools"]
+}
+
+test "a tab that slept through a removal doesn't take the next brush for that one" {
+  (awake, asleep) = (open_tab("/", browser: "other"), open_resting())
+  for tab in [awake, asleep] { add_brush(tab, "Tulips") }
+  for button in ["Scatter a patch", "Undo in the meadow"] { asleep.click(button) }
+  asleep.type("Plant size", "90")
+  remove_brush(awake)
+  add_brush(awake, "Toadstools")
+  for key in ["sketchbook-1", "shelf"] {
+    asleep.store(:local, key, awake.stored(:local, key), is_heard: key == "shelf")
+  }
+
+  expect in_hand(asleep) == "Toadstools" and asleep.value("Plant size") == "56"
+  expect not has_steps(asleep)
+  expect asleep.count(css(".page .line")) == awake.count(css(".page .line"))
 }
