@@ -2,7 +2,7 @@
 import storage
 import ./desk
 import ./samples { Sample }
-import ./shelf { BrushId }
+import ./shelf { BrushId, first_brush }
 import ./sketchbook { Sketchbook }
 
 const clovers = Sketchbook { pages: Sample.clovers.examples(), open: 4 }
@@ -31,6 +31,15 @@ pub live all: List<Saved> = [
   saved_in(@slot_4),
   saved_in(@slot_5),
 ]
+
+// Only the first brush can be on the shelf before its examples have been saved.
+pub fn is_lost(id: BrushId) -> Bool {
+  @all[id].is_unreadable or not (@all[id].is_found or id == first_brush)
+}
+
+pub fn has_strokes(id: BrushId) -> Bool {
+  @all[id].is_found and @all[id].book.pages.any(page => not page.is_empty())
+}
 
 pub fn save(id: BrushId, book: Sketchbook) {
   match id {

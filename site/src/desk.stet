@@ -6,7 +6,7 @@ import ./books
 import ./field
 import ./kit { Kit, natural }
 import ./rack { Rack }
-import ./shelf { BrushId, NameProblem, Shelf, first_brush }
+import ./shelf { BrushId, NameProblem, Shelf, every_id, first_brush, restored, stand_in }
 import ./sketch { Example, Point, Stroke }
 import ./sketchbook { Sketchbook }
 
@@ -20,21 +20,45 @@ pub live book = @held.book
 pub live learned = @held.learned
 pub live has_marks = @book.pages.any(page => page.any(stroke => stroke.is_marked))
 
+pub live lost = @brushes.shelf.labels.filter(label => books.is_lost(label.id))
+
+tested claim every id in field.current.owners() { @brushes.shelf.has(id) }
+
+// If the shelf itself is lost, each brush that has left plants or examples is put back on it.
 fn shelf_as_saved() -> Shelf {
-  has_old_work =
-    field.is_saved or books.all[first_brush].is_found or books.all[first_brush].is_unreadable
-  @saved.value else Shelf(first_brush, if has_old_work { "My brush" } else { "Clovers" })
+  owners = field.as_saved.owners()
+  needed = every_id.filter(id => owners.has(id) or (@saved.value is none and books.has_strokes(id)))
+  first = books.all[first_brush]
+  has_old_work = field.is_saved or first.is_found or first.is_unreadable
+  name = if @saved.is_unreadable { stand_in } else if has_old_work { "My brush" } else { "Clovers" }
+  restored(@saved.value, needed, name)
 }
 
-task report_loss {
-  run while books.all[first_brush].is_unreadable
+task report_lost_shelf {
+  run while @saved.is_unreadable
 
-  toasts.show(
-    "Your saved examples couldn't be read, so these are the sample clovers.",
-    kind: :error,
-    duration: 0s,
+  report(
+    "Your saved list of brushes couldn't be read. A stand-in takes the plants of any that's lost."
   )
 }
+
+var reported: List<BrushId> = []
+
+task report_lost_examples {
+  restart on @lost
+
+  names = @lost.filter(label => not @reported.has(label.id)).map(label => "“{label.name}”")
+  @reported = @lost.map(label => label.id)
+  if names.size == @brushes.shelf.labels.size {
+    report("Your saved examples couldn't be read, so these are the sample clovers.")
+  } else if not names.is_empty() {
+    report(
+      "Your saved examples couldn't be read for {names.join(", ")}, so the sample clovers stand in."
+    )
+  }
+}
+
+fn report(loss: Str) { toasts.show(loss, kind: :error, duration: 0s) }
 
 pub fn choose(id: BrushId) {
   if id == @in_hand.id { return }
@@ -95,6 +119,8 @@ fn work_on_examples(work: pure fn(edit Kit)) {
 // This comes before every other save, since work with no shelf is taken to be from before there was
 // one.
 pub fn save_shelf() {
+  // After another tab's damaged save, the slot still holds this shelf, and would skip saving it.
+  if @saved.is_unreadable { @saved.set(none) }
   if @saved.value == @brushes.shelf and not @saved.has_failed { return }
   books.retry_failed()
   @saved.set(@brushes.shelf)

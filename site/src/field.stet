@@ -11,7 +11,11 @@ import ./welcome { first_meadow }
 
 live saved = storage.slot("meadow", Meadow(), on.outside_change: follow_other_tab())
 
-var worked = Plot(@saved.found else first_meadow(), random.new(Random.below(1_000_000_000)))
+live first = first_meadow()
+
+pub live as_saved = @saved.found else @first
+
+var worked = Plot(@as_saved, random.new(Random.below(1_000_000_000)))
 pub var patch_radius = 70
 
 pub live current = @worked.meadow
@@ -70,13 +74,13 @@ fn save_if(has_changed: Bool) {
   desk.save_shelf()
 
   // The slot holds its default, an empty meadow, for damaged text, and would skip saving another.
-  if @saved.is_unreadable { @saved.set(first_meadow()) }
+  if @saved.is_unreadable { @saved.set(@first) }
   @saved.set(@worked.meadow)
 }
 
 pub fn read_again() { @saved.read_again() }
 
-pub fn start_from_save() { @worked.start_from(@saved.found else first_meadow()) }
+pub fn start_from_save() { @worked.start_from(@as_saved) }
 
 fn follow_other_tab() {
   start_from_save()

@@ -5,7 +5,7 @@ import ./brush { Brush }
 import ./figure { Figure, figure_size }
 import ./ground { Patch, Place, nearness }
 import ./growth { Leeway, grow }
-import ./shelf { BrushId, first_brush }
+import ./shelf { BrushId, every_id, first_brush }
 
 // Both limits are for all the brushes together.
 pub const most_rarities = 24
@@ -95,6 +95,13 @@ pub fn Meadow.plants(self) -> List<Plant> {
 }
 
 pub fn Meadow.size(self) -> Int { @ordinary.size + @rare.size }
+
+// The brushes that have plants here.
+pub fn Meadow.owners(self) -> List<BrushId> {
+  claim every plant in @ordinary + @rare { result.has(plant.owner) }
+
+  every_id.filter(id => @ordinary.any(plant => plant.owner == id) or @rare.any(plant => plant.owner == id))
+}
 
 // How many plants a brush has, counting its rare specimens.
 pub fn Meadow.size_of(self, owner: BrushId) -> Int {

@@ -66,10 +66,9 @@ pub fn saved_meadow(tab: BrowserTab) -> Meadow {
 }
 
 // A tab is much quicker to drive while the goat is still.
-pub fn open_resting() -> BrowserTab {
-  tab = open_blank_tab()
-  tab.set_reduced_motion(true)
-  tab.visit("/")
+pub fn open_resting(browser: Str = "tab") -> BrowserTab {
+  tab = open_tab("/", browser: browser)
+  tab.click("Rest goat")
   tab
 }
 

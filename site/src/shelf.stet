@@ -11,6 +11,8 @@ pub type BrushId = Int where 0 <= it < most_brushes
 // It owns the plants of a first visit, and those that were saved when there was only one brush.
 pub const first_brush: BrushId = 0
 
+pub const every_id: List<BrushId> = [0, 1, 2, 3, 4, 5]
+
 // The first brush's id is reused last, since the first meadow's clovers go to whichever has it.
 const ids_to_give: List<BrushId> = [1, 2, 3, 4, 5, first_brush]
 
@@ -38,6 +40,25 @@ spec fn are_told_apart(a: Label, b: Label) -> Bool {
 
 pub fn Shelf.new(id: BrushId, name: Name) -> Shelf {
   Shelf { labels: [Label { serial: 0, id, name }], in_hand: id, next_serial: 1 }
+}
+
+pub const stand_in = "Stand-in"
+
+// The shelf as it was saved, with a stand-in for each of `needed` that it lacks. If none was read,
+// its first brush is called `first_name`.
+pub fn restored(saved: Shelf?, needed: [BrushId], first_name: Name) -> Shelf {
+  claim every id in needed { result.has(id) }
+  claim if saved is some(was) {
+    result.in_hand == was.in_hand
+      and every i, label in was.labels { identical(result.labels[i], label) }
+  }
+
+  var shelf = saved else Shelf(needed.first() else first_brush, first_name)
+  for id in needed {
+    if not shelf.has(id) { shelf.put(id, stand_in) }
+  }
+
+  shelf
 }
 
 pub fn Shelf.has(self, id: BrushId) -> Bool { @labels.any(label => label.id == id) }

@@ -16,3 +16,4 @@
 .words { display: grid; line-height: 1.2 }
 .name { font-size: 0.85rem; white-space: normal; overflow-wrap: anywhere }
 small { font-size: 0.72rem; font-weight: 400; color: var(--muted-foreground) }
+.badge { justify-self: start; font-size: 0.68rem }

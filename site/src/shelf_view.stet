@@ -98,6 +98,7 @@ view Tile(label: Label) {
       <strong class="name">{label.name}</strong>
       <small>{field.current.size_of(label.id).with_noun("plant", "plants")}</small>
       <small>{field.current.rare_of(label.id).size.with_noun("specimen", "specimens")}</small>
+      if desk.lost.has(label) { <span class="badge warning">"stand-in"</span> }
     </span>
   </button>
 }

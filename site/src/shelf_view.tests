@@ -278,7 +278,7 @@ test "the question follows another tab's planting, and goes if that removes the 
 }
 
 test "a tab that slept through a removal doesn't take the next brush for that one" {
-  (awake, asleep) = (open_tab("/", browser: "other"), open_resting())
+  (awake, asleep) = (open_resting(browser: "other"), open_resting())
   for tab in [awake, asleep] { add_brush(tab, "Tulips") }
   for button in ["Scatter a patch", "Undo in the meadow"] { asleep.click(button) }
   asleep.type("Plant size", "90")
