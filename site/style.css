@@ -12,6 +12,7 @@
 :root:has(.studio) { --background: #f5efdf }
 h1 { font-size: 1.9rem; font-style: italic; color: #27553a }
 .panel h2 { margin: 0 0.5rem 0 0; font: 700 1.2rem var(--font-heading); letter-spacing: 0 }
+dialog { overflow-wrap: anywhere }
 svg { stroke-linecap: round; stroke-linejoin: round }
 svg:focus:not(:focus-visible) { outline: none }
 
@@ -43,7 +44,7 @@ svg:focus:not(:focus-visible) { outline: none }
 
 /* The finds are one low strip, so that they're in view under the meadow. */
 @media (min-width: 75rem) {
-  .rarities { grid-template-columns: auto minmax(0, 1fr) auto; align-items: center }
+  .rarities { grid-template-columns: 18rem minmax(0, 1fr); gap: 0.25rem 1rem; align-items: center }
 }
 
 @media (max-width: 60rem) {

@@ -1,5 +1,8 @@
 import test_tabs { BrowserTab, css, open_blank_tab, open_tab }
-import ./page_helpers { drag_through, drawn_plants, plant_count, position_in }
+import ./page_helpers {
+  add_brush, drag_through, drawn_plants, open_resting, plant_count, position_in, saved_meadow,
+  tallies,
+}
 
 with test_tabs
 
@@ -140,4 +143,34 @@ test "on a phone, the meadow's buttons fill two rows, and its dials are side by 
   }
 
   expect not tab.overflows_horizontally(css("html"))
+}
+
+test "tulips come up among clovers, and weeding takes one kind or both" {
+  set_time_limit(120s)
+  tab = open_resting()
+  tab.click("Clear")
+  for y in [400, 450, 500] { drag_through(tab, ".meadow", [(20, y), (1180, y)]) }
+  add_brush(tab, "Tulips")
+  line: List<(Int, Int)> = [(100, 450), (1100, 450)]
+  drag_through(tab, ".meadow", line)
+  [(clovers, _), (tulips, _)] = tallies(tab) else panic("a brush is missing")
+  expect tulips >= 50
+
+  // The kinds take turns, and aren't painted one after the other.
+  tab.click("Save SVG")
+  kinds = tab.downloads()[0].text().lines().map(group => group.contains(`"Tulips"`))
+  expect kinds.chunks_by(is_tulip => is_tulip).size > 20
+  painted = saved_meadow(tab).plants()
+  for i in 0..painted.size by 25 {
+    expect tab.attribute(css(".meadow .plant:nth-child({i + 1})"), "transform")
+      == painted[i].transform()
+  }
+
+  expect not tab.is_checked("Only this brush")
+  for control in ["Weed", "Only this brush"] { tab.click(control) }
+  drag_through(tab, ".meadow", line)
+  expect tallies(tab)[0].0 == clovers and tallies(tab)[1].0 < tulips / 5
+  for control in ["Undo in the meadow", "Only this brush"] { tab.click(control) }
+  drag_through(tab, ".meadow", line)
+  expect tallies(tab)[0].0 < clovers and tallies(tab)[1].0 < tulips / 5
 }

@@ -12,8 +12,9 @@ pub view Rarities(...section) {
   live has_rarity = desk.learned.value.has_rarity()
 
   <section class="panel rarities" aria-label="Rare specimens" ...>
-    <div class="toolbar">
-      <h2>"Rare specimens"</h2>
+    <h2>"Rare specimens"</h2>
+    <div class="toolbar count">
+      <span class="whose">{desk.in_hand.name}</span>
       <button
         class="icon small end"
         aria-label="One fewer rare specimen"

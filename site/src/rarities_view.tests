@@ -1,5 +1,8 @@
 import test_tabs { BrowserTab, css, open_tab, wait }
-import ./page_helpers { attribute_of, drag_through, is_in_view, plant_count }
+import ./page_helpers {
+  add_brush, ask_for, attribute_of, choose_brush, drag_through, is_in_view, number_shown,
+  open_resting, plant_count, saved_meadow, tallies,
+}
 
 with test_tabs
 
@@ -85,4 +88,78 @@ test "at 1280 by 800, the portraits and the score are in view with the whole mea
   tab.reload()
   boxes = tab.bounding_boxes(css(".studio > header, .meadow, .specimens li, .score"))
   expect boxes.size == 6 + more and boxes.all(box => is_in_view(box, 1280, 800))
+}
+
+test "six brushes with long names and 24 portraits fit a laptop, and don't overflow a phone" {
+  set_time_limit(240s)
+  tab = open_resting()
+  tab.click("Clear")
+  tab.resize(1280, 800)
+  for i, sample in ["Tulips", "Toadstools", "Clovers", "Tulips", "Toadstools"] {
+    add_brush(tab, sample)
+    ask_for(tab, if i == 0 { 8 } else { 4 })
+    tab.click("Rename this brush")
+    tab.type("Name", "{"W".repeat(19)}{i}")
+    tab.press("enter")
+  }
+
+  tab.reload()
+  boxes =
+    tab.bounding_boxes(css(".studio > header, .brush, .meadow, .specimens li, .score, .rarities p"))
+  expect boxes.size == 1 + 6 + 1 + 24 + 2 and boxes.all(box => is_in_view(box, 1280, 800))
+  tab.resize(390, 800)
+  expect not tab.overflows_horizontally(css("html"))
+  for button in ["Rename this brush", "Remove this brush"] {
+    tab.click(button)
+    expect is_in_view(tab.bounding_box(css("dialog")), 390, 800)
+    expect not tab.overflows_horizontally(css("dialog"))
+    tab.press("escape")
+  }
+}
+
+test "each kind's specimens hide among that kind, at its size" {
+  set_time_limit(240s)
+  tab = open_resting()
+  tab.click("Clear")
+  for (size, from, to) in [("40", 20, 450), ("100", 750, 1180)] {
+    if size == "100" { add_brush(tab, "Toadstools") }
+    tab.type("Plant size", size)
+    drag_through(tab, ".meadow", [(from, 400), (to, 400)])
+  }
+
+  for name in ["Clovers", "Toadstools"] {
+    choose_brush(tab, name)
+    ask_for(tab, 6)
+  }
+
+  for presses in 0..=20 {
+    if presses > 0 { tab.click("Hide again") }
+    found = saved_meadow(tab).rare.map(plant => (Int(plant.owner), plant.place.x < 600, plant.size))
+    expect found == List.filled(6, (0, true, 40)) + List.filled(6, (1, false, 100))
+  }
+}
+
+test "the brushes share 24 specimens, and Clear, Undo and a reload keep each one's number" {
+  set_time_limit(120s)
+  why = "The meadow holds 24 rare specimens in all. Lift one to make room."
+  tab = open_resting()
+  ask_for(tab, 17)
+  add_brush(tab, "Tulips")
+  ask_for(tab, 4)
+  for (name, number) in [("Tulips", "4"), ("Clovers", "20")] {
+    choose_brush(tab, name)
+    expect number_shown(tab) == number
+    expect tab.is_disabled("One more rare specimen") and tab.is_visible(why)
+  }
+
+  tab.click("One fewer rare specimen")
+  choose_brush(tab, "Tulips")
+  expect not tab.is_visible(why)
+  ask_for(tab, 1)
+  tab.click("Clear")
+  expect tallies(tab) == [(0, 0), (0, 0)] and tab.count(css(".likeness [role='img']")) == 2
+  tab.click("Undo in the meadow")
+  expect tallies(tab) == [(243, 19), (5, 5)]
+  tab.reload()
+  expect tallies(tab) == [(243, 19), (5, 5)] and number_shown(tab) == "5"
 }
