@@ -6,6 +6,7 @@ import ./desk_view { Desk }
 import ./field
 import ./field_view { Field }
 import ./plot { Plot }
+import ./rack { Rack }
 import ./rarities_view { Rarities }
 import ./shelf { Shelf }
 import ./shelf_view { Brushes }
@@ -23,9 +24,14 @@ claim never uses Plot.step_forward except [field_view.Tools]
 claim never uses Plot.new except [field.worked]
 claim never uses Plot.start_from except [field.follow_other_tab, desk.follow_other_tab]
 
+// Rack's claim lets these off, so they're kept to opening the page and following another tab.
+claim never uses Rack.new except [desk.brushes]
+claim never uses Rack.follow except [desk.follow_other_tab]
+
 // A brush and its plants are removed only once she has said yes.
 claim never uses Plot.uproot except [desk.remove]
 claim never uses Shelf.remove except [desk.remove]
+claim never uses desk.remove except [Brushes]
 claim before desk.remove(_) { dialog.confirm returned true }
 
 // Apart from those, nothing but the brush on the grass can pull a plant up.

@@ -6,7 +6,8 @@ import ./curve { spot_of }
 import ./helpers { scrawl, square, stroke_through }
 import ./neat { neat_clover }
 import ./page_helpers {
-  DrawnPlant, attribute_of, drag_through, drawn_plants, is_in_view, open_with, plant_count, saved_meadow,
+  DrawnPlant, attribute_of, drag_through, drawn_plants, is_in_view, open_with, plant_count,
+  saved_meadow,
 }
 import ./shelf { Shelf }
 import ./sketch { Example, Point, Stroke }
@@ -109,7 +110,8 @@ fn fill_and_reload(tab: BrowserTab) {
   (plants, strokes) = (plant_count(tab), tab.count(css(".meadow .plant path")))
   tab.click("Save SVG")
   picture = tab.downloads()[0].text()
-  expect svg_of(saved_meadow(tab), json.decode<Shelf>(tab.stored(:local, "shelf") else "")) == picture
+  expect svg_of(saved_meadow(tab), json.decode<Shelf>(tab.stored(:local, "shelf") else ""))
+    == picture
 
   tab.reload()
   expect tab.is_visible("The meadow is full. Weed some to make room.")

@@ -19,7 +19,12 @@ live slot_5 = storage.slot("sketchbook-5", clovers, on.outside_change: desk.foll
 pub data Saved { book: Sketchbook, is_found: Bool, is_unreadable: Bool, has_failed: Bool }
 
 fn saved_in(slot: storage.slot<Sketchbook>) -> Saved {
-  Saved { book: slot.value, is_found: slot.found is not none, is_unreadable: slot.is_unreadable, has_failed: slot.has_failed }
+  Saved {
+    book: slot.value,
+    is_found: slot.found is not none,
+    is_unreadable: slot.is_unreadable,
+    has_failed: slot.has_failed,
+  }
 }
 
 // What's saved for each id. Slots can't be kept in a list, so each of these names all six.

@@ -6,23 +6,25 @@ import ./books
 import ./field
 import ./kit { Kit, natural }
 import ./rack { Rack }
-import ./shelf { BrushId, NameProblem, Shelf, every_id, first_brush, restored, stand_in }
+import ./shelf { BrushId, NameProblem, Shelf, every_id, first_brush, restored, stand_in_name }
 import ./sketch { Example, Point, Stroke }
 import ./sketchbook { Sketchbook }
 
 live saved = storage.slot<Shelf?>("shelf", none, on.outside_change: follow_other_tab())
 
-pub var brushes = Rack(shelf_as_saved(), books.all.map(it => it.book))
+var brushes = Rack(shelf_as_saved(), books.all.map(it => it.book))
 
-pub live in_hand = @brushes.shelf.label_of(@brushes.shelf.in_hand)
-pub live held = @brushes.kits[@in_hand.id]
+pub live shelf = @brushes.shelf
+pub live kits = @brushes.kits
+pub live in_hand = @shelf.label_of(@shelf.in_hand)
+pub live held = @kits[@in_hand.id]
 pub live book = @held.book
 pub live learned = @held.learned
 pub live has_marks = @book.pages.any(page => page.any(stroke => stroke.is_marked))
 
-pub live lost = @brushes.shelf.labels.filter(label => books.is_lost(label.id))
+pub live lost = @shelf.labels.filter(label => books.is_lost(label.id))
 
-tested claim every id in field.current.owners() { @brushes.shelf.has(id) }
+tested claim every id in field.current.owners() { @shelf.has(id) }
 
 // If the shelf itself is lost, each brush that has left plants or examples is put back on it.
 fn shelf_as_saved() -> Shelf {
@@ -30,7 +32,14 @@ fn shelf_as_saved() -> Shelf {
   needed = every_id.filter(id => owners.has(id) or (@saved.value is none and books.has_strokes(id)))
   first = books.all[first_brush]
   has_old_work = field.is_saved or first.is_found or first.is_unreadable
-  name = if @saved.is_unreadable { stand_in } else if has_old_work { "My brush" } else { "Clovers" }
+  name = if @saved.is_unreadable {
+    stand_in_name
+  } else if has_old_work {
+    "My brush"
+  } else {
+    "Clovers"
+  }
+
   restored(@saved.value, needed, name)
 }
 
@@ -49,7 +58,7 @@ task report_lost_examples {
 
   names = @lost.filter(label => not @reported.has(label.id)).map(label => "“{label.name}”")
   @reported = @lost.map(label => label.id)
-  if names.size == @brushes.shelf.labels.size {
+  if names.size == @shelf.labels.size {
     report("Your saved examples couldn't be read, so these are the sample clovers.")
   } else if not names.is_empty() {
     report(
@@ -86,7 +95,7 @@ pub fn rename(id: BrushId, typed: Str) -> NameProblem? {
 
 // The plants go first and the examples last, so that whatever is saved meanwhile is whole.
 pub fn remove(id: BrushId) {
-  if @brushes.shelf.labels.size == 1 { return }
+  if @shelf.labels.size == 1 { return }
   field.uproot(id)
   if not @brushes.remove(id) { return }
   save_shelf()
@@ -121,9 +130,9 @@ fn work_on_examples(work: pure fn(edit Kit)) {
 pub fn save_shelf() {
   // After another tab's damaged save, the slot still holds this shelf, and would skip saving it.
   if @saved.is_unreadable { @saved.set(none) }
-  if @saved.value == @brushes.shelf and not @saved.has_failed { return }
+  if @saved.value == @shelf and not @saved.has_failed { return }
   books.retry_failed()
-  @saved.set(@brushes.shelf)
+  @saved.set(@shelf)
 }
 
 // A tab that has been asleep hears of several saves late, so any one has it read them all.
@@ -132,10 +141,10 @@ pub fn follow_other_tab() {
   books.read_again()
   field.read_again()
 
-  before = copy @brushes.shelf
+  before = copy @shelf
   @brushes.follow(shelf_as_saved(), books.all.map(it => it.book))
 
   // This tab's sweep or its Undo may hold plants of a brush that has gone.
-  if before.labels.any(label => not @brushes.shelf.still_has(label)) { field.start_from_save() }
-  if @brushes.shelf.in_hand != before.in_hand { field.end_sweep() }
+  if before.labels.any(label => not @shelf.still_has(label)) { field.start_from_save() }
+  if @shelf.in_hand != before.in_hand { field.end_sweep() }
 }

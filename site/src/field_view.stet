@@ -108,7 +108,7 @@ view Tools() {
     </button>
     <button
       disabled={field.current.size() == 0}
-      on.click={Files.download(File([svg_of(field.current, desk.brushes.shelf)], "meadow.svg"))}
+      on.click={Files.download(File([svg_of(field.current, desk.shelf)], "meadow.svg"))}
     >
       <Icon name={icons.download}/>"Save SVG"
     </button>

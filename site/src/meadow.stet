@@ -100,7 +100,9 @@ pub fn Meadow.size(self) -> Int { @ordinary.size + @rare.size }
 pub fn Meadow.owners(self) -> List<BrushId> {
   claim every plant in @ordinary + @rare { result.has(plant.owner) }
 
-  every_id.filter(id => @ordinary.any(plant => plant.owner == id) or @rare.any(plant => plant.owner == id))
+  every_id.filter(
+    id => @ordinary.any(plant => plant.owner == id) or @rare.any(plant => plant.owner == id)
+  )
 }
 
 // How many plants a brush has, counting its rare specimens.
@@ -182,19 +184,46 @@ pub fn Meadow.request_rare(edit self, wanted: Size, seeds: Seeds, edit rng: Rng)
     return false
   }
 
-  for _ in 0..more {
+  for added in 0..more {
+    invariant has_as_requested(old self, self, wanted - more + added, owner)
+    invariant spares_others(old self, self, owner)
+
     grown = grow(seeds.brush.value, seeds.leeways, true, edit rng) else return false
     (place, size) = @hiding_place(grown, owner, seeds.size, edit rng)
     @rare.push(Plant { id: @next_id, place, size, figure: Frozen.of(grown), owner })
     @next_id += 1
   }
 
-  for _ in more..0 {
+  for lifted in 0..-more {
+    invariant has_as_requested(old self, self, wanted - min(more, 0) - lifted, owner)
+    invariant spares_others(old self, self, owner)
+
     newest = @rare.find_last_where(plant => plant.owner == owner) else panic("none is left to lift")
+    proof lifting_spares_the_rest(@rare, newest, owner)
     _ = @rare.remove(newest)
   }
 
   true
+}
+
+proof fn lifting_spares_the_rest(plants: [Plant], newest: Int, owner: BrushId) {
+  require 0 <= newest < plants.size and plants[newest].owner == owner
+  require every later in newest + 1..plants.size { plants[later].owner != owner }
+
+  spec left = plants[..newest] + plants[newest + 1..]
+  claim identical(apart_from(owner, left), apart_from(owner, plants))
+  claim identical(
+    left.filter(plant => plant.owner == owner) + [plants[newest]],
+    plants.filter(plant => plant.owner == owner),
+  )
+
+  (earlier, later) = (plants[..newest], plants[newest + 1..])
+  prove identical(plants, earlier + [plants[newest]] + later)
+  filter_none(later, plant => plant.owner == owner)
+  filter_join(earlier, later, plant => plant.owner == owner)
+  filter_join(earlier + [plants[newest]], later, plant => plant.owner == owner)
+  filter_join(earlier, later, plant => plant.owner != owner)
+  filter_join(earlier + [plants[newest]], later, plant => plant.owner != owner)
 }
 
 // Moves each rare specimen somewhere new among its own kind.
@@ -219,7 +248,20 @@ pub fn Meadow.weed(edit self, patch: Patch, only: BrushId? = none) {
   claim identical(@rare, old @rare)
   claim if only is some(owner) { spares_others(old self, self, owner) }
 
+  spec before = @ordinary
   @ordinary.retain(plant => not (patch.covers(plant.place) and plant.is_of(only)))
+  if only is some(owner) {
+    proof weeding_one_spares_others(before, patch, owner)
+  }
+}
+
+proof fn weeding_one_spares_others(plants: [Plant], patch: Patch, owner: BrushId) {
+  spec left = plants.filter(plant => not (patch.covers(plant.place) and plant.is_of(owner)))
+  claim identical(apart_from(owner, left), apart_from(owner, plants))
+
+  if plants.size > 0 {
+    weeding_one_spares_others(plants[..plants.size - 1], patch, owner)
+  }
 }
 
 // Pulls up all that a brush has grown.

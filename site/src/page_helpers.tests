@@ -88,11 +88,16 @@ pub fn ask_for(tab: BrowserTab, more: Int) {
 }
 
 pub fn brush_names(tab: BrowserTab) -> List<Text> { tab.texts(css(".brush .name")) }
-pub fn in_hand(tab: BrowserTab) -> Text { tab.texts(css(".brush[aria-pressed='true'] .name")).join(",") }
+
+pub fn in_hand(tab: BrowserTab) -> Text {
+  tab.texts(css(".brush[aria-pressed='true'] .name")).join(",")
+}
+
 pub fn number_shown(tab: BrowserTab) -> Text { tab.texts(css("output")).join(",") }
 
 // The numbers of plants and of specimens that the shelf shows for each brush.
 pub fn tallies(tab: BrowserTab) -> List<(Int, Int)> {
-  numbers = tab.texts(css(".brush small")).map(text => text.cut(' ').0.to_int() else panic("no number"))
+  numbers =
+    tab.texts(css(".brush small")).map(text => text.cut(' ').0.to_int() else panic("no number"))
   numbers.chunks(2).map(pair => (pair[0], pair[1]))
 }

@@ -27,12 +27,35 @@ pub type Shelf { pub readonly labels: List<Label>, pub readonly in_hand: BrushId
   claim 1 <= @labels.size <= 6
   claim any label in @labels { label.id == @in_hand }
   claim every label in @labels { label.serial < @next_serial }
-  // allow(slow-guard): there are at most six.
   claim every later in 0..@labels.size {
     every earlier in 0..later { are_told_apart(@labels[earlier], @labels[later]) }
   }
 
-pub Shelf is Json
+// A shelf as it's saved. The library's reader can't compare names, so `from_stand_in` does that.
+pub data Listing { labels: List<Label>, in_hand: BrushId, next_serial: Int }
+pub Listing is Json
+
+pub Shelf is StandIn {
+  fn stand_in(self) -> Listing {
+    Listing { labels: @labels, in_hand: @in_hand, next_serial: @next_serial }
+  }
+
+  fn from_stand_in(take listing: Listing) -> Shelf? {
+    Listing { labels, in_hand, next_serial } = take listing
+    is_sound = labels.size <= most_brushes
+      and labels.any(label => label.id == in_hand)
+      and labels.all(label => label.serial < next_serial)
+      and every later in 0..labels.size {
+        every earlier in 0..later { not do_clash(labels[earlier], labels[later]) }
+      }
+
+    if is_sound { Shelf { labels, in_hand, next_serial } } else { none }
+  }
+}
+
+fn do_clash(a: Label, b: Label) -> Bool {
+  a.id == b.id or a.serial == b.serial or is_same_name(a.name, b.name)
+}
 
 spec fn are_told_apart(a: Label, b: Label) -> Bool {
   a.id != b.id and a.serial != b.serial and unicode.name_key(a.name) != unicode.name_key(b.name)
@@ -42,7 +65,7 @@ pub fn Shelf.new(id: BrushId, name: Name) -> Shelf {
   Shelf { labels: [Label { serial: 0, id, name }], in_hand: id, next_serial: 1 }
 }
 
-pub const stand_in = "Stand-in"
+pub const stand_in_name = "Stand-in"
 
 // The shelf as it was saved, with a stand-in for each of `needed` that it lacks. If none was read,
 // its first brush is called `first_name`.
@@ -55,7 +78,7 @@ pub fn restored(saved: Shelf?, needed: [BrushId], first_name: Name) -> Shelf {
 
   var shelf = saved else Shelf(needed.first() else first_brush, first_name)
   for id in needed {
-    if not shelf.has(id) { shelf.put(id, stand_in) }
+    if not shelf.has(id) { shelf.put(id, stand_in_name) }
   }
 
   shelf

@@ -79,6 +79,6 @@ test "a stand-in takes an unused name, and only brushes that are needed get one"
   var saved = clovers_and_tulips()
   expect saved.rename(1, "stand-in") is none and restored(saved, [1], "Unused") == saved
   expect names_on(restored(saved, [0, 4], "Unused")) == ["Clovers", "stand-in", "Stand-in 2"]
-  expect restored(none, [2, 5], stand_in).labels.map(label => label.id) == [2, 5]
+  expect restored(none, [2, 5], stand_in_name).labels.map(label => label.id) == [2, 5]
   expect names_on(restored(none, [], "Clovers")) == ["Clovers"]
 }

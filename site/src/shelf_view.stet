@@ -12,13 +12,12 @@ import ./shelf { Label, NameProblem, longest_name }
 import ./sketch { Example }
 
 pub view Brushes(...section) {
-  live shelf = desk.brushes.shelf
   var renaming: Label? = none
   var leaving: Label? = none
 
   // Another tab can change what would be lost, and then she's asked afresh.
   task ask_to_remove {
-    run while @leaving is some(label) and @shelf.still_has(label)
+    run while @leaving is some(label) and desk.shelf.still_has(label)
     restart on field.current
 
     title = "Remove “{label.name}”?"
@@ -34,9 +33,9 @@ pub view Brushes(...section) {
   <section class="panel shelf" aria-label="Brushes" ...>
     <div class="toolbar">
       <h2>"Brushes"</h2>
-      <menus.Menu class="small end" disabled={@shelf.is_full()}>
+      <menus.Menu class="small end" disabled={desk.shelf.is_full()}>
         view label() {
-          if @shelf.is_full() { "Shelf is full" } else { "Add a brush" }
+          if desk.shelf.is_full() { "Shelf is full" } else { "Add a brush" }
         }
         <menus.MenuItem on.click={add("New brush", [[]])}>"A blank brush"</menus.MenuItem>
         for sample in Sample.all {
@@ -57,16 +56,16 @@ pub view Brushes(...section) {
         class="ghost icon small"
         aria-label="Remove this brush"
         data-tip="Remove this brush"
-        disabled={@shelf.labels.size == 1}
+        disabled={desk.shelf.labels.size == 1}
         on.click={@leaving = desk.in_hand}
       >
         <Icon name={icons.trash}/>
       </button>
     </div>
     <div class="brushes">
-      for label in @shelf.labels { <Tile label={label}/> }
+      for label in desk.shelf.labels { <Tile label={label}/> }
     </div>
-    if @renaming is some(label) and @shelf.still_has(label) {
+    if @renaming is some(label) and desk.shelf.still_has(label) {
       <Rename key={label.serial} label={label} on.close={@renaming = none}/>
     }
   </section>
@@ -93,7 +92,7 @@ view Tile(label: Label) {
     aria-pressed={label.id == desk.in_hand.id}
     on.click={desk.choose(label.id)}
   >
-    <Likeness learned={desk.brushes.kits[label.id].learned}/>
+    <Likeness learned={desk.kits[label.id].learned}/>
     <span class="words">
       <strong class="name">{label.name}</strong>
       <small>{field.current.size_of(label.id).with_noun("plant", "plants")}</small>
