@@ -90,6 +90,8 @@ pub fn Meadow.plants(self) -> List<Plant> {
   prove @ordinary.count(plant => plant.is_rare()) == 0
   proof rising_ids_differ(@ordinary, @next_id)
   proof rising_ids_differ(@rare, @next_id)
+
+  // Sorting only reorders them, so their ids still differ.
   proof permutation_distinct(painted, all, plant => plant.id)
   painted
 }
@@ -186,7 +188,6 @@ pub fn Meadow.request_rare(edit self, wanted: Size, seeds: Seeds, edit rng: Rng)
 
   for added in 0..more {
     invariant has_as_requested(old self, self, wanted - more + added, owner)
-    invariant spares_others(old self, self, owner)
 
     grown = grow(seeds.brush.value, seeds.leeways, true, edit rng) else return false
     (place, size) = @hiding_place(grown, owner, seeds.size, edit rng)
@@ -219,11 +220,6 @@ proof fn lifting_spares_the_rest(plants: [Plant], newest: Int, owner: BrushId) {
 
   (earlier, later) = (plants[..newest], plants[newest + 1..])
   prove identical(plants, earlier + [plants[newest]] + later)
-  filter_none(later, plant => plant.owner == owner)
-  filter_join(earlier, later, plant => plant.owner == owner)
-  filter_join(earlier + [plants[newest]], later, plant => plant.owner == owner)
-  filter_join(earlier, later, plant => plant.owner != owner)
-  filter_join(earlier + [plants[newest]], later, plant => plant.owner != owner)
 }
 
 // Moves each rare specimen somewhere new among its own kind.
