@@ -162,6 +162,7 @@ test "a brush that's added while storage is full is saved once there's room" {
   tab.set_storage_full(true)
   add_brush(tab, "Tulips")
   expect tab.has_text(css("body"), "Your changes couldn't be saved on this device.")
+  expect tab.count(css(".toast")) == 0
   tab.set_storage_full(false)
   tab.click("Scatter a patch")
   tab.reload()
