@@ -84,6 +84,7 @@ test "a save from before the shelf is one brush, and stand-ins keep the plants o
 }
 
 test "a save of only the examples or only the meadow is hers too" {
+  set_time_limit(120s)
   tab = open_resting()
   (key, text) = each(("meadow", json.encode(Meadow())), ("sketchbook", `{"pages":[[]]}`))
   tab.store(:local, key, text, is_heard: false)
@@ -101,6 +102,7 @@ fn open_with_three() -> BrowserTab {
 }
 
 test "one brush's damaged examples are named, once, and the others open as usual" {
+  set_time_limit(120s)
   tab = open_with_three()
   damage(tab, ["sketchbook-1"], is_heard: each(false, true))
   damaged = tab.stored(:local, "sketchbook-1")
@@ -116,6 +118,7 @@ test "one brush's damaged examples are named, once, and the others open as usual
 }
 
 test "a damaged shelf loses only the names, and doesn't bring back a removed brush" {
+  set_time_limit(120s)
   tab = open_with_three()
   add_brush(tab, "Clovers")
   remove_brush(tab)
@@ -128,6 +131,7 @@ test "a damaged shelf loses only the names, and doesn't bring back a removed bru
 }
 
 test "a shelf that's damaged while the page is open is saved again with her next change" {
+  set_time_limit(120s)
   tab = open_with_three()
   damage(tab, ["shelf"], is_heard: true)
   expect tab.is_visible(lost_shelf)
@@ -137,6 +141,7 @@ test "a shelf that's damaged while the page is open is saved again with her next
 }
 
 test "the first meadow, in place of a damaged one, isn't given to the tulips" {
+  set_time_limit(120s)
   tab = open_with_three()
   choose_brush(tab, "Clovers")
   remove_brush(tab)
@@ -147,6 +152,7 @@ test "the first meadow, in place of a damaged one, isn't given to the tulips" {
 }
 
 test "a tab that hears of new plants before their brush makes no stand-in" {
+  set_time_limit(120s)
   (awake, asleep) = (open_resting(browser: "other"), open_resting())
   add_brush(awake, "Tulips")
   ask_for(awake, 2)

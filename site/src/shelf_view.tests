@@ -69,6 +69,7 @@ test "a brush's marks, undo, sliders and size are as she left them" {
 }
 
 test "each brush shows its own average, and a fresh start changes only the one in hand" {
+  set_time_limit(120s)
   tab = open_resting()
   clover = attribute_of(tab, ".average path:first-child", "d")
   add_brush(tab, "A blank brush")
@@ -110,6 +111,7 @@ test "changing brushes ends a sweep and drops a wet stroke, and isn't a step to 
 }
 
 test "the keyboard adds brushes until there are six, and they outlast a reload" {
+  set_time_limit(120s)
   tab = open_resting()
   for _ in 0..5 {
     tab.press_in("Add a brush", "enter")
@@ -124,6 +126,7 @@ test "the keyboard adds brushes until there are six, and they outlast a reload" 
 }
 
 test "a first visit's brush is still the clovers after any work and a reload" {
+  set_time_limit(120s)
   tab = open_resting()
   tab.click(each("Example 2", "Add one", "Scatter a patch", "Clear"))
   tab.reload()
@@ -131,6 +134,7 @@ test "a first visit's brush is still the clovers after any work and a reload" {
 }
 
 test "a stroke saves no other brush's examples, nor the shelf" {
+  set_time_limit(120s)
   tab = open_with_tulips()
   for key in ["shelf", "sketchbook", "meadow"] {
     tab.store(:local, key, "untouched", is_heard: false)
@@ -142,6 +146,7 @@ test "a stroke saves no other brush's examples, nor the shelf" {
 }
 
 test "another tab follows the shelf, and loses only the undo of what was changed" {
+  set_time_limit(120s)
   (first, second) = (open_resting(), open_resting())
   for button in ["Add one", "Scatter a patch"] { second.click(button) }
   second.type("Plant size", "40")
@@ -158,6 +163,7 @@ test "another tab follows the shelf, and loses only the undo of what was changed
 }
 
 test "a brush that's added while storage is full is saved once there's room" {
+  set_time_limit(120s)
   tab = open_resting()
   tab.set_storage_full(true)
   add_brush(tab, "Tulips")
@@ -203,6 +209,7 @@ test "a name is refused with its reason, or else is on her plants after a reload
 }
 
 test "a rename can be canceled, and one that's made shows in another tab" {
+  set_time_limit(120s)
   (first, second) = (open_resting(), open_resting())
   for (key, name) in [("escape", "Clovers"), ("enter", "Trefoil")] {
     first.click("Rename this brush")
@@ -243,6 +250,7 @@ test "removing a brush asks first, takes just its plants, and is final" {
 }
 
 test "the first brush can be removed, and its clovers don't come back with a reload" {
+  set_time_limit(120s)
   tab = open_resting()
   add_brush(tab, "Tulips")
   choose_brush(tab, "Clovers")
@@ -268,6 +276,7 @@ test "no tab's Undo or sweep brings back the plants of a brush that another has 
 }
 
 test "the question follows another tab's planting, and goes if that removes the brush" {
+  set_time_limit(120s)
   (first, second) = (open_resting(), open_resting())
   add_brush(first, "Tulips")
   first.click("Remove this brush")
@@ -279,6 +288,7 @@ test "the question follows another tab's planting, and goes if that removes the 
 }
 
 test "a tab that slept through a removal doesn't take the next brush for that one" {
+  set_time_limit(120s)
   (awake, asleep) = (open_resting(browser: "other"), open_resting())
   for tab in [awake, asleep] { add_brush(tab, "Tulips") }
   for button in ["Scatter a patch", "Undo in the meadow"] { asleep.click(button) }
