@@ -5,11 +5,11 @@ import ./ground { nearness }
 import ./hunt
 import ./meadow { Plant }
 
-// Each specimen that's been found is drawn again, in a glow, over whatever was hiding it.
+// While the goat is awake, each find is drawn again, in a glow, over whatever was hiding it.
 // The glows go first, so that none covers another specimen.
 pub view Finds() {
-  for plant in hunt.found { <Glow plant={plant} class="glow"/> }
-  for plant in hunt.found {
+  for plant in hunt.glowing { <Glow plant={plant} class="glow"/> }
+  for plant in hunt.glowing {
     <g class="find" stroke-width={line_width}><Planted plant={plant}/></g>
   }
 }
@@ -31,10 +31,10 @@ pub view Cover() {
     <g class="cover" stroke-width={line_width}>
       for plant in hunt.in_front { <Planted plant={plant}/> }
     </g>
-    for plant in hunt.found { <Glow plant={plant} fill="white"/> }
+    for plant in hunt.glowing { <Glow plant={plant} fill="white"/> }
     <g class="cover" stroke-width={line_width}>
       for plant in hunt.in_front {
-        if hunt.found.any(other => other.id == plant.id) { <Planted plant={plant}/> }
+        if hunt.glowing.any(other => other.id == plant.id) { <Planted plant={plant}/> }
       }
     </g>
   </mask>
@@ -68,11 +68,9 @@ pub view GoatFigure() {
 
 // Its face on a pin, which shows where it is among tall plants. A find's glow does that too.
 view Pin() {
-  <g
-    class="pin"
-    class.shown={hunt.is_hidden and hunt.hunter.errand is not :cheering(_)}
-    transform="translate(0 -148)"
-  >
+  live is_in_glow = hunt.is_awake and hunt.hunter.errand is :cheering(_)
+
+  <g class="pin" class.shown={hunt.is_hidden and not @is_in_glow} transform="translate(0 -148)">
     <path class="plate" d="M-12 27a30 30 0 1 1 24 0l-12 17z"/>
     <g
       class="face"

@@ -1,5 +1,5 @@
 import json
-import test_tabs { BrowserTab, css, open_tab, wait }
+import test_tabs { BrowserTab, becomes_true, css, open_tab, wait }
 import ./figure { figure_size }
 import ./ground { nearness }
 import ./helpers { points_on }
@@ -72,4 +72,19 @@ test "a pin shows where the goat is, but only among plants that are taller than 
   drag_through(tab, ".meadow", [(560, 440), (760, 440)])
   expect tab.count(css(".cover .plant")) > 0
   expect tab.count(css(".pin.shown")) == pins and tab.count(css("[mask] .pin")) == 0
+}
+
+test "a goat that's rested at a find has its pin, since there's no glow to show where it is" {
+  set_time_limit(120s)
+  tab = open_tab("/")
+  tab.set_frame_rate(4)
+  for button in ["Rest goat", "Clear", "One more rare specimen"] { tab.click(button) }
+  place = saved_plants(tab)[0].place
+  tab.type("Plant size", "140")
+  drag_through(tab, ".meadow", [(place.x - 100, place.y), (place.x + 100, place.y)])
+  tab.click("Wake goat")
+  expect becomes_true(30s, () => tab.count(css(".goat.cheering")) == 1)
+  expect tab.count(css(".pin.shown")) == 0
+  tab.click("Rest goat")
+  expect tab.count(css(".pin.shown")) == 1
 }

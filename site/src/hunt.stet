@@ -2,6 +2,7 @@
 import random
 import ./field
 import ./goat { Goat }
+import ./meadow { Plant }
 import ./plot { Plot }
 
 pub var hunter = Goat {}
@@ -10,6 +11,9 @@ pub var is_awake = not Window.matches_media("(prefers-reduced-motion: reduce)")
 live hiding_places = field.current.rare.map(plant => plant.place)
 live found_places = @hunter.found
 pub live found = field.current.rare.filter(plant => @found_places.has(plant.place))
+
+// Glows wash out much of the picture, so there are none while the goat rests.
+pub live glowing = if @is_awake { @found } else { List<Plant>() }
 
 live plants = field.current.plants()
 pub live in_front = @plants.filter(plant => @hunter.is_behind(plant))

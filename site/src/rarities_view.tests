@@ -68,6 +68,21 @@ test "a resting goat stays put until it's woken" {
   expect attribute_of(tab, ".goat", "transform") != resting_at
 }
 
+test "a resting goat's finds keep their score and portraits, but glow only once it's woken" {
+  set_time_limit(120s)
+  tab = open_tab("/")
+  tab.set_frame_rate(4)
+  wait(60s)
+  for (button, glows) in [("Rest goat", 0), ("Wake goat", 3)] {
+    tab.click(button)
+
+    // A find is painted a second time on top, and its glow is cut out of what covers the goat.
+    for part in [".glow", ".find", "#before-goat circle"] { expect tab.count(css(part)) == glows }
+    expect tab.texts(css(".score")) == ["Found 3 of 3"] and holds_rare(tab, 3)
+    expect tab.count(css(".found path:nth-child(9)")) == 3
+  }
+}
+
 // SVG paints in the document's order, so this holds wherever the specimens stand.
 test "no glow is painted over a specimen that's been found" {
   tab = open_tab("/")
