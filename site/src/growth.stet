@@ -11,8 +11,15 @@ import ./figure { Figure, Mark, figure_size, path_through, reach_of }
 // How far new plants may go along one difference, in standard deviations from the average.
 pub data Leeway { low: F64, high: F64 }
 
-// Grows an ordinary plant or a rare one, as asked. `leeways` has one for each difference.
-pub fn grow(brush: Brush, leeways: [Leeway], is_rare: Bool, edit rng: Rng) -> Figure? {
+// Grows an ordinary plant or a rare one, as asked. `leeways` has one for each difference. If it's
+// given `room`, it reaches no further than that to either side of its root.
+pub fn grow(
+  brush: Brush,
+  leeways: [Leeway],
+  is_rare: Bool,
+  edit rng: Rng,
+  room: F64? = none,
+) -> Figure? {
   claim if result is some(grown) { grown.is_rare() == is_rare }
   claim if result is some(grown) {
     any parent in brush.parents { takes_after(grown, parent, is_rare) }
@@ -28,7 +35,7 @@ pub fn grow(brush: Brush, leeways: [Leeway], is_rare: Bool, edit rng: Rng) -> Fi
 
   if parents.is_empty() { return none }
   parent = parents[rng.below(parents.size)]
-  figure_of(brush, random_body(brush, parent, leeways, is_rare, edit rng), parent, is_rare)
+  figure_of(brush, random_body(brush, parent, leeways, is_rare, edit rng), parent, is_rare, room)
 }
 
 // It has a stroke for each of the parent's shared parts. A rare one has a stroke for each of its
@@ -44,15 +51,15 @@ pub fn portrait(brush: Brush, amounts: [F64]) -> Figure? {
     try brush.parents.max_by(parent => parent.features.count(feature => not feature.is_rare))
   if not fullest.has_shared_part() { return none }
   scale = scale_of(brush)
-  figure_of(brush, body_at(brush, amounts).map(point => point * scale), fullest, false)
+  figure_of(brush, body_at(brush, amounts).map(point => point * scale), fullest, false, none)
 }
 
-fn figure_of(brush: Brush, body: Body, parent: Parent, shows_rarity: Bool) -> Figure {
+fn figure_of(brush: Brush, body: Body, parent: Parent, shows_rarity: Bool, room: F64?) -> Figure {
   claim result.is_rare() == (shows_rarity and parent.has_rarity())
   claim takes_after(result, parent, shows_rarity)
 
   shown = parent.features.filter(feature => shows_rarity or not feature.is_rare)
-  framed = stood_up(joined(brush, body, shown), shown, shows_rarity)
+  framed = fitted(stood_up(joined(brush, body, shown), shown, shows_rarity), shown, room)
   Figure {
     marks: shown.map(feature => Mark {
       path: path_through(part_of(framed, feature.part), feature.is_loop),
@@ -88,6 +95,12 @@ fn stood_up(body: Body, shown: [Feature], is_rare: Bool) -> Body {
   reach = F64(reach_of(points_shown(lifted, shown)))
   if not is_rare or reach <= most_rare_reach { return lifted }
   lifted.map(point => point * (most_rare_reach / reach))
+}
+
+fn fitted(take body: Body, shown: [Feature], room: F64?) -> Body {
+  most = room else return body
+  widest = points_shown(body, shown).map(point => point.x.abs()).max() else 0.0
+  if widest <= most { body } else { body.map(point => point * (most / widest)) }
 }
 
 pub fn body_at(brush: Brush, amounts: [F64]) -> Body {

@@ -3,9 +3,11 @@ import random { Rng }
 import vectors { vec2 }
 import ./brush { learn }
 import ./curve { Spot }
+import ./ground { Place }
 import ./growth { Leeway }
 import ./ink { Ink }
-import ./meadow { Seeds }
+import ./meadow { Meadow, Seeds }
+import ./shelf { BrushId }
 import ./sketch { Example, Point, Stroke, tidy }
 
 pub fn stroke_through(corners: [(Int, Int)], ink: Ink = :clover) -> Stroke {
@@ -40,6 +42,11 @@ pub fn stalks(has_bud: Bool) -> Seeds {
   var tall: Example = [stroke_through([(200, 380), (200, 180)])]
   if has_bud { tall.push(square(180, 140, 40)) }
   seeds_of([tall, [stroke_through([(200, 380), (210, 220)])]])
+}
+
+// All that regrowing has to keep, in the order of painting.
+pub fn arrangement(meadow: Meadow) -> List<(Int, Place, Int, BrushId, Bool)> {
+  meadow.plants().map(plant => (plant.id, plant.place, plant.size, plant.owner, plant.is_rare()))
 }
 
 // The points that a path such as "M0 0Q0 0 0 -20t 0 -40 0 -20" passes through.

@@ -3,7 +3,7 @@ import json { Json }
 import random { Rng }
 import ./brush { Brush }
 import ./figure { Figure, figure_size }
-import ./ground { Patch, Place, nearness }
+import ./ground { Patch, Place, meadow_width, nearness }
 import ./growth { Leeway, grow }
 import ./shelf { BrushId, every_id, first_brush }
 
@@ -35,6 +35,11 @@ pub fn Plant.extent(self) -> F64 { extent_of(@figure.value, @size, @place) }
 
 fn extent_of(figure: Figure, size: Int, place: Place) -> F64 {
   F64(size) * nearness(F64(place.y)) * F64(figure.reach) / figure_size
+}
+
+// How far its figure can reach to either side, in the figure's units, and still be in the picture.
+fn Plant.room_in_view(self) -> F64 {
+  F64(min(@place.x, meadow_width - @place.x) - 1) * figure_size / @height()
 }
 
 pub fn Plant.transform(self) -> Text {
@@ -117,9 +122,10 @@ pub fn Meadow.rare_of(self, owner: BrushId) -> List<Plant> {
   @rare.filter(plant => plant.owner == owner)
 }
 
-pub fn Meadow.is_full(self) -> Bool {
-  @ordinary.sum(plant => plant.figure.marks.size) >= most_marks
-}
+// Rare specimens don't count toward the limit.
+pub fn Meadow.strokes(self) -> Int { @ordinary.sum(plant => plant.figure.marks.size) }
+
+pub fn Meadow.is_full(self) -> Bool { @strokes() >= most_marks }
 
 // Every other brush has just the plants that it had.
 pub spec fn spares_others(was: Meadow, now: Meadow, owner: BrushId) -> Bool {
@@ -233,6 +239,54 @@ pub fn Meadow.hide_again(edit self, edit rng: Rng) {
     (place, size) = @hiding_place(@rare[i].figure.value, @rare[i].owner, @rare[i].size, edit rng)
     @rare[i] = Plant { ..@rare[i], place, size }
   }
+}
+
+pub type Regrowth = regrown | nothing_to_regrow | over_limit
+
+// The same plants are in the same order, and only this brush's may have another drawing.
+pub spec fn stand_as_before(was: [Plant], now: [Plant], owner: BrushId) -> Bool {
+  now.size == was.size and every i, plant in was {
+    identical(
+      now[i],
+      if plant.owner == owner { Plant { ..plant, figure: now[i].figure } } else { plant },
+    )
+  }
+}
+
+// Grows a brush's plants afresh where they stand. If it no longer knows of a rarity, its specimens
+// stay as they are, since it has to have as many as were requested.
+pub fn Meadow.regrow(edit self, seeds: Seeds, edit rng: Rng) -> Regrowth {
+  claim stand_as_before(old @ordinary, @ordinary, seeds.owner)
+  claim stand_as_before(old @rare, @rare, seeds.owner)
+  claim result == :regrown or identical(self, old self)
+  claim seeds.brush.value.has_rarity() or identical(@rare, old @rare)
+  claim @strokes() <= max(old @strokes(), 8400)
+
+  (owner, brush) = (seeds.owner, seeds.brush.value)
+  staying = if brush.has_rarity() { 0 } else { @rare_of(owner).size }
+  if not brush.can_plant() or @size_of(owner) == staying { return :nothing_to_regrow }
+
+  // A full meadow may be a little over the limit already.
+  allowed = max(@strokes(), most_marks)
+  var strokes =
+    @ordinary.sum(plant => if plant.owner == owner { 0 } else { plant.figure.marks.size })
+  var ordinary = copy @ordinary
+  for edit plant in ordinary {
+    if plant.owner != owner { continue }
+    grown = grow(brush, seeds.leeways, false, edit rng) else panic("the brush can't plant")
+    strokes += grown.marks.size
+    if strokes > allowed { return :over_limit }
+    plant.figure = Frozen.of(grown)
+  }
+
+  @ordinary = ordinary
+  for edit plant in @rare {
+    if plant.owner != owner { continue }
+    grown = grow(brush, seeds.leeways, true, edit rng, room: plant.room_in_view()) else continue
+    plant.figure = Frozen.of(grown)
+  }
+
+  :regrown
 }
 
 // Pulls up the ordinary plants in a patch, or `only` one brush's, and spares the rare ones.

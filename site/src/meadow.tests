@@ -1,6 +1,8 @@
 import json
 import vectors { vec2 }
-import ./helpers { points_on, seeds_of, sprig_and_extra, square, stalks, stroke_through }
+import ./helpers {
+  arrangement, marked, points_on, seeds_of, sprig_and_extra, square, stalks, stroke_through,
+}
 import ./sketch { Example }
 
 const everywhere = Patch { x: 600.0, y: 400.0, radius: 700.0 }
@@ -92,7 +94,7 @@ test "a rare bulb or snail isn't hidden outside the picture, even beside plants 
   expect meadow.rare.all(is_in_the_picture)
 }
 
-test "every rare specimen is wholly in the picture, wherever it's hidden" (seed: u32) {
+test "every rare specimen is wholly in the picture, wherever it's hidden or regrown" (seed: u32) {
   set_time_limit(120s)
   var meadow = Meadow(), rng = random.new(seed)
   (sprig, extra) = sprig_and_extra(edit rng)
@@ -108,6 +110,10 @@ test "every rare specimen is wholly in the picture, wherever it's hidden" (seed:
 
     meadow.sow(edge, 8, Seeds { ..seeds, size: rng.between(30, 140) }, edit rng)
     meadow.hide_again(edit rng)
+    expect meadow.rare.all(is_in_the_picture)
+
+    (other, other_extra) = sprig_and_extra(edit rng)
+    expect meadow.regrow(seeds_of([other, other + [other_extra]]), edit rng) == :regrown
     expect meadow.rare.all(is_in_the_picture)
   }
 }
@@ -195,4 +201,98 @@ test "a specimen hides among its own kind, or anywhere at its own size if there'
     expect meadow.rare_of(2).map(plant => plant.size) == [77, 77]
     meadow.hide_again(edit rng)
   }
+}
+
+// Its ordinary plants have this many strokes, and its rare ones have one more.
+fn squares(strokes: Size, owner: BrushId = 0) -> Seeds {
+  grid = List.filled_by(strokes + 1, i => square(i % 5 * 60, i / 5 * 60, 30))
+  Seeds { ..seeds_of([grid[..strokes].list(), marked(grid, strokes)], size: 5), owner }
+}
+
+// Each of two brushes has a patch of stalks and two specimens.
+fn two_kinds() -> Meadow {
+  var meadow = Meadow(), rng = random.new(1)
+  for owner in 0..2 {
+    meadow.sow(Patch { x: 600.0, y: 400.0, radius: 90.0 }, 30, stalks_of(owner), edit rng)
+    _ = meadow.request_rare(2, stalks_of(owner), edit rng)
+  }
+
+  meadow
+}
+
+test "regrowing redraws one brush's plants and specimens where they stand, whatever its size" {
+  var meadow = two_kinds(), twin = two_kinds(), rng = random.new(2), same_rng = random.new(2)
+  expect meadow.regrow(squares(3), edit rng) == :regrown
+  expect arrangement(meadow) == arrangement(two_kinds())
+  expect meadow.plants().filter(it => it.owner == 1) == twin.plants().filter(it => it.owner == 1)
+  for plant in meadow.plants().filter(it => it.owner == 0) {
+    expect plant.figure.marks.size == if plant.is_rare() { 4 } else { 3 }
+  }
+
+  expect twin.regrow(Seeds { ..squares(3), size: 140 }, edit same_rng) == :regrown
+    and twin == meadow
+}
+
+test "a brush that has lost its rarity regrows its ordinary plants, and keeps its specimens" {
+  var meadow = two_kinds(), rng = random.new(2)
+  plain = seeds_of([[square(0, 0, 30), square(0, 60, 30), square(0, 120, 30)]])
+  expect meadow.regrow(plain, edit rng) == :regrown and meadow.rare == two_kinds().rare
+  expect meadow.ordinary.all(
+    plant => plant.figure.marks.size == if plant.owner == 0 { 3 } else { 1 }
+  )
+
+  meadow.weed(everywhere, only: 0)
+  weeded = copy meadow
+  expect meadow.regrow(plain, edit rng) == :nothing_to_regrow and meadow == weeded
+  expect meadow.regrow(squares(3), edit rng) == :regrown and meadow.rare != weeded.rare
+}
+
+test "a brush with no plants, no examples or only rare strokes regrows nothing" {
+  var meadow = two_kinds(), rng = random.new(2)
+  for seeds in [stalks_of(2), seeds_of([[]]), seeds_of([marked([square(0, 0, 30)], 0)])] {
+    expect meadow.regrow(seeds, edit rng) == :nothing_to_regrow and meadow == two_kinds()
+  }
+}
+
+// The brush has 10 plants of 20 strokes and a specimen, among another brush's plants of 20 strokes.
+fn regrowth_among(others: Int, strokes: Size) -> Regrowth {
+  var meadow = Meadow(), rng = random.new(1)
+  for (seeds, total) in [(squares(20), 10), (squares(20, owner: 1), 10 + others)] {
+    while meadow.size() < total { meadow.sow(everywhere, 1, seeds, edit rng) }
+  }
+
+  _ = meadow.request_rare(1, squares(20), edit rng)
+  meadow.regrow(squares(strokes), edit rng)
+}
+
+test "regrowing may reach the limit of 8,400 strokes, but not pass it" {
+  set_time_limit(120s)
+  expect regrowth_among(409, 22) == :regrown and regrowth_among(409, 23) == :over_limit
+  expect regrowth_among(410, 20) == :regrown and regrowth_among(410, 21) == :over_limit
+}
+
+test "a meadow that's over the limit already regrows, so long as that adds no strokes" {
+  set_time_limit(120s)
+  var meadow = Meadow(), rng = random.new(1)
+  meadow.sow(everywhere, 1, squares(2, owner: 1), edit rng)
+  meadow.sow(everywhere, 900, squares(29), edit rng)
+  full = copy meadow
+  expect full.strokes() == 2 + 290 * 29
+  expect meadow.regrow(squares(3, owner: 1), edit rng) == :over_limit and meadow == full
+  expect meadow.regrow(squares(29), edit rng) == :regrown and meadow != full
+  expect meadow.regrow(squares(1, owner: 1), edit rng) == :regrown and meadow.strokes() == 8411
+}
+
+test "a specimen at the side shrinks to fit a wider drawing, and one in the middle doesn't" {
+  x = each(0.0, 600.0, 1200.0)
+  stem = stroke_through([(200, 380), (200, 180)])
+  var meadow = Meadow(), rng = random.new(1)
+  slim = Seeds { ..stalks(true), size: 100 }
+  meadow.sow(Patch { x, y: 400.0, radius: 40.0 }, 20, slim, edit rng)
+  expect meadow.request_rare(1, slim, edit rng)
+  before = arrangement(meadow)
+  banner = stroke_through([(40, 180), (360, 180)])
+  expect meadow.regrow(seeds_of([marked([stem, banner], 1)]), edit rng) == :regrown
+  expect arrangement(meadow) == before and is_in_the_picture(meadow.rare[0])
+  expect (meadow.rare[0].figure.reach > 760) == (x == 600.0) and meadow.rare[0].figure.reach > 450
 }
