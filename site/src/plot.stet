@@ -4,7 +4,9 @@ import random { Rng }
 import extra/undo
 import ./curve { Spot }
 import ./ground { Patch, Place }
-import ./meadow { Meadow, Plant, Seeds, can_have, has_as_requested, spares_others }
+import ./meadow {
+  Meadow, Plant, Regrowth, Seeds, can_have, has_as_requested, spares_others, stand_as_before,
+}
 import ./shelf { BrushId }
 
 pub type Tool = plant | weed
@@ -26,7 +28,7 @@ pub type Plot {
     @meadow.rare.size == old @meadow.rare.size
       and every i, was in old @meadow.rare { @meadow.rare[i].owner == was.owner }
   }
-  // Only they, hiding and the weeding tool can change a plant that's already there.
+  // Only they, hiding, regrowing and the weeding tool can change a plant that's already there.
   claim every pub method except [
     request_rare,
     clear,
@@ -35,6 +37,7 @@ pub type Plot {
     step_forward,
     start_from,
     hide_again,
+    regrow,
   ] {
     if old @tool == :plant { only_gained(old @meadow, @meadow) }
   }
@@ -165,6 +168,24 @@ pub fn Plot.hide_again(edit self) -> Bool {
   @take_step((edit meadow, edit rng) => meadow.hide_again(edit rng))
 }
 
+// Also returns how it went. It's a step even if every plant happens to come up just as it was, so
+// that the Undo which follows never takes back an earlier one.
+pub fn Plot.regrow(edit self, seeds: Seeds) -> (Bool, Regrowth) {
+  claim stand_as_before(old @meadow.ordinary, @meadow.ordinary, seeds.owner)
+  claim stand_as_before(old @meadow.rare, @meadow.rare, seeds.owner)
+  claim @meadow.strokes() <= max(old @meadow.strokes(), 8400)
+  claim result.1 == :regrown or identical(@meadow, old @meadow)
+  claim result.1 == :regrown or old @sweep is not none or identical(@history, old @history)
+  claim @sweep is none
+  claim result.0 or settled(self) == settled(old self)
+
+  has_swept = @end_sweep()
+  before = copy @meadow
+  outcome = @meadow.regrow(seeds, edit @rng)
+  if outcome == :regrown { @history.record(before) }
+  (outcome == :regrown or has_swept, outcome)
+}
+
 pub fn Plot.clear(edit self) -> Bool {
   claim @meadow.size() == 0
   claim result or settled(self) == settled(old self)
@@ -205,6 +226,19 @@ pub fn request_is_one_step(take plot: Plot, wanted: Size, seeds: Seeds) -> Bool 
   _ = plot.request_rare(wanted, seeds)
   after = copy plot.meadow
   if after == before { return true }
+  _ = plot.step_back()
+  is_undone = plot.meadow == before
+  _ = plot.step_forward()
+  is_undone and plot.meadow == after
+}
+
+// Nothing calls this either. Its claim also holds if the brush is down.
+pub fn regrowing_is_one_step(take plot: Plot, seeds: Seeds) -> Bool {
+  claim result
+
+  before = copy plot.meadow
+  if plot.regrow(seeds).1 != :regrown { return plot.meadow == before }
+  after = copy plot.meadow
   _ = plot.step_back()
   is_undone = plot.meadow == before
   _ = plot.step_forward()

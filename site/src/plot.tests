@@ -1,5 +1,5 @@
 import vectors { vec2 }
-import ./helpers { stalks }
+import ./helpers { arrangement, seeds_of, stalks, stroke_through }
 import ./timeline { Timeline }
 
 test "a request that's made while the brush is down ends the sweep, and each is a step to undo" {
@@ -14,6 +14,20 @@ test "a request that's made while the brush is down ends the sweep, and each is 
   expect plot.step_back() and plot.meadow == swept
   expect plot.step_back() and plot.meadow == Meadow()
   expect not plot.step_back()
+}
+
+test "a regrowth that happens to repeat the same drawing is still a step to undo" {
+  set_time_limit(120s)
+  seeds = seeds_of([[stroke_through([(200, 380), (200, 180)])]])
+  var meadow = Meadow(), rng = random.new(1)
+  meadow.sow(Patch { x: 600.0, y: 400.0, radius: 9.0 }, 1, seeds, edit rng)
+  var plot = Plot(meadow, rng), before = Meadow()
+  while plot.meadow != before {
+    before = plot.meadow
+    expect plot.regrow(seeds) == (true, :regrown)
+  }
+
+  expect plot.step_back() and plot.meadow == before
 }
 
 test "the last 60 steps can be undone" {
@@ -77,7 +91,7 @@ type Finger = Int where 1 <= it <= 2
 type Column = Int where 0 <= it <= 4
 type Wanted = Int where 0 <= it <= 4
 type Owner = Int where 0 <= it <= 1
-type Button = scatter | request(Wanted) | hide | clear | undo | redo | uproot
+type Button = scatter | request(Wanted) | hide | regrow | clear | undo | redo | uproot
 
 type Step =
   | press(Finger, Column)
@@ -106,7 +120,7 @@ test "a long session agrees with a plain timeline" (seed: u32) {
 
 fn random_step(edit rng: Rng) -> Step {
   (finger, column) = (rng.between(1, 2), rng.below(5))
-  match rng.below(24) {
+  match rng.below(26) {
     0..=2 => :press(finger, column)
     3..=4 => :drag(finger, column)
     5 => :release(finger)
@@ -120,6 +134,7 @@ fn random_step(edit rng: Rng) -> Step {
     17..=19 => :push(:redo)
     20 => :only_own(rng.chance(0.5))
     21 => :push(:uproot)
+    22..=23 => :push(:regrow)
     else => :take_up(rng.below(2))
   }
 }
@@ -133,7 +148,7 @@ fn check_steps(steps: [Step]) {
   var owner: Owner = 0, only_own = false
   for step in steps {
     seeds = Seeds { ..if has_bud { with_bud } else { without_bud }, owner }
-    before = plot.meadow.plants()
+    (before, arranged) = (plot.meadow.plants(), arrangement(plot.meadow))
     if perform(edit plot, step, seeds) { saved = plot.meadow }
     after = plot.meadow.plants()
     has_kept_all = after.filter(plant => before.has(plant)) == before
@@ -160,6 +175,12 @@ fn check_steps(steps: [Step]) {
         model.now.wanted[owner] = count
       }
       :push(:hide) => expect after.size == before.size
+      :push(:regrow) => {
+        expect arrangement(plot.meadow) == arranged
+        growing = before.filter(plant => plant.owner == owner and (has_bud or not plant.is_rare()))
+        expect before.all(plant => growing.has(plant) or after.has(plant))
+        expect (after == before) == growing.is_empty()
+      }
       :push(:clear) => model.now.wanted.fill(0)
       :push(:uproot) => {
         expect after.all(plant => plant.owner != owner)
@@ -200,6 +221,7 @@ fn perform(edit plot: Plot, step: Step, seeds: Seeds) -> Bool {
     :push(:scatter) => return plot.scatter(seeds)
     :push(:request(count)) => return plot.request_rare(count, seeds)
     :push(:hide) => return plot.hide_again()
+    :push(:regrow) => return plot.regrow(seeds).0
     :push(:clear) => return plot.clear()
     :push(:uproot) => return plot.uproot(seeds.owner)
     :push(:undo) => return plot.step_back()
