@@ -18,6 +18,7 @@ claim never uses Plot.request_rare except [Rarities]
 claim never uses Plot.hide_again except [Rarities]
 claim never uses Plot.choose_tool except [field_view.Tools]
 claim never uses Plot.set_weeds_only_own except [field_view.Tools]
+claim never uses Plot.regrow except [field_view.Tools]
 claim never uses Plot.clear except [field_view.Tools]
 claim never uses Plot.step_back except [field_view.Tools]
 claim never uses Plot.step_forward except [field_view.Tools]

@@ -25,6 +25,7 @@ table Step | button: Str {
   more     | "One more rare specimen"
   fewer    | "One fewer rare specimen"
   hide     | "Hide again"
+  regrow   | "Regrow"
   clear    | "Clear"
   undo     | "Undo in the meadow"
   redo     | "Redo in the meadow"
@@ -35,7 +36,10 @@ test "random steps in the meadow agree with a plain timeline" {
   set_time_limit(240s)
   var rng = random.new(each(0..3))
   var steps: List<Step> = Step.all[..] + Step.all
-  for _ in 0..6 { steps.extend([Step.brush, :brush, :more, :undo, :redo]) }
+  for _ in 0..6 {
+    steps.extend([Step.brush, :brush, :more, :regrow, :undo, :redo])
+  }
+
   rng.shuffle(edit steps)
 
   // An ordinary plant is one stroke, and a rare one is two. Large ones are few, and quick to read.
@@ -69,6 +73,8 @@ test "random steps in the meadow agree with a plain timeline" {
       :brush if is_weeding => expect after.all(plant => before.has(plant))
       :brush | :scatter | :more => expect after.filter(plant => before.has(plant)) == before
       :lift | :reload | :plant | :weed => expect after == before
+      :regrow =>
+        expect after != before and after.map(it => it.transform) == before.map(it => it.transform)
       else => {}
     }
 

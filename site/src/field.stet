@@ -4,7 +4,7 @@ import storage
 import widgets/toasts
 import ./curve { Spot }
 import ./desk
-import ./meadow { Meadow, Seeds }
+import ./meadow { Meadow, Regrowth, Seeds }
 import ./plot { Plot, Tool }
 import ./shelf { BrushId }
 import ./welcome { first_meadow }
@@ -24,6 +24,7 @@ pub live tool = @worked.tool
 pub live weeds_only_own = @worked.weeds_only_own
 pub live can_undo = @worked.history.can_undo()
 pub live can_redo = @worked.history.can_redo()
+pub live can_regrow = @current.size_of(desk.in_hand.id) > 0 and desk.learned.value.can_plant()
 
 live seeds = Seeds {
   owner: desk.in_hand.id,
@@ -55,11 +56,33 @@ pub fn end_sweep() { save_if(@worked.end_sweep()) }
 pub fn scatter() {
   claim never uses Plot.choose_tool
   claim never uses Plot.set_weeds_only_own
+  claim never uses Plot.regrow
   claim never uses Plot.clear
   claim never uses Plot.step_back
   claim never uses Plot.step_forward
 
   save_if(@worked.scatter(@seeds))
+}
+
+pub fn regrow() {
+  (has_changed, outcome) = @worked.regrow(@seeds)
+  save_if(has_changed)
+  has_specimens = not @current.rare_of(desk.in_hand.id).is_empty()
+  explain(notice_for(outcome, has_specimens and not desk.learned.value.has_rarity()))
+}
+
+table notice_for(outcome: Regrowth, has_kept_specimens: Bool) -> Literal? {
+  :over_limit | _    => "Nothing was regrown: the new plants would have more strokes than the meadow can hold. Weed some, or use fewer strokes."
+  _           | true => "This brush's rare specimens stay as they were, since its examples now have no rare part."
+  _           | _    => none
+}
+
+// Each press takes away the notice of the one before, which may no longer be true.
+action explain(notice: Literal?) {
+  restart if running
+
+  text = notice else return
+  _ = await toasts.show_with_button(text, "OK", kind: :warning)
 }
 
 pub fn request_rare(wanted: Size) { save_if(@worked.request_rare(wanted, @seeds)) }

@@ -12,10 +12,16 @@
 .for-keys { display: none; font: italic 24px var(--font-heading); fill: #27553a; text-anchor: middle }
 .meadow:focus-visible + .overlay .for-keys { display: inline }
 
+/* On a laptop the tools keep to one row, or they'd push the portraits out of view. */
+@container (46rem < width < 62rem) {
+  .tools > button:not(.icon) :global(svg) { display: none }
+  .only-own { margin-inline: 0.1rem 0.3rem }
+}
+
 @container (max-width: 46rem) {
   .tools { display: grid; grid-template-columns: 1fr 1fr 1.4fr 3.2fr; grid-auto-flow: dense }
-  .only-own { margin: 0.2rem 0 }
-  .tools h2, .only-own { grid-column: 1 / -1 }
+  .only-own { grid-column: span 3; margin: 0.2rem 0 }
+  .tools h2 { grid-column: 1 / -1 }
   .tools > button { width: 100%; margin: 0; padding-inline: 0 }
   .tools .ghost { box-shadow: inset 0 0 0 1px var(--edge) }
   .tools .segmented { grid-column: span 3; width: 100% }

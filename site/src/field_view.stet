@@ -86,6 +86,13 @@ view Tools() {
       <Icon name={icons.wind}/>"Scatter a patch"
     </button>
     <button
+      data-tip="Grow this brush's plants afresh, where they stand"
+      disabled={not field.can_regrow}
+      on.click={field.regrow()}
+    >
+      "Regrow"
+    </button>
+    <button
       class="ghost icon end"
       aria-label="Undo in the meadow"
       data-tip="Undo"

@@ -122,7 +122,15 @@ test "a save that fails says so, and the meadow stays on the page to be download
   expect plant_count(tab) > 0 and tab.downloads()[0].text().lines().size == plant_count(tab) + 2
 }
 
-test "on a phone, the meadow's buttons fill two rows, and its dials are side by side" {
+// A scroll bar can take 17 of the 1280.
+test "on a laptop, the meadow's tools are in one row" {
+  tab = open_tab("/")
+  tab.resize(each(1263, 1280, 1440), 800)
+  boxes = tab.bounding_boxes(css(".tools > button"))
+  expect boxes.size == 6 and boxes.all(box => box.y.is_near(boxes[0].y, 1.0))
+}
+
+test "on a phone, the meadow's buttons fill three rows, and its dials are side by side" {
   tab = open_blank_tab()
   if each(false, true) { tab.add_touch_screen() }
   tab.resize(each(360, 390, 430), 800)
@@ -130,6 +138,7 @@ test "on a phone, the meadow's buttons fill two rows, and its dials are side by 
   picture = tab.bounding_box(css(".meadow"))
   rows: List<List<Text>> = [
     [css(".segmented"), "Scatter a patch"],
+    [css(".only-own"), "Regrow"],
     ["Undo in the meadow", "Redo in the meadow", "Clear", "Save SVG"],
     ["Brush width", "Plant size"],
   ]

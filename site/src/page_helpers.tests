@@ -77,6 +77,11 @@ pub fn add_brush(tab: BrowserTab, choice: Str) {
   tab.click(role(:menuitem, choice))
 }
 
+pub fn start_over(tab: BrowserTab, choice: Str) {
+  tab.click("Start over")
+  tab.click(role(:menuitem, choice))
+}
+
 pub fn choose_brush(tab: BrowserTab, name: Str) { tab.click(css(".brush .name", text: name)) }
 
 pub fn remove_brush(tab: BrowserTab) {
