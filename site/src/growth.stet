@@ -40,7 +40,7 @@ pub fn grow(
 
 // It has a stroke for each of the parent's shared parts. A rare one has a stroke for each of its
 // rare parts too, and an ordinary one has no others.
-spec fn takes_after(figure: Figure, parent: Parent, is_rare: Bool) -> Bool {
+pub spec fn takes_after(figure: Figure, parent: Parent, is_rare: Bool) -> Bool {
   shared = parent.features.count(feature => not feature.is_rare)
   figure.marks.size == if is_rare { parent.features.size } else { shared }
 }
@@ -59,6 +59,13 @@ fn figure_of(brush: Brush, body: Body, parent: Parent, shows_rarity: Bool, room:
   claim takes_after(result, parent, shows_rarity)
 
   shown = parent.features.filter(feature => shows_rarity or not feature.is_rare)
+  prove shown.size
+    == if shows_rarity {
+      parent.features.size
+    } else {
+      parent.features.count(feature => not feature.is_rare)
+    }
+
   framed = fitted(stood_up(joined(brush, body, shown), shown, shows_rarity), shown, room)
   Figure {
     marks: shown.map(feature => Mark {

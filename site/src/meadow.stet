@@ -4,7 +4,7 @@ import random { Rng }
 import ./brush { Brush }
 import ./figure { Figure, figure_size }
 import ./ground { Patch, Place, meadow_width, nearness }
-import ./growth { Leeway, grow }
+import ./growth { Leeway, grow, takes_after }
 import ./shelf { BrushId, every_id, first_brush }
 
 // Both limits are for all the brushes together.
@@ -84,11 +84,25 @@ pub fn Meadow.new() -> Meadow { Meadow {} }
 // What new plants are to be like.
 pub data Seeds { owner: BrushId, brush: Frozen<Brush>, leeways: List<Leeway>, size: Int }
 
+// It's further back. Of two that are level, an ordinary one goes first, and then the older.
+spec fn is_painted_before(a: Plant, b: Plant) -> Bool {
+  if a.place.y != b.place.y {
+    a.place.y < b.place.y
+  } else if a.is_rare() != b.is_rare() {
+    b.is_rare()
+  } else {
+    a.id < b.id
+  }
+}
+
 // Every plant, in the order that they're painted, from the back to the front.
 pub fn Meadow.plants(self) -> List<Plant> {
   claim is_permutation(result, @ordinary + @rare)
   claim result.count(plant => plant.is_rare()) == @rare.size
   claim result.all_distinct(plant => plant.id)
+  claim every later in 0..result.size {
+    every earlier in 0..later { is_painted_before(result[earlier], result[later]) }
+  }
 
   spec all = @ordinary + @rare
   painted = (@ordinary + @rare).sorted_by(plant => plant.place.y)
@@ -98,6 +112,12 @@ pub fn Meadow.plants(self) -> List<Plant> {
 
   // Sorting only reorders them, so their ids still differ.
   proof permutation_distinct(painted, all, plant => plant.id)
+  prove every later in 0..painted.size {
+    every earlier in 0..later { is_painted_before(painted[earlier], painted[later]) }
+  } by {
+    tied_items_kept_order(painted, all, earlier, later, (a, b) => a.place.y < b.place.y)
+  }
+
   painted
 }
 
@@ -253,6 +273,31 @@ pub spec fn stand_as_before(was: [Plant], now: [Plant], owner: BrushId) -> Bool 
   }
 }
 
+// Each of the brush's plants has the strokes that one of its examples gives.
+spec fn take_after(plants: [Plant], seeds: Seeds, is_rare: Bool) -> Bool {
+  every plant in plants {
+    plant.owner != seeds.owner or any parent in seeds.brush.value.parents {
+      takes_after(plant.figure.value, parent, is_rare)
+    }
+  }
+}
+
+spec fn has_any_to_regrow(meadow: Meadow, seeds: Seeds) -> Bool {
+  seeds.brush.value.can_plant()
+    and (meadow.ordinary.any(plant => plant.owner == seeds.owner)
+      or (seeds.brush.value.has_rarity() and meadow.rare.any(plant => plant.owner == seeds.owner)))
+}
+
+// The most strokes that an ordinary plant of this brush can have.
+spec fn most_strokes(brush: Brush) -> Int {
+  brush.parents.map(parent => parent.features.count(feature => not feature.is_rare)).max() else 0
+}
+
+// How many strokes there would be, if each of a brush's plants had `apiece` of them.
+spec fn strokes_if(plants: [Plant], owner: BrushId, apiece: Int) -> Int {
+  plants.sum(plant => if plant.owner == owner { apiece } else { plant.figure.marks.size })
+}
+
 // Grows a brush's plants afresh where they stand. If it no longer knows of a rarity, its specimens
 // stay as they are, since it has to have as many as were requested.
 pub fn Meadow.regrow(edit self, seeds: Seeds, edit rng: Rng) -> Regrowth {
@@ -261,6 +306,15 @@ pub fn Meadow.regrow(edit self, seeds: Seeds, edit rng: Rng) -> Regrowth {
   claim result == :regrown or identical(self, old self)
   claim seeds.brush.value.has_rarity() or identical(@rare, old @rare)
   claim @strokes() <= max(old @strokes(), 8400)
+  claim (result != :nothing_to_regrow) == has_any_to_regrow(old self, seeds)
+  claim if result == :over_limit {
+    strokes_if(@ordinary, seeds.owner, most_strokes(seeds.brush.value)) > max(@strokes(), 8400)
+  }
+
+  claim if result == :regrown {
+    take_after(@ordinary, seeds, false)
+      and (not seeds.brush.value.has_rarity() or take_after(@rare, seeds, true))
+  }
 
   (owner, brush) = (seeds.owner, seeds.brush.value)
   staying = if brush.has_rarity() { 0 } else { @rare_of(owner).size }
@@ -271,12 +325,27 @@ pub fn Meadow.regrow(edit self, seeds: Seeds, edit rng: Rng) -> Regrowth {
   var strokes =
     @ordinary.sum(plant => if plant.owner == owner { 0 } else { plant.figure.marks.size })
   var ordinary = copy @ordinary
-  for edit plant in ordinary {
+  for i, plant in @ordinary {
+    invariant strokes
+      == ordinary[..i].sum(it => it.figure.marks.size) + strokes_if(@ordinary[i..], owner, 0)
+    invariant strokes <= allowed
+    invariant strokes
+      <= strokes_if(@ordinary[..i], owner, most_strokes(brush))
+        + strokes_if(@ordinary[i..], owner, 0)
+
     if plant.owner != owner { continue }
     grown = grow(brush, seeds.leeways, false, edit rng) else panic("the brush can't plant")
     strokes += grown.marks.size
+    prove grown.marks.size <= most_strokes(brush)
+    prove strokes_if(@ordinary[i + 1..], owner, 0)
+      <= strokes_if(@ordinary[i + 1..], owner, most_strokes(brush))
+    prove strokes
+      <= strokes_if(@ordinary[..i + 1], owner, most_strokes(brush))
+        + strokes_if(@ordinary[i + 1..], owner, 0)
+    prove identical(@ordinary, @ordinary[..i + 1] + @ordinary[i + 1..])
+    prove strokes <= strokes_if(@ordinary, owner, most_strokes(brush))
     if strokes > allowed { return :over_limit }
-    plant.figure = Frozen.of(grown)
+    ordinary[i].figure = Frozen.of(grown)
   }
 
   @ordinary = ordinary
