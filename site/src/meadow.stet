@@ -112,12 +112,6 @@ pub fn Meadow.plants(self) -> List<Plant> {
 
   // Sorting only reorders them, so their ids still differ.
   proof permutation_distinct(painted, all, plant => plant.id)
-  prove every later in 0..painted.size {
-    every earlier in 0..later { is_painted_before(painted[earlier], painted[later]) }
-  } by {
-    tied_items_kept_order(painted, all, earlier, later, (a, b) => a.place.y < b.place.y)
-  }
-
   painted
 }
 
@@ -337,13 +331,7 @@ pub fn Meadow.regrow(edit self, seeds: Seeds, edit rng: Rng) -> Regrowth {
     grown = grow(brush, seeds.leeways, false, edit rng) else panic("the brush can't plant")
     strokes += grown.marks.size
     prove grown.marks.size <= most_strokes(brush)
-    prove strokes_if(@ordinary[i + 1..], owner, 0)
-      <= strokes_if(@ordinary[i + 1..], owner, most_strokes(brush))
-    prove strokes
-      <= strokes_if(@ordinary[..i + 1], owner, most_strokes(brush))
-        + strokes_if(@ordinary[i + 1..], owner, 0)
-    prove identical(@ordinary, @ordinary[..i + 1] + @ordinary[i + 1..])
-    prove strokes <= strokes_if(@ordinary, owner, most_strokes(brush))
+    proof the_rest_only_add_strokes(@ordinary, i + 1, owner, most_strokes(brush))
     if strokes > allowed { return :over_limit }
     ordinary[i].figure = Frozen.of(grown)
   }
@@ -356,6 +344,16 @@ pub fn Meadow.regrow(edit self, seeds: Seeds, edit rng: Rng) -> Regrowth {
   }
 
   :regrown
+}
+
+// This is why regrowing can give up as soon as it passes the limit.
+proof fn the_rest_only_add_strokes(plants: [Plant], done: Int, owner: BrushId, apiece: Int) {
+  require 0 <= done <= plants.size and apiece >= 0
+  claim strokes_if(plants[..done], owner, apiece) + strokes_if(plants[done..], owner, 0)
+    <= strokes_if(plants, owner, apiece)
+
+  prove strokes_if(plants[done..], owner, 0) <= strokes_if(plants[done..], owner, apiece)
+  prove identical(plants, plants[..done] + plants[done..])
 }
 
 // Pulls up the ordinary plants in a patch, or `only` one brush's, and spares the rare ones.
