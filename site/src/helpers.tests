@@ -1,10 +1,11 @@
 // Simple strokes for tests to draw with, and seeds for them to sow.
 import random { Rng }
 import vectors { vec2 }
-import ./brush { learn }
+import ./brush { Brush, learn }
 import ./curve { Spot }
+import ./figure { Figure }
 import ./ground { Place }
-import ./growth { Leeway }
+import ./growth { Leeway, grow, portrait }
 import ./ink { Ink }
 import ./meadow { Meadow, Seeds }
 import ./shelf { BrushId }
@@ -60,6 +61,39 @@ pub fn points_on(path: Str) -> List<Spot> {
   var points: List<Spot> = [pairs[0], pairs[2]]
   for step in pairs[3..] { points.push(points[points.size - 1] + step) }
   points
+}
+
+// Points all along a path. Each `t` mirrors the control point before it.
+pub fn traced(path: Str) -> List<Spot> {
+  ends = points_on(path)
+  numbers = path.replace("Q", " ").words().list()[2..4].filter_map(word => word.to_float())
+  var control: Spot = vec2(numbers[0], numbers[1]), points: List<Spot> = [ends[0]]
+  for i in 1..ends.size {
+    for step in 1..=8 {
+      t = F64(step) / 8.0
+      points.push(ends[i - 1].mix(control, t).mix(control.mix(ends[i], t), t))
+    }
+
+    control = ends[i] * 2.0 - control
+  }
+
+  points
+}
+
+// The average, the sliders' pictures and `count` ordinary plants, with the handles at these amounts.
+pub fn figures_of(brush: Brush, low: F64, high: F64, count: Size, edit rng: Rng) -> List<Figure> {
+  var figures = [portrait(brush, [0.0; 4])].list()
+  for which in 0..brush.differences.size {
+    for amount in [low, high] {
+      figures.push(portrait(brush, List.filled_by(4, i => if i == which { amount } else { 0.0 })))
+    }
+  }
+
+  for _ in 0..count {
+    figures.push(grow(brush, [Leeway { low, high }; 4], false, edit rng))
+  }
+
+  figures.map(figure => figure else panic("nothing grew"))
 }
 
 // A small plant, and an extra part of any size that may be anywhere on the pad.

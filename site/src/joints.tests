@@ -5,28 +5,11 @@ import ./brush { Brush, learn }
 import ./curve { Curve, Spot, center_of, radius_of, spot_of, turn_of }
 import ./figure { Figure }
 import ./growth { Leeway, grow, portrait }
-import ./helpers { points_on, square, stroke_through }
+import ./helpers { figures_of, square, stroke_through, traced }
 import ./neat { neat_clover, petal, three_leaves }
 import ./samples { clover }
 import ./shaky { shaky_clovers, up_to }
 import ./sketch { Example, Point, Stroke }
-
-// Points all along a path. Each `t` mirrors the control point before it.
-fn traced(path: Str) -> List<Spot> {
-  ends = points_on(path)
-  numbers = path.replace("Q", " ").words().list()[2..4].filter_map(word => word.to_float())
-  var control: Spot = vec2(numbers[0], numbers[1]), points: List<Spot> = [ends[0]]
-  for i in 1..ends.size {
-    for step in 1..=8 {
-      t = F64(step) / 8.0
-      points.push(ends[i - 1].mix(control, t).mix(control.mix(ends[i], t), t))
-    }
-
-    control = ends[i] * 2.0 - control
-  }
-
-  points
-}
 
 fn nearest_to(spot: Spot, outline: [Spot]) -> Int {
   List.filled_by(outline.size, i => i).min_by(i => (outline[i] - spot).length())
@@ -88,23 +71,6 @@ fn is_heart_pointing_at(leaf: [Spot], spot: Spot) -> Bool {
   })
 
   fits[0] > 0.98 and fits[0] == fits.max()
-}
-
-// The average, the sliders' pictures, a rare plant if there's any and `count` ordinary ones, with
-// the handles at these amounts.
-fn figures_of(brush: Brush, low: F64, high: F64, count: Size, edit rng: Rng) -> List<Figure> {
-  var figures = [portrait(brush, [0.0; 4])].list()
-  for which in 0..brush.differences.size {
-    for amount in [low, high] {
-      figures.push(portrait(brush, List.filled_by(4, i => if i == which { amount } else { 0.0 })))
-    }
-  }
-
-  for _ in 0..count {
-    figures.push(grow(brush, [Leeway { low, high }; 4], false, edit rng))
-  }
-
-  figures.map(figure => figure else panic("nothing grew"))
 }
 
 test "heads tilted 35 degrees each way give three hearts with their points on top of the stem" {
