@@ -1,11 +1,14 @@
 // Whether an outline keeps its lobes. They're counted on the paths that the page draws.
 import math { pi }
+import random { Rng }
 import test_tabs { BrowserTab, css }
 import vectors { vec2 }
+import ./brush { learn }
 import ./curve { Spot, center_of, turn_of }
-import ./helpers { traced }
+import ./helpers { figures_of, stroke_through, traced }
 import ./page_helpers { attribute_of, drag_through, drawn_plants, open_resting, start_over }
-import ./sketch { Point }
+import ./shaky { up_to }
+import ./sketch { Example, Point, Stroke }
 
 const hub: Spot = vec2(200.0, 80.0)
 
@@ -96,4 +99,76 @@ test "three heads that are begun at different petals blend to eight petals" with
   }
 
   expect heads.size > 10 and heads.map(path => petals_of(path)) == List.filled(heads.size, 8)
+}
+
+// A flower as the pad keeps it, begun anywhere and drawn either way round. Each petal's width and
+// length are out by up to the share `unevenness`, and the outline stops short or runs over by up to
+// twice that share of a petal.
+fn drawn_flower(petals: Int, reach: F64, unevenness: F64, edit rng: Rng) -> Example {
+  widths = List.filled_by(petals, _ => 1.0 + up_to(unevenness, edit rng))
+  lengths = List.filled_by(petals, _ => 1.0 + up_to(unevenness, edit rng))
+  (start, tilt) = (rng.below(30 * petals), 360.0 * rng.float())
+  over = up_to(60.0 * unevenness, edit rng).to_int_clamped()
+  var points = List.filled_by(30 * petals + 1 + over, i => {
+    (petal, along) = ((start + i) / 30 % petals, F64((start + i) % 30) / 30.0)
+    angle = tilt + 360.0 * (widths[..petal].sum() + widths[petal] * along) / widths.sum()
+    at = hub + turn_of(angle) * reach * (0.4 + 0.6 * lengths[petal] * (along * pi).sin())
+    Point.near(at.x, at.y)
+  })
+
+  if rng.chance(0.5) { points.reverse() }
+  top = Point.near(hub.x, hub.y + reach * (0.4 + 0.6 * rng.float()))
+  [stroke_through([(200, 380), (top.x, top.y)]), Stroke { points, ink: :poppy }.thinned()]
+}
+
+// The number of petals in the average, each slider's pictures and ten plants.
+fn petals_grown(examples: [Example], edit rng: Rng) -> List<Int> {
+  marks = figures_of(learn(examples), -2.0, 2.0, 10, edit rng).flat_map(figure => figure.marks)
+  marks.filter(mark => mark.is_filled).map(mark => petals_of(mark.path))
+}
+
+type Petals = Int where 2 <= it <= 12
+type Reach = Int where 20 <= it <= 75
+
+test "a head of any size keeps any number of petals up to 12" (
+  petals: Petals,
+  reach: Reach,
+  seed: u32,
+) {
+  set_time_limit(120s)
+  var rng = random.new(seed)
+  flower = drawn_flower(petals, F64(reach), 0.0, edit rng)
+  expect petals_grown([flower], edit rng) == List.filled(11, petals)
+}
+
+// Of the figures from `sets` sets of three uneven flowers, how many in 1,000 have another number of
+// petals.
+fn miscounted(petals: Int, reach: F64, sets: Int) -> Int {
+  counts = List.filled_by(sets, seed => seed).flat_map(seed => {
+    var rng = random.new(seed)
+    examples = List.filled_by(3, _ => {
+      drawn_flower(petals, reach * (1.0 + 0.3 * rng.float()), 0.15, edit rng)
+    })
+
+    petals_grown(examples, edit rng)
+  })
+
+  1000 * counts.count(count => count != petals) / counts.size
+}
+
+// README.md has the figures for more sets.
+test "uneven flowers blend petal for petal in at least 49 figures of 50" {
+  set_time_limit(120s)
+  expect miscounted(each(5, 8, 11, 12), each(20.0, 60.0), 100) <= 20
+}
+
+test "a line keeps any number of teeth up to 12" (teeth: Petals, seed: u32) {
+  set_time_limit(120s)
+  var rng = random.new(seed)
+  corners = List.filled_by(2 * teeth + 1, i => (200 + 5 * i, 80 - i % 2 * rng.between(16, 24)))
+  brush = learn([[stroke_through([(200, 380), (200, 80)]), stroke_through(corners, ink: :poppy)]])
+  for figure in figures_of(brush, -2.0, 2.0, 3, edit rng) {
+    crest = figure.marks.first_where(mark => mark.ink == :poppy) else panic("there's no crest")
+    expect peaks_in(traced(crest.path).map(point => -point.y), 10.0) == teeth
+  }
 }

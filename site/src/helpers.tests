@@ -80,7 +80,8 @@ pub fn traced(path: Str) -> List<Spot> {
   points
 }
 
-// The average, the sliders' pictures and `count` ordinary plants, with the handles at these amounts.
+// The average, the sliders' pictures and `count` ordinary plants, with the handles at these
+// amounts.
 pub fn figures_of(brush: Brush, low: F64, high: F64, count: Size, edit rng: Rng) -> List<Figure> {
   var figures = [portrait(brush, [0.0; 4])].list()
   for which in 0..brush.differences.size {
