@@ -1,5 +1,6 @@
 // A stroke as evenly spaced points, so that any two can be compared and averaged.
 import vectors { Vec2, vec2 }
+import ./lobes { lobed_winding, spaced_by_lobes, winding_of }
 import ./sketch { Point }
 
 pub type Spot = Vec2<F64>
@@ -21,14 +22,18 @@ pub fn Curve.through(drawn: [Point]) -> Curve {
   is_loop = is_nearly_closed(line)
   if is_loop { line = closed_at_tip(drawn).map(spot_of) }
   gaps = if is_loop { curve_size } else { curve_size - 1 }
-  Curve { points: walk(line, length_of(line) / F64(gaps)), is_loop }
+  even = walk(line, length_of(line) / F64(gaps), curve_size)
+  if winding_of(even) <= lobed_winding { return Curve { points: even, is_loop } }
+  if is_loop { line = closed_at_tip(without_overrun(drawn)).map(spot_of) }
+  Curve { points: spaced_by_lobes(line, gaps) else even, is_loop }
 }
 
 // Hands seldom close a shape exactly, so a stroke is a loop if it ends near where it began. The gap
 // has to be small for its size as well as its length, since a line that winds can be any length.
 fn is_nearly_closed(line: [Spot]) -> Bool {
   (gap, length) = ((line[line.size - 1] - line[0]).length(), length_of(line))
-  gap <= 0.16 * length and gap <= 1.2 * radius_of(walk(line, length / F64(curve_size - 1)))
+  gap <= 0.16 * length
+    and gap <= 1.2 * radius_of(walk(line, length / F64(curve_size - 1), curve_size))
 }
 
 // Goes once round a loop from its outermost point, so that it's the same wherever the hand began.
@@ -42,18 +47,30 @@ fn closed_at_tip(drawn: [Point]) -> List<Point> {
   ring[tip..] + ring[..=tip]
 }
 
-fn walk(line: [Spot], stride: F64) -> List<Spot> {
+// A hand that runs on past its start goes over some of a lobe again, which would count as another.
+fn without_overrun(drawn: [Point]) -> [Point] {
+  center = center_of(drawn.map(spot_of))
+  rays = drawn.map(point => spot_of(point) - center)
+  way = List.filled_by(rays.size - 1, i => rays[i].cross(rays[i + 1])).sum()
+  for end in reverse rays.size * 7 / 8..rays.size {
+    if rays[0].cross(rays[end]) * way <= 0.0 { return drawn[..=end] }
+  }
+
+  drawn
+}
+
+pub fn walk(line: [Spot], stride: F64, count: Int) -> List<Spot> {
   var points: List<Spot> = [line[0]], walked = 0.0
   for i in 1..line.size {
     length = (line[i] - line[i - 1]).length()
-    while points.size < curve_size and F64(points.size) * stride < walked + length {
+    while points.size < count and F64(points.size) * stride < walked + length {
       points.push(line[i - 1].mix(line[i], (F64(points.size) * stride - walked) / length))
     }
 
     walked += length
   }
 
-  while points.size < curve_size { points.push(line[line.size - 1]) }
+  while points.size < count { points.push(line[line.size - 1]) }
   points
 }
 
@@ -167,6 +184,15 @@ fn Curve.routes(self, stride: Int) -> List<Route> {
 // The routes that turn a curve. Running a loop backward would mirror it.
 pub fn Curve.turnings(self) -> List<Route> {
   @routes(1).filter(route => route.step == 1 or not @is_loop)
+}
+
+// Those that don't put its tips, if it has lobes, on the guide's notches.
+pub fn Curve.turnings_in_step(self, guide: Curve) -> List<Route> {
+  all = @turnings()
+  if not @is_loop or winding_of(@points) <= lobed_winding { return all }
+  (own, other) = (@silhouette(), guide.silhouette())
+  fits = all.map(route => agreement(own.curve.points, route, other.curve.points, 1).length())
+  all.filter(route => fits[route.start] >= max(fits[route.index(-1)], fits[route.index(1)]))
 }
 
 // Compares two silhouettes. The result's x is 1 if they agree as they stand, and its length is 1

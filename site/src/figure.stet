@@ -2,6 +2,7 @@
 import json { Json }
 import ./curve { Spot, length_of }
 import ./ink { Ink }
+import ./lobes { lobed_winding, winding_of }
 
 // An average figure is this many units across its longer side, and has its root at zero.
 pub const figure_size = 500.0
@@ -54,10 +55,22 @@ pub const rounding_error = 3.0
 
 fn half(x: F64) -> Int { (x / 2.0).round().to_int_clamped(-1_000_000, 1_000_000) }
 
-// A short curve needs few knots. Repeating some closes a loop, or takes a line out to its ends.
+// A short, plain curve needs few knots, but any needs one for each 50 degrees or so that it turns.
+// Repeating some closes a loop, or takes a line out to its ends.
 fn knots_of(points: [Spot], is_loop: Bool) -> List<Spot> {
-  stride = (1800.0 / (length_of(points) + 1.0)).to_int_clamped(1, 4)
-  knots = List.filled_by(points.size.ceil_div(stride), i => points[i * stride])
+  winding = winding_of(points)
+  stride = min(1800.0 / (length_of(points) + 1.0), 2400.0 / (winding + 1.0)).to_int_clamped(1, 4)
+  var knots = List.filled_by(points.size.ceil_div(stride), i => points[i * stride])
+  if winding > lobed_winding { knots = sharpened(knots, is_loop) }
   last = points[points.size - 1]
   if is_loop { knots + knots[..2] } else { [points[0]] + knots + [last, last] }
+}
+
+// Moves each knot out by as much as the path will cut its corner, which is much of a small lobe.
+fn sharpened(knots: [Spot], is_loop: Bool) -> List<Spot> {
+  List.filled_by(knots.size, i => {
+    if not is_loop and (i == 0 or i == knots.size - 1) { return knots[i] }
+    neighbors = knots[(i - 1).floor_mod(knots.size)] + knots[(i + 1) % knots.size]
+    knots[i] + (knots[i] * 2.0 - neighbors) / 8.0
+  })
 }

@@ -4,7 +4,7 @@ import random { Rng }
 import test_tabs { BrowserTab, css }
 import vectors { vec2 }
 import ./brush { learn }
-import ./curve { Spot, center_of, turn_of }
+import ./curve { Spot, center_of, farthest_from, nearest_on, turn_of }
 import ./helpers { figures_of, stroke_through, traced }
 import ./page_helpers { attribute_of, drag_through, drawn_plants, open_resting, start_over }
 import ./shaky { up_to }
@@ -170,5 +170,23 @@ test "a line keeps any number of teeth up to 12" (teeth: Petals, seed: u32) {
   for figure in figures_of(brush, -2.0, 2.0, 3, edit rng) {
     crest = figure.marks.first_where(mark => mark.ink == :poppy) else panic("there's no crest")
     expect peaks_in(traced(crest.path).map(point => -point.y), 10.0) == teeth
+  }
+}
+
+test "a lobed head that's on its stem in every example stays on it" {
+  set_time_limit(120s)
+  petals = each(3..13)
+  var rng = random.new(each(0..20))
+  examples: List<Example> = List.filled_by(3, _ => {
+    outline = drawn_flower(petals, 30.0 + 20.0 * rng.float(), 0.15, edit rng)[1]
+    base = outline.points.max_by(point => point.y) else panic("a stroke has no points")
+    [stroke_through([(200, 380), (base.x, base.y)]), outline]
+  })
+
+  for figure in figures_of(learn(examples), -2.0, 2.0, 3, edit rng) {
+    (stem, outline) = (traced(figure.marks[0].path), traced(figure.marks[1].path))
+    gap = stem.map(point => (nearest_on(outline, point) - point).length()).min() else 0.0
+    end = farthest_from(center_of(outline), outline)
+    expect gap <= 0.1 * (farthest_from(end, outline) - end).length()
   }
 }

@@ -92,7 +92,8 @@ fn touching(limbs: [Limb], target: Target) -> List<List<Int>>? {
   lists
 }
 
-// Each curve takes a route that keeps the most meetings, and shape decides among those.
+// Each curve takes a route that keeps the most meetings, and shape decides among those. One with
+// lobes stays in step with the others, unless nothing would then hold it.
 fn routes_for(limbs: [Limb], targets: [Target]) -> List<Route> {
   meetings = targets.filter_map(target => touching(limbs, target))
   leader = limbs.find_where(limb => not limb.curve.is_loop) else 0
@@ -101,7 +102,10 @@ fn routes_for(limbs: [Limb], targets: [Target]) -> List<Route> {
   var common = meetings.map(lists => lists[leader]), routes = List<Route>()
   for i, limb in limbs {
     own = meetings.map(lists => all_points.map(point => lists[i].has(point)))
-    choices = limb.curve.turnings().map(route => (route, meetings_kept(common, own, route)))
+    in_step = limb.curve.turnings_in_step(limbs[leader].curve)
+    is_held = in_step.any(route => meetings_kept(common, own, route) > 0)
+    turnings = if is_held { in_step } else { limb.curve.turnings() }
+    choices = turnings.map(route => (route, meetings_kept(common, own, route)))
     most = choices.map(((_, kept)) => kept).max()
     best = choices.filter(((_, kept)) => kept == most).map(((route, _)) => route)
     route = limb.curve.best_route(limbs[leader].curve, best)

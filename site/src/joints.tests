@@ -4,7 +4,6 @@ import vectors { vec2 }
 import ./brush { Brush, learn }
 import ./curve { Curve, Spot, center_of, radius_of, spot_of, turn_of }
 import ./figure { Figure }
-import ./growth { Leeway, grow, portrait }
 import ./helpers { figures_of, square, stroke_through, traced }
 import ./neat { neat_clover, petal, three_leaves }
 import ./samples { clover }

@@ -1,5 +1,6 @@
 // What the illustrator draws, and how its order and direction are forgotten.
 import json { Json }
+import ./curve { nearest_on, spot_of }
 import ./ink { Ink }
 
 pub const pad_size = 400
@@ -32,8 +33,8 @@ fn undirected(stroke: Stroke) -> Stroke {
   if stroke.points.reversed() < stroke.points { stroke.backward() } else { stroke }
 }
 
-// Drops the points that crowd each other. Which ones go depends on the end that it starts from, so
-// it forgets the direction first.
+// Drops the points that crowd each other, but for corners. Which ones go depends on the end that it
+// starts from, so it forgets the direction first.
 pub fn Stroke.thinned(self) -> Stroke {
   claim result.ink == @ink
   claim every point in result.points { @points.has(point) }
@@ -51,12 +52,26 @@ pub fn spaced_out(points: [Point]) -> List<Point> {
     any other in result { are_close(point, other) }
   }
 
-  var kept: List<Point> = [points[0]]
-  for point in points {
-    if not are_close(point, kept[kept.size - 1]) { kept.push(point) }
+  var kept: List<Point> = [points[0]], last = 0
+  for i, point in points {
+    if are_close(point, points[last]) { continue }
+    if corner_of(points[last..=i]) is some(corner) { kept.push(corner) }
+    kept.push(point)
+    last = i
   }
 
   kept
+}
+
+// The point that a short cut from end to end would miss by most, if that would show. It may be all
+// that there is of the notch between two small petals.
+fn corner_of(points: [Point]) -> Point? {
+  claim if result is some(corner) { points.has(corner) }
+
+  cut = [spot_of(points[0]), spot_of(points[points.size - 1])]
+  misses = points.map(point => (nearest_on(cut, spot_of(point)) - spot_of(point)).length())
+  worst = try misses.max()
+  if worst > 2.0 { points[try misses.find(worst)] } else { none }
 }
 
 pub proof fn either_direction_thins_alike(stroke: Stroke) {

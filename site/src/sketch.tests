@@ -16,3 +16,8 @@ test "tidying forgets order and direction, and nothing else" (example: Example, 
   expect tidied == tidy(example) and tidied.size == example.size
   expect example.all(stroke => tidied.has(stroke) or tidied.has(stroke.backward()))
 }
+
+test "thinning keeps a notch that's too small to have a point of its own" {
+  notched = stroke_through([(0, 0), (0, 10), (0, 13), (1, 11), (2, 7)])
+  expect notched.thinned() == stroke_through([(0, 0), (0, 10), (0, 13), (2, 7)])
+}
