@@ -12,6 +12,7 @@ import ./goat_view { Cover, Finds, GoatFigure }
 import ./ground { foreshortening, meadow_height, meadow_width }
 import ./keys { gesture_of, keyboard }
 import ./plot { Tool }
+import ./pointer { path_under, spot_under }
 import ./scenery { Scenery }
 
 pub view Field(...section) {
@@ -122,10 +123,6 @@ view Tools() {
   </div>
 }
 
-fn spot_under(event: PointerEvent) -> Spot {
-  vec2(event.x, event.y) * (F64(meadow_width) / max(event.width, 1.0))
-}
-
 const key_help = "Arrows move the brush. Enter plants or weeds."
 const corner: Spot = vec2(F64(meadow_width), F64(meadow_height))
 
@@ -159,10 +156,12 @@ view Picture() {
       aria-label="The planted meadow"
       aria-description={key_help}
       tabindex="0"
-      on.pointerdown={if event.button == 0 { field.press(event.id, spot_under(event)) }}
+      on.pointerdown={
+        if event.button == 0 { field.press(event.id, spot_under(event, meadow_width)) }
+      }
       on.pointermove={
-        @cursor = spot_under(event)
-        field.drag(event.id, spot_under(event))
+        @cursor = spot_under(event, meadow_width)
+        for spot in path_under(event, meadow_width) { field.drag(event.id, spot) }
       }
       on.pointerup={field.release(event.id)}
       on.pointercancel={field.release(event.id)}

@@ -5,6 +5,7 @@ import ./curve { Curve, Spot, curve_size, spot_of }
 import ./desk
 import ./ink { Ink }
 import ./keys { gesture_of, keyboard }
+import ./pointer { path_under, spot_under }
 import ./sketch { Point, Stroke, pad_size, spaced_out }
 import ./sketchbook { most_strokes }
 
@@ -22,10 +23,7 @@ fn points_text(points: [Point]) -> Text {
   (points[..1] + points).map(point => "{point.x},{point.y}").join(" ")
 }
 
-fn point_under(event: PointerEvent) -> Point {
-  scale = F64(pad_size) / max(event.width, 1.0)
-  Point.near(event.x * scale, event.y * scale)
-}
+fn point_near(spot: Spot) -> Point { Point.near(spot.x, spot.y) }
 
 // With `shows_matches`, each part has its own color, which is the same in every example.
 pub view Drawing(features: [Feature], shows_matches: Bool) {
@@ -118,8 +116,7 @@ pub view Pad(shows_matches: Bool) {
     event.prevent_default()
     match gesture {
       :move(way) => {
-        to = spot_of(@nib) + way * 10.0
-        @nib = Point.near(to.x, to.y)
+        @nib = point_near(spot_of(@nib) + way * 10.0)
         drag(keyboard, @nib)
       }
       :press if event.repeat => {}
@@ -137,9 +134,9 @@ pub view Pad(shows_matches: Bool) {
     tabindex="0"
     on.pointerdown={
       leave_keys()
-      if event.button == 0 { press(event.id, point_under(event)) }
+      if event.button == 0 { press(event.id, point_near(spot_under(event, pad_size))) }
     }
-    on.pointermove={drag(event.id, point_under(event))}
+    on.pointermove={for spot in path_under(event, pad_size) { drag(event.id, point_near(spot)) }}
     on.pointerup={lift(event.id)}
     on.pointercancel={if @wet?.pointer == event.id { @wet = none }}
     on.keydown={follow_key(event)}
