@@ -11,6 +11,7 @@ import ./rarities_view { Rarities }
 import ./shelf { Shelf }
 import ./shelf_view { Brushes }
 import ./sliders { Learned }
+import ./unsaved { UnsavedSign }
 
 // Plot's claims let these methods off, so each is kept to the part of the page that has its button.
 // The brush, the sketchbook, the sliders and the goat can't reach them.
@@ -56,6 +57,7 @@ view Page() {
       <Rarities/>
       <Learned/>
     </div>
+    <UnsavedSign/>
     <dialog.ConfirmDialog/>
     <tooltips.Tooltips/>
     <toasts.ToastList/>

@@ -4,6 +4,7 @@ import ./desk
 import ./samples { Sample }
 import ./shelf { BrushId, first_brush }
 import ./sketchbook { Sketchbook }
+import ./unsaved { is_unsaved }
 
 const clovers = Sketchbook { pages: Sample.clovers.examples(), open: 4 }
 
@@ -16,14 +17,14 @@ live slot_4 = storage.slot("sketchbook-4", clovers, on.outside_change: desk.foll
 live slot_5 = storage.slot("sketchbook-5", clovers, on.outside_change: desk.follow_other_tab())
 
 // The sample clovers stand in for a book that's missing or can't be read.
-pub data Saved { book: Sketchbook, is_found: Bool, is_unreadable: Bool, has_failed: Bool }
+pub data Saved { book: Sketchbook, is_found: Bool, is_unreadable: Bool, is_unsaved: Bool }
 
 fn saved_in(slot: storage.slot<Sketchbook>) -> Saved {
   Saved {
     book: slot.value,
     is_found: slot.found is not none,
     is_unreadable: slot.is_unreadable,
-    has_failed: slot.has_failed,
+    is_unsaved: is_unsaved(slot),
   }
 }
 
@@ -57,9 +58,13 @@ pub fn save(id: BrushId, book: Sketchbook) {
   }
 }
 
-pub fn retry_failed() {
+pub fn save_unsaved() {
   for id, saved in @all {
-    if saved.has_failed { save(id, saved.book) }
+    if not saved.is_unsaved { continue }
+
+    // After another tab's damaged save, the slot still holds this book, and would skip saving it.
+    if saved.is_unreadable { save(id, Sketchbook { pages: saved.book.pages + [[]] }) }
+    save(id, saved.book)
   }
 }
 

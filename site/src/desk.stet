@@ -9,6 +9,7 @@ import ./rack { Rack }
 import ./shelf { BrushId, NameProblem, Shelf, every_id, first_brush, restored, stand_in_name }
 import ./sketch { Example, Point, Stroke }
 import ./sketchbook { Sketchbook }
+import ./unsaved { is_unsaved, save_the_rest }
 
 live saved = storage.slot<Shelf?>("shelf", none, on.outside_change: follow_other_tab())
 
@@ -22,6 +23,7 @@ pub live book = @held.book
 pub live learned = @held.learned
 pub live has_marks = @book.pages.any(page => page.any(stroke => stroke.is_marked))
 
+pub live is_shelf_unsaved = is_unsaved(@saved)
 pub live lost = @shelf.labels.filter(label => books.is_lost(label.id))
 
 tested claim every id in field.current.owners() { @shelf.has(id) }
@@ -73,7 +75,7 @@ pub fn choose(id: BrushId) {
   if id == @in_hand.id { return }
   field.end_sweep()
   @brushes.choose(id)
-  save_shelf()
+  save_the_rest()
 }
 
 pub fn add(stem: Str, examples: List<Example>) {
@@ -83,13 +85,13 @@ pub fn add(stem: Str, examples: List<Example>) {
 
   // The examples go first, so that no other tab hears of a brush that has none.
   books.save(@in_hand.id, @book)
-  save_shelf()
+  save_the_rest()
 }
 
 // Returns why the name is refused, if it is.
 pub fn rename(id: BrushId, typed: Str) -> NameProblem? {
   problem = @brushes.rename(id, typed)
-  if problem is none { save_shelf() }
+  if problem is none { save_the_rest() }
   problem
 }
 
@@ -100,6 +102,7 @@ pub fn remove(id: BrushId) {
   if not @brushes.remove(id) { return }
   save_shelf()
   books.save(id, Sketchbook { pages: [[]] })
+  save_the_rest()
 }
 
 pub fn turn_to(page: Int) { change(it => it.open = page) }
@@ -123,6 +126,7 @@ fn work_on_examples(work: pure fn(edit Kit)) {
   @brushes.work(work)
   save_shelf()
   books.save(@in_hand.id, @book)
+  save_the_rest()
 }
 
 // This comes before every other save, since work with no shelf is taken to be from before there was
@@ -131,7 +135,7 @@ pub fn save_shelf() {
   // After another tab's damaged save, the slot still holds this shelf, and would skip saving it.
   if @saved.is_unreadable { @saved.set(none) }
   if @saved.value == @shelf and not @saved.has_failed { return }
-  books.retry_failed()
+  books.save_unsaved()
   @saved.set(@shelf)
 }
 

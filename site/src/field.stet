@@ -7,6 +7,7 @@ import ./desk
 import ./meadow { Meadow, Regrowth, Seeds }
 import ./plot { Plot, Tool }
 import ./shelf { BrushId }
+import ./unsaved { is_unsaved, save_the_rest }
 import ./welcome { first_meadow }
 
 live saved = storage.slot("meadow", Meadow(), on.outside_change: follow_other_tab())
@@ -20,6 +21,7 @@ pub var patch_radius = 70
 
 pub live current = @worked.meadow
 pub live is_saved = @saved.found is not none or @saved.is_unreadable
+pub live is_meadow_unsaved = is_unsaved(@saved)
 pub live tool = @worked.tool
 pub live weeds_only_own = @worked.weeds_only_own
 pub live can_undo = @worked.history.can_undo()
@@ -95,10 +97,18 @@ pub fn step_forward() { save_if(@worked.step_forward()) }
 fn save_if(has_changed: Bool) {
   if not has_changed { return }
   desk.save_shelf()
+  save(@worked.meadow)
+  save_the_rest()
+}
 
+pub fn save_unsaved() {
+  if @is_meadow_unsaved { save(copy @saved.value) }
+}
+
+fn save(meadow: Meadow) {
   // The slot holds its default, an empty meadow, for damaged text, and would skip saving another.
   if @saved.is_unreadable { @saved.set(@first) }
-  @saved.set(@worked.meadow)
+  @saved.set(meadow)
 }
 
 pub fn read_again() { @saved.read_again() }
