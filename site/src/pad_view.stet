@@ -3,6 +3,7 @@ import icons { Icon }
 import ./brush { Feature }
 import ./curve { Curve, Spot, curve_size, spot_of }
 import ./desk
+import ./hand { Device, Hand }
 import ./ink { Ink }
 import ./keys { gesture_of, keyboard }
 import ./pointer { path_under, spot_under }
@@ -15,15 +16,18 @@ table Tool | key_help: Str {
   marker   | "Arrows move the tool. Enter marks or unmarks."
 }
 
-// A stroke that's still being drawn, with every point that the hand has passed.
-data Wet { pointer: Int, points: List<Point> }
-
 fn points_text(points: [Point]) -> Text {
   // Repeating the first point makes a dot show.
   (points[..1] + points).map(point => "{point.x},{point.y}").join(" ")
 }
 
 fn point_near(spot: Spot) -> Point { Point.near(spot.x, spot.y) }
+
+table device_of(is_pen: Bool, is_touch: Bool) -> Device {
+  true | _    => :pen
+  _    | true => :touch
+  _    | _    => :mouse_or_keys
+}
 
 // With `shows_matches`, each part has its own color, which is the same in every example.
 pub view Drawing(features: [Feature], shows_matches: Bool) {
@@ -69,14 +73,15 @@ fn star_place(stroke: Stroke) -> Spot { Curve.through(stroke.points).points[curv
 pub view Pad(shows_matches: Bool) {
   var chosen_ink = Ink.clover
   var tool = Tool.pen
-  var wet: Wet? = none
+  var hand = Hand()
   var nib = Point { x: 200, y: 200 }
+  live wet = @hand.wet
 
   // A stroke belongs to the page that it began on, and a new page is for drawing on.
   task start_page {
     restart on desk.in_hand.serial, desk.book.open, desk.book.pages.size
 
-    @wet = none
+    @hand.drop_stroke()
     @tool = :pen
   }
 
@@ -84,30 +89,24 @@ pub view Pad(shows_matches: Bool) {
     @tool = if @tool == chosen { :pen } else { chosen }
   }
 
-  fn press(pointer: Int, at: Point) {
-    if @wet is not none { return }
+  fn press(pointer: Int, device: Device, at: Point) {
+    draws = @tool == :pen and desk.book.page().size < most_strokes
+    if not @hand.press(pointer, device, at, draws) { return }
     match @tool {
-      :pen => if desk.book.page().size < most_strokes { @wet = Wet { pointer, points: [at] } }
+      :pen => {}
       :eraser => desk.erase_at(at)
       :marker => desk.toggle_mark_at(at)
     }
   }
 
-  fn drag(pointer: Int, to: Point) {
-    if edit @wet is some(line) and line.pointer == pointer and line.points.last() != to {
-      line.points.push(to)
-    }
-  }
-
   fn lift(pointer: Int) {
-    if @wet?.pointer != pointer { return }
-    line = @wet.take() else return
+    line = @hand.lift(pointer) else return
     desk.draw(Stroke { points: line.points, ink: @chosen_ink }.thinned())
   }
 
   // What the keys have drawn is kept, but a stray press of one leaves no dot.
   fn leave_keys() {
-    if @wet?.pointer == keyboard and @wet?.points.size == 1 { @wet = none }
+    if @wet?.pointer == keyboard and @wet?.points.size == 1 { @hand.drop_stroke() }
     lift(keyboard)
   }
 
@@ -117,10 +116,10 @@ pub view Pad(shows_matches: Bool) {
     match gesture {
       :move(way) => {
         @nib = point_near(spot_of(@nib) + way * 10.0)
-        drag(keyboard, @nib)
+        @hand.drag(keyboard, @nib)
       }
       :press if event.repeat => {}
-      :press => if @wet is none { press(keyboard, @nib) } else { lift(keyboard) }
+      :press => if @wet is none { press(keyboard, :mouse_or_keys, @nib) } else { lift(keyboard) }
     }
   }
 
@@ -134,13 +133,17 @@ pub view Pad(shows_matches: Bool) {
     tabindex="0"
     on.pointerdown={
       leave_keys()
-      if event.button == 0 { press(event.id, point_near(spot_under(event, pad_size))) }
+      if event.button == 0 {
+        press(event.id, device_of(event.pen, event.touch), point_near(spot_under(event, pad_size)))
+      }
     }
-    on.pointermove={for spot in path_under(event, pad_size) { drag(event.id, point_near(spot)) }}
+    on.pointermove={
+      for spot in path_under(event, pad_size) { @hand.drag(event.id, point_near(spot)) }
+    }
     on.pointerup={lift(event.id)}
-    on.pointercancel={if @wet?.pointer == event.id { @wet = none }}
+    on.pointercancel={_ = @hand.lift(event.id)}
     on.keydown={follow_key(event)}
-    on.keydown.escape={@wet = none}
+    on.keydown.escape={@hand.drop_stroke()}
     on.blur={leave_keys()}
   >
     if desk.book.open > 0 and desk.book.page().size < desk.book.pages[0].size {
