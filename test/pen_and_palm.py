@@ -51,3 +51,14 @@ with open_tab() as tab:
     tab.drag([on_pad(ring[0])], device="touch")
     tab.settle()
     assert tab.count(".pad .star") == 1, "a finger alone should still mark"
+
+    # A pen that lifts outside the pad no longer holds fingers off.
+    tab.open_with([[]])
+    tab.touch("Start", on_pad((330, 340)))
+    tab.settle()
+    tab.drag([on_pad((x, 100)) for x in range(300, 700, 50)], device="pen")
+    tab.touch("End")
+    tab.settle()
+    tab.drag([on_pad((100, 200)), on_pad((100, 300))], device="touch")
+    tab.settle()
+    assert tab.saved_strokes() == [[(300, 100), (350, 100), (400, 100)], [(100, 200), (100, 300)]]

@@ -26,8 +26,12 @@ pub fn Hand.press(edit self, pointer: Int, device: Device, at: Point, draws: Boo
   claim if result and not draws { @wet is none }
   claim @pen == if device == :pen { some(pointer) } else { old @pen }
 
-  if device == :pen { @pen = pointer }
-  if @wet is not none { return false }
+  if device == :pen {
+    if @wet?.device == :touch { @wet = none }
+    @pen = pointer
+  }
+
+  if @wet is not none or (device == :touch and @pen is not none) { return false }
   if draws { @wet = Wet { pointer, device, points: [at] } }
   true
 }
