@@ -1,7 +1,13 @@
 // How large a plant is, and where it stands. It's measured on the paths that the page draws.
+import random { Rng }
 import test_tabs { css }
-import ./curve { turn_of }
-import ./helpers { traced }
+import ./brush { learn }
+import ./curve { spot_of, turn_of }
+import ./growth { portrait }
+import ./neat { petal }
+import ./samples { Sample }
+import ./shaky { up_to }
+import ./helpers { stroke_through, traced }
 import ./page_helpers { open_with, saved_meadow }
 import ./figure { Figure, figure_size }
 import ./sketch { Example, Point, Stroke }
@@ -40,4 +46,78 @@ test "a caterpillar has the chosen size at any slope, and a slight one doesn't s
   length = measures.sum(it => it.0) / F64(plants.size)
   expect length.is_near(1.0, 0.1)
   expect step == 20.0 or measures.sum(it => it.1.abs()) / F64(plants.size) < 0.1 * length
+}
+
+fn average_from(examples: [Example]) -> Figure {
+  portrait(learn(examples), [0.0; 4]) else panic("nothing grew")
+}
+
+// Turns an example clockwise about the middle of the pad.
+fn sloped(example: Example, degrees: F64) -> Example {
+  example.map(stroke => {
+    spots =
+      stroke.points.map(point => (spot_of(point) - vec2(200.0, 200.0)).rotate(turn_of(degrees)))
+    Stroke { ..stroke, points: spots.map(spot => Point.near(200.0 + spot.x, 200.0 + spot.y)) }
+  })
+}
+
+type LowThing = rings | pebble | log | worm | lizard
+
+// It's level, and its middle is the pad's.
+fn LowThing.drawn(self, edit rng: Rng) -> Example {
+  (half, height) = (rng.between(80, 170), rng.between(20, 60))
+  (left, right, top, bottom) = (200 - half, 200 + half, 200 - height / 2, 200 + height / 2)
+  box = stroke_through([(left, top), (right, top), (right, bottom), (left, bottom), (left, top)])
+  match self {
+    :rings => {
+      count = rng.between(3, 8)
+      radius = F64(half) / F64(count)
+      List.filled_by(count, i => ring(vec2(F64(left) + radius * F64(2 * i + 1), 200.0), radius))
+    }
+    :pebble => [petal(vec2(F64(left), 200.0), 90.0, 0.0, F64(2 * half), F64(height))]
+    :log => [box]
+    :worm => [stroke_through([(left, 200), (right, 200)])]
+    :lizard =>
+      [box] + [left + 20, right - 20].map(x => stroke_through([(x, bottom), (x, bottom + height)]))
+  }
+}
+
+test "an average's longer side is the chosen size, at any slope" (thing: LowThing, seed: u32) {
+  var rng = random.new(seed)
+  average = average_from([sloped(thing.drawn(edit rng), up_to(180.0, edit rng))])
+  expect size_and_shift(average).0.is_near(1.0, 0.1)
+}
+
+test "a low thing that slopes by up to 2 degrees is centered on its place" (
+  thing: LowThing,
+  seed: u32,
+) {
+  var rng = random.new(seed)
+  level = thing.drawn(edit rng)
+  examples = List.filled_by(rng.between(1, 3), _ => sloped(level, up_to(2.0, edit rng)))
+  expect size_and_shift(average_from(examples)).1.abs() < 0.1
+}
+
+test "a plant stands on its stem's foot, however it leans and however low its leaf lies" (
+  seed: u32,
+) {
+  var rng = random.new(seed)
+  (foot, lean) = (vec2(200.0, 380.0), up_to(60.0, edit rng))
+  top = foot + turn_of(lean - 90.0) * F64(rng.between(120, 190))
+  stem = Stroke { points: [foot, top].map(spot => Point.near(spot.x, spot.y)), ink: :bark }
+  leaf = petal(foot - vec2(0.0, 12.0), up_to(90.0, edit rng), 0.0, 150.0, 20.0)
+  average = average_from([[stem, leaf, ring(top, 25.0)]])
+  drawn = average.marks.first_where(mark => mark.ink == :bark) else panic("there's no stem")
+  expect traced(drawn.path).any(point => point.length() < 4.0)
+  expect size_and_shift(average).0.is_near(1.0, 0.1)
+}
+
+test "the samples' averages keep their sizes and places" {
+  (sample, size, shift) = each(
+    (Sample.clovers, 0.991, 0.004),
+    (Sample.toadstools, 1.004, 0.014),
+    (Sample.tulips, 0.993, -0.018),
+  )
+  measured = size_and_shift(average_from(sample.examples()))
+  expect measured.0.is_near(size, 0.01) and measured.1.is_near(shift, 0.01)
 }
