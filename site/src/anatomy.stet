@@ -1,6 +1,6 @@
 // Lines the examples up, so that each has the same points in the same order.
 import vectors { vec2 }
-import ./curve { Curve, Spot, average_of, center_of, curve_size, radius_of }
+import ./curve { Curve, Spot, average_of, center_of, curve_size, longer_side_of, radius_of }
 
 // A body is the points of every part, one part after another.
 pub type Body = List<Spot>
@@ -23,12 +23,35 @@ pub fn rooted(body: Body, root: [Int]) -> Body {
   body.map(point => point - origin)
 }
 
-// Where the average meets the ground. A rare part doesn't count, since most plants lack it.
+// A thing that slopes by less than this, which is about 11 degrees, is taken to be level.
+const slight_slope = 0.2
+
+// The two points that the average would rest on if it were rocked a little each way. It stands
+// midway between them, which for a stem is on its foot. A rare part doesn't count, since most
+// plants lack it.
 pub fn root_of(average: [Spot], shared: [Int]) -> List<Int> {
-  all = List.filled_by(average.size, i => i)
-  candidates = all.filter(i => shared.is_empty() or shared.has(i / curve_size))
-  bottom = candidates.map(i => average[i].y).max() else panic("a body has no points")
-  candidates.filter(i => average[i].y > bottom - 2.0)
+  all = List.filled_by(average.size / curve_size, i => i)
+  parts = bearing(average, all.filter(part => shared.is_empty() or shared.has(part)))
+  points = parts.flat_map(part => List.filled_by(curve_size, i => part * curve_size + i))
+  [-slight_slope, slight_slope].map(slope => {
+    points.max_by(i => average[i].y + slope * average[i].x) else panic("a body has no points")
+  })
+}
+
+// The parts that a body stands on. Those are its stems or legs if it has any, even if a leaf lies
+// as low, and else all of them.
+fn bearing(body: [Spot], parts: List<Int>) -> List<Int> {
+  points = parts.flat_map(part => part_of(body, part))
+  (side, ground) = (longer_side_of(points), points.map(point => point.y).max() else 0.0)
+
+  // How far each one's ends are apart in height, if either is on the ground.
+  rises = Map.of(parts, part => {
+    (first, last) = (part_of(body, part)[0].y, part_of(body, part)[curve_size - 1].y)
+    (part, if max(first, last) >= ground - side / 20.0 { (first - last).abs() } else { 0.0 })
+  })
+
+  tallest = rises.values().max() else 0.0
+  if tallest < side / 5.0 { parts } else { parts.filter(part => rises[part] >= tallest / 2.0) }
 }
 
 // Copies a part from an example that has it, and keeps it attached where it touched the others.

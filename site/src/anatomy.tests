@@ -3,13 +3,13 @@ import random { Rng }
 import test_tabs { css }
 import ./brush { learn }
 import ./curve { spot_of, turn_of }
-import ./growth { portrait }
+import ./growth { Leeway, grow, portrait }
 import ./neat { petal }
 import ./samples { Sample }
 import ./shaky { up_to }
 import ./helpers { stroke_through, traced }
 import ./page_helpers { open_with, saved_meadow }
-import ./figure { Figure, figure_size }
+import ./figure { Figure, figure_size, line_width }
 import ./sketch { Example, Point, Stroke }
 
 fn ring(center: Spot, radius: F64) -> Stroke {
@@ -101,15 +101,34 @@ test "a low thing that slopes by up to 2 degrees is centered on its place" (
 test "a plant stands on its stem's foot, however it leans and however low its leaf lies" (
   seed: u32,
 ) {
+  check_foot(seed)
+}
+
+test "a stem that's stretched to meet a taller leaf still stands on its foot" {
+  check_foot(4097566163)
+}
+
+fn check_foot(seed: u32) {
   var rng = random.new(seed)
   (foot, lean) = (vec2(200.0, 380.0), up_to(60.0, edit rng))
   top = foot + turn_of(lean - 90.0) * F64(rng.between(120, 190))
   stem = Stroke { points: [foot, top].map(spot => Point.near(spot.x, spot.y)), ink: :bark }
-  leaf = petal(foot - vec2(0.0, 12.0), up_to(90.0, edit rng), 0.0, 150.0, 20.0)
+  leaf = petal(foot.mix(top, 12.0 / (foot.y - top.y)), up_to(90.0, edit rng), 0.0, 150.0, 20.0)
   average = average_from([[stem, leaf, ring(top, 25.0)]])
   drawn = average.marks.first_where(mark => mark.ink == :bark) else panic("there's no stem")
-  expect traced(drawn.path).any(point => point.length() < 4.0)
+
+  // A leaf that's stretched to below the foot lifts it a little.
+  expect traced(drawn.path).any(point => point.x.abs() < 4.0 and point.y > -F64(line_width))
   expect size_and_shift(average).0.is_near(1.0, 0.1)
+}
+
+test "a specimen of a plant that leans far over is as large as the others" {
+  stem = stroke_through([(50, 380), (350, 200)])
+  brush = learn([[stem], [stem, ring(vec2(360.0, 190.0), 30.0)]])
+  var rng = random.new(1)
+  specimen =
+    grow(brush, [Leeway { low: 0.0, high: 0.0 }; 4], true, edit rng) else panic("nothing grew")
+  expect size_and_shift(specimen).0.is_near(340.0 / 300.0, 0.05)
 }
 
 test "the samples' averages keep their sizes and places" {

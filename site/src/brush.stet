@@ -19,6 +19,7 @@ pub data Parent { features: List<Feature>, body: Body }
 pub data Difference { kind: Kind, step: Body, share: F64 }
 
 // `shared` has the parts that aren't rare. `compared` counts the examples with an unmarked stroke.
+// `root` has the points that a body stands between.
 pub data Brush {
   parents: List<Parent> = [],
   compared: Int = 0,
@@ -26,6 +27,7 @@ pub data Brush {
   average: Body = [],
   differences: List<Difference> = [],
   joints: List<Joint> = [],
+  root: List<Int> = [],
 }
 
 pub const most_differences = 4
@@ -101,6 +103,7 @@ fn learn_tidied(pages: [Example]) -> Brush {
     joints: joints_among(lined, shared),
     shared,
     average,
+    root,
   }
 }
 

@@ -90,6 +90,17 @@ pub fn radius_of(points: [Spot]) -> F64 {
   (points.sum(point => (point - center).length_squared()) / F64(points.size)).sqrt()
 }
 
+// That of the upright box which just holds the points.
+pub fn longer_side_of(points: [Spot]) -> F64 {
+  var low = points[0], high = points[0]
+  for point in points {
+    low = low.min(point)
+    high = high.max(point)
+  }
+
+  (high - low).max_abs_component()
+}
+
 pub fn farthest_from(spot: Spot, points: [Spot]) -> Spot {
   points.max_by(point => (point - spot).length_squared()) else panic("there are no points")
 }

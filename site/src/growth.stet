@@ -2,10 +2,10 @@
 import math { pi }
 import random { Rng }
 import vectors { vec2 }
-import ./anatomy { Body, part_of }
+import ./anatomy { Body, part_of, rooted }
 import ./brush { Brush, Feature, Parent }
 import ./components { product }
-import ./curve { Spot }
+import ./curve { Spot, longer_side_of }
 import ./figure { Figure, Mark, figure_size, path_through, reach_of }
 
 // How far new plants may go along one difference, in standard deviations from the average.
@@ -85,7 +85,8 @@ fn joined(brush: Brush, take body: Body, shown: [Feature]) -> Body {
     joint.close(edit body, own.is_loop, host.is_loop)
   }
 
-  body
+  // A stem that hangs from a taller leaf may have had its foot pulled off the root.
+  rooted(body, brush.root)
 }
 
 fn points_shown(body: Body, shown: [Feature]) -> List<Spot> {
@@ -93,15 +94,15 @@ fn points_shown(body: Body, shown: [Feature]) -> List<Spot> {
 }
 
 // A rare specimen that's no larger than this has room anywhere in the meadow.
-const most_rare_reach = 2.0 * figure_size
+const most_rare_size = 2.0 * figure_size
 
 // Lifts a body until nothing that shows is below its root, and shrinks a rare one that's too large.
 fn stood_up(body: Body, shown: [Feature], is_rare: Bool) -> Body {
   depth = points_shown(body, shown).map(point => point.y).max() else 0.0
   lifted = body.map(point => point - vec2(0.0, max(depth, 0.0)))
-  reach = F64(reach_of(points_shown(lifted, shown)))
-  if not is_rare or reach <= most_rare_reach { return lifted }
-  lifted.map(point => point * (most_rare_reach / reach))
+  size = longer_side_of(points_shown(lifted, shown) + [vec2(0.0, 0.0)])
+  if not is_rare or size <= most_rare_size { return lifted }
+  lifted.map(point => point * (most_rare_size / size))
 }
 
 fn fitted(take body: Body, shown: [Feature], room: F64?) -> Body {
@@ -162,5 +163,5 @@ fn random_body(
 
 // Ordinary figures come out the same size, however large the examples were drawn.
 fn scale_of(brush: Brush) -> F64 {
-  figure_size / F64(max(reach_of(brush.usual_parts(brush.average)), 30))
+  figure_size / F64(max(longer_side_of(brush.usual_parts(brush.average)).to_int_clamped(), 30))
 }

@@ -7,10 +7,12 @@ import ./growth { portrait }
 import ./kit { natural }
 
 live leeways = desk.held.leeways()
+live average = portrait(desk.learned.value, [0.0; most_differences])
+
+// The pictures share a frame, so that their sizes compare. A plant that leans needs a wider one.
+live frame = 140 + max(@average?.reach else 0, 500)
 
 pub view Learned() {
-  live average = portrait(desk.learned.value, [0.0; most_differences])
-
   <section class="panel learned" aria-label="What the brush has learned">
     <div class="toolbar">
       <h2>"How yours differ"</h2>
@@ -95,6 +97,6 @@ view End(which: Int, amount: F64, label: Str) {
   }))
 
   if @shown is some(shown) {
-    <Portrait class="extreme" shown={shown} frame={640} aria-label={label}/>
+    <Portrait class="extreme" shown={shown} frame={@frame} aria-label={label}/>
   }
 }
