@@ -1,4 +1,5 @@
-// A stroke as evenly spaced points, so that any two can be compared and averaged.
+// A stroke as points that are spaced evenly, or by its lobes, so that any two can be compared and
+// averaged.
 import vectors { Vec2, vec2 }
 import ./lobes { lobed_winding, spaced_by_lobes, winding_of }
 import ./sketch { Point }

@@ -62,4 +62,8 @@ pub fn Hand.lift(edit self, pointer: Int) -> Wet? {
   if @wet?.pointer == pointer { @wet.take() } else { none }
 }
 
-pub fn Hand.drop_stroke(edit self) { @wet = none }
+pub fn Hand.drop_stroke(edit self) {
+  claim @wet is none and @pen == old @pen
+
+  @wet = none
+}
