@@ -1,5 +1,5 @@
-"""Drives the built site in Chromium, for what a page test can't do: a pen, a slow processor, and
-a hand that doesn't wait for the page."""
+"""Drives the built site in Chromium, for what a page test can't do: a pen, a drag with the right
+button, a slow processor, and a hand that doesn't wait for the page."""
 import contextlib
 import functools
 import http.server
@@ -101,11 +101,12 @@ class Tab:
             (document.querySelector({json.dumps(selector)}).getScreenCTM())""")
         return lambda point: {"x": x + point[0] * scale, "y": y + point[1] * scale}
 
-    def point(self, kind, place, device="mouse"):
+    def point(self, kind, place, device="mouse", button="left"):
         """`kind` is Pressed, Moved or Released."""
         is_down = kind != "Released"
-        self.send("Input.dispatchMouseEvent", type="mouse" + kind, button="left", clickCount=1,
-                  buttons=int(is_down), force=0.5 * is_down, pointerType=device, **place)
+        held = {"left": 1, "right": 2}[button] * is_down
+        self.send("Input.dispatchMouseEvent", type="mouse" + kind, button=button, clickCount=1,
+                  buttons=held, force=0.5 * is_down, pointerType=device, **place)
 
     def touch(self, kind, *places):
         """`kind` is Start, Move or End."""

@@ -8,7 +8,7 @@ import ./neat { petal }
 import ./samples { Sample }
 import ./shaky { up_to }
 import ./helpers { stroke_through, traced }
-import ./page_helpers { open_with, saved_meadow }
+import ./page_helpers { drag_through, open_with, saved_meadow }
 import ./figure { Figure, figure_size, line_width }
 import ./sketch { Example, Point, Stroke }
 
@@ -139,4 +139,20 @@ test "the samples' averages keep their sizes and places" {
   )
   measured = size_and_shift(average_from(sample.examples()))
   expect measured.0.is_near(size, 0.01) and measured.1.is_near(shift, 0.01)
+}
+
+test "a flower that lacks the others' pot stands above its place" with test_tabs {
+  set_time_limit(120s)
+  flower: Example = [stroke_through([(200, 280), (200, 120)]), ring(vec2(200.0, 85.0), 35.0)]
+  pot = stroke_through([(150, 280), (250, 280), (235, 380), (165, 380), (150, 280)])
+  tab = open_with([flower + [pot], flower + [pot], flower, flower])
+  tab.click("Clear")
+  drag_through(tab, ".meadow", [(100, 450), (1100, 450)])
+  figures = saved_meadow(tab).plants().map(plant => plant.figure.value)
+  expect Set.of(figures.map(figure => figure.marks.size)) == Set.of([2, 3])
+  for figure in figures {
+    lowest = figure.marks.flat_map(mark => traced(mark.path)).map(point => point.y).max() else 0.0
+    (height, tolerance) = if figure.marks.size == 3 { (0.0, 0.01) } else { (0.3, 0.03) }
+    expect (-lowest / figure_size).is_near(height, tolerance)
+  }
 }

@@ -1,6 +1,8 @@
 import random
 import test_tabs { BrowserTab, css, open_tab }
-import ./page_helpers { attribute_of, drag_through, drawn_plants, plant_count }
+import ./page_helpers {
+  attribute_of, drag_through, drawn_plants, open_resting, plant_count, start_over, tallies,
+}
 import ./timeline { Timeline }
 
 with test_tabs
@@ -170,4 +172,63 @@ test "a stray key on the pad leaves no dot, and doesn't stop the pointer from dr
   tab.press_in(css(".pad"), "space")
   drag_through(tab, ".pad", [(100, 50), (100, 350)])
   expect attribute_of(tab, ".pad .line", "points") == "100,50 100,50 100,350"
+}
+
+test "a full page says so, and a 31st stroke is neither kept nor a step to undo" {
+  set_time_limit(120s)
+  tab = open_resting()
+  start_over(tab, "A blank page")
+  for i in 0..30 {
+    drag_through(tab, ".pad", [(20 + 12 * i, 100), (20 + 12 * i, 300)])
+  }
+
+  expect hint(tab) == "This page is full. Erase a stroke to draw another."
+  drag_through(tab, ".pad", [(100, 350), (300, 350)])
+  expect tab.count(css(".pad polyline")) == 30
+  tab.click("Undo in the examples")
+  expect tab.count(css(".pad polyline")) == 29
+}
+
+test "there's no adding a ninth example, until one is removed" {
+  set_time_limit(120s)
+  tab = open_resting()
+  for _ in 0..3 {
+    tab.click("Add one")
+    drag_through(tab, ".pad", [(200, 380), (200, 180)])
+  }
+
+  expect tab.count(css(".page")) == 8 and not tab.is_visible("Add one")
+  tab.click("Remove this example")
+  expect tab.is_visible("Add one")
+}
+
+fn hint(tab: BrowserTab) -> Text { tab.texts(css(".desk .hint")).join(",") }
+
+test "examples with no part in common say so, and grow only specimens" {
+  set_time_limit(120s)
+  tab = open_blank()
+  drag_through(tab, ".pad", [(200, 380), (200, 180)])
+  expect hint(tab) == "Now add another of the same thing, a little different."
+  tab.click("Add one")
+  drag_through(tab, ".pad", [(100, 280), (300, 280)])
+  expect hint(tab) == "These examples have no part in common yet. Draw the same thing in each."
+  expect tab.count(css(".page .halo")) == 2 and tab.is_disabled("Scatter a patch")
+  tab.click("One more rare specimen")
+  expect plant_count(tab) == 1 and tallies(tab) == [(1, 1)]
+}
+
+test "the last 200 steps in the examples can be undone" {
+  set_time_limit(120s)
+  tab = open_resting()
+  start_over(tab, "A blank page")
+  for key in ["enter", "up", "enter"] { tab.press_in(css(".pad"), key) }
+  tab.reload()
+  for button in ["Rest goat", "Mark rare"] { tab.click(button) }
+  for _ in 0..205 { tab.press_in(css(".pad"), "enter") }
+  for _ in 0..200 {
+    expect tab.is_enabled("Undo in the examples")
+    tab.click("Undo in the examples")
+  }
+
+  expect tab.is_disabled("Undo in the examples") and tab.count(css(".pad .star")) == 1
 }

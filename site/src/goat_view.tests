@@ -1,5 +1,5 @@
 import json
-import test_tabs { BrowserTab, becomes_true, css, open_tab, wait }
+import test_tabs { BrowserTab, becomes_true, css, open_blank_tab, open_tab, wait }
 import ./figure { figure_size }
 import ./ground { nearness }
 import ./helpers { points_on }
@@ -87,4 +87,18 @@ test "a goat that's rested at a find has its pin, since there's no glow to show 
   expect tab.count(css(".pin.shown")) == 0
   tab.click("Rest goat")
   expect tab.count(css(".pin.shown")) == 1
+}
+
+test "the goat begins at rest if the browser prefers reduced motion" {
+  tab = open_blank_tab()
+  tab.set_reduced_motion(true)
+  tab.set_frame_rate(4)
+  tab.visit("/")
+  resting_at = attribute_of(tab, ".goat", "transform")
+  wait(5s)
+  expect attribute_of(tab, ".goat", "transform") == resting_at
+  expect tab.texts(css(".score")) == ["Found 0 of 3"]
+  tab.click("Wake goat")
+  wait(5s)
+  expect attribute_of(tab, ".goat", "transform") != resting_at
 }

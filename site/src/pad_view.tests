@@ -1,7 +1,11 @@
+import json
 import test_tabs { BrowserTab, css, open_blank_tab }
 import ./helpers { stroke_through }
 import ./neat { four_leaves, three_leaves }
-import ./page_helpers { attribute_of, drag_through, drawn_plants, open_with, plant_count }
+import ./page_helpers {
+  add_brush, attribute_of, drag_through, drawn_plants, open_resting, open_with, plant_count,
+}
+import ./sketchbook { Sketchbook }
 
 with test_tabs
 
@@ -117,4 +121,39 @@ test "a sketchbook from before there were marks opens with none" {
   tab.store(:local, "sketchbook", `{"pages":[[` + stroke + `]],"open":0}`)
   tab.visit("/")
   expect tab.count(css(".pad .line")) == 1 and glows(tab) == [(0, 0)]
+}
+
+test "the first example shows faintly until she has as many strokes, and isn't saved with hers" {
+  set_time_limit(120s)
+  tab = open_resting()
+  tab.click("Add one")
+  drawn = List.filled_by(7, i => stroke_through([(50 + 40 * i, 100), (50 + 40 * i, 300)]))
+  for stroke in drawn {
+    expect tab.count(css(".pad .tracing")) == 7
+    drag_through(tab, ".pad", stroke.points.map(point => (point.x, point.y)))
+  }
+
+  expect tab.count(css(".pad .tracing")) == 0
+  tab.click("Undo in the examples")
+  expect tab.count(css(".pad .tracing")) == 7
+  saved = json.decode<Sketchbook>(tab.stored(:local, "sketchbook") else "")
+  expect saved.pages.size == 6 and saved.pages[5] == drawn[..6]
+}
+
+fn is_in_use(tab: BrowserTab, tool: Str) -> Bool { tab.attribute(tool, "aria-pressed") == "true" }
+
+test "another brush or example puts the eraser down, and leaves the meadow's tools as they were" {
+  set_time_limit(120s)
+  tab = open_resting()
+  tab.type("Brush width", "120")
+  for control in ["Weed", "Only this brush", "Eraser"] { tab.click(control) }
+  expect is_in_use(tab, "Eraser")
+  add_brush(tab, "Tulips")
+  expect tab.value("Brush width") == "120" and tab.is_checked("Only this brush")
+  expect is_in_use(tab, "Weed") and not is_in_use(tab, "Eraser")
+
+  tab.click("Eraser")
+  expect is_in_use(tab, "Eraser")
+  tab.click("Example 2")
+  expect not is_in_use(tab, "Eraser")
 }
