@@ -8,10 +8,10 @@ import ./field_view { Field }
 import ./plot { Plot }
 import ./rack { Rack }
 import ./rarities_view { Rarities }
+import ./saves_view { UnsavedSign }
 import ./shelf { Shelf }
 import ./shelf_view { Brushes }
 import ./sliders { Learned }
-import ./unsaved { UnsavedSign }
 
 // Plot's claims let these methods off, so each is kept to the part of the page that has its button.
 // The brush, the sketchbook, the sliders and the goat can't reach them.

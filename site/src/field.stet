@@ -1,27 +1,17 @@
 // The state of the meadow and of its tools. The rules for changing it are in plot.
 import random
-import storage
 import widgets/toasts
 import ./curve { Spot }
 import ./desk
-import ./meadow { Meadow, Regrowth, Seeds }
+import ./meadow { Regrowth, Seeds }
 import ./plot { Plot, Tool }
+import ./saves
 import ./shelf { BrushId }
-import ./unsaved { is_unsaved, save_the_rest }
-import ./welcome { first_meadow }
 
-live saved = storage.slot("meadow", Meadow(), on.outside_change: follow_other_tab())
-
-live first = first_meadow()
-
-pub live as_saved = @saved.found else @first
-
-var worked = Plot(@as_saved, random.new(Random.below(1_000_000_000)))
+var worked = Plot(saves.meadow_as_saved, random.new(Random.below(1_000_000_000)))
 pub var patch_radius = 70
 
 pub live current = @worked.meadow
-pub live is_saved = @saved.found is not none or @saved.is_unreadable
-pub live is_meadow_unsaved = is_unsaved(@saved)
 pub live tool = @worked.tool
 pub live weeds_only_own = @worked.weeds_only_own
 pub live can_undo = @worked.history.can_undo()
@@ -33,16 +23,6 @@ live seeds = Seeds {
   brush: desk.learned,
   leeways: desk.held.leeways(),
   size: desk.held.plant_size,
-}
-
-task report_loss {
-  run while @saved.is_unreadable
-
-  toasts.show(
-    "Your saved meadow couldn't be read, so this is the first meadow again.",
-    kind: :error,
-    duration: 0s,
-  )
 }
 
 pub fn choose_tool(chosen: Tool) { @worked.choose_tool(chosen) }
@@ -95,27 +75,12 @@ pub fn step_back() { save_if(@worked.step_back()) }
 pub fn step_forward() { save_if(@worked.step_forward()) }
 
 fn save_if(has_changed: Bool) {
-  if not has_changed { return }
-  desk.save_shelf()
-  save(@worked.meadow)
-  save_the_rest()
+  if has_changed { saves.save_meadow(@worked.meadow) }
 }
 
-pub fn save_unsaved() {
-  if @is_meadow_unsaved { save(copy @saved.value) }
-}
+pub fn start_from_save() { @worked.start_from(saves.meadow_as_saved) }
 
-fn save(meadow: Meadow) {
-  // The slot holds its default, an empty meadow, for damaged text, and would skip saving another.
-  if @saved.is_unreadable { @saved.set(@first) }
-  @saved.set(meadow)
-}
-
-pub fn read_again() { @saved.read_again() }
-
-pub fn start_from_save() { @worked.start_from(@as_saved) }
-
-fn follow_other_tab() {
+pub fn follow_other_tab() {
   start_from_save()
   desk.follow_other_tab()
 }

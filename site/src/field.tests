@@ -5,7 +5,8 @@ import ./page_helpers {
   add_brush, ask_for, drag_through, drawn_plants, open_resting, plant_count, saved_meadow,
   start_over, tallies,
 }
-import ./meadow { Plant }
+import ./meadow { Meadow, Plant }
+import ./welcome { first_meadow }
 
 with test_tabs
 
