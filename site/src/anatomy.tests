@@ -24,7 +24,7 @@ fn caterpillar(step: F64) -> Example {
 // A figure's longer side, and how far its middle is to the right of its place. Both are shares of
 // the chosen size.
 fn size_and_shift(figure: Figure) -> (F64, F64) {
-  points = figure.marks.flat_map(mark => traced(mark.path))
+  points = figure.strokes.flat_map(stroke => traced(stroke.path))
   var low = points[0], high = points[0]
   for point in points {
     low = low.min(point)
@@ -115,7 +115,7 @@ fn check_foot(seed: u32) {
   stem = Stroke { points: [foot, top].map(spot => Point.near(spot.x, spot.y)), ink: :bark }
   leaf = petal(foot.mix(top, 12.0 / (foot.y - top.y)), up_to(90.0, edit rng), 0.0, 150.0, 20.0)
   average = average_from([[stem, leaf, ring(top, 25.0)]])
-  drawn = average.marks.first_where(mark => mark.ink == :bark) else panic("there's no stem")
+  drawn = average.strokes.first_where(stroke => stroke.ink == :bark) else panic("there's no stem")
 
   // A leaf that's stretched to below the foot lifts it a little.
   expect traced(drawn.path).any(point => point.x.abs() < 4.0 and point.y > -F64(line_width))
@@ -149,10 +149,11 @@ test "a flower that lacks the others' pot stands above its place" with test_tabs
   tab.click("Clear")
   drag_through(tab, ".meadow", [(100, 450), (1100, 450)])
   figures = saved_meadow(tab).plants().map(plant => plant.figure.value)
-  expect Set.of(figures.map(figure => figure.marks.size)) == Set.of([2, 3])
+  expect Set.of(figures.map(figure => figure.strokes.size)) == Set.of([2, 3])
   for figure in figures {
-    lowest = figure.marks.flat_map(mark => traced(mark.path)).map(point => point.y).max() else 0.0
-    (height, tolerance) = if figure.marks.size == 3 { (0.0, 0.01) } else { (0.3, 0.03) }
+    lowest =
+      figure.strokes.flat_map(stroke => traced(stroke.path)).map(point => point.y).max() else 0.0
+    (height, tolerance) = if figure.strokes.size == 3 { (0.0, 0.01) } else { (0.3, 0.03) }
     expect (-lowest / figure_size).is_near(height, tolerance)
   }
 }

@@ -17,8 +17,8 @@ pub fn svg_of(planted: Meadow, shelf: Shelf) -> Text {
 // Drawing programs differ in where they look for a group's name.
 fn group_for(plant: Plant, name: Str) -> Html {
   var paths = List<Html>()
-  for mark in plant.figure.marks {
-    paths.push("<path d=\"{mark.path}\" fill=\"{mark.fill()}\" stroke=\"{mark.ink.line}\"/>")
+  for stroke in plant.figure.strokes {
+    paths.push("<path d=\"{stroke.path}\" fill=\"{stroke.fill()}\" stroke=\"{stroke.ink.line}\"/>")
   }
 
   label = markup.attribute_text(name)

@@ -106,16 +106,16 @@ pub fn farthest_from(spot: Spot, points: [Spot]) -> Spot {
   points.max_by(point => (point - spot).length_squared()) else panic("there are no points")
 }
 
-// The nearest place on a line, which may be between two of its points.
+// The nearest spot on a line, which may be between two of its points.
 pub fn nearest_on(line: [Spot], spot: Spot) -> Spot {
   var nearest = line[0], least = (line[0] - spot).length_squared()
   for i in 1..line.size {
     (from, way) = (line[i - 1], line[i] - line[i - 1])
     along = (spot - from).dot(way) / max(way.length_squared(), 0.001)
-    place = from + way * along.clamp(0.0, 1.0)
-    squared = (place - spot).length_squared()
+    closest = from + way * along.clamp(0.0, 1.0)
+    squared = (closest - spot).length_squared()
     if squared < least {
-      nearest = place
+      nearest = closest
       least = squared
     }
   }
@@ -143,17 +143,17 @@ pub fn Curve.likeness_to_stem(self) -> F64 {
 }
 
 // Where a curve lies and how large it is, which is much quicker to work with than its points.
-pub data Place { center: Spot, radius: F64 }
+pub data Disc { center: Spot, radius: F64 }
 
-pub fn Curve.place(self) -> Place {
-  Place { center: center_of(@points), radius: radius_of(@points) }
+pub fn Curve.disc(self) -> Disc {
+  Disc { center: center_of(@points), radius: radius_of(@points) }
 }
 
-// The place of several curves' points, taken together.
-pub fn span_of(places: [Place]) -> Place {
-  center = center_of(places.map(place => place.center))
-  squares = places.sum(place => (place.center - center).length_squared() + place.radius.powi(2))
-  Place { center, radius: (squares / F64(places.size)).sqrt() }
+// The disc of several curves' points, taken together.
+pub fn span_of(discs: [Disc]) -> Disc {
+  center = center_of(discs.map(disc => disc.center))
+  squares = discs.sum(disc => (disc.center - center).length_squared() + disc.radius.powi(2))
+  Disc { center, radius: (squares / F64(discs.size)).sqrt() }
 }
 
 // Averages lists of one size, point by point.

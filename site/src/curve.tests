@@ -62,9 +62,9 @@ test "a loop follows its guide, whichever corner it began at and whichever way i
   for i, point in followed.points { expect (point - guide.points[i]).length() < 0.001 }
 }
 
-test "the span of two curves' places is the place of all their points" (a: Stroke, b: Stroke) {
+test "the span of two curves' discs is the disc of all their points" (a: Stroke, b: Stroke) {
   curves = [Curve.through(a.points), Curve.through(b.points)]
-  (span, points) = (span_of(curves.map(it => it.place())), curves.flat_map(it => it.points))
+  (span, points) = (span_of(curves.map(it => it.disc())), curves.flat_map(it => it.points))
   expect (span.center - center_of(points)).length() < 0.001
   expect span.radius.is_near(radius_of(points), 0.001)
 }

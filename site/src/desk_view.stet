@@ -5,7 +5,7 @@ import ./desk
 import ./pad_view { Drawing, Pad }
 import ./samples { Sample }
 import ./sketch { pad_size }
-import ./sketchbook { most_pages, most_strokes }
+import ./sketchbook { most_pages, most_example_strokes }
 
 pub view Desk(...section) {
   var shows_matches = false
@@ -44,7 +44,7 @@ pub view Desk(...section) {
     <Pages shows_matches={@shows_matches}/>
     <p class="hint" role="status">
       {advice(
-        desk.book.page().size >= most_strokes,
+        desk.book.page().size >= most_example_strokes,
         desk.learned.parents.size,
         desk.learned.value.can_plant(),
         desk.has_marks,

@@ -4,7 +4,7 @@ import widgets/toasts
 import ./curve { Spot }
 import ./desk
 import ./meadow { Regrowth, Seeds }
-import ./plot { Plot, Tool }
+import ./plot { Plot, MeadowTool }
 import ./saves
 import ./shelf { BrushId }
 
@@ -25,7 +25,7 @@ live seeds = Seeds {
   size: desk.held.plant_size,
 }
 
-pub fn choose_tool(chosen: Tool) { @worked.choose_tool(chosen) }
+pub fn choose_tool(chosen: MeadowTool) { @worked.choose_tool(chosen) }
 pub fn set_weeds_only_own(is_on: Bool) { @worked.set_weeds_only_own(is_on) }
 pub fn set_patch_radius(radius: Int) { @patch_radius = radius }
 

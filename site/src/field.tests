@@ -21,11 +21,11 @@ fn shown(tab: BrowserTab) -> Meadow {
   meadow = saved_meadow(tab)
   plants = meadow.plants()
   expect plant_count(tab) == plants.size
-  expect tab.count(css(".meadow .plant path")) == plants.sum(plant => plant.figure.marks.size)
+  expect tab.count(css(".meadow .plant path")) == plants.sum(plant => plant.figure.strokes.size)
   for i in 0..plants.size by 20 {
     group = ".meadow .plant:nth-child({i + 1})"
     expect tab.attribute(css(group), "transform") == plants[i].transform()
-    expect tab.attribute(css("{group} path:first-child"), "d") == plants[i].figure.marks[0].path
+    expect tab.attribute(css("{group} path:first-child"), "d") == plants[i].figure.strokes[0].path
   }
 
   meadow
@@ -38,7 +38,7 @@ fn are_all_redrawn(was: [Plant], now: [Plant]) -> Bool {
 
 fn total_height(meadow: Meadow) -> F64 {
   meadow.plants().sum(plant => {
-    heights = plant.figure.marks.flat_map(mark => points_on(mark.path)).map(point => -point.y)
+    heights = plant.figure.strokes.flat_map(stroke => points_on(stroke.path)).map(point => -point.y)
     plant.height() * (heights.max() else 0.0)
   })
 }
@@ -151,7 +151,7 @@ test "too many tulips to regrow as clovers stay as they are, and can regrow as t
   tab.click("Regrow")
   toadstools = shown(tab)
   expect arrangement(toadstools) == arrangement(tulips) and not tab.is_visible(over_limit)
-  expect toadstools.plants().all(plant => plant.figure.marks.size == 5)
+  expect toadstools.plants().all(plant => plant.figure.strokes.size == 5)
 }
 
 test "a full meadow regrows, and has room again when its plants have fewer strokes" {
@@ -184,7 +184,7 @@ test "found specimens regrow and stay found, unless the examples have lost their
   expect not tab.is_visible(specimens_stay)
   for i, specimen in regrown.rare {
     portrait = css(".found:nth-child({i + 1}) path:nth-child(9)")
-    expect tab.attribute(portrait, "d") == specimen.figure.marks[8].path
+    expect tab.attribute(portrait, "d") == specimen.figure.strokes[8].path
   }
 
   tab.click("Remove this example")

@@ -11,7 +11,7 @@ import ./figure_view { Planted }
 import ./goat_view { Cover, Finds, GoatFigure }
 import ./ground { foreshortening, meadow_height, meadow_width }
 import ./keys { gesture_of, keyboard }
-import ./plot { Tool }
+import ./plot { MeadowTool }
 import ./pointer { path_under, spot_under }
 import ./scenery { Scenery }
 
@@ -51,7 +51,7 @@ pub view Field(...section) {
 live is_full = field.current.is_full()
 live advice = advice_for(field.tool, desk.learned.value.can_plant(), desk.has_marks, @is_full)
 
-table advice_for(tool: Tool, can_plant: Bool, has_marks: Bool, has_no_room: Bool) -> Literal {
+table advice_for(tool: MeadowTool, can_plant: Bool, has_marks: Bool, has_no_room: Bool) -> Literal {
   :weed | _     | _    | _    => "Drag to pull plants up. The rare ones are spared."
   _     | false | true | _    => "Nothing to plant: every stroke is rare. Unmark one."
   _     | false | _    | _    => "The brush has nothing to plant yet. See your examples."

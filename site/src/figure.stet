@@ -8,16 +8,17 @@ import ./lobes { lobed_winding, winding_of }
 pub const figure_size = 500.0
 pub const line_width = 9
 
-pub data Mark { path: Text, ink: Ink, is_filled: Bool, is_rare: Bool }
-pub Mark is Json
+// One stroke of a figure, as it's painted.
+pub data GrownStroke { path: Text, ink: Ink, is_filled: Bool, is_rare: Bool }
+pub GrownStroke is Json
 
 // `reach` is the side of a square that stands on the root and holds the figure.
-pub data Figure { marks: List<Mark>, reach: Int }
-pub Figure is Json
+pub data Figure { strokes: List<GrownStroke>, reach: Int }
+pub Figure is Json { strokes as "marks" }  // Saves have always used that key.
 
-pub fn Figure.is_rare(self) -> Bool { @marks.any(mark => mark.is_rare) }
+pub fn Figure.is_rare(self) -> Bool { @strokes.any(stroke => stroke.is_rare) }
 
-pub fn Mark.fill(self) -> Literal {
+pub fn GrownStroke.fill(self) -> Literal {
   if @is_filled { @ink.wash } else { "none" }
 }
 

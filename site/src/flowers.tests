@@ -123,8 +123,8 @@ fn drawn_flower(petals: Int, reach: F64, unevenness: F64, edit rng: Rng) -> Exam
 
 // The number of petals in the average, each slider's pictures and ten plants.
 fn petals_grown(examples: [Example], edit rng: Rng) -> List<Int> {
-  marks = figures_of(learn(examples), -2.0, 2.0, 10, edit rng).flat_map(figure => figure.marks)
-  marks.filter(mark => mark.is_filled).map(mark => petals_of(mark.path))
+  strokes = figures_of(learn(examples), -2.0, 2.0, 10, edit rng).flat_map(figure => figure.strokes)
+  strokes.filter(stroke => stroke.is_filled).map(stroke => petals_of(stroke.path))
 }
 
 type Petals = Int where 2 <= it <= 12
@@ -168,7 +168,8 @@ test "a line keeps any number of teeth up to 12" (teeth: Petals, seed: u32) {
   corners = List.filled_by(2 * teeth + 1, i => (200 + 5 * i, 80 - i % 2 * rng.between(16, 24)))
   brush = learn([[stroke_through([(200, 380), (200, 80)]), stroke_through(corners, ink: :poppy)]])
   for figure in figures_of(brush, -2.0, 2.0, 3, edit rng) {
-    crest = figure.marks.first_where(mark => mark.ink == :poppy) else panic("there's no crest")
+    crest =
+      figure.strokes.first_where(stroke => stroke.ink == :poppy) else panic("there's no crest")
     expect peaks_in(traced(crest.path).map(point => -point.y), 10.0) == teeth
   }
 }
@@ -184,7 +185,7 @@ test "a lobed head that's on its stem in every example stays on it" {
   })
 
   for figure in figures_of(learn(examples), -2.0, 2.0, 3, edit rng) {
-    (stem, outline) = (traced(figure.marks[0].path), traced(figure.marks[1].path))
+    (stem, outline) = (traced(figure.strokes[0].path), traced(figure.strokes[1].path))
     gap = stem.map(point => (nearest_on(outline, point) - point).length()).min() else 0.0
     end = farthest_from(center_of(outline), outline)
     expect gap <= 0.1 * (farthest_from(end, outline) - end).length()

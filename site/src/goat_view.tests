@@ -35,7 +35,7 @@ test "a row of tall plants in front of the goat covers its legs, and the saved S
 
 // The goat is about 130 wide and 110 tall, halfway up the meadow.
 fn is_drawn_over(plant: Plant, x: F64, y: F64) -> Bool {
-  plant.figure.value.marks.flat_map(mark => points_on(mark.path)).any(point => {
+  plant.figure.value.strokes.flat_map(stroke => points_on(stroke.path)).any(point => {
     offset = point * (plant.height() / figure_size)
     across = (F64(plant.place.x) + offset.x - x) / nearness(y)
     down = (F64(plant.place.y) + offset.y - y) / nearness(y)

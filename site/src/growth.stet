@@ -6,7 +6,7 @@ import ./anatomy { Body, part_of, rooted }
 import ./brush { Brush, Feature, Parent }
 import ./components { product }
 import ./curve { Spot, longer_side_of }
-import ./figure { Figure, Mark, figure_size, path_through, reach_of }
+import ./figure { Figure, GrownStroke, figure_size, path_through, reach_of }
 
 // How far new plants may go along one difference, in standard deviations from the average.
 pub data Leeway { low: F64, high: F64 }
@@ -42,7 +42,7 @@ pub fn grow(
 // rare parts too, and an ordinary one has no others.
 pub spec fn takes_after(figure: Figure, parent: Parent, is_rare: Bool) -> Bool {
   shared = parent.features.count(feature => not feature.is_rare)
-  figure.marks.size == if is_rare { parent.features.size } else { shared }
+  figure.strokes.size == if is_rare { parent.features.size } else { shared }
 }
 
 // An ordinary plant that's exactly these amounts from the average.
@@ -68,7 +68,7 @@ fn figure_of(brush: Brush, body: Body, parent: Parent, shows_rarity: Bool, room:
 
   framed = fitted(stood_up(joined(brush, body, shown), shown, shows_rarity), shown, room)
   Figure {
-    marks: shown.map(feature => Mark {
+    strokes: shown.map(feature => GrownStroke {
       path: path_through(part_of(framed, feature.part), feature.is_loop),
       ink: feature.stroke.ink,
       is_filled: feature.is_loop,

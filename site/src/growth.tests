@@ -17,18 +17,18 @@ fn grown(brush: Brush, leeways: [Leeway], is_rare: Bool) -> List<Figure> {
 test "an ordinary clover has three leaves, and a rare one has four" {
   (is_rare, leaves) = each((false, 3), (true, 4))
   clovers = grown(learn(Sample.clovers.examples()), free, is_rare)
-  expect clovers.all(clover => clover.marks.count(mark => mark.is_filled) == leaves)
+  expect clovers.all(clover => clover.strokes.count(stroke => stroke.is_filled) == leaves)
 }
 
 test "no two are alike, even from a single example" {
   clovers = grown(learn(Sample.clovers.examples()[..each(1, 5)]), free, false)
-  expect Set.of(clovers.map(clover => clover.marks.map(mark => mark.path))).size == 200
+  expect Set.of(clovers.map(clover => clover.strokes.map(stroke => stroke.path))).size == 200
 }
 
 test "a part that half of the examples have is on about half of the plants" {
   (stalk, bud) = (stroke_through([(200, 380), (200, 180)]), square(180, 140, 40))
   plants = grown(learn([[stalk, bud], [stalk], [stalk], [stalk, bud]]), free, false)
-  expect 80 < plants.count(plant => plant.marks.size == 2) < 120
+  expect 80 < plants.count(plant => plant.strokes.size == 2) < 120
 }
 
 test "plants stay within their leeway" {
@@ -45,7 +45,7 @@ test "a rare vein that starts just below its leaf is painted on the leaf" {
   leafy: Example = [stroke_through([(200, 380), (200, 250)]), square(140, 140, 120, ink: :lime)]
   vein = stroke_through([(200, 262), (200, 160)], ink: :poppy)
   specimen = grown(learn([leafy, leafy + [vein]]), free, true)[0]
-  expect specimen.marks.map(mark => mark.ink) == [:clover, :lime, :poppy]
+  expect specimen.strokes.map(stroke => stroke.ink) == [:clover, :lime, :poppy]
 }
 
 test "a bird in the corner of one example doesn't shrink the ordinary plants" {
@@ -73,8 +73,8 @@ test "all of a figure is in the square that stands on its root" (is_rare: Bool, 
 
   // A path is rounded to even numbers.
   side = F64(figure.reach)
-  expect figure.marks
-    .flat_map(mark => points_on(mark.path))
+  expect figure.strokes
+    .flat_map(stroke => points_on(stroke.path))
     .all(point => point.x.abs() <= side / 2.0 + 2.0 and -side - 2.0 <= point.y <= 0.0)
 }
 
@@ -87,8 +87,8 @@ fn sprig_of_size(size: Int) -> Example {
 }
 
 fn is_upright(sprig: Figure) -> Bool {
-  middles = sprig.marks.map(mark => center_of(points_on(mark.path)).y)
-  sprig.marks[1].is_filled and middles[1] < middles[0]
+  middles = sprig.strokes.map(stroke => center_of(points_on(stroke.path)).y)
+  sprig.strokes[1].is_filled and middles[1] < middles[0]
 }
 
 test "one large example and one small one give no plant that's upside down" {

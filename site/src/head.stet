@@ -1,5 +1,5 @@
 // An example's head, which may be tilted on its stem, and how far to turn it to fit the others'.
-import ./curve { Curve, Place, Spot, center_of, span_of, turn_of }
+import ./curve { Curve, Disc, Spot, center_of, span_of, turn_of }
 
 pub data Head { strokes: List<Int> }
 
@@ -29,12 +29,12 @@ pub fn Head.turned(self, curves: [Curve], degrees: F64) -> List<Curve> {
   turned
 }
 
-// The same, for just the strokes' places.
-pub fn Head.turned_places(self, places: [Place], degrees: F64) -> List<Place> {
-  (pivot, turn) = (center_of(@strokes.map(i => places[i].center)), turn_of(degrees))
-  var turned: List<Place> = places
+// The same, for just the strokes' discs.
+pub fn Head.turned_discs(self, discs: [Disc], degrees: F64) -> List<Disc> {
+  (pivot, turn) = (center_of(@strokes.map(i => discs[i].center)), turn_of(degrees))
+  var turned: List<Disc> = discs
   for i in @strokes {
-    turned[i].center = pivot + (places[i].center - pivot).rotate(turn)
+    turned[i].center = pivot + (discs[i].center - pivot).rotate(turn)
   }
 
   turned
@@ -59,28 +59,28 @@ pub fn least_turn(fits: [Fit]) -> F64 {
 // This finds the rest of the turn, so that no pairing wins just by lying nearer a tilt that was
 // tried. `shape_cost` says how unlike a pair's shapes are, at a whole turn.
 pub fn fit_of(
-  own: [Place],
-  theirs: [Place],
+  own: [Disc],
+  theirs: [Disc],
   weights: [F64],
   tilt: F64,
   shape_cost: fn(Int, Spot) -> F64,
 ) -> Fit {
   (from, to) = (normalized(own), normalized(theirs))
   var along = 0.0, across = 0.0
-  for i, place in from {
+  for i, disc in from {
     // Strokes that share one center say nothing of the turn, so their sizes hold it near `tilt`.
-    along += place.center.dot(to[i].center) + 0.2 * place.radius * to[i].radius
-    across += place.center.cross(to[i].center)
+    along += disc.center.dot(to[i].center) + 0.2 * disc.radius * to[i].radius
+    across += disc.center.cross(to[i].center)
   }
 
   turn = tilt + across.atan2(along).to_degrees()
   (rest, whole) = (turn_of(turn - tilt), turn_of(turn))
   var closeness = 0.0
-  for i, place in from {
+  for i, disc in from {
     // These add up to the mean squared distance between the two strokes' points.
-    apart = (place.center.rotate(rest) - to[i].center).length_squared()
-    resized = (place.radius - to[i].radius).powi(2)
-    reshaped = shape_cost(i, whole) * place.radius * to[i].radius
+    apart = (disc.center.rotate(rest) - to[i].center).length_squared()
+    resized = (disc.radius - to[i].radius).powi(2)
+    reshaped = shape_cost(i, whole) * disc.radius * to[i].radius
     closeness += weights[i] * max(1.0 - apart - resized - reshaped, 0.0)
   }
 
@@ -88,11 +88,11 @@ pub fn fit_of(
 }
 
 // Together, they're centered on zero and have a radius of one.
-fn normalized(places: [Place]) -> List<Place> {
-  span = span_of(places)
+fn normalized(discs: [Disc]) -> List<Disc> {
+  span = span_of(discs)
   scale = 1.0 / max(span.radius, 0.001)
-  places.map(place => Place {
-    center: (place.center - span.center) * scale,
-    radius: place.radius * scale,
+  discs.map(disc => Disc {
+    center: (disc.center - span.center) * scale,
+    radius: disc.radius * scale,
   })
 }

@@ -28,7 +28,9 @@ fn learn_stemmed(examples: [Example]) -> Brush {
 }
 
 fn stem_of(plant: Figure) -> List<Spot> {
-  traced(plant.marks.first_where(mark => mark.ink == :bark)?.path else panic("there's no stem"))
+  traced(
+    plant.strokes.first_where(stroke => stroke.ink == :bark)?.path else panic("there's no stem")
+  )
 }
 
 fn top_of_stem(plant: Figure) -> Spot {
@@ -37,7 +39,7 @@ fn top_of_stem(plant: Figure) -> Spot {
 }
 
 fn leaves_of(figure: Figure) -> List<List<Spot>> {
-  figure.marks.filter(mark => mark.is_filled).map(mark => traced(mark.path))
+  figure.strokes.filter(stroke => stroke.is_filled).map(stroke => traced(stroke.path))
 }
 
 fn has_leaf_adrift(plant: Figure) -> Bool {
@@ -172,8 +174,8 @@ fn check_leaf(leaf: Leaf, is_on_top: Bool, count: Several, handle: Handle, seed:
   amount = F64(handle) / 10.0
   for plant in figures_of(learn_stemmed(examples), amount, amount, 2, edit rng) {
     places = if is_on_top { [top_of_stem(plant)].list() } else { stem_of(plant) }
-    for mark in plant.marks.filter(mark => mark.ink == :lime) {
-      outline = traced(mark.path)
+    for stroke in plant.strokes.filter(stroke => stroke.ink == :lime) {
+      outline = traced(stroke.path)
       expect places.any(place => not is_adrift(outline, place))
     }
   }
@@ -194,7 +196,7 @@ test "both ends of a handle stay on a cup, wherever the sliders' handles are" (
   amount = F64(handle) / 10.0
   for cup in figures_of(learn_stemmed(cups), amount, amount, 2, edit rng) {
     (side, grip) =
-      (stem_of(cup), traced(cup.marks.first_where(mark => not mark.is_filled)?.path else ""))
+      (stem_of(cup), traced(cup.strokes.first_where(stroke => not stroke.is_filled)?.path else ""))
     for end in [grip[0], grip[grip.size - 1]] {
       expect 10.0 * (nearest_on(side, end) - end).length()
         <= (farthest_from(end, grip) - end).length()

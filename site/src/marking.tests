@@ -19,7 +19,7 @@ fn grown(brush: Brush, is_rare: Bool, count: Size) -> List<Figure> {
 }
 
 fn leaf_counts(brush: Brush, is_rare: Bool) -> List<Int> {
-  grown(brush, is_rare, 50).map(plant => plant.marks.count(mark => mark.is_filled))
+  grown(brush, is_rare, 50).map(plant => plant.strokes.count(stroke => stroke.is_filled))
 }
 
 test "marking one of two strokes that were taken for one part makes both rare" {
@@ -58,7 +58,7 @@ test "with every stroke marked, only rare plants grow" {
 }
 
 // The order of painting may depend on a rare stroke, since that can hide another.
-fn paths_of(figure: Figure) -> List<Text> { figure.marks.map(mark => mark.path).sorted() }
+fn paths_of(figure: Figure) -> List<Text> { figure.strokes.map(stroke => stroke.path).sorted() }
 
 fn ordinary_figures(brush: Brush) -> List<List<Text>> {
   pictures = [0.0, 2.0].filter_map(amount => portrait(brush, [amount; 4]))

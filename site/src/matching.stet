@@ -1,7 +1,7 @@
 // Works out which strokes of different examples are the same part of the thing that's drawn.
 import graph
 import vectors { vec2 }
-import ./curve { Curve, Place, Silhouette, Spot, average_of, span_of, turn_of, unlikeness }
+import ./curve { Curve, Disc, Silhouette, Spot, average_of, span_of, turn_of, unlikeness }
 import ./head { Head, fit_of, head_of, least_turn }
 
 // For each example, this says which of its strokes is the part, if it has one.
@@ -22,7 +22,7 @@ data Overlay { scale: F64 = 1.0, shift: Spot = vec2(0.0, 0.0) }
 
 fn Overlay.apply(self, point: Spot) -> Spot { point * @scale + @shift }
 
-fn Overlay.between(from: [Place], to: [Place]) -> Overlay {
+fn Overlay.between(from: [Disc], to: [Disc]) -> Overlay {
   (own, other) = (span_of(from), span_of(to))
   scale = (other.radius + 1.0) / (own.radius + 1.0)
   Overlay { scale, shift: other.center - own.center * scale }
@@ -83,7 +83,7 @@ pub fn Part.curves(self, examples: [List<Curve>]) -> List<Curve?> {
 }
 
 // What a stroke is compared with: a part's average curve, and the share of examples that have it.
-data Guide { shape: Silhouette, place: Place, share: F64 }
+data Guide { shape: Silhouette, disc: Disc, share: F64 }
 
 fn guide_for(part: Part, laid: [List<Curve>]) -> Guide {
   curves = part.curves(laid).filter_map(curve => curve)
@@ -94,7 +94,7 @@ fn guide_for(part: Part, laid: [List<Curve>]) -> Guide {
 
   Guide {
     shape: average.silhouette(),
-    place: average.place(),
+    disc: average.disc(),
     share: F64(curves.size) / F64(laid.size),
   }
 }
@@ -106,12 +106,12 @@ fn turn_and_pair(curves: [Curve], head: Head, guides: [Guide]) -> (F64, Pairing)
     return (0.0, Pairing { overlay: Overlay {}, pairs: [], score: 0.0 })
   }
 
-  (places, shapes) = (curves.map(curve => curve.place()), curves.map(curve => curve.silhouette()))
+  (discs, shapes) = (curves.map(curve => curve.disc()), curves.map(curve => curve.silhouette()))
   tilt_turns = tilts.map(turn_of)
   by_tilt = shapes.map(shape => guides.map(guide => unlikeness(shape, guide.shape, tilt_turns)))
-  stretched = Overlay.between(places, guides.map(guide => guide.place))
+  stretched = Overlay.between(discs, guides.map(guide => guide.disc))
   fits = tilts.map(tilt => {
-    (tilted, costs) = (head.turned_places(places, tilt), shape_costs_at(by_tilt, head, tilt))
+    (tilted, costs) = (head.turned_discs(discs, tilt), shape_costs_at(by_tilt, head, tilt))
     pairing = if tilt == 0.0 {
       best_pairing(tilted, guides, costs, stretched)
     } else {
@@ -119,7 +119,7 @@ fn turn_and_pair(curves: [Curve], head: Head, guides: [Guide]) -> (F64, Pairing)
     }
 
     pairs = pairing.pairs.filter(pair => head.strokes.has(pair.0))
-    (own, theirs) = (pairs.map(pair => tilted[pair.0]), pairs.map(pair => guides[pair.1].place))
+    (own, theirs) = (pairs.map(pair => tilted[pair.0]), pairs.map(pair => guides[pair.1].disc))
 
     // A part that few examples have gets little say.
     weights = pairs.map(pair => guides[pair.1].share.powi(2))
@@ -130,7 +130,7 @@ fn turn_and_pair(curves: [Curve], head: Head, guides: [Guide]) -> (F64, Pairing)
 
   turn = least_turn(fits)
   costs = shape_costs_at(by_tilt, head, turn)
-  (turn, best_pairing(head.turned_places(places, turn), guides, costs, stretched))
+  (turn, best_pairing(head.turned_discs(discs, turn), guides, costs, stretched))
 }
 
 // `by_tilt` says how unlike each stroke is to each guide, at each of `tilts`. This picks the costs
@@ -148,20 +148,15 @@ fn shape_costs_at(by_tilt: [List<List<F64>>], head: Head, turn: F64) -> List<F64
 
 // An example may have been drawn anywhere on the pad, at any size, or be half finished. So this
 // tries it where it is and stretched over the guides, and refines each by what it matched.
-fn best_pairing(
-  places: [Place],
-  guides: [Guide],
-  shape_costs: [F64],
-  stretched: Overlay,
-) -> Pairing {
+fn best_pairing(discs: [Disc], guides: [Guide], shape_costs: [F64], stretched: Overlay) -> Pairing {
   var tries = List<Pairing>()
   for overlay in [Overlay {}, stretched] {
-    rough = pair_up(places, guides, shape_costs, overlay)
-    from = rough.pairs.map(pair => places[pair.0])
-    to = rough.pairs.map(pair => guides[pair.1].place)
+    rough = pair_up(discs, guides, shape_costs, overlay)
+    from = rough.pairs.map(pair => discs[pair.0])
+    to = rough.pairs.map(pair => guides[pair.1].disc)
     tries.push(rough)
     if not from.is_empty() {
-      tries.push(pair_up(places, guides, shape_costs, Overlay.between(from, to)))
+      tries.push(pair_up(discs, guides, shape_costs, Overlay.between(from, to)))
     }
   }
 
@@ -169,11 +164,11 @@ fn best_pairing(
 }
 
 // Gives strokes a guide each, so that their scores add up to as much as they can.
-fn pair_up(places: [Place], guides: [Guide], shape_costs: [F64], overlay: Overlay) -> Pairing {
-  scores = score_all(places, guides, shape_costs, overlay)
+fn pair_up(discs: [Disc], guides: [Guide], shape_costs: [F64], overlay: Overlay) -> Pairing {
+  scores = score_all(discs, guides, shape_costs, overlay)
   costs = scores.map(score => u32(((match_limit - score) * 1e6).to_int_clamped(0, 10_000_000)))
   var pairing = Pairing { overlay, pairs: [], score: 0.0 }
-  for stroke, column in graph.min_cost_assignment(places.size, guides.size, costs) {
+  for stroke, column in graph.min_cost_assignment(discs.size, guides.size, costs) {
     guide = Int(column else continue)
     score = scores[stroke * guides.size + guide]
     if score > 0.0 { pairing.pairs.push((stroke, guide)) }
@@ -184,15 +179,15 @@ fn pair_up(places: [Place], guides: [Guide], shape_costs: [F64], overlay: Overla
 }
 
 // Scores each stroke against each guide by shape, position and size. Zero means no match.
-fn score_all(places: [Place], guides: [Guide], shape_costs: [F64], overlay: Overlay) -> List<F64> {
-  extent = span_of(guides.map(guide => guide.place)).radius + 10.0
+fn score_all(discs: [Disc], guides: [Guide], shape_costs: [F64], overlay: Overlay) -> List<F64> {
+  extent = span_of(guides.map(guide => guide.disc)).radius + 10.0
   var scores = List<F64>()
-  for place in places {
-    center = overlay.apply(place.center)
-    radius = place.radius * overlay.scale
+  for disc in discs {
+    center = overlay.apply(disc.center)
+    radius = disc.radius * overlay.scale
     for guide in guides {
-      apart = (center - guide.place.center).length() / extent
-      resized = ((radius + 6.0) / (guide.place.radius + 6.0)).ln()
+      apart = (center - guide.disc.center).length() / extent
+      resized = ((radius + 6.0) / (guide.disc.radius + 6.0)).ln()
       cost = shape_costs[scores.size] + apart * apart + 1.5 * resized * resized
 
       // A common part is the likelier match. Otherwise an ordinary leaf that happened to lean

@@ -201,7 +201,7 @@ fn tilt_from(clover: Example, first: Int) -> F64 {
   hub = spot_of(clover[0].points[clover[0].points.size - 1])
   offsets = List.filled_by(3, i => {
     leaf = clover[1 + (2 * (first + i)) % (clover.size - 1)]
-    toward = Curve.through(leaf.points).place().center - hub
+    toward = Curve.through(leaf.points).disc().center - hub
     (toward.x.atan2(-toward.y).to_degrees() - 90.0 * F64(i - 1) + 180.0).floor_mod(360.0) - 180.0
   })
 

@@ -11,7 +11,7 @@ import ./shelf { BrushId, every_id, first_brush }
 pub const most_rarities = 24
 
 // Sowing stops at about this many strokes, so that the page stays quick and can be saved.
-pub const most_marks = 8400
+pub const most_meadow_strokes = 8400
 
 // `size` is how tall an average figure would look, halfway up the meadow. `owner` is the brush that
 // grew it.
@@ -137,9 +137,9 @@ pub fn Meadow.rare_of(self, owner: BrushId) -> List<Plant> {
 }
 
 // Rare specimens don't count toward the limit.
-pub fn Meadow.strokes(self) -> Int { @ordinary.sum(plant => plant.figure.marks.size) }
+pub fn Meadow.strokes(self) -> Int { @ordinary.sum(plant => plant.figure.strokes.size) }
 
-pub fn Meadow.is_full(self) -> Bool { @strokes() >= most_marks }
+pub fn Meadow.is_full(self) -> Bool { @strokes() >= most_meadow_strokes }
 
 // Every other brush has just the plants that it had.
 pub spec fn spares_others(was: Meadow, now: Meadow, owner: BrushId) -> Bool {
@@ -283,13 +283,13 @@ spec fn has_any_to_regrow(meadow: Meadow, seeds: Seeds) -> Bool {
 }
 
 // The most strokes that an ordinary plant of this brush can have.
-spec fn most_strokes(brush: Brush) -> Int {
+spec fn strokes_of_fullest(brush: Brush) -> Int {
   brush.parents.map(parent => parent.features.count(feature => not feature.is_rare)).max() else 0
 }
 
 // How many strokes there would be, if each of a brush's plants had `apiece` of them.
 spec fn strokes_if(plants: [Plant], owner: BrushId, apiece: Int) -> Int {
-  plants.sum(plant => if plant.owner == owner { apiece } else { plant.figure.marks.size })
+  plants.sum(plant => if plant.owner == owner { apiece } else { plant.figure.strokes.size })
 }
 
 // Grows a brush's plants afresh where they stand. If it no longer knows of a rarity, its specimens
@@ -302,7 +302,8 @@ pub fn Meadow.regrow(edit self, seeds: Seeds, edit rng: Rng) -> Regrowth {
   claim @strokes() <= max(old @strokes(), 8400)
   claim (result != :nothing_to_regrow) == has_any_to_regrow(old self, seeds)
   claim if result == :over_limit {
-    strokes_if(@ordinary, seeds.owner, most_strokes(seeds.brush.value)) > max(@strokes(), 8400)
+    strokes_if(@ordinary, seeds.owner, strokes_of_fullest(seeds.brush.value))
+      > max(@strokes(), 8400)
   }
 
   claim if result == :regrown {
@@ -315,23 +316,23 @@ pub fn Meadow.regrow(edit self, seeds: Seeds, edit rng: Rng) -> Regrowth {
   if not brush.can_plant() or @size_of(owner) == staying { return :nothing_to_regrow }
 
   // A full meadow may be a little over the limit already.
-  allowed = max(@strokes(), most_marks)
+  allowed = max(@strokes(), most_meadow_strokes)
   var strokes =
-    @ordinary.sum(plant => if plant.owner == owner { 0 } else { plant.figure.marks.size })
+    @ordinary.sum(plant => if plant.owner == owner { 0 } else { plant.figure.strokes.size })
   var ordinary = copy @ordinary
   for i, plant in @ordinary {
     invariant strokes
-      == ordinary[..i].sum(it => it.figure.marks.size) + strokes_if(@ordinary[i..], owner, 0)
+      == ordinary[..i].sum(it => it.figure.strokes.size) + strokes_if(@ordinary[i..], owner, 0)
     invariant strokes <= allowed
     invariant strokes
-      <= strokes_if(@ordinary[..i], owner, most_strokes(brush))
+      <= strokes_if(@ordinary[..i], owner, strokes_of_fullest(brush))
         + strokes_if(@ordinary[i..], owner, 0)
 
     if plant.owner != owner { continue }
     grown = grow(brush, seeds.leeways, false, edit rng) else panic("the brush can't plant")
-    strokes += grown.marks.size
-    prove grown.marks.size <= most_strokes(brush)
-    proof the_rest_only_add_strokes(@ordinary, i + 1, owner, most_strokes(brush))
+    strokes += grown.strokes.size
+    prove grown.strokes.size <= strokes_of_fullest(brush)
+    proof the_rest_only_add_strokes(@ordinary, i + 1, owner, strokes_of_fullest(brush))
     if strokes > allowed { return :over_limit }
     ordinary[i].figure = Frozen.of(grown)
   }

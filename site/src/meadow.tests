@@ -35,7 +35,7 @@ test "there are as many rare ones as were asked for, and sowing changes no plant
       }
     }
 
-    expect meadow.plants().count(plant => plant.figure.marks.size == 2) == wanted
+    expect meadow.plants().count(plant => plant.figure.strokes.size == 2) == wanted
     expect Set.of(meadow.plants().map(plant => plant.id)).size == meadow.size()
   }
 }
@@ -78,7 +78,7 @@ test "hiding again moves each rare specimen to beside an ordinary plant, and giv
 }
 
 fn is_in_the_picture(plant: Plant) -> Bool {
-  plant.figure.marks.flat_map(mark => points_on(mark.path)).all(point => {
+  plant.figure.strokes.flat_map(stroke => points_on(stroke.path)).all(point => {
     at = vec2(F64(plant.place.x), F64(plant.place.y)) + point * (plant.height() / figure_size)
     0.0 <= at.x <= 1200.0 and 0.0 <= at.y <= 600.0
   })
@@ -119,8 +119,8 @@ test "every rare specimen is wholly in the picture, wherever it's hidden or regr
 }
 
 fn saved_plants(ids: [Int], is_rare: Bool) -> Text {
-  mark = `{"path":"M0 0","ink":"clover","is_filled":false,"is_rare":` + "{is_rare}}"
-  rest = `"place":{"x":9,"y":300},"size":56,"figure":{"reach":9,"marks":[` + mark + "]}}"
+  stroke = `{"path":"M0 0","ink":"clover","is_filled":false,"is_rare":` + "{is_rare}}"
+  rest = `"place":{"x":9,"y":300},"size":56,"figure":{"reach":9,"marks":[` + stroke + "]}}"
   ids.map(id => "\{\"id\":{id},{rest}").join(",")
 }
 
@@ -226,7 +226,7 @@ test "regrowing redraws one brush's plants and specimens where they stand, whate
   expect arrangement(meadow) == arrangement(two_kinds())
   expect meadow.plants().filter(it => it.owner == 1) == twin.plants().filter(it => it.owner == 1)
   for plant in meadow.plants().filter(it => it.owner == 0) {
-    expect plant.figure.marks.size == if plant.is_rare() { 4 } else { 3 }
+    expect plant.figure.strokes.size == if plant.is_rare() { 4 } else { 3 }
   }
 
   expect twin.regrow(Seeds { ..squares(3), size: 140 }, edit same_rng) == :regrown
@@ -238,7 +238,7 @@ test "a brush that has lost its rarity regrows its ordinary plants, and keeps it
   plain = seeds_of([[square(0, 0, 30), square(0, 60, 30), square(0, 120, 30)]])
   expect meadow.regrow(plain, edit rng) == :regrown and meadow.rare == two_kinds().rare
   expect meadow.ordinary.all(
-    plant => plant.figure.marks.size == if plant.owner == 0 { 3 } else { 1 }
+    plant => plant.figure.strokes.size == if plant.owner == 0 { 3 } else { 1 }
   )
 
   meadow.weed(everywhere, only: 0)

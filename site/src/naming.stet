@@ -30,9 +30,9 @@ pub fn Kind.effect(self, body: [Spot], step: [Spot]) -> F64 {
 }
 
 // A head that's twisted either way gets wider, and that's no difference of width.
-fn stretch(places: [F64], step: [F64]) -> F64 {
-  forward = span(List.filled_by(places.size, i => places[i] + step[i])) - span(places)
-  back = span(List.filled_by(places.size, i => places[i] - step[i])) - span(places)
+fn stretch(positions: [F64], step: [F64]) -> F64 {
+  forward = span(List.filled_by(positions.size, i => positions[i] + step[i])) - span(positions)
+  back = span(List.filled_by(positions.size, i => positions[i] - step[i])) - span(positions)
   if forward * back > 0.0 { 0.0 } else { forward }
 }
 

@@ -8,12 +8,12 @@ import ./ink { Ink }
 import ./keys { gesture_of, keyboard }
 import ./pointer { path_under, spot_under }
 import ./sketch { Point, Stroke, pad_size, spaced_out }
-import ./sketchbook { most_strokes }
+import ./sketchbook { most_example_strokes }
 
-table Tool | key_help: Str {
-  pen      | "Arrows move the pen. Enter lowers or lifts it."
-  eraser   | "Arrows move the eraser. Enter erases."
-  marker   | "Arrows move the tool. Enter marks or unmarks."
+table PadTool | key_help: Str {
+  draw        | "Arrows move the pen. Enter lowers or lifts it."
+  erase       | "Arrows move the eraser. Enter erases."
+  mark        | "Arrows move the tool. Enter marks or unmarks."
 }
 
 fn points_text(points: [Point]) -> Text {
@@ -58,7 +58,7 @@ pub view Drawing(features: [Feature], shows_matches: Bool) {
   // The stars go last, so that no shape hides one.
   for feature in features key feature.part {
     if not feature.stroke.is_marked { continue }
-    at = star_place(feature.stroke)
+    at = star_spot(feature.stroke)
     <path
       class="star"
       transform="translate({at.x} {at.y}) scale(0.8)"
@@ -68,11 +68,11 @@ pub view Drawing(features: [Feature], shows_matches: Bool) {
 }
 
 // A third of the way along, which keeps it clear of the places where parts meet.
-fn star_place(stroke: Stroke) -> Spot { Curve.through(stroke.points).points[curve_size / 3] }
+fn star_spot(stroke: Stroke) -> Spot { Curve.through(stroke.points).points[curve_size / 3] }
 
 pub view Pad(shows_matches: Bool) {
   var chosen_ink = Ink.clover
-  var tool = Tool.pen
+  var tool = PadTool.draw
   var hand = Hand()
   var nib = Point { x: 200, y: 200 }
   live wet = @hand.wet
@@ -82,20 +82,20 @@ pub view Pad(shows_matches: Bool) {
     restart on desk.in_hand.serial, desk.book.open, desk.book.pages.size
 
     @hand.drop_stroke()
-    @tool = :pen
+    @tool = :draw
   }
 
-  fn toggle(chosen: Tool) {
-    @tool = if @tool == chosen { :pen } else { chosen }
+  fn toggle(chosen: PadTool) {
+    @tool = if @tool == chosen { :draw } else { chosen }
   }
 
   fn press(pointer: Int, device: Device, at: Point) {
-    draws = @tool == :pen and desk.book.page().size < most_strokes
+    draws = @tool == :draw and desk.book.page().size < most_example_strokes
     if not @hand.press(pointer, device, at, draws) { return }
     match @tool {
-      :pen => {}
-      :eraser => desk.erase_at(at)
-      :marker => desk.toggle_mark_at(at)
+      :draw => {}
+      :erase => desk.erase_at(at)
+      :mark => desk.toggle_mark_at(at)
     }
   }
 
@@ -125,7 +125,7 @@ pub view Pad(shows_matches: Bool) {
 
   <svg
     class="pad"
-    class.picking={@tool != :pen}
+    class.picking={@tool != :draw}
     viewBox="0 0 {pad_size} {pad_size}"
     role="application"
     aria-label="Drawing pad"
@@ -174,12 +174,12 @@ pub view Pad(shows_matches: Bool) {
         class="plain swatch"
         aria-label={choice.label}
         data-tip={choice.label}
-        aria-pressed={choice == @chosen_ink and @tool == :pen}
+        aria-pressed={choice == @chosen_ink and @tool == :draw}
         style.background-color={choice.wash}
         style.border-color={choice.line}
         on.click={
           @chosen_ink = choice
-          @tool = :pen
+          @tool = :draw
         }
       ></button>
     }
@@ -188,16 +188,16 @@ pub view Pad(shows_matches: Bool) {
     <button
       class="ghost small"
       data-tip="Click a stroke to erase it"
-      aria-pressed={@tool == :eraser}
-      on.click={toggle(:eraser)}
+      aria-pressed={@tool == :erase}
+      on.click={toggle(:erase)}
     >
       <Icon name={icons.eraser}/>"Eraser"
     </button>
     <button
       class="ghost small"
       data-tip="Click a stroke to mark or unmark it"
-      aria-pressed={@tool == :marker}
-      on.click={toggle(:marker)}
+      aria-pressed={@tool == :mark}
+      on.click={toggle(:mark)}
     >
       <Icon name={icons.star}/>"Mark rare"
     </button>

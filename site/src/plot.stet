@@ -9,7 +9,7 @@ import ./meadow {
 }
 import ./shelf { BrushId }
 
-pub type Tool = plant | weed
+pub type MeadowTool = plant | weed
 
 // One press of the brush. It has the meadow as it was, so that it can be undone as one step.
 data Sweep { pointer: Int, last_dab: Spot, before: Meadow }
@@ -17,7 +17,7 @@ data Sweep { pointer: Int, last_dab: Spot, before: Meadow }
 pub type Plot {
   pub readonly meadow: Meadow,
   pub readonly history: undo.History<Meadow>,
-  pub readonly tool: Tool = :plant,
+  pub readonly tool: MeadowTool = :plant,
   pub readonly weeds_only_own: Bool = false,
   sweep: Sweep? = none,
   rng: Rng,
@@ -69,7 +69,7 @@ pub fn Plot.new(take meadow: Meadow, take rng: Rng) -> Plot {
   Plot { meadow, history: undo.History<Meadow>.new(max_steps: 60), rng }
 }
 
-pub fn Plot.choose_tool(edit self, tool: Tool) { @tool = tool }
+pub fn Plot.choose_tool(edit self, tool: MeadowTool) { @tool = tool }
 pub fn Plot.set_weeds_only_own(edit self, is_on: Bool) { @weeds_only_own = is_on }
 
 pub fn Plot.press(edit self, pointer: Int, at: Spot, radius: Int, seeds: Seeds) {

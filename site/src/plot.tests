@@ -97,7 +97,7 @@ type Step =
   | press(Finger, Column)
   | drag(Finger, Column)
   | release(Finger)
-  | choose(Tool)
+  | choose(MeadowTool)
   | only_own(Bool)
   | redraw
   | take_up(Owner)
@@ -124,7 +124,7 @@ fn random_step(edit rng: Rng) -> Step {
     0..=2 => :press(finger, column)
     3..=4 => :drag(finger, column)
     5 => :release(finger)
-    6..=7 => :choose(Tool.all[rng.below(2)])
+    6..=7 => :choose(MeadowTool.all[rng.below(2)])
     8 => :redraw
     9 => :push(:scatter)
     10..=11 => :push(:request(rng.below(5)))
@@ -144,7 +144,7 @@ const without_bud = Seeds { ..stalks(false), size: 140 }
 
 fn check_steps(steps: [Step]) {
   var plot = Plot(Meadow(), random.new(1)), saved = Meadow()
-  var model = Timeline(Meadow()), held: Int? = none, tool = Tool.plant, has_bud = true
+  var model = Timeline(Meadow()), held: Int? = none, tool = MeadowTool.plant, has_bud = true
   var owner: Owner = 0, only_own = false
   for step in steps {
     seeds = Seeds { ..if has_bud { with_bud } else { without_bud }, owner }
@@ -193,7 +193,7 @@ fn check_steps(steps: [Step]) {
 
     if held is none { model.end_step() }
     for id, wanted in model.now.wanted {
-      expect after.count(plant => plant.owner == id and plant.figure.marks.size == 2) == wanted
+      expect after.count(plant => plant.owner == id and plant.figure.strokes.size == 2) == wanted
     }
 
     is_for_all = step is :push(:hide | :clear | :undo | :redo)

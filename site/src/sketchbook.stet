@@ -5,7 +5,7 @@ import ./sketch { Example, Point, Stroke }
 
 // Learning happens after every stroke, and these limits keep it quick.
 pub const most_pages = 8
-pub const most_strokes = 30
+pub const most_example_strokes = 30
 
 pub data Sketchbook { pages: List<Example>, open: Int = 0 } where 0 <= open < pages.size
 pub Sketchbook is Json
@@ -17,7 +17,7 @@ pub fn Sketchbook.draw(edit self, stroke: Stroke) {
   claim @pages
     == (old @pages).with_item_at(old @open, if was.size < 30 { was + [stroke] } else { was })
 
-  if @page().size < most_strokes { @pages[@open].push(stroke) }
+  if @page().size < most_example_strokes { @pages[@open].push(stroke) }
 }
 
 // The stroke that passes nearest, if any is close.
