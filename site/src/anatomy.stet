@@ -1,6 +1,7 @@
 // Lines the examples up, so that each has the same points in the same order.
 import vectors { vec2 }
-import ./curve { Curve, Spot, average_of, center_of, curve_size, longer_side_of, radius_of }
+import ./curve { Curve, curve_size }
+import ./geometry { Spot, center_of, longer_side_of, radius_of }
 
 // A body is the points of every part, one part after another.
 pub type Body = List<Spot>

@@ -2,15 +2,15 @@
 import random { Rng }
 import test_tabs { css }
 import ./brush { learn }
-import ./curve { spot_of, turn_of }
+import ./figure { Figure, figure_size, line_width }
+import ./geometry { turn_of }
 import ./growth { Leeway, grow, portrait }
+import ./helpers { stroke_through, traced }
 import ./neat { petal }
+import ./page_helpers { drag_through, open_with, saved_meadow }
 import ./samples { Sample }
 import ./shaky { up_to }
-import ./helpers { stroke_through, traced }
-import ./page_helpers { drag_through, open_with, saved_meadow }
-import ./figure { Figure, figure_size, line_width }
-import ./sketch { Example, Point, Stroke }
+import ./sketch { Example, Point, Stroke, spot_of }
 
 fn ring(center: Spot, radius: F64) -> Stroke {
   spots = List.filled_by(37, i => center + turn_of(10.0 * F64(i % 36)) * radius)

@@ -2,7 +2,6 @@ import json
 import random
 import test_tabs { BrowserTab, css, open_tab, wait }
 import ./artwork { svg_of }
-import ./curve { spot_of }
 import ./helpers { scrawl, square, stroke_through }
 import ./neat { neat_clover }
 import ./page_helpers {
@@ -10,7 +9,7 @@ import ./page_helpers {
   saved_meadow,
 }
 import ./shelf { Shelf }
-import ./sketch { Example, Point, Stroke }
+import ./sketch { Example, Point, Stroke, spot_of }
 import ./timeline { Timeline }
 
 with test_tabs

@@ -1,7 +1,8 @@
 // What the brush learns from the examples: their average, their differences and their rarities.
 import ./anatomy { Body, bodies_of, part_of, root_of, rooted }
 import ./components { main_components }
-import ./curve { Curve, Spot, average_of }
+import ./curve { Curve }
+import ./geometry { Spot, average_of }
 import ./joints { Joint, joints_among, lined_up }
 import ./marking { has_unmarked, is_marked_truly, parts_among }
 import ./matching { Part }

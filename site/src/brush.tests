@@ -1,9 +1,8 @@
 import random
-import ./curve { spot_of }
 import ./helpers { parts_of, scrawl, square, stroke_through }
 import ./samples { Sample }
 import ./shaky { shaky_clovers, shaky_grids }
-import ./sketch { Point }
+import ./sketch { Point, spot_of }
 
 fn rare_strokes(brush: Brush) -> List<Stroke> {
   brush.parents.flat_map(

@@ -1,5 +1,5 @@
 // Principal component analysis, for a handful of shapes that each have many points.
-import ./curve { Spot }
+import ./geometry { Spot }
 
 // One way in which the shapes differ. `scores` says how far along it each shape is, with a mean of
 // zero and a variance of one, and `share` is how much of all their variation it accounts for.

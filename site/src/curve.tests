@@ -1,4 +1,5 @@
 import random
+import ./geometry { span_of, turn_of }
 import ./helpers { square, stroke_through }
 import ./sketch { Stroke }
 

@@ -1,8 +1,8 @@
 // The state of the meadow and of its tools. The rules for changing it are in plot.
 import random
 import widgets/toasts
-import ./curve { Spot }
 import ./desk
+import ./geometry { Spot }
 import ./meadow { Regrowth, Seeds }
 import ./plot { Plot, MeadowTool }
 import ./saves

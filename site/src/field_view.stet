@@ -3,11 +3,11 @@ import browser
 import icons { Icon }
 import vectors { vec2 }
 import ./artwork { svg_of }
-import ./curve { Spot }
 import ./desk
 import ./field
 import ./figure { line_width }
 import ./figure_view { Planted }
+import ./geometry { Spot }
 import ./goat_view { Cover, Finds, GoatFigure }
 import ./ground { foreshortening, meadow_height, meadow_width }
 import ./keys { gesture_of, keyboard }

@@ -1,6 +1,6 @@
 // A finished drawing of one plant. It owes nothing more to the brush that grew it.
 import json { Json }
-import ./curve { Spot, length_of }
+import ./geometry { Spot, length_of }
 import ./ink { Ink }
 import ./lobes { lobed_winding, winding_of }
 

@@ -4,7 +4,7 @@ import random { Rng }
 import test_tabs { BrowserTab, css }
 import vectors { vec2 }
 import ./brush { learn }
-import ./curve { Spot, center_of, farthest_from, nearest_on, turn_of }
+import ./geometry { Spot, center_of, farthest_from, nearest_on, turn_of }
 import ./helpers { figures_of, stroke_through, traced }
 import ./page_helpers { attribute_of, drag_through, drawn_plants, open_resting, start_over }
 import ./shaky { up_to }

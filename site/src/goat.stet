@@ -1,7 +1,7 @@
 // The goat strolls, grazes and seeks out rare specimens. It only reads the meadow, and eats none.
 import random { Rng }
 import vectors { vec2 }
-import ./curve { Spot }
+import ./geometry { Spot }
 import ./ground { Patch, Place, meadow_width, nearness }
 import ./meadow { Plant }
 

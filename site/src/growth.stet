@@ -5,8 +5,8 @@ import vectors { vec2 }
 import ./anatomy { Body, part_of, rooted }
 import ./brush { Brush, Feature, Parent }
 import ./components { product }
-import ./curve { Spot, longer_side_of }
 import ./figure { Figure, GrownStroke, figure_size, path_through, reach_of }
+import ./geometry { Spot, longer_side_of }
 
 // How far new plants may go along one difference, in standard deviations from the average.
 pub data Leeway { low: F64, high: F64 }

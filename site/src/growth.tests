@@ -1,5 +1,5 @@
 import ./brush { learn }
-import ./curve { center_of }
+import ./geometry { center_of }
 import ./helpers { points_on, sprig_and_extra, square, stroke_through }
 import ./samples { Sample }
 import ./sketch { Example }

@@ -1,5 +1,6 @@
 // An example's head, which may be tilted on its stem, and how far to turn it to fit the others'.
-import ./curve { Curve, Disc, Spot, center_of, span_of, turn_of }
+import ./curve { Curve }
+import ./geometry { Disc, Spot, center_of, span_of, turn_of }
 
 pub data Head { strokes: List<Int> }
 

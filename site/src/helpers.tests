@@ -2,8 +2,8 @@
 import random { Rng }
 import vectors { vec2 }
 import ./brush { Brush, learn }
-import ./curve { Spot }
 import ./figure { Figure }
+import ./geometry { Spot }
 import ./ground { Place }
 import ./growth { Leeway, grow, portrait }
 import ./ink { Ink }

@@ -2,8 +2,9 @@
 // if the points that touch have the same numbers in each. Even then a slider can widen the small
 // gaps that a hand leaves, so those are closed again as each figure is finished.
 import ./anatomy { Body, part_of }
-import ./curve { Curve, Route, Spot, center_of, curve_size, farthest_from, nearest_on, radius_of }
+import ./curve { Curve, Route, curve_size }
 import ./figure { rounding_error, traced_through }
+import ./geometry { Spot, center_of, farthest_from, nearest_on, radius_of }
 
 // A part meets another if its gap is up to a tenth of its length. This has a little to spare, since
 // a curve's points may fall to either side of the corner that touches.

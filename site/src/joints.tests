@@ -2,13 +2,14 @@
 import random { Rng }
 import vectors { vec2 }
 import ./brush { Brush, learn }
-import ./curve { Curve, Spot, center_of, radius_of, spot_of, turn_of }
+import ./curve { Curve }
 import ./figure { Figure }
+import ./geometry { Spot, center_of, radius_of, turn_of }
 import ./helpers { figures_of, square, stroke_through, traced }
 import ./neat { neat_clover, petal, three_leaves }
 import ./samples { clover }
 import ./shaky { shaky_clovers, up_to }
-import ./sketch { Example, Point, Stroke }
+import ./sketch { Example, Point, Stroke, spot_of }
 
 fn nearest_to(spot: Spot, outline: [Spot]) -> Int {
   List.filled_by(outline.size, i => i).min_by(i => (outline[i] - spot).length())

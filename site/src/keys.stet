@@ -1,6 +1,6 @@
 // The keys that stand in for a pointer, on the pad and in the meadow.
 import vectors { vec2 }
-import ./curve { Spot }
+import ./geometry { Spot }
 
 // No real pointer has this id.
 pub const keyboard = -2

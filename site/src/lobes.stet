@@ -1,6 +1,7 @@
 // Shares a curve's points among its lobes. A hand makes each petal a little different, so evenly
 // spaced points would fall on one example's tips and another's notches, and blend to a plain disc.
-import ./curve { Spot, center_of, curve_size, length_of, walk }
+import ./curve { curve_size }
+import ./geometry { Spot, center_of, length_of, walk }
 
 // How far a line turns in all, to either side, in degrees. That's about 360 for a ring, 480 for a
 // heart, and 250 for each petal of a flower.

@@ -1,7 +1,8 @@
 // Works out which strokes of different examples are the same part of the thing that's drawn.
 import graph
 import vectors { vec2 }
-import ./curve { Curve, Disc, Silhouette, Spot, average_of, span_of, turn_of, unlikeness }
+import ./curve { Curve, Silhouette, unlikeness }
+import ./geometry { Disc, Spot, average_of, span_of, turn_of }
 import ./head { Head, fit_of, head_of, least_turn }
 
 // For each example, this says which of its strokes is the part, if it has one.

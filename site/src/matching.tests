@@ -1,11 +1,10 @@
 import random
 import ./brush { learn }
-import ./curve { spot_of }
 import ./helpers { parts_of, square, stroke_through }
 import ./neat { neat_clover, neat_daisy, petal, three_leaves, zigzag }
 import ./samples { Sample }
 import ./shaky { Extra, shaky_clovers, shaky_daisies, up_to }
-import ./sketch { Example, Point, Stroke }
+import ./sketch { Example, Point, Stroke, spot_of }
 
 fn matched(examples: [Example]) -> List<List<Int?>> {
   curves = examples.map(example => example.map(stroke => Curve.through(stroke.points)))

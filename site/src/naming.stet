@@ -1,6 +1,7 @@
 // Finds plain words for a difference that the brush has learned.
 import ./anatomy { part_of }
-import ./curve { Spot, center_of, curve_size }
+import ./curve { curve_size }
+import ./geometry { Spot, center_of }
 
 pub table Kind | label: Str | less: Str  | more: Str {
   height       | "Height"   | "shorter"  | "taller"

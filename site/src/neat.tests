@@ -1,7 +1,7 @@
 // Examples drawn exactly, on one straight stem. An angle of 0 points up, and one of 90 points
 // right.
 import vectors { vec2 }
-import ./curve { Spot, turn_of }
+import ./geometry { Spot, turn_of }
 import ./helpers { stroke_through }
 import ./samples { clover }
 import ./sketch { Example, Point, Stroke }

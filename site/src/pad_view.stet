@@ -1,13 +1,14 @@
 // The pad that an example is drawn on, and its inks.
 import icons { Icon }
 import ./brush { Feature }
-import ./curve { Curve, Spot, curve_size, spot_of }
+import ./curve { Curve, curve_size }
 import ./desk
+import ./geometry { Spot }
 import ./hand { Device, Hand }
 import ./ink { Ink }
 import ./keys { gesture_of, keyboard }
 import ./pointer { path_under, spot_under }
-import ./sketch { Point, Stroke, pad_size, spaced_out }
+import ./sketch { Point, Stroke, pad_size, spaced_out, spot_of }
 import ./sketchbook { most_example_strokes }
 
 table PadTool | key_help: Str {

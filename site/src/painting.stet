@@ -1,5 +1,6 @@
 // The order of drawing is forgotten, so this works out an order to paint an example's strokes in.
-import ./curve { Curve, Spot, center_of }
+import ./curve { Curve }
+import ./geometry { Spot, center_of }
 import ./sketch { Stroke }
 
 // `area` is about how much it fills, which is nothing for an open line.

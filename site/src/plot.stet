@@ -2,7 +2,7 @@
 // A method that can finish a step returns true if it did, and the meadow then has to be saved.
 import random { Rng }
 import extra/undo
-import ./curve { Spot }
+import ./geometry { Spot }
 import ./ground { Patch, Place }
 import ./meadow {
   Meadow, Plant, Regrowth, Seeds, can_have, has_as_requested, spares_others, stand_as_before,

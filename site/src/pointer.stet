@@ -1,7 +1,7 @@
 // Where a pointer has been, on the pad or in the meadow. `width` is that of the picture's viewBox.
 import browser
 import vectors { vec2 }
-import ./curve { Spot }
+import ./geometry { Spot }
 
 pub fn spot_under(event: PointerEvent, width: Int) -> Spot {
   vec2(event.x, event.y) * scale_of(event, width)

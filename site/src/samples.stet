@@ -1,6 +1,6 @@
 // Ready-made examples. They're ordinary strokes, and the brush is told nothing else about them.
 import vectors { vec2 }
-import ./curve { Spot, turn_of }
+import ./geometry { Spot, turn_of }
 import ./ink { Ink }
 import ./sketch { Example, Point, Stroke }
 

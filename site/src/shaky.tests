@@ -1,11 +1,11 @@
 // Examples as an unsteady hand would draw them.
 import random { Rng }
 import vectors { vec2 }
-import ./curve { Spot, spot_of }
+import ./geometry { Spot }
 import ./helpers { square }
 import ./neat { petal, zigzag }
 import ./samples { clover }
-import ./sketch { Example, Point, Stroke }
+import ./sketch { Example, Point, Stroke, spot_of }
 
 // Each has a stem, and then each leaf and its marking, clockwise. `leaves` has each one's number
 // of leaves, and each head is tilted by up to `most_tilt` degrees either way.

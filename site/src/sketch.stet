@@ -1,6 +1,7 @@
 // What the illustrator draws, and how its order and direction are forgotten.
 import json { Json }
-import ./curve { nearest_on, spot_of }
+import vectors { vec2 }
+import ./geometry { Spot, nearest_on }
 import ./ink { Ink }
 
 pub const pad_size = 400
@@ -21,6 +22,8 @@ pub type Example = List<Stroke>
 pub fn Point.near(x: F64, y: F64) -> Point {
   Point { x: x.round().to_int_clamped(0, pad_size), y: y.round().to_int_clamped(0, pad_size) }
 }
+
+pub fn spot_of(point: Point) -> Spot { vec2(F64(point.x), F64(point.y)) }
 
 pub fn Stroke.backward(self) -> Stroke { Stroke { ..self, points: @points.reversed() } }
 

@@ -1,7 +1,7 @@
 // The pages that the examples are drawn on.
 import json { Json }
-import ./curve { Spot, spot_of }
-import ./sketch { Example, Point, Stroke }
+import ./geometry { nearest_on }
+import ./sketch { Example, Point, Stroke, spot_of }
 
 // Learning happens after every stroke, and these limits keep it quick.
 pub const most_pages = 8
@@ -22,7 +22,8 @@ pub fn Sketchbook.draw(edit self, stroke: Stroke) {
 
 // The stroke that passes nearest, if any is close.
 fn Sketchbook.stroke_at(self, point: Point) -> Int? {
-  gaps = @page().map(stroke => gap_to(stroke, spot_of(point)))
+  at = spot_of(point)
+  gaps = @page().map(stroke => (nearest_on(stroke.points.map(spot_of), at) - at).length())
   nearest = try List.filled_by(gaps.size, i => i).min_by(i => gaps[i])
   if gaps[nearest] <= 18.0 { nearest } else { none }
 }
@@ -54,15 +55,4 @@ pub fn Sketchbook.tear_out(edit self) {
   var pages = @pages[..@open] + @pages[@open + 1..]
   if pages.is_empty() { pages.push([]) }
   self = Sketchbook { open: min(@open, pages.size - 1), pages }
-}
-
-fn gap_to(stroke: Stroke, at: Spot) -> F64 {
-  var least = F64.max_value(), from = spot_of(stroke.points[0])
-  for to in stroke.points.map(spot_of) {
-    along = (at - from).dot(to - from) / max((to - from).length_squared(), 1.0)
-    least = min(least, (from.mix(to, along.clamp(0.0, 1.0)) - at).length())
-    from = to
-  }
-
-  least
 }

@@ -2,7 +2,7 @@ import json
 import random
 import test_tabs { BrowserTab, css, open_tab }
 import ./components { product }
-import ./curve { Spot, center_of }
+import ./geometry { Spot, center_of }
 import ./helpers { points_on }
 import ./page_helpers { attribute_of, drag_through, drawn_plants }
 import ./shaky { shaky_clovers }
