@@ -1,12 +1,10 @@
 import random
-import ./geometry { span_of, turn_of }
-import ./helpers { square, stroke_through }
+import ./geometry { turn_of }
+import ./helpers { curve_through }
 import ./sketch { Stroke }
 
-fn curve(corners: [(Int, Int)]) -> Curve { Curve.through(stroke_through(corners).points) }
-
 test "points are evenly spaced, however fast the hand moved" {
-  line = curve([(0, 0), (1, 0), (1, 0), (3, 0), (94, 0)])
+  line = curve_through([(0, 0), (1, 0), (1, 0), (3, 0), (94, 0)])
   expect not line.is_loop
   for i, point in line.points { expect point.x.is_near(2.0 * F64(i), 0.001) }
 }
@@ -17,13 +15,15 @@ test "any stroke gives a full curve of real points" (stroke: Stroke) {
 }
 
 test "a shape that's almost closed is a loop, and a cup isn't" {
-  expect curve([(0, 0), (60, 0), (60, 60), (0, 60), (0, 20)]).is_loop
-  expect not curve([(0, 0), (60, 0), (60, 60), (0, 60)]).is_loop
+  expect curve_through([(0, 0), (60, 0), (60, 60), (0, 60), (0, 20)]).is_loop
+  expect not curve_through([(0, 0), (60, 0), (60, 60), (0, 60)]).is_loop
 }
 
 // A tuft of grass in one stroke, which ends level with where it began.
 fn tuft(blades: Int, width: Int, height: Int) -> Curve {
-  curve(List.filled_by(2 * blades + 1, i => (width * i / (2 * blades), 400 - height * (i % 2))))
+  curve_through(
+    List.filled_by(2 * blades + 1, i => (width * i / (2 * blades), 400 - height * (i % 2)))
+  )
 }
 
 // It goes round by `degrees` from `start`, and its radius changes evenly from `from` to `to`.
@@ -55,41 +55,4 @@ test "an oval is closed, wherever it begins and if it stops a little short or ru
   (start, degrees) = (360.0 * rng.float(), 330.0 + 60.0 * rng.float())
   radius = F64(rng.between(20, 200))
   expect arc(start, degrees, radius, radius, squash: 0.2 + 0.8 * rng.float()).is_loop
-}
-
-test "a loop follows its guide, whichever corner it began at and whichever way it went" {
-  guide = Curve.through(square(0, 0, 60).points)
-  followed = curve([(60, 60), (60, 0), (0, 0), (0, 60), (60, 60)]).following(guide)
-  for i, point in followed.points { expect (point - guide.points[i]).length() < 0.001 }
-}
-
-test "the span of two curves' discs is the disc of all their points" (a: Stroke, b: Stroke) {
-  curves = [Curve.through(a.points), Curve.through(b.points)]
-  (span, points) = (span_of(curves.map(it => it.disc())), curves.flat_map(it => it.points))
-  expect (span.center - center_of(points)).length() < 0.001
-  expect span.radius.is_near(radius_of(points), 0.001)
-}
-
-fn compared(a: Curve, b: Curve, turns: [Spot]) -> List<F64> {
-  unlikeness(a.silhouette(), b.silhouette(), turns)
-}
-
-fn unturned(a: Curve, b: Curve) -> F64 { compared(a, b, [turn_of(0.0)])[0] }
-
-test "unlikeness sees shape, and not place, size or direction" {
-  upright = curve([(0, 0), (0, 100)])
-  expect unturned(upright, curve([(50, 300), (50, 20)])) < 0.01
-  expect unturned(upright, curve([(0, 0), (100, 0)])).is_near(2.0, 0.01)
-  expect unturned(upright, Curve.through(square(0, 0, 60).points)) > 1.0
-}
-
-test "a shape is most like a turned copy when it's given that turn, even if only one is closed" {
-  flag = curve([(100, 100), (200, 100), (200, 130), (130, 130), (100, 100)])
-  turned: List<(Int, Int)> = [(100, 100), (100, 200), (70, 200), (70, 130)]
-  turns = [-90.0, 0.0, 90.0].map(turn_of)
-  closed = compared(flag, curve(turned + turned[..1]), turns)
-  expect closed[2] < 0.001 and closed[0] > 0.01 and closed[1] > 0.01
-
-  (there, back) = (compared(flag, curve(turned), turns), compared(curve(turned), flag, turns))
-  expect there[2] < there[0] and back == there.reversed()
 }

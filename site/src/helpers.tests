@@ -2,6 +2,7 @@
 import random { Rng }
 import vectors { vec2 }
 import ./brush { Brush, learn }
+import ./curve { Curve }
 import ./figure { Figure }
 import ./geometry { Spot }
 import ./ground { Place }
@@ -13,6 +14,10 @@ import ./sketch { Example, Point, Stroke, tidy }
 
 pub fn stroke_through(corners: [(Int, Int)], ink: Ink = :clover) -> Stroke {
   Stroke { points: corners.map(((x, y)) => Point { x, y }), ink }
+}
+
+pub fn curve_through(corners: [(Int, Int)]) -> Curve {
+  Curve.through(stroke_through(corners).points)
 }
 
 pub fn square(x: Int, y: Int, side: Int, ink: Ink = :clover) -> Stroke {

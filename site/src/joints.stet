@@ -2,9 +2,11 @@
 // if the points that touch have the same numbers in each. Even then a slider can widen the small
 // gaps that a hand leaves, so those are closed again as each figure is finished.
 import ./anatomy { Body, part_of }
-import ./curve { Curve, Route, curve_size }
+import ./curve { Curve, curve_size }
 import ./figure { rounding_error, traced_through }
 import ./geometry { Spot, center_of, farthest_from, nearest_on, radius_of }
+import ./routes { Route, turnings_of }
+import ./silhouette { best_route, turnings_in_step }
 
 // A part meets another if its gap is up to a tenth of its length. This has a little to spare, since
 // a curve's points may fall to either side of the corner that touches.
@@ -68,7 +70,7 @@ pub fn lined_up(parts: [List<Curve?>]) -> List<List<Curve?>> {
 
     var curves = copy parts[part]
     for i, route in routes_for(limbs[part], targets) {
-      curves[limbs[part][i].example] = limbs[part][i].curve.along(route)
+      curves[limbs[part][i].example] = route.renumbered(limbs[part][i].curve)
     }
 
     curves
@@ -103,13 +105,13 @@ fn routes_for(limbs: [Limb], targets: [Target]) -> List<Route> {
   var common = meetings.map(lists => lists[leader]), routes = List<Route>()
   for i, limb in limbs {
     own = meetings.map(lists => all_points.map(point => lists[i].has(point)))
-    in_step = limb.curve.turnings_in_step(limbs[leader].curve)
+    in_step = turnings_in_step(limb.curve, limbs[leader].curve)
     is_held = in_step.any(route => meetings_kept(common, own, route) > 0)
-    turnings = if is_held { in_step } else { limb.curve.turnings() }
+    turnings = if is_held { in_step } else { turnings_of(limb.curve) }
     choices = turnings.map(route => (route, meetings_kept(common, own, route)))
     most = choices.map(((_, kept)) => kept).max()
     best = choices.filter(((_, kept)) => kept == most).map(((route, _)) => route)
-    route = limb.curve.best_route(limbs[leader].curve, best)
+    route = best_route(limb.curve, limbs[leader].curve, best)
     for j, edit points in common { points.retain(point => own[j][route.index(point)]) }
     routes.push(route)
   }

@@ -1,9 +1,10 @@
 // Works out which strokes of different examples are the same part of the thing that's drawn.
 import graph
 import vectors { vec2 }
-import ./curve { Curve, Silhouette, unlikeness }
+import ./curve { Curve }
 import ./geometry { Disc, Spot, average_of, span_of, turn_of }
 import ./head { Head, fit_of, head_of, least_turn }
+import ./silhouette { Silhouette, following, silhouette_of, unlikeness }
 
 // For each example, this says which of its strokes is the part, if it has one.
 pub data Part { strokes: List<Int?>, is_marked: Bool = false }
@@ -80,7 +81,7 @@ pub fn Part.curves(self, examples: [List<Curve>]) -> List<Curve?> {
 
   // A loop can start anywhere, but an open curve can't, so an open one leads.
   leader = present.first_where(curve => not curve.is_loop) else present[0]
-  found.map(entry => entry.map(curve => curve.following(leader)))
+  found.map(entry => entry.map(curve => following(curve, leader)))
 }
 
 // What a stroke is compared with: a part's average curve, and the share of examples that have it.
@@ -94,7 +95,7 @@ fn guide_for(part: Part, laid: [List<Curve>]) -> Guide {
   }
 
   Guide {
-    shape: average.silhouette(),
+    shape: silhouette_of(average),
     disc: average.disc(),
     share: F64(curves.size) / F64(laid.size),
   }
@@ -107,7 +108,7 @@ fn turn_and_pair(curves: [Curve], head: Head, guides: [Guide]) -> (F64, Pairing)
     return (0.0, Pairing { overlay: Overlay {}, pairs: [], score: 0.0 })
   }
 
-  (discs, shapes) = (curves.map(curve => curve.disc()), curves.map(curve => curve.silhouette()))
+  (discs, shapes) = (curves.map(curve => curve.disc()), curves.map(curve => silhouette_of(curve)))
   tilt_turns = tilts.map(turn_of)
   by_tilt = shapes.map(shape => guides.map(guide => unlikeness(shape, guide.shape, tilt_turns)))
   stretched = Overlay.between(discs, guides.map(guide => guide.disc))
