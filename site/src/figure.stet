@@ -1,8 +1,9 @@
 // A finished drawing of one plant. It owes nothing more to the brush that grew it.
 import json { Json }
+import ./curve { curve_size }
 import ./geometry { Spot, length_of }
 import ./ink { Ink }
-import ./lobes { lobed_winding, winding_of }
+import ./lobes { winding_of }
 
 // An average figure is this many units across its longer side, and has its root at zero.
 pub const figure_size = 500.0
@@ -56,13 +57,21 @@ pub const rounding_error = 3.0
 
 fn half(x: F64) -> Int { (x / 2.0).round().to_int_clamped(-1_000_000, 1_000_000) }
 
-// A short, plain curve needs few knots, but any needs one for each 50 degrees or so that it turns.
-// Repeating some closes a loop, or takes a line out to its ends.
+// Each knot makes a save longer, so a curve has only those that keep its shape. That's about one
+// for each 37.5 units of its length, or 4 in the meadow at the usual size, and one for each 50
+// degrees that it turns. But even a short, plain curve has one for every fourth point.
+const length_per_knot = 37.5
+const degrees_per_knot = 50.0
+const most_points_per_knot = 4
+
+// Repeating some knots closes a loop, or takes a line out to its ends.
 fn knots_of(points: [Spot], is_loop: Bool) -> List<Spot> {
   winding = winding_of(points)
-  stride = min(1800.0 / (length_of(points) + 1.0), 2400.0 / (winding + 1.0)).to_int_clamped(1, 4)
+  by_length = F64(curve_size) * length_per_knot / (length_of(points) + 1.0)
+  by_turning = F64(curve_size) * degrees_per_knot / (winding.degrees + 1.0)
+  stride = min(by_length, by_turning).to_int_clamped(1, most_points_per_knot)
   var knots = List.filled_by(points.size.ceil_div(stride), i => points[i * stride])
-  if winding > lobed_winding { knots = sharpened(knots, is_loop) }
+  if winding.has_lobes() { knots = sharpened(knots, is_loop) }
   last = points[points.size - 1]
   if is_loop { knots + knots[..2] } else { [points[0]] + knots + [last, last] }
 }

@@ -1,30 +1,33 @@
 // Shares a curve's points among its lobes. A hand makes each petal a little different, so evenly
-// spaced points would fall on one example's tips and another's notches, and blend to a plain disc.
-import ./curve { curve_size }
+// spaced points would fall on one example's tips and another's notches, and blend to a plain ring.
 import ./geometry { Spot, center_of, length_of, walk }
 
-// How far a line turns in all, to either side, in degrees. That's about 360 for a ring, 480 for a
+// How far a line turns in all, to either side. That's about 360 degrees for a ring, 480 for a
 // heart, and 250 for each petal of a flower.
-pub fn winding_of(line: [Spot]) -> F64 {
+pub data Winding { degrees: F64 }
+
+pub fn winding_of(line: [Spot]) -> Winding {
   var total = 0.0
   for i in 2..line.size {
     (before, after) = (line[i - 1] - line[i - 2], line[i] - line[i - 1])
     total += before.cross(after).atan2(before.dot(after)).abs()
   }
 
-  total.to_degrees()
+  Winding { degrees: total.to_degrees() }
 }
 
-// A curve that turns no more than this is plain, and isn't searched for lobes.
-pub const lobed_winding = 950.0
+// A line that turns no more than this is plain, however it bulges.
+const most_plain_degrees = 950.0
 
-const fine_size = 4 * curve_size
+pub fn Winding.has_lobes(self) -> Bool { @degrees > most_plain_degrees }
+
 const least_lobes = 4
 
-// A curve's points, with as many on each side of each lobe. It's none unless the lobes are alike,
-// since an irregular outline, such as a rabbit's, may have a bump more in one example than another.
-pub fn spaced_by_lobes(line: [Spot], gaps: Int) -> List<Spot>? {
-  length = length_of(line)
+// `count` points of a line, with as many on each side of each lobe. They part it into `gaps`
+// pieces. It's none unless the lobes are alike, since an irregular outline, such as a rabbit's, may
+// have a bump more in one example than another.
+pub fn spaced_by_lobes(line: [Spot], count: Size, gaps: Int) -> List<Spot>? {
+  (length, fine_size) = (length_of(line), 4 * count)
   fine = walk(line, length / F64(fine_size), fine_size + 1)
   turns = turning_points(bulges_of(fine), max(length / 100.0, 3.0))
   sides = List.filled_by(turns.size - 1, i => F64(turns[i + 1] - turns[i]))
@@ -32,7 +35,7 @@ pub fn spaced_by_lobes(line: [Spot], gaps: Int) -> List<Spot>? {
   unevenness = sides.sum(side => (side - usual).abs()) / sides.sum()
   if sides.size < 2 * least_lobes or unevenness > 0.15 { return none }
 
-  List.filled_by(curve_size, i => {
+  List.filled_by(count, i => {
     side = min(i * sides.size / gaps, sides.size - 1)
     at = F64(turns[side]) + sides[side] * (F64(i * sides.size) / F64(gaps) - F64(side))
     before = at.to_int_clamped(0, fine_size - 1)

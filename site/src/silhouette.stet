@@ -2,7 +2,7 @@
 import vectors { vec2 }
 import ./curve { Curve, curve_size }
 import ./geometry { Spot, center_of, radius_of }
-import ./lobes { lobed_winding, winding_of }
+import ./lobes { winding_of }
 import ./routes { Route, routes_along, turnings_of }
 
 // A curve's shape alone, centered on zero and with a radius of one.
@@ -64,7 +64,7 @@ pub fn best_route(curve: Curve, guide: Curve, choices: [Route]) -> Route {
 // The turnings of a curve that don't put its tips, if it has lobes, on the guide's notches.
 pub fn turnings_in_step(curve: Curve, guide: Curve) -> List<Route> {
   all = turnings_of(curve)
-  if not curve.is_loop or winding_of(curve.points) <= lobed_winding { return all }
+  if not (curve.is_loop and winding_of(curve.points).has_lobes()) { return all }
   (own, other) = (silhouette_of(curve), silhouette_of(guide))
   fits = all.map(route => agreement(own.curve.points, route, other.curve.points, 1).length())
   all.filter(route => fits[route.start] >= max(fits[route.index(-1)], fits[route.index(1)]))
