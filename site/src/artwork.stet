@@ -1,7 +1,8 @@
 import markup
 import ./figure { line_width }
 import ./ground { meadow_height, meadow_width }
-import ./meadow { Meadow, Plant }
+import ./meadow { Meadow }
+import ./plant { Plant }
 import ./shelf { Shelf }
 
 // An SVG file of the plants alone, each in a group of its own, to go on with in a drawing program.

@@ -1,11 +1,12 @@
 // Regrowing, as she does it on the page.
 import test_tabs { BrowserTab, css, open_tab, wait }
 import ./helpers { arrangement, points_on }
+import ./meadow { Meadow }
 import ./page_helpers {
   add_brush, ask_for, drag_through, drawn_plants, open_resting, plant_count, saved_meadow,
   start_over, tallies,
 }
-import ./meadow { Meadow, Plant }
+import ./plant { Plant }
 import ./welcome { first_meadow }
 
 with test_tabs
@@ -39,7 +40,7 @@ fn are_all_redrawn(was: [Plant], now: [Plant]) -> Bool {
 fn total_height(meadow: Meadow) -> F64 {
   meadow.plants().sum(plant => {
     heights = plant.figure.strokes.flat_map(stroke => points_on(stroke.path)).map(point => -point.y)
-    plant.height() * (heights.max() else 0.0)
+    plant.apparent_size() * (heights.max() else 0.0)
   })
 }
 

@@ -1,5 +1,5 @@
 import ./figure { Figure, line_width }
-import ./meadow { Plant }
+import ./plant { Plant }
 
 pub view Strokes(shown: Figure) {
   for i, stroke in shown.strokes key i {

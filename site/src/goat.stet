@@ -3,7 +3,7 @@ import random { Rng }
 import vectors { vec2 }
 import ./geometry { Spot }
 import ./ground { Patch, Place, meadow_width, nearness }
-import ./meadow { Plant }
+import ./plant { Plant }
 
 pub type Errand =
   | strolling(to: Spot)

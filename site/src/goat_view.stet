@@ -3,7 +3,7 @@ import ./figure_view { Planted }
 import ./goat { Errand }
 import ./ground { nearness }
 import ./hunt
-import ./meadow { Plant }
+import ./plant { Plant }
 
 // While the goat is awake, each find is drawn again, in a glow, over whatever was hiding it.
 // The glows go first, so that none covers another specimen.

@@ -3,8 +3,9 @@ import test_tabs { BrowserTab, becomes_true, css, open_blank_tab, open_tab, wait
 import ./figure { figure_size }
 import ./ground { nearness }
 import ./helpers { points_on }
-import ./meadow { Meadow, Plant }
+import ./meadow { Meadow }
 import ./page_helpers { attribute_of, drag_through, position_in }
+import ./plant { Plant }
 
 with test_tabs
 
@@ -36,7 +37,7 @@ test "a row of tall plants in front of the goat covers its legs, and the saved S
 // The goat is about 130 wide and 110 tall, halfway up the meadow.
 fn is_drawn_over(plant: Plant, x: F64, y: F64) -> Bool {
   plant.figure.value.strokes.flat_map(stroke => points_on(stroke.path)).any(point => {
-    offset = point * (plant.height() / figure_size)
+    offset = point * (plant.apparent_size() / figure_size)
     across = (F64(plant.place.x) + offset.x - x) / nearness(y)
     down = (F64(plant.place.y) + offset.y - y) / nearness(y)
     across.abs() < 65.0 and -110.0 < down < 0.0

@@ -2,7 +2,7 @@
 import random
 import ./field
 import ./goat { Goat }
-import ./meadow { Plant }
+import ./plant { Plant }
 import ./plot { Plot }
 
 pub var hunter = Goat {}

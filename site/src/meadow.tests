@@ -1,8 +1,10 @@
 import json
 import vectors { vec2 }
+import ./figure { figure_size }
 import ./helpers {
   arrangement, marked, points_on, seeds_of, sprig_and_extra, square, stalks, stroke_through,
 }
+import ./shelf { first_brush }
 import ./sketch { Example }
 
 const everywhere = Patch { x: 600.0, y: 400.0, radius: 700.0 }
@@ -79,7 +81,8 @@ test "hiding again moves each rare specimen to beside an ordinary plant, and giv
 
 fn is_in_the_picture(plant: Plant) -> Bool {
   plant.figure.strokes.flat_map(stroke => points_on(stroke.path)).all(point => {
-    at = vec2(F64(plant.place.x), F64(plant.place.y)) + point * (plant.height() / figure_size)
+    at = vec2(F64(plant.place.x), F64(plant.place.y))
+      + point * (plant.apparent_size() / figure_size)
     0.0 <= at.x <= 1200.0 and 0.0 <= at.y <= 600.0
   })
 }

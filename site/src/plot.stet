@@ -5,9 +5,12 @@ import extra/undo
 import ./geometry { Spot }
 import ./ground { Patch, Place }
 import ./meadow {
-  Meadow, Plant, Regrowth, Seeds, can_have, has_as_requested, spares_others, stand_as_before,
+  Meadow, Regrowth, Seeds, can_have, has_as_requested, spares_others, stand_as_before,
 }
+import ./plant { Plant }
 import ./shelf { BrushId }
+
+part undo_proofs
 
 pub type MeadowTool = plant | weed
 
@@ -216,33 +219,6 @@ pub fn Plot.step_forward(edit self) -> Bool {
 
   has_swept = @end_sweep()
   @history.redo(edit @meadow) or has_swept
-}
-
-// Nothing calls this. It's here for its claim, which holds even if the brush is down.
-pub fn request_is_one_step(take plot: Plot, wanted: Size, seeds: Seeds) -> Bool {
-  claim result
-
-  before = copy plot.meadow
-  _ = plot.request_rare(wanted, seeds)
-  after = copy plot.meadow
-  if after == before { return true }
-  _ = plot.step_back()
-  is_undone = plot.meadow == before
-  _ = plot.step_forward()
-  is_undone and plot.meadow == after
-}
-
-// Nothing calls this either. Its claim also holds if the brush is down.
-pub fn regrowing_is_one_step(take plot: Plot, seeds: Seeds) -> Bool {
-  claim result
-
-  before = copy plot.meadow
-  if plot.regrow(seeds).1 != :regrown { return plot.meadow == before }
-  after = copy plot.meadow
-  _ = plot.step_back()
-  is_undone = plot.meadow == before
-  _ = plot.step_forward()
-  is_undone and plot.meadow == after
 }
 
 // Takes up a meadow from elsewhere, which nothing that was done here may undo.
