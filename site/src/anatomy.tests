@@ -127,7 +127,7 @@ test "a specimen of a plant that leans far over is as large as the others" {
   brush = learn([[stem], [stem, ring(vec2(360.0, 190.0), 30.0)]])
   var rng = random.new(1)
   specimen =
-    grow(brush, [Leeway { low: 0.0, high: 0.0 }; 4], true, edit rng) else panic("nothing grew")
+    grow(brush, [Leeway { low: 0.0, high: 0.0 }; 4], :rare, edit rng) else panic("nothing grew")
   expect size_and_shift(specimen).0.is_near(340.0 / 300.0, 0.05)
 }
 

@@ -96,7 +96,7 @@ pub fn figures_of(brush: Brush, low: F64, high: F64, count: Size, edit rng: Rng)
   }
 
   for _ in 0..count {
-    figures.push(grow(brush, [Leeway { low, high }; 4], false, edit rng))
+    figures.push(grow(brush, [Leeway { low, high }; 4], :ordinary, edit rng))
   }
 
   figures.map(figure => figure else panic("nothing grew"))

@@ -1,7 +1,7 @@
 import random { Rng }
 import ./brush { Brush, learn }
 import ./figure { Figure }
-import ./growth { Leeway, grow, portrait }
+import ./growth { Leeway, Rareness, grow, portrait }
 import ./helpers { marked, scrawl, square, stroke_through }
 import ./neat { four_leaves, three_leaves }
 import ./shaky { shaky_clovers }
@@ -13,13 +13,13 @@ fn rare_strokes(brush: Brush) -> List<Stroke> {
   brush.parents.flat_map(parent => parent.features).filter(it => it.is_rare).map(it => it.stroke)
 }
 
-fn grown(brush: Brush, is_rare: Bool, count: Size) -> List<Figure> {
+fn grown(brush: Brush, rareness: Rareness, count: Size) -> List<Figure> {
   var rng = random.new(1)
-  List.filled_by(count, _ => grow(brush, free, is_rare, edit rng)).filter_map(figure => figure)
+  List.filled_by(count, _ => grow(brush, free, rareness, edit rng)).filter_map(figure => figure)
 }
 
-fn leaf_counts(brush: Brush, is_rare: Bool) -> List<Int> {
-  grown(brush, is_rare, 50).map(plant => plant.strokes.count(stroke => stroke.is_filled))
+fn leaf_counts(brush: Brush, rareness: Rareness) -> List<Int> {
+  grown(brush, rareness, 50).map(plant => plant.strokes.count(stroke => stroke.is_filled))
 }
 
 test "marking one of two strokes that were taken for one part makes both rare" {
@@ -32,8 +32,8 @@ test "marking one of two strokes that were taken for one part makes both rare" {
 
 test "a marked leaf is rare even in the only example" {
   brush = learn([marked(four_leaves(), 4)])
-  expect leaf_counts(brush, false) == List.filled(50, 3)
-  expect leaf_counts(brush, true) == List.filled(50, 4)
+  expect leaf_counts(brush, :ordinary) == List.filled(50, 3)
+  expect leaf_counts(brush, :rare) == List.filled(50, 4)
 }
 
 test "two marked leaves aren't matched with each other, in whatever order they were drawn" {
@@ -42,7 +42,7 @@ test "two marked leaves aren't matched with each other, in whatever order they w
   examples = [lucky, lucky, plain, plain]
   brush = learn(examples)
   expect rare_strokes(brush) == tidy([lucky[4], lucky[4]])
-  expect leaf_counts(brush, false) == List.filled(50, 3)
+  expect leaf_counts(brush, :ordinary) == List.filled(50, 3)
   expect learn(examples.map(it => it.reversed().map(stroke => stroke.backward()))) == brush
 }
 
@@ -54,7 +54,7 @@ test "a stroke that's drawn twice and marked once is learned alike in either ord
 test "with every stroke marked, only rare plants grow" {
   brush = learn([three_leaves(0.0).map(stroke => Stroke { ..stroke, is_marked: true })])
   expect not brush.can_plant() and portrait(brush, [0.0; 4]) is none
-  expect leaf_counts(brush, false) == [] and leaf_counts(brush, true) == List.filled(50, 3)
+  expect leaf_counts(brush, :ordinary) == [] and leaf_counts(brush, :rare) == List.filled(50, 3)
 }
 
 // The order of painting may depend on a rare stroke, since that can hide another.
@@ -62,7 +62,7 @@ fn paths_of(figure: Figure) -> List<Text> { figure.strokes.map(stroke => stroke.
 
 fn ordinary_figures(brush: Brush) -> List<List<Text>> {
   pictures = [0.0, 2.0].filter_map(amount => portrait(brush, [amount; 4]))
-  (pictures + grown(brush, false, 5)).map(paths_of)
+  (pictures + grown(brush, :ordinary, 5)).map(paths_of)
 }
 
 type Pages = Int where 1 <= it <= 4

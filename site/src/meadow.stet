@@ -4,7 +4,7 @@ import random { Rng }
 import ./brush { Brush }
 import ./figure { Figure }
 import ./ground { Patch, Place, nearness }
-import ./growth { Leeway, grow, takes_after }
+import ./growth { Leeway, Rareness, grow, grow_specimen_within, takes_after }
 import ./plant { Plant, extent_of }
 import ./shelf { BrushId, every_id }
 

@@ -14,10 +14,10 @@ pub spec fn stand_as_before(was: [Plant], now: [Plant], owner: BrushId) -> Bool 
 }
 
 // Each of the brush's plants has the strokes that one of its examples gives.
-spec fn take_after(plants: [Plant], seeds: Seeds, is_rare: Bool) -> Bool {
+spec fn take_after(plants: [Plant], seeds: Seeds, rareness: Rareness) -> Bool {
   every plant in plants {
     plant.owner != seeds.owner or any parent in seeds.brush.value.parents {
-      takes_after(plant.figure.value, parent, is_rare)
+      takes_after(plant.figure.value, parent, rareness)
     }
   }
 }
@@ -53,8 +53,8 @@ pub fn Meadow.regrow(edit self, seeds: Seeds, edit rng: Rng) -> Regrowth {
   }
 
   claim if result == :regrown {
-    take_after(@ordinary, seeds, false)
-      and (not seeds.brush.value.has_rarity() or take_after(@rare, seeds, true))
+    take_after(@ordinary, seeds, :ordinary)
+      and (not seeds.brush.value.has_rarity() or take_after(@rare, seeds, :rare))
   }
 
   (owner, brush) = (seeds.owner, seeds.brush.value)
@@ -75,7 +75,7 @@ pub fn Meadow.regrow(edit self, seeds: Seeds, edit rng: Rng) -> Regrowth {
         + strokes_if(@ordinary[i..], owner, 0)
 
     if plant.owner != owner { continue }
-    grown = grow(brush, seeds.leeways, false, edit rng) else panic("the brush can't plant")
+    grown = grow(brush, seeds.leeways, :ordinary, edit rng) else panic("the brush can't plant")
     strokes += grown.strokes.size
     prove grown.strokes.size <= strokes_of_fullest(brush)
     proof the_rest_only_add_strokes(@ordinary, i + 1, owner, strokes_of_fullest(brush))
@@ -86,7 +86,7 @@ pub fn Meadow.regrow(edit self, seeds: Seeds, edit rng: Rng) -> Regrowth {
   @ordinary = ordinary
   for edit plant in @rare {
     if plant.owner != owner { continue }
-    grown = grow(brush, seeds.leeways, true, edit rng, room: plant.room_in_view()) else continue
+    grown = grow_specimen_within(plant.room_in_view(), brush, seeds.leeways, edit rng) else continue
     plant.figure = Frozen.of(grown)
   }
 

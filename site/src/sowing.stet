@@ -14,7 +14,7 @@ pub fn Meadow.sow(edit self, patch: Patch, tries: Int, seeds: Seeds, edit rng: R
     spacing = 0.56 * F64(seeds.size) * nearness(F64(place.y))
     if not patch.covers(place) or @room_at(place, seeds.owner) < spacing { continue }
     if @is_full() { return }
-    grown = grow(seeds.brush.value, seeds.leeways, false, edit rng) else return
+    grown = grow(seeds.brush.value, seeds.leeways, :ordinary, edit rng) else return
     @ordinary.push(Plant {
       id: @next_id,
       place,

@@ -36,7 +36,7 @@ pub fn Meadow.request_rare(edit self, wanted: Size, seeds: Seeds, edit rng: Rng)
   for added in 0..more {
     invariant has_as_requested(old self, self, wanted - more + added, owner)
 
-    grown = grow(seeds.brush.value, seeds.leeways, true, edit rng) else return false
+    grown = grow(seeds.brush.value, seeds.leeways, :rare, edit rng) else return false
     (place, size) = @hiding_place(grown, owner, seeds.size, edit rng)
     @rare.push(Plant { id: @next_id, place, size, figure: Frozen.of(grown), owner })
     @next_id += 1
