@@ -5,7 +5,7 @@ import ./brush { learn }
 import ./figure { Figure, figure_size, line_width }
 import ./geometry { turn_of }
 import ./growth { Leeway, grow, portrait }
-import ./helpers { stroke_through, traced }
+import ./helpers { stroke_through, points_along }
 import ./neat { petal }
 import ./page_helpers { drag_through, open_with, saved_meadow }
 import ./samples { Sample }
@@ -24,7 +24,7 @@ fn caterpillar(step: F64) -> Example {
 // A figure's longer side, and how far its middle is to the right of its place. Both are shares of
 // the chosen size.
 fn size_and_shift(figure: Figure) -> (F64, F64) {
-  points = figure.strokes.flat_map(stroke => traced(stroke.path))
+  points = figure.strokes.flat_map(stroke => points_along(stroke.path))
   var low = points[0], high = points[0]
   for point in points {
     low = low.min(point)
@@ -118,7 +118,7 @@ fn check_foot(seed: u32) {
   drawn = average.strokes.first_where(stroke => stroke.ink == :bark) else panic("there's no stem")
 
   // A leaf that's stretched to below the foot lifts it a little.
-  expect traced(drawn.path).any(point => point.x.abs() < 4.0 and point.y > -F64(line_width))
+  expect points_along(drawn.path).any(point => point.x.abs() < 4.0 and point.y > -F64(line_width))
   expect size_and_shift(average).0.is_near(1.0, 0.1)
 }
 
@@ -151,8 +151,11 @@ test "a flower that lacks the others' pot stands above its place" with test_tabs
   figures = saved_meadow(tab).plants().map(plant => plant.figure.value)
   expect Set.of(figures.map(figure => figure.strokes.size)) == Set.of([2, 3])
   for figure in figures {
-    lowest =
-      figure.strokes.flat_map(stroke => traced(stroke.path)).map(point => point.y).max() else 0.0
+    lowest = figure.strokes
+        .flat_map(stroke => points_along(stroke.path))
+        .map(point => point.y)
+        .max()
+      else 0.0
     (height, tolerance) = if figure.strokes.size == 3 { (0.0, 0.01) } else { (0.3, 0.03) }
     expect (-lowest / figure_size).is_near(height, tolerance)
   }

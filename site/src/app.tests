@@ -5,12 +5,12 @@ import ./artwork { svg_of }
 import ./helpers { scrawl, square, stroke_through }
 import ./neat { neat_clover }
 import ./page_helpers {
-  DrawnPlant, attribute_of, drag_through, drawn_plants, is_in_view, open_with, plant_count,
-  saved_meadow,
+  DrawnPlant, attribute_of, cut_short, drag_through, drawn_plants, is_in_view, lost_examples,
+  open_with, plant_count, saved_meadow,
 }
 import ./shelf { Shelf }
 import ./sketch { Example, Point, Stroke, spot_of }
-import ./timeline { Timeline }
+import ./timeline { Planting, Timeline }
 
 with test_tabs
 
@@ -46,7 +46,7 @@ test "random steps in the meadow agree with a plain timeline" {
   tab = open_with([[stalk, square(180, 140, 40)], [stalk]])
   tab.click("Clear")
   reload_with_large_plants(tab)
-  var model = Timeline(List<DrawnPlant>()), is_down = false, is_weeding = false
+  var model = Timeline(Planting(List<DrawnPlant>())), is_down = false, is_weeding = false
   for step in steps {
     before = copy model.now.plants
     if step.button != "" and tab.is_disabled(step.button) { continue }
@@ -80,7 +80,7 @@ test "random steps in the meadow agree with a plain timeline" {
     match step {
       :plant | :weed => is_weeding = step == :weed
       :reload => {
-        model = Timeline { versions: [model.now], at: 0, now: model.now }
+        model = Timeline(model.now)
         is_weeding = false
       }
       :more => model.now.wanted[0] += 1
@@ -229,7 +229,6 @@ test "the keyboard draws, erases and weeds just as a pointer does at the same po
 }
 
 const lost_meadow = "Your saved meadow couldn't be read, so this is the first meadow again."
-const lost_examples = "Your saved examples couldn't be read, so these are the sample clovers."
 
 fn losses_shown(tab: BrowserTab) -> (Bool, Bool) {
   (tab.is_visible(lost_meadow), tab.is_visible(lost_examples))
@@ -242,14 +241,9 @@ fn open_with_own_work() -> BrowserTab {
   tab
 }
 
-fn cut_short(tab: BrowserTab, key: Str) {
-  text = tab.stored(:local, key) else panic("nothing is saved")
-  tab.store(:local, key, text[..text.size - 20], is_heard: false)
-}
-
 test "a damaged meadow is announced, and the examples open as usual" {
   tab = open_with_own_work()
-  cut_short(tab, "meadow")
+  cut_short(tab, ["meadow"])
   tab.reload()
   expect losses_shown(tab) == (true, false) and tab.count(css(".page .line")) == 1
 }
@@ -257,7 +251,7 @@ test "a damaged meadow is announced, and the examples open as usual" {
 test "damaged examples are announced, and the meadow opens as usual" {
   tab = open_with_own_work()
   planted = drawn_plants(tab)
-  cut_short(tab, "sketchbook")
+  cut_short(tab, ["sketchbook"])
   tab.reload()
   expect losses_shown(tab) == (false, true) and drawn_plants(tab) == planted
 }
@@ -312,7 +306,7 @@ test "the notice of a loss is in view without scrolling" {
   (width, height) = each((1280, 800), (390, 700))
   tab = open_with_own_work()
   tab.resize(width, height)
-  for key in ["meadow", "sketchbook"] { cut_short(tab, key) }
+  cut_short(tab, ["meadow", "sketchbook"])
   tab.reload()
   notices = tab.bounding_boxes(css(".toast"))
   expect notices.size == 2 and notices.all(box => is_in_view(box, width, height))
@@ -320,7 +314,7 @@ test "the notice of a loss is in view without scrolling" {
 
 test "clearing the meadow that stands in for a damaged one is saved" {
   tab = open_with_own_work()
-  cut_short(tab, "meadow")
+  cut_short(tab, ["meadow"])
   damaged = tab.stored(:local, "meadow")
   tab.reload()
   tab.click("Clear")

@@ -1,14 +1,8 @@
 import random
-import ./helpers { parts_of, scrawl, square, stroke_through }
+import ./helpers { parts_of, rare_strokes, scrawl, square, stroke_through }
 import ./samples { Sample }
 import ./shaky { shaky_clovers, shaky_grids }
 import ./sketch { Point, spot_of }
-
-fn rare_strokes(brush: Brush) -> List<Stroke> {
-  brush.parents.flat_map(
-    parent => parent.features.filter(feature => feature.is_rare).map(feature => feature.stroke)
-  )
-}
 
 fn stem(x: Int, height: Int) -> Stroke { stroke_through([(x, 380), (x, 380 - height)]) }
 
@@ -89,7 +83,7 @@ test "where a closed stroke begins doesn't change the matches, the average or th
 }
 
 // The stroke as the pad keeps it, when a slow hand begins it at a random point.
-fn traced(stroke: Stroke, edit rng: random.Rng) -> Stroke {
+fn redrawn_slowly(stroke: Stroke, edit rng: random.Rng) -> Stroke {
   corners = begun_elsewhere(stroke, edit rng).points.map(spot_of)
   spots = List.filled_by(6 * corners.size - 5, i => {
     corners[i / 6].mix(corners[i.ceil_div(6)], F64(i % 6) / 6.0)
@@ -102,7 +96,7 @@ test "outlines that are begun anywhere on the pad, and thinned, are still matche
   set_time_limit(120s)
   var rng = random.new(each(0..20))
   examples = each(Sample.clovers, Sample.toadstools, Sample.tulips).examples()
-  redrawn = examples.map(example => example.map(stroke => traced(stroke, edit rng)))
+  redrawn = examples.map(example => example.map(stroke => redrawn_slowly(stroke, edit rng)))
   expect parts_of(redrawn) == parts_of(examples)
 }
 

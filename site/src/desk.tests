@@ -5,30 +5,15 @@ import ./ground { Patch }
 import ./helpers { seeds_of }
 import ./meadow { Meadow }
 import ./page_helpers {
-  add_brush, ask_for, brush_names, choose_brush, drag_through, in_hand, number_shown, open_resting,
-  plant_count, remove_brush, saved_meadow, tallies,
+  add_brush, ask_for, brush_names, choose_brush, cut_short, drag_through, in_hand, lost_examples,
+  number_shown, open_resting, plant_count, remove_brush, saved_meadow, strokes_by_page, tallies,
 }
 import ./samples { Sample }
 
 with test_tabs
 
-const lost_examples = "Your saved examples couldn't be read, so these are the sample clovers."
-
 const lost_shelf =
   "Your saved list of brushes couldn't be read. A stand-in takes the plants of any that's lost."
-
-fn damage(tab: BrowserTab, keys: [Str], is_heard: Bool = false) {
-  for key in keys {
-    text = tab.stored(:local, key) else panic("nothing is saved")
-    tab.store(:local, key, text[..text.size - 20], is_heard: is_heard)
-  }
-
-  if not is_heard { tab.reload() }
-}
-
-fn strokes_by_page(tab: BrowserTab) -> List<Int> {
-  List.filled_by(tab.count(css(".page")), i => tab.count(css(".page:nth-child({i + 1}) .line")))
-}
 
 fn strokes_of(sample: Sample) -> List<Int> { sample.examples().map(example => example.size) }
 
@@ -68,7 +53,8 @@ test "a save from before the shelf is one brush, and stand-ins keep the plants o
   (planted, counted) = (saved_meadow(tab), tallies(tab))
   is_shelf_lost = each(false, true)
   if is_shelf_lost { tab.store(:local, "shelf", "[7]", is_heard: false) }
-  damage(tab, ["sketchbook", "sketchbook-1"])
+  cut_short(tab, ["sketchbook", "sketchbook-1"])
+  tab.reload()
   expect tab.is_visible(lost_examples) and tab.is_visible(lost_shelf) == is_shelf_lost
   expect brush_names(tab)
     == if is_shelf_lost { ["Stand-in", "Stand-in 2"] } else { ["My brush", "Tulips"] }
@@ -104,7 +90,9 @@ fn open_with_three() -> BrowserTab {
 test "one brush's damaged examples are named, once, and the others open as usual" {
   set_time_limit(120s)
   tab = open_with_three()
-  damage(tab, ["sketchbook-1"], is_heard: each(false, true))
+  is_heard = each(false, true)
+  cut_short(tab, ["sketchbook-1"], is_heard: is_heard)
+  if not is_heard { tab.reload() }
   damaged = tab.stored(:local, "sketchbook-1")
   notice = "Your saved examples couldn't be read for “Tulips”, so the sample clovers stand in."
   expect tab.is_visible(notice) and strokes_by_page(tab) == strokes_of(:toadstools)
@@ -122,7 +110,8 @@ test "a damaged shelf loses only the names, and doesn't bring back a removed bru
   tab = open_with_three()
   add_brush(tab, "Clovers")
   remove_brush(tab)
-  damage(tab, ["shelf"])
+  cut_short(tab, ["shelf"])
+  tab.reload()
   expect tab.is_visible(lost_shelf) and tab.count(css(".toast")) == 1
   expect tallies(tab) == [(227, 3), (2, 2), (0, 0)]
   choose_brush(tab, "Stand-in 3")
@@ -133,7 +122,7 @@ test "a damaged shelf loses only the names, and doesn't bring back a removed bru
 test "a shelf that's damaged while the page is open is saved again with her next change" {
   set_time_limit(120s)
   tab = open_with_three()
-  damage(tab, ["shelf"], is_heard: true)
+  cut_short(tab, ["shelf"], is_heard: true)
   expect tab.is_visible(lost_shelf)
   tab.click("Add one")
   tab.reload()
@@ -146,7 +135,8 @@ test "the first meadow, in place of a damaged one, isn't given to the tulips" {
   choose_brush(tab, "Clovers")
   remove_brush(tab)
   add_brush(tab, "Tulips")
-  damage(tab, ["meadow"])
+  cut_short(tab, ["meadow"])
+  tab.reload()
   expect brush_names(tab) == ["Tulips", "Toadstools", "Tulips 2", "Stand-in"]
   expect tallies(tab) == [(0, 0), (0, 0), (0, 0), (227, 3)]
 }

@@ -1,19 +1,12 @@
 import random
 import test_tabs { BrowserTab, css, open_tab }
 import ./page_helpers {
-  attribute_of, drag_through, drawn_plants, open_resting, plant_count, start_over, tallies,
+  attribute_of, drag_through, drawn_plants, open_blank_page, open_cleared, open_resting,
+  plant_count, start_over, strokes_by_page, tallies,
 }
 import ./timeline { Timeline }
 
 with test_tabs
-
-fn open_blank() -> BrowserTab {
-  tab = open_tab("/")
-  tab.click("Clear")
-  tab.click("Start over")
-  tab.click("A blank page")
-  tab
-}
 
 test "only the fourth leaf and its marking glow" {
   tab = open_tab("/")
@@ -34,7 +27,7 @@ test "adding twice gives one blank page, and removing the last page leaves a bla
 
 test "strokes drawn in another order and direction are matched, and then planted" {
   set_time_limit(120s)
-  tab = open_blank()
+  tab = open_blank_page(:awake)
   drag_through(tab, ".pad", [(200, 380), (200, 200)])
   drag_through(tab, ".pad", [(200, 200), (140, 100), (260, 100), (200, 200)])
   tab.click("Add one")
@@ -54,7 +47,7 @@ test "strokes drawn in another order and direction are matched, and then planted
 
 test "a slow line is kept the same, whichever end it began at" {
   set_time_limit(120s)
-  tab = open_blank()
+  tab = open_blank_page(:awake)
   line = List.filled_by(12, i => (100 + 2 * i, 200 + i % 3))
   drag_through(tab, ".pad", line)
   forward = attribute_of(tab, ".pad .line", "points")
@@ -66,8 +59,7 @@ test "a slow line is kept the same, whichever end it began at" {
 
 test "new examples and a new patch leave the clovers as they were" {
   set_time_limit(120s)
-  tab = open_tab("/")
-  tab.click("Clear")
+  tab = open_cleared(:awake)
   tab.click("Scatter a patch")
   clovers = drawn_plants(tab)
   tab.click("Start over")
@@ -79,7 +71,7 @@ test "new examples and a new patch leave the clovers as they were" {
 
 test "the eraser takes the stroke that's clicked, and the rest is saved" {
   set_time_limit(120s)
-  tab = open_blank()
+  tab = open_blank_page(:awake)
   drag_through(tab, ".pad", [(100, 50), (100, 350)])
   drag_through(tab, ".pad", [(300, 200)])
   tab.click("Eraser")
@@ -92,7 +84,7 @@ test "the eraser takes the stroke that's clicked, and the rest is saved" {
 
 test "an interrupted stroke is dropped, and the pad still works" {
   set_time_limit(120s)
-  tab = open_blank()
+  tab = open_blank_page(:awake)
   tab.finger_down(css(".pad"), 100.0, 100.0)
   tab.finger_move(css(".pad"), 200.0, 200.0)
   expect tab.count(css(".pad polyline")) == 1
@@ -112,10 +104,6 @@ test "looking at an example in another tab doesn't stop this one from undoing a 
   expect first.count(css(".page")) == 5 and second.count(css(".page")) == 5
 }
 
-fn strokes_by_page(tab: BrowserTab) -> List<Int> {
-  List.filled_by(tab.count(css(".page")), i => tab.count(css(".page:nth-child({i + 1}) .line")))
-}
-
 // Only a change to the examples is a step, and only another tab's step empties this one's Undo.
 test "random steps in two tabs' sketchbooks agree with a plain timeline for each" {
   set_time_limit(120s)
@@ -125,7 +113,7 @@ test "random steps in two tabs' sketchbooks agree with a plain timeline for each
   for _ in 0..40 {
     // A person mostly stays in one tab.
     (own, other) = if rng.chance(0.75) { (0, 1) } else { (1, 0) }
-    before = copy models[own].now.plants
+    before = copy models[own].now
     button = [
       "Example {1 + rng.below(before.size)}", "Add one", "Add one", "Remove this example",
       "Undo in the examples", "Redo in the examples",
@@ -135,13 +123,13 @@ test "random steps in two tabs' sketchbooks agree with a plain timeline for each
     match button {
       "Undo in the examples" => models[own].travel(-1)
       "Redo in the examples" => models[own].travel(1)
-      else => models[own].now.plants = strokes_by_page(tabs[own])
+      else => models[own].now = strokes_by_page(tabs[own])
     }
 
     models[own].end_step()
-    if models[own].now.plants != before { models[other] = Timeline(models[own].now.plants) }
+    if models[own].now != before { models[other] = Timeline(models[own].now) }
     for i, model in models {
-      expect strokes_by_page(tabs[i]) == model.now.plants
+      expect strokes_by_page(tabs[i]) == model.now
       expect tabs[i].is_enabled("Undo in the examples") == (model.at > 0)
       expect tabs[i].is_enabled("Redo in the examples") == (model.at < model.versions.size - 1)
     }
@@ -149,7 +137,7 @@ test "random steps in two tabs' sketchbooks agree with a plain timeline for each
 }
 
 test "the keyboard can draw a stroke and erase it" {
-  tab = open_blank()
+  tab = open_blank_page(:awake)
   for key in ["down", "enter", "up", "up", "right", "enter"] { tab.press_in(css(".pad"), key) }
   expect tab.count(css(".pad .line")) == 1
   expect attribute_of(tab, ".pad .line", "points") == "200,210 200,210 200,200 200,190 210,190"
@@ -161,14 +149,14 @@ test "the keyboard can draw a stroke and erase it" {
 
 test "a stroke that's begun by keyboard is kept when the focus leaves, and dropped by Escape" {
   (key, lines) = each(("tab", 1), ("escape", 0))
-  tab = open_blank()
+  tab = open_blank_page(:awake)
   for pressed in ["enter", "up", "up", key] { tab.press_in(css(".pad"), pressed) }
   expect tab.count(css(".pad .line")) == lines and tab.count(css(".pad polyline")) == lines
 }
 
 test "a stray key on the pad leaves no dot, and doesn't stop the pointer from drawing" {
   set_time_limit(120s)
-  tab = open_blank()
+  tab = open_blank_page(:awake)
   tab.press_in(css(".pad"), "space")
   drag_through(tab, ".pad", [(100, 50), (100, 350)])
   expect attribute_of(tab, ".pad .line", "points") == "100,50 100,50 100,350"
@@ -206,7 +194,7 @@ fn hint(tab: BrowserTab) -> Text { tab.texts(css(".desk .hint")).join(",") }
 
 test "examples with no part in common say so, and grow only specimens" {
   set_time_limit(120s)
-  tab = open_blank()
+  tab = open_blank_page(:awake)
   drag_through(tab, ".pad", [(200, 380), (200, 180)])
   expect hint(tab) == "Now add another of the same thing, a little different."
   tab.click("Add one")

@@ -3,19 +3,13 @@ import test_tabs { BrowserTab, css, open_tab, wait }
 import ./helpers { arrangement, points_on }
 import ./meadow { Meadow }
 import ./page_helpers {
-  add_brush, ask_for, drag_through, drawn_plants, open_resting, plant_count, saved_meadow,
-  start_over, tallies,
+  add_brush, ask_for, drag_through, drawn_plants, open_cleared, open_resting, plant_count,
+  saved_meadow, start_over, tallies,
 }
 import ./plant { Plant }
 import ./welcome { first_meadow }
 
 with test_tabs
-
-fn open_bare() -> BrowserTab {
-  tab = open_resting()
-  tab.click("Clear")
-  tab
-}
 
 // The saved meadow, once a sample of its plants has been found drawn in their turn.
 fn shown(tab: BrowserTab) -> Meadow {
@@ -46,7 +40,7 @@ fn total_height(meadow: Meadow) -> F64 {
 
 test "plants follow a slider only when they're regrown, and each regrowth is a step to undo" {
   set_time_limit(120s)
-  tab = open_bare()
+  tab = open_cleared(:resting)
   drag_through(tab, ".meadow", [(100, 450), (1100, 450)])
   brushed = shown(tab)
   for handle in ["Height to", "Height from"] { tab.type(handle, "35") }
@@ -68,7 +62,7 @@ test "plants follow a slider only when they're regrown, and each regrowth is a s
 
 test "clovers of two sizes regrow as toadstools of those sizes, in a reload and the SVG too" {
   set_time_limit(240s)
-  tab = open_bare()
+  tab = open_cleared(:resting)
   for (size, from, to) in [("40", 20, 450), ("100", 750, 1180)] {
     tab.type("Plant size", size)
     drag_through(tab, ".meadow", [(from, 400), (to, 400)])
@@ -129,7 +123,7 @@ const over_limit = "Nothing was regrown: the new plants would have more strokes 
 
 test "too many tulips to regrow as clovers stay as they are, and can regrow as toadstools" {
   set_time_limit(240s)
-  tab = open_bare()
+  tab = open_cleared(:resting)
   add_brush(tab, "Tulips")
   var earlier = Meadow()
   while plant_count(tab) < 1300 {
@@ -158,7 +152,7 @@ test "too many tulips to regrow as clovers stay as they are, and can regrow as t
 test "a full meadow regrows, and has room again when its plants have fewer strokes" {
   set_time_limit(240s)
   is_full = "The meadow is full. Weed some to make room."
-  tab = open_bare()
+  tab = open_cleared(:resting)
   while not tab.is_visible(is_full) { brush_all_over(tab) }
 
   clovers = shown(tab)
@@ -198,7 +192,7 @@ test "found specimens regrow and stay found, unless the examples have lost their
 
 test "a brush that has only specimens, and no rare part, says why nothing regrows" {
   set_time_limit(120s)
-  tab = open_bare()
+  tab = open_cleared(:resting)
   ask_for(tab, 1)
   planted = shown(tab)
   for button in ["Remove this example", "Regrow"] { tab.click(button) }

@@ -1,16 +1,10 @@
-import test_tabs { BrowserTab, css, open_blank_tab, open_tab }
+import test_tabs { css, open_blank_tab, open_tab }
 import ./page_helpers {
-  add_brush, drag_through, drawn_plants, open_resting, plant_count, position_in, saved_meadow,
+  add_brush, drag_through, drawn_plants, open_cleared, plant_count, position_in, saved_meadow,
   tallies,
 }
 
 with test_tabs
-
-fn open_bare() -> BrowserTab {
-  tab = open_tab("/")
-  tab.click("Clear")
-  tab
-}
 
 test "a first visit shows a meadow, and counts its plants" {
   tab = open_tab("/")
@@ -21,7 +15,7 @@ test "a first visit shows a meadow, and counts its plants" {
 
 test "a quick sweep plants all along its way, and is one step to undo" {
   set_time_limit(120s)
-  tab = open_bare()
+  tab = open_cleared(:awake)
   drag_through(tab, ".meadow", [(300, 400), (700, 400)])
   planted = drawn_plants(tab)
   places = planted.map(plant => position_in(plant.transform))
@@ -38,7 +32,7 @@ test "a quick sweep plants all along its way, and is one step to undo" {
 
 test "weeding pulls up what's under the brush" {
   set_time_limit(120s)
-  tab = open_bare()
+  tab = open_cleared(:awake)
   drag_through(tab, ".meadow", [(200, 400)])
   left = drawn_plants(tab)
   drag_through(tab, ".meadow", [(800, 400)])
@@ -49,7 +43,7 @@ test "weeding pulls up what's under the brush" {
 
 test "a second finger plants nothing, and an interrupted touch keeps what it planted" {
   set_time_limit(120s)
-  tab = open_bare()
+  tab = open_cleared(:awake)
   tab.finger_down(css(".meadow"), 200.0, 400.0)
   planted = plant_count(tab)
   tab.finger_down(css(".meadow"), 800.0, 400.0, finger: 2)
@@ -61,7 +55,7 @@ test "a second finger plants nothing, and an interrupted touch keeps what it pla
 
 test "two tabs add to one meadow, and neither can undo the other's work" {
   set_time_limit(120s)
-  (first, second) = (open_bare(), open_tab("/"))
+  (first, second) = (open_cleared(:awake), open_tab("/"))
   drag_through(first, ".meadow", [(200, 400)])
   planted = drawn_plants(first)
   drag_through(second, ".meadow", [(800, 400)])
@@ -74,7 +68,7 @@ test "two tabs add to one meadow, and neither can undo the other's work" {
 
 test "the saved SVG has just the plants that are shown" {
   set_time_limit(120s)
-  tab = open_bare()
+  tab = open_cleared(:awake)
   expect tab.is_disabled("Save SVG")
   tab.click("Scatter a patch")
   tab.click("One more rare specimen")
@@ -98,7 +92,7 @@ test "the saved SVG has just the plants that are shown" {
 }
 
 test "the keyboard can plant and weed at a chosen spot" {
-  tab = open_bare()
+  tab = open_cleared(:awake)
   for key in ["left", "left", "down", "enter"] { tab.press_in(css(".meadow"), key) }
   places = drawn_plants(tab).map(plant => position_in(plant.transform))
   expect places.size > 3 and places.all(((x, y)) => 490.0 <= x <= 630.0 and 378.0 <= y <= 462.0)
@@ -112,7 +106,7 @@ test "the keyboard can plant and weed at a chosen spot" {
 }
 
 test "a save that fails says so, and the meadow stays on the page to be downloaded" {
-  tab = open_bare()
+  tab = open_cleared(:awake)
   notice = "Your changes couldn't be saved on this device."
   expect not tab.has_text(css("body"), notice)
   tab.set_storage_full(true)
@@ -156,8 +150,7 @@ test "on a phone, the meadow's buttons fill three rows, and its dials are side b
 
 test "tulips come up among clovers, and weeding takes one kind or both" {
   set_time_limit(120s)
-  tab = open_resting()
-  tab.click("Clear")
+  tab = open_cleared(:resting)
   for y in [400, 450, 500] { drag_through(tab, ".meadow", [(20, y), (1180, y)]) }
   add_brush(tab, "Tulips")
   line: List<(Int, Int)> = [(100, 450), (1100, 450)]

@@ -5,8 +5,8 @@ import test_tabs { BrowserTab, css }
 import vectors { vec2 }
 import ./brush { learn }
 import ./geometry { Spot, center_of, farthest_from, nearest_on, turn_of }
-import ./helpers { figures_of, stroke_through, traced }
-import ./page_helpers { attribute_of, drag_through, drawn_plants, open_resting, start_over }
+import ./helpers { figures_of, stroke_through, points_along }
+import ./page_helpers { attribute_of, drag_through, drawn_plants, open_blank_page }
 import ./shaky { up_to }
 import ./sketch { Example, Point, Stroke }
 
@@ -28,14 +28,15 @@ fn peaks_in(numbers: [F64], depth: F64) -> Int {
 
 // A petal stands out from the notches beside it by at least a sixth of the head's mean radius.
 fn petals_of(path: Str) -> Int {
-  outline = traced(path)
+  outline = points_along(path)
   center = center_of(outline)
   radii = outline.map(point => (point - center).length())
   start = List.filled_by(radii.size, i => i).min_by(i => radii[i]) else panic("a path is empty")
   peaks_in(radii[start..] + radii[..=start], radii.sum() / F64(radii.size) / 6.0)
 }
 
-// The ticket's head, begun at the tip of petal `first`.
+// A flower's head in one stroke, begun at the tip of petal `first`. Its tips are `reach` from the
+// hub, and its notches 0.4 of that.
 fn head(petals: Int, reach: F64, first: Int = 0) -> List<(Int, Int)> {
   List.filled_by(10 * petals + 1, i => {
     turns = F64(first) + F64(i) / 10.0
@@ -51,13 +52,6 @@ fn draw_flower(tab: BrowserTab, outline: [(Int, Int)]) {
   drag_through(tab, ".pad", outline)
 }
 
-fn open_bare() -> BrowserTab {
-  tab = open_resting()
-  tab.click("Clear")
-  start_over(tab, "A blank page")
-  tab
-}
-
 // The heads of the average, and then of each plant.
 fn heads_shown(tab: BrowserTab) -> List<Text> {
   strokes = drawn_plants(tab).flat_map(plant => plant.strokes)
@@ -68,7 +62,7 @@ fn heads_shown(tab: BrowserTab) -> List<Text> {
 test "a small head keeps its petals on the page, after a reload and in the SVG" with test_tabs {
   set_time_limit(120s)
   (petals, reach) = each((8, 32.0), (5, 32.0), (8, 26.0), (10, 24.0), (12, 20.0))
-  tab = open_bare()
+  tab = open_blank_page(:resting)
   draw_flower(tab, head(petals, reach))
   tab.click("Scatter a patch")
   heads = heads_shown(tab)
@@ -82,7 +76,7 @@ test "a small head keeps its petals on the page, after a reload and in the SVG" 
 
 test "three heads that are begun at different petals blend to eight petals" with test_tabs {
   set_time_limit(120s)
-  tab = open_bare()
+  tab = open_blank_page(:resting)
   for outline in [head(8, 28.0), head(8, 32.0, first: 3).reversed(), head(8, 36.0, first: 6)] {
     tab.click("Add one")
     draw_flower(tab, outline)
@@ -170,7 +164,7 @@ test "a line keeps any number of teeth up to 12" (teeth: Petals, seed: u32) {
   for figure in figures_of(brush, -2.0, 2.0, 3, edit rng) {
     crest =
       figure.strokes.first_where(stroke => stroke.ink == :poppy) else panic("there's no crest")
-    expect peaks_in(traced(crest.path).map(point => -point.y), 10.0) == teeth
+    expect peaks_in(points_along(crest.path).map(point => -point.y), 10.0) == teeth
   }
 }
 
@@ -185,7 +179,7 @@ test "a lobed head that's on its stem in every example stays on it" {
   })
 
   for figure in figures_of(learn(examples), -2.0, 2.0, 3, edit rng) {
-    (stem, outline) = (traced(figure.strokes[0].path), traced(figure.strokes[1].path))
+    (stem, outline) = (points_along(figure.strokes[0].path), points_along(figure.strokes[1].path))
     gap = stem.map(point => (nearest_on(outline, point) - point).length()).min() else 0.0
     end = farthest_from(center_of(outline), outline)
     expect gap <= 0.1 * (farthest_from(end, outline) - end).length()

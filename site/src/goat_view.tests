@@ -1,17 +1,11 @@
-import json
 import test_tabs { BrowserTab, becomes_true, css, open_blank_tab, open_tab, wait }
 import ./figure { figure_size }
 import ./ground { nearness }
 import ./helpers { points_on }
-import ./meadow { Meadow }
-import ./page_helpers { attribute_of, drag_through, position_in }
+import ./page_helpers { attribute_of, drag_through, open_cleared, position_in, saved_meadow }
 import ./plant { Plant }
 
 with test_tabs
-
-fn saved_plants(tab: BrowserTab) -> List<Plant> {
-  json.decode<Meadow>(tab.stored(:local, "meadow") else "").plants()
-}
 
 // The goat is masked by the outline of each plant that covers it.
 fn covers_goat(tab: BrowserTab, plant: Plant) -> Bool {
@@ -20,18 +14,17 @@ fn covers_goat(tab: BrowserTab, plant: Plant) -> Bool {
 
 test "a row of tall plants in front of the goat covers its legs, and the saved SVG has no goat" {
   set_time_limit(120s)
-  tab = open_tab("/")
-  for button in ["Rest goat", "Clear"] { tab.click(button) }
+  tab = open_cleared(:resting)
   tab.type("Plant size", "140")
   drag_through(tab, ".meadow", [(400, 470), (900, 470)])
 
   // The goat starts at (660, 410).
-  near = saved_plants(tab).filter(plant => (plant.place.x - 660).abs() < 60)
+  near = saved_meadow(tab).plants().filter(plant => (plant.place.x - 660).abs() < 60)
   expect not near.is_empty() and near.all(plant => covers_goat(tab, plant))
   expect tab.count(css("[mask='url(#before-goat)'] .leg")) == 4
 
   tab.click("Save SVG")
-  expect tab.downloads()[0].text().lines().size == saved_plants(tab).size + 2
+  expect tab.downloads()[0].text().lines().size == saved_meadow(tab).plants().size + 2
 }
 
 // The goat is about 130 wide and 110 tall, halfway up the meadow.
@@ -51,7 +44,7 @@ test "wherever the goat roams, the plants in front cover it, and those behind do
   tab.type("Plant size", each("56", "140"))
   for _ in 0..6 { tab.click("Scatter a patch") }
   var overlaps = 0
-  plants = saved_plants(tab)
+  plants = saved_meadow(tab).plants()
   for _ in 0..10 {
     wait(3s)
     (x, y) = position_in(attribute_of(tab, ".goat", "transform"))
@@ -67,8 +60,7 @@ test "wherever the goat roams, the plants in front cover it, and those behind do
 test "a pin shows where the goat is, but only among plants that are taller than it" {
   set_time_limit(120s)
   (size, pins) = each(("30", 0), ("140", 1))
-  tab = open_tab("/")
-  for button in ["Rest goat", "Clear"] { tab.click(button) }
+  tab = open_cleared(:resting)
   tab.type("Plant size", size)
   drag_through(tab, ".meadow", [(560, 440), (760, 440)])
   expect tab.count(css(".cover .plant")) > 0
@@ -80,7 +72,7 @@ test "a goat that's rested at a find has its pin, since there's no glow to show 
   tab = open_tab("/")
   tab.set_frame_rate(4)
   for button in ["Rest goat", "Clear", "One more rare specimen"] { tab.click(button) }
-  place = saved_plants(tab)[0].place
+  place = saved_meadow(tab).plants()[0].place
   tab.type("Plant size", "140")
   drag_through(tab, ".meadow", [(place.x - 100, place.y), (place.x + 100, place.y)])
   tab.click("Wake goat")

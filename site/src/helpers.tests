@@ -1,4 +1,4 @@
-// Simple strokes for tests to draw with, and seeds for them to sow.
+// What the tests of the rules share: simple strokes, seeds, and ways to grow and read figures.
 import random { Rng }
 import vectors { vec2 }
 import ./brush { Brush, learn }
@@ -6,7 +6,7 @@ import ./curve { Curve }
 import ./figure { Figure }
 import ./geometry { Spot }
 import ./ground { Place }
-import ./growth { Leeway, grow, portrait }
+import ./growth { Leeway, Rareness, grow, portrait }
 import ./ink { Ink }
 import ./meadow { Meadow, Seeds }
 import ./shelf { BrushId }
@@ -68,8 +68,8 @@ pub fn points_on(path: Str) -> List<Spot> {
   points
 }
 
-// Points all along a path. Each `t` mirrors the control point before it.
-pub fn traced(path: Str) -> List<Spot> {
+// Points all along a path, between those too. Each `t` mirrors the control point before it.
+pub fn points_along(path: Str) -> List<Spot> {
   ends = points_on(path)
   numbers = path.replace("Q", " ").words().list()[2..4].filter_map(word => word.to_float())
   var control: Spot = vec2(numbers[0], numbers[1]), points: List<Spot> = [ends[0]]
@@ -83,6 +83,26 @@ pub fn traced(path: Str) -> List<Spot> {
   }
 
   points
+}
+
+// Each slider's handles, as they start.
+pub const usual_leeways = [Leeway { low: -2.0, high: 2.0 }; 4]
+
+// Where a slider's handle can be, in tenths of a standard deviation.
+pub type Handle = Int where -35 <= it <= 35
+
+pub fn grown(
+  brush: Brush,
+  rareness: Rareness,
+  count: Size,
+  leeways: [Leeway] = usual_leeways,
+) -> List<Figure> {
+  var rng = random.new(1)
+  List.filled_by(count, _ => grow(brush, leeways, rareness, edit rng) else panic("nothing grew"))
+}
+
+pub fn rare_strokes(brush: Brush) -> List<Stroke> {
+  brush.parents.flat_map(parent => parent.features).filter(it => it.is_rare).map(it => it.stroke)
 }
 
 // The average, the sliders' pictures and `count` ordinary plants, with the handles at these

@@ -5,7 +5,7 @@ import ./brush { Brush, learn }
 import ./curve { Curve }
 import ./figure { Figure }
 import ./geometry { Spot, center_of, radius_of, turn_of }
-import ./helpers { figures_of, square, stroke_through, traced }
+import ./helpers { Handle, figures_of, points_along, square, stroke_through }
 import ./neat { neat_clover, petal, three_leaves }
 import ./samples { clover }
 import ./shaky { shaky_clovers, up_to }
@@ -29,7 +29,7 @@ fn learn_stemmed(examples: [Example]) -> Brush {
 }
 
 fn stem_of(plant: Figure) -> List<Spot> {
-  traced(
+  points_along(
     plant.strokes.first_where(stroke => stroke.ink == :bark)?.path else panic("there's no stem")
   )
 }
@@ -40,7 +40,7 @@ fn top_of_stem(plant: Figure) -> Spot {
 }
 
 fn leaves_of(figure: Figure) -> List<List<Spot>> {
-  figure.strokes.filter(stroke => stroke.is_filled).map(stroke => traced(stroke.path))
+  figure.strokes.filter(stroke => stroke.is_filled).map(stroke => points_along(stroke.path))
 }
 
 fn has_leaf_adrift(plant: Figure) -> Bool {
@@ -104,7 +104,6 @@ test "shaky clovers keep their leaves, however they're tilted and wherever the h
 }
 
 type Several = Int where 2 <= it <= 5
-type Handle = Int where -35 <= it <= 35
 
 // The middle of the leaves' innermost points.
 fn hub_of(leaves: [List<Spot>]) -> Spot {
@@ -176,7 +175,7 @@ fn check_leaf(leaf: Leaf, is_on_top: Bool, count: Several, handle: Handle, seed:
   for plant in figures_of(learn_stemmed(examples), amount, amount, 2, edit rng) {
     places = if is_on_top { [top_of_stem(plant)].list() } else { stem_of(plant) }
     for stroke in plant.strokes.filter(stroke => stroke.ink == :lime) {
-      outline = traced(stroke.path)
+      outline = points_along(stroke.path)
       expect places.any(place => not is_adrift(outline, place))
     }
   }
@@ -196,8 +195,10 @@ test "both ends of a handle stay on a cup, wherever the sliders' handles are" (
 
   amount = F64(handle) / 10.0
   for cup in figures_of(learn_stemmed(cups), amount, amount, 2, edit rng) {
-    (side, grip) =
-      (stem_of(cup), traced(cup.strokes.first_where(stroke => not stroke.is_filled)?.path else ""))
+    (side, grip) = (
+      stem_of(cup),
+      points_along(cup.strokes.first_where(stroke => not stroke.is_filled)?.path else ""),
+    )
     for end in [grip[0], grip[grip.size - 1]] {
       expect 10.0 * (nearest_on(side, end) - end).length()
         <= (farthest_from(end, grip) - end).length()

@@ -1,5 +1,5 @@
 import test_tabs { css }
-import ./page_helpers { open_resting, plant_count }
+import ./page_helpers { open_cleared, plant_count }
 
 with test_tabs
 
@@ -7,8 +7,7 @@ test "Enter neither draws nor plants while Ctrl, Alt or Meta is held" {
   set_time_limit(120s)
   (enter, works) =
     each(("ctrl+enter", false), ("alt+enter", false), ("meta+enter", false), ("enter", true))
-  tab = open_resting()
-  tab.click("Clear")
+  tab = open_cleared(:resting)
   for key in [enter, "up", "up", enter] { tab.press_in(css(".pad"), key) }
   tab.press_in(css(".meadow"), enter)
   expect tab.count(css(".pad .line")) == if works { 10 } else { 9 }

@@ -1,22 +1,11 @@
-import random { Rng }
+import random
 import ./brush { Brush, learn }
 import ./figure { Figure }
-import ./growth { Leeway, Rareness, grow, portrait }
-import ./helpers { marked, scrawl, square, stroke_through }
+import ./growth { Rareness, grow, portrait }
+import ./helpers { grown, marked, rare_strokes, scrawl, square, stroke_through, usual_leeways }
 import ./neat { four_leaves, three_leaves }
 import ./shaky { shaky_clovers }
 import ./sketch { tidy }
-
-const free = [Leeway { low: -2.0, high: 2.0 }; 4]
-
-fn rare_strokes(brush: Brush) -> List<Stroke> {
-  brush.parents.flat_map(parent => parent.features).filter(it => it.is_rare).map(it => it.stroke)
-}
-
-fn grown(brush: Brush, rareness: Rareness, count: Size) -> List<Figure> {
-  var rng = random.new(1)
-  List.filled_by(count, _ => grow(brush, free, rareness, edit rng)).filter_map(figure => figure)
-}
 
 fn leaf_counts(brush: Brush, rareness: Rareness) -> List<Int> {
   grown(brush, rareness, 50).map(plant => plant.strokes.count(stroke => stroke.is_filled))
@@ -54,7 +43,9 @@ test "a stroke that's drawn twice and marked once is learned alike in either ord
 test "with every stroke marked, only rare plants grow" {
   brush = learn([three_leaves(0.0).map(stroke => Stroke { ..stroke, is_marked: true })])
   expect not brush.can_plant() and portrait(brush, [0.0; 4]) is none
-  expect leaf_counts(brush, :ordinary) == [] and leaf_counts(brush, :rare) == List.filled(50, 3)
+  var rng = random.new(1)
+  expect grow(brush, usual_leeways, :ordinary, edit rng) is none
+  expect leaf_counts(brush, :rare) == List.filled(50, 3)
 }
 
 // The order of painting may depend on a rare stroke, since that can hide another.
@@ -62,7 +53,7 @@ fn paths_of(figure: Figure) -> List<Text> { figure.strokes.map(stroke => stroke.
 
 fn ordinary_figures(brush: Brush) -> List<List<Text>> {
   pictures = [0.0, 2.0].filter_map(amount => portrait(brush, [amount; 4]))
-  (pictures + grown(brush, :ordinary, 5)).map(paths_of)
+  (pictures + grown(brush, :ordinary, if brush.can_plant() { 5 } else { 0 })).map(paths_of)
 }
 
 type Pages = Int where 1 <= it <= 4

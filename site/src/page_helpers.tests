@@ -72,6 +72,37 @@ pub fn open_resting(browser: Str = "tab") -> BrowserTab {
   tab
 }
 
+// The goat begins awake.
+pub type GoatState = awake | resting
+
+// A first visit, with the meadow cleared.
+pub fn open_cleared(goat: GoatState) -> BrowserTab {
+  tab = if goat == :resting { open_resting() } else { open_tab("/") }
+  tab.click("Clear")
+  tab
+}
+
+// The same, with a blank page in place of the examples.
+pub fn open_blank_page(goat: GoatState) -> BrowserTab {
+  tab = open_cleared(goat)
+  start_over(tab, "A blank page")
+  tab
+}
+
+// Damages each of these saves. If the tab hears of that, it's as though another tab had done it.
+pub fn cut_short(tab: BrowserTab, keys: [Str], is_heard: Bool = false) {
+  for key in keys {
+    text = tab.stored(:local, key) else panic("nothing is saved")
+    tab.store(:local, key, text[..text.size - 20], is_heard: is_heard)
+  }
+}
+
+pub const lost_examples = "Your saved examples couldn't be read, so these are the sample clovers."
+
+pub fn strokes_by_page(tab: BrowserTab) -> List<Int> {
+  List.filled_by(tab.count(css(".page")), i => tab.count(css(".page:nth-child({i + 1}) .line")))
+}
+
 pub fn add_brush(tab: BrowserTab, choice: Str) {
   tab.click("Add a brush")
   tab.click(role(:menuitem, choice))

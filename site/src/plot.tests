@@ -1,6 +1,6 @@
 import vectors { vec2 }
 import ./helpers { arrangement, seeds_of, stalks, stroke_through }
-import ./timeline { Timeline }
+import ./timeline { Planting, Timeline }
 
 test "a request that's made while the brush is down ends the sweep, and each is a step to undo" {
   seeds = stalks(true)
@@ -144,7 +144,10 @@ const without_bud = Seeds { ..stalks(false), size: 140 }
 
 fn check_steps(steps: [Step]) {
   var plot = Plot(Meadow(), random.new(1)), saved = Meadow()
-  var model = Timeline(Meadow()), held: Int? = none, tool = MeadowTool.plant, has_bud = true
+  var model = Timeline(Planting(Meadow()))
+  var held: Int? = none
+  var tool = MeadowTool.plant
+  var has_bud = true
   var owner: Owner = 0, only_own = false
   for step in steps {
     seeds = Seeds { ..if has_bud { with_bud } else { without_bud }, owner }
@@ -185,7 +188,7 @@ fn check_steps(steps: [Step]) {
       :push(:uproot) => {
         expect after.all(plant => plant.owner != owner)
         model.now.wanted[owner] = 0
-        model = Timeline { versions: [model.now], at: 0, now: model.now }
+        model = Timeline(model.now)
       }
       :push(:undo) => model.travel(-1)
       :push(:redo) => model.travel(1)

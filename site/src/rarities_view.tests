@@ -1,7 +1,7 @@
 import test_tabs { BrowserTab, css, open_tab, wait }
 import ./page_helpers {
   add_brush, ask_for, attribute_of, choose_brush, drag_through, is_in_view, number_shown,
-  open_resting, plant_count, saved_meadow, tallies,
+  open_cleared, open_resting, plant_count, saved_meadow, tallies,
 }
 
 with test_tabs
@@ -107,8 +107,7 @@ test "at 1280 by 800, the portraits and the score are in view with the whole mea
 
 test "six brushes with long names and 24 portraits fit a laptop, and don't overflow a phone" {
   set_time_limit(240s)
-  tab = open_resting()
-  tab.click("Clear")
+  tab = open_cleared(:resting)
   tab.resize(1280, 800)
   for i, sample in ["Tulips", "Toadstools", "Clovers", "Tulips", "Toadstools"] {
     add_brush(tab, sample)
@@ -134,8 +133,7 @@ test "six brushes with long names and 24 portraits fit a laptop, and don't overf
 
 test "each kind's specimens hide among that kind, at its size" {
   set_time_limit(240s)
-  tab = open_resting()
-  tab.click("Clear")
+  tab = open_cleared(:resting)
   for (size, from, to) in [("40", 20, 450), ("100", 750, 1180)] {
     if size == "100" { add_brush(tab, "Toadstools") }
     tab.type("Plant size", size)

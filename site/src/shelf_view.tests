@@ -1,4 +1,4 @@
-import test_tabs { BrowserTab, css, open_tab, role, wait }
+import test_tabs { BrowserTab, css, role, wait }
 import ./page_helpers {
   add_brush, ask_for, attribute_of, brush_names, choose_brush, drag_through, in_hand, number_shown,
   open_resting, plant_count, remove_brush, saved_meadow, tallies,

@@ -1,13 +1,9 @@
 // A plain model of undo, for the tests that take random steps.
 
-// What was planted, and how many rare specimens had been asked of each brush.
-pub data Version<T> { plants: T, wanted: List<Int> }
+// `now` is ahead of the version at `at` only while a step is under way.
+pub data Timeline<T> { versions: List<T>, at: Int, now: T }
 
-// `now` is ahead of the version at `at` only while the brush is down.
-pub data Timeline<T> { versions: List<Version<T>>, at: Int, now: Version<T> }
-
-pub fn Timeline.new<T: Copy>(bare: T) -> Timeline<T> {
-  first = Version { plants: bare, wanted: List.filled(6, 0) }
+pub fn Timeline.new<T: Copy>(first: T) -> Timeline<T> {
   Timeline { versions: [first], at: 0, now: first }
 }
 
@@ -22,4 +18,11 @@ pub fn Timeline.end_step<T: Copy + Equal>(edit self) {
 pub fn Timeline.travel<T: Copy>(edit self, steps: Int) {
   if 0 <= @at + steps < @versions.size { @at += steps }
   @now = @versions[@at]
+}
+
+// A version of the meadow: what was planted, and how many specimens had been asked of each brush.
+pub data Planting<T> { plants: T, wanted: List<Int> }
+
+pub fn Planting.new<T: Copy>(bare: T) -> Planting<T> {
+  Planting { plants: bare, wanted: List.filled(6, 0) }
 }
