@@ -1,7 +1,8 @@
 import random
 import test_tabs { BrowserTab, css, open_tab }
+import ./neat { neat_clover }
 import ./page_helpers {
-  attribute_of, drag_through, drawn_plants, open_blank_page, open_cleared, open_resting,
+  attribute_of, drag_through, drawn_plants, open_blank_page, open_cleared, open_resting, open_with,
   plant_count, start_over, strokes_by_page, tallies,
 }
 import ./timeline { Timeline }
@@ -17,44 +18,33 @@ test "only the fourth leaf and its marking glow" {
   expect tab.count(css(".pad .halo")) == 2
 }
 
+test "a nearly upright four-leaf clover shows its matches, and only its bottom leaf glows" {
+  leaning = neat_clover([-110.0, -10.0, 90.0])
+  clovers = [leaning, leaning, neat_clover([-75.0, 15.0, 105.0, 195.0])]
+  tab = open_with(clovers)
+  tab.click("Show matches")
+
+  // A leaf is known by its notch, which is halfway round its outline.
+  selectors = clovers.map(clover => clover.map(stroke => {
+    point = stroke.points[stroke.points.size / 2]
+    "[points*=' {point.x},{point.y}']"
+  }))
+
+  colors = List.filled_by(3, i => List.filled_by(3, leaf => {
+    attribute_of(tab, ".page:nth-child({i + 1}) .line{selectors[i][leaf + 1]}", "stroke")
+  }))
+
+  expect colors[0] == colors[2] and colors[1] == colors[2] and Set.of(colors[0]).size == 3
+  expect tab.count(css(".page .halo")) == 1
+  expect tab.count(css(".page:nth-child(3) .halo{selectors[2][4]}")) == 1
+}
+
 test "adding twice gives one blank page, and removing the last page leaves a blank one" {
   tab = open_tab("/")
   for _ in 0..2 { tab.click("Add one") }
   expect tab.count(css(".page")) == 6
   for _ in 0..7 { tab.click("Remove this example") }
   expect tab.count(css(".page")) == 1 and tab.is_disabled("Scatter a patch")
-}
-
-test "strokes drawn in another order and direction are matched, and then planted" {
-  set_time_limit(120s)
-  tab = open_blank_page(:awake)
-  drag_through(tab, ".pad", [(200, 380), (200, 200)])
-  drag_through(tab, ".pad", [(200, 200), (140, 100), (260, 100), (200, 200)])
-  tab.click("Add one")
-  tab.click("Violet")
-  drag_through(tab, ".pad", [(280, 130), (160, 130), (220, 220), (280, 130)])
-  drag_through(tab, ".pad", [(220, 220), (210, 370)])
-  tab.click("Show matches")
-  colors = ["200,380", "210,370", "140,100", "160,130"].map(
-    point => attribute_of(tab, ".page .line[points*='{point}']", "stroke")
-  )
-  expect colors[0] == colors[1] and colors[2] == colors[3] and colors[0] != colors[2]
-
-  tab.click("Scatter a patch")
-  expect tab.count(css(".meadow .plant path")) == 2 * plant_count(tab)
-  expect 0 < tab.count(css(".meadow .plant path[fill='#b39ddf']")) < plant_count(tab)
-}
-
-test "a slow line is kept the same, whichever end it began at" {
-  set_time_limit(120s)
-  tab = open_blank_page(:awake)
-  line = List.filled_by(12, i => (100 + 2 * i, 200 + i % 3))
-  drag_through(tab, ".pad", line)
-  forward = attribute_of(tab, ".pad .line", "points")
-  tab.click("Undo in the examples")
-  drag_through(tab, ".pad", line.reversed())
-  expect attribute_of(tab, ".pad .line", "points") == forward
-  expect forward == "100,200 100,200 104,202 108,201 112,200 116,202 120,201"
 }
 
 test "new examples and a new patch leave the clovers as they were" {
@@ -67,31 +57,6 @@ test "new examples and a new patch leave the clovers as they were" {
   for _ in 0..2 { tab.click("Scatter a patch") }
   all = drawn_plants(tab)
   expect all.size > clovers.size > 0 and all.filter(plant => clovers.has(plant)) == clovers
-}
-
-test "the eraser takes the stroke that's clicked, and the rest is saved" {
-  set_time_limit(120s)
-  tab = open_blank_page(:awake)
-  drag_through(tab, ".pad", [(100, 50), (100, 350)])
-  drag_through(tab, ".pad", [(300, 200)])
-  tab.click("Eraser")
-  drag_through(tab, ".pad", [(200, 200)])
-  expect tab.count(css(".pad .line")) == 2
-  drag_through(tab, ".pad", [(106, 200)])
-  tab.reload()
-  expect attribute_of(tab, ".pad .line", "points") == "300,200 300,200"
-}
-
-test "an interrupted stroke is dropped, and the pad still works" {
-  set_time_limit(120s)
-  tab = open_blank_page(:awake)
-  tab.finger_down(css(".pad"), 100.0, 100.0)
-  tab.finger_move(css(".pad"), 200.0, 200.0)
-  expect tab.count(css(".pad polyline")) == 1
-  tab.cancel_touch()
-  expect tab.count(css(".pad polyline")) == 0
-  drag_through(tab, ".pad", [(100, 50), (100, 350)])
-  expect tab.count(css(".pad .line")) == 1
 }
 
 test "looking at an example in another tab doesn't stop this one from undoing a fresh start" {
@@ -136,31 +101,7 @@ test "random steps in two tabs' sketchbooks agree with a plain timeline for each
   }
 }
 
-test "the keyboard can draw a stroke and erase it" {
-  tab = open_blank_page(:awake)
-  for key in ["down", "enter", "up", "up", "right", "enter"] { tab.press_in(css(".pad"), key) }
-  expect tab.count(css(".pad .line")) == 1
-  expect attribute_of(tab, ".pad .line", "points") == "200,210 200,210 200,200 200,190 210,190"
-
-  tab.press_in("Eraser", "enter")
-  tab.press_in(css(".pad"), "space")
-  expect tab.count(css(".pad .line")) == 0
-}
-
-test "a stroke that's begun by keyboard is kept when the focus leaves, and dropped by Escape" {
-  (key, lines) = each(("tab", 1), ("escape", 0))
-  tab = open_blank_page(:awake)
-  for pressed in ["enter", "up", "up", key] { tab.press_in(css(".pad"), pressed) }
-  expect tab.count(css(".pad .line")) == lines and tab.count(css(".pad polyline")) == lines
-}
-
-test "a stray key on the pad leaves no dot, and doesn't stop the pointer from drawing" {
-  set_time_limit(120s)
-  tab = open_blank_page(:awake)
-  tab.press_in(css(".pad"), "space")
-  drag_through(tab, ".pad", [(100, 50), (100, 350)])
-  expect attribute_of(tab, ".pad .line", "points") == "100,50 100,50 100,350"
-}
+fn hint(tab: BrowserTab) -> Text { tab.texts(css(".desk .hint")).join(",") }
 
 test "a full page says so, and a 31st stroke is neither kept nor a step to undo" {
   set_time_limit(120s)
@@ -189,8 +130,6 @@ test "there's no adding a ninth example, until one is removed" {
   tab.click("Remove this example")
   expect tab.is_visible("Add one")
 }
-
-fn hint(tab: BrowserTab) -> Text { tab.texts(css(".desk .hint")).join(",") }
 
 test "examples with no part in common say so, and grow only specimens" {
   set_time_limit(120s)

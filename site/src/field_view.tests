@@ -105,17 +105,6 @@ test "the keyboard can plant and weed at a chosen spot" {
   expect plant_count(tab) == places.size
 }
 
-test "a save that fails says so, and the meadow stays on the page to be downloaded" {
-  tab = open_cleared(:awake)
-  notice = "Your changes couldn't be saved on this device."
-  expect not tab.has_text(css("body"), notice)
-  tab.set_storage_full(true)
-  tab.click("Scatter a patch")
-  tab.click("Save SVG")
-  expect tab.has_text(css("body"), notice)
-  expect plant_count(tab) > 0 and tab.downloads()[0].text().lines().size == plant_count(tab) + 2
-}
-
 // A scroll bar can take 17 of the 1280.
 test "on a laptop, the meadow's tools are in one row" {
   tab = open_tab("/")

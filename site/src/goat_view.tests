@@ -82,6 +82,18 @@ test "a goat that's rested at a find has its pin, since there's no glow to show 
   expect tab.count(css(".pin.shown")) == 1
 }
 
+test "a resting goat stays put until it's woken" {
+  tab = open_tab("/")
+  tab.set_frame_rate(4)
+  tab.click("Rest goat")
+  resting_at = attribute_of(tab, ".goat", "transform")
+  wait(5s)
+  expect attribute_of(tab, ".goat", "transform") == resting_at
+  tab.click("Wake goat")
+  wait(5s)
+  expect attribute_of(tab, ".goat", "transform") != resting_at
+}
+
 test "the goat begins at rest if the browser prefers reduced motion" {
   tab = open_blank_tab()
   tab.set_reduced_motion(true)

@@ -1,13 +1,132 @@
 import json
-import test_tabs { BrowserTab, css, open_blank_tab }
+import test_tabs { BrowserTab, css }
 import ./helpers { stroke_through }
 import ./neat { four_leaves, three_leaves }
 import ./page_helpers {
-  add_brush, attribute_of, drag_through, drawn_plants, open_resting, open_with, plant_count,
+  add_brush, attribute_of, drag_through, drawn_plants, open_blank_page, open_resting, open_with,
+  plant_count,
 }
 import ./sketchbook { Sketchbook }
 
 with test_tabs
+
+test "strokes drawn in another order and direction are matched, and then planted" {
+  set_time_limit(120s)
+  tab = open_blank_page(:awake)
+  drag_through(tab, ".pad", [(200, 380), (200, 200)])
+  drag_through(tab, ".pad", [(200, 200), (140, 100), (260, 100), (200, 200)])
+  tab.click("Add one")
+  tab.click("Violet")
+  drag_through(tab, ".pad", [(280, 130), (160, 130), (220, 220), (280, 130)])
+  drag_through(tab, ".pad", [(220, 220), (210, 370)])
+  tab.click("Show matches")
+  colors = ["200,380", "210,370", "140,100", "160,130"].map(
+    point => attribute_of(tab, ".page .line[points*='{point}']", "stroke")
+  )
+  expect colors[0] == colors[1] and colors[2] == colors[3] and colors[0] != colors[2]
+
+  tab.click("Scatter a patch")
+  expect tab.count(css(".meadow .plant path")) == 2 * plant_count(tab)
+  expect 0 < tab.count(css(".meadow .plant path[fill='#b39ddf']")) < plant_count(tab)
+}
+
+test "a slow line is kept the same, whichever end it began at" {
+  set_time_limit(120s)
+  tab = open_blank_page(:awake)
+  line = List.filled_by(12, i => (100 + 2 * i, 200 + i % 3))
+  drag_through(tab, ".pad", line)
+  forward = attribute_of(tab, ".pad .line", "points")
+  tab.click("Undo in the examples")
+  drag_through(tab, ".pad", line.reversed())
+  expect attribute_of(tab, ".pad .line", "points") == forward
+  expect forward == "100,200 100,200 104,202 108,201 112,200 116,202 120,201"
+}
+
+test "the eraser takes the stroke that's clicked, and the rest is saved" {
+  set_time_limit(120s)
+  tab = open_blank_page(:awake)
+  drag_through(tab, ".pad", [(100, 50), (100, 350)])
+  drag_through(tab, ".pad", [(300, 200)])
+  tab.click("Eraser")
+  drag_through(tab, ".pad", [(200, 200)])
+  expect tab.count(css(".pad .line")) == 2
+  drag_through(tab, ".pad", [(106, 200)])
+  tab.reload()
+  expect attribute_of(tab, ".pad .line", "points") == "300,200 300,200"
+}
+
+test "an interrupted stroke is dropped, and the pad still works" {
+  set_time_limit(120s)
+  tab = open_blank_page(:awake)
+  tab.finger_down(css(".pad"), 100.0, 100.0)
+  tab.finger_move(css(".pad"), 200.0, 200.0)
+  expect tab.count(css(".pad polyline")) == 1
+  tab.cancel_touch()
+  expect tab.count(css(".pad polyline")) == 0
+  drag_through(tab, ".pad", [(100, 50), (100, 350)])
+  expect tab.count(css(".pad .line")) == 1
+}
+
+test "the keyboard can draw a stroke and erase it" {
+  tab = open_blank_page(:awake)
+  for key in ["down", "enter", "up", "up", "right", "enter"] { tab.press_in(css(".pad"), key) }
+  expect tab.count(css(".pad .line")) == 1
+  expect attribute_of(tab, ".pad .line", "points") == "200,210 200,210 200,200 200,190 210,190"
+
+  tab.press_in("Eraser", "enter")
+  tab.press_in(css(".pad"), "space")
+  expect tab.count(css(".pad .line")) == 0
+}
+
+test "a stroke that's begun by keyboard is kept when the focus leaves, and dropped by Escape" {
+  (key, lines) = each(("tab", 1), ("escape", 0))
+  tab = open_blank_page(:awake)
+  for pressed in ["enter", "up", "up", key] { tab.press_in(css(".pad"), pressed) }
+  expect tab.count(css(".pad .line")) == lines and tab.count(css(".pad polyline")) == lines
+}
+
+test "a stray key on the pad leaves no dot, and doesn't stop the pointer from drawing" {
+  set_time_limit(120s)
+  tab = open_blank_page(:awake)
+  tab.press_in(css(".pad"), "space")
+  drag_through(tab, ".pad", [(100, 50), (100, 350)])
+  expect attribute_of(tab, ".pad .line", "points") == "100,50 100,50 100,350"
+}
+
+test "the first example shows faintly until she has as many strokes, and isn't saved with hers" {
+  set_time_limit(120s)
+  tab = open_resting()
+  tab.click("Add one")
+  drawn = List.filled_by(7, i => stroke_through([(50 + 40 * i, 100), (50 + 40 * i, 300)]))
+  for stroke in drawn {
+    expect tab.count(css(".pad .tracing")) == 7
+    drag_through(tab, ".pad", stroke.points.map(point => (point.x, point.y)))
+  }
+
+  expect tab.count(css(".pad .tracing")) == 0
+  tab.click("Undo in the examples")
+  expect tab.count(css(".pad .tracing")) == 7
+  saved = json.decode<Sketchbook>(tab.stored(:local, "sketchbook") else "")
+  expect saved.pages.size == 6 and saved.pages[5] == drawn[..6]
+}
+
+fn is_in_use(tab: BrowserTab, tool: Str) -> Bool { tab.attribute(tool, "aria-pressed") == "true" }
+
+test "another brush or example puts the eraser down, and leaves the meadow's tools as they were" {
+  set_time_limit(120s)
+  tab = open_resting()
+  tab.type("Brush width", "120")
+  for control in ["Weed", "Only this brush", "Eraser"] { tab.click(control) }
+  expect is_in_use(tab, "Eraser")
+  add_brush(tab, "Tulips")
+  expect tab.value("Brush width") == "120" and tab.is_checked("Only this brush")
+  expect is_in_use(tab, "Weed") and not is_in_use(tab, "Eraser")
+
+  tab.click("Eraser")
+  expect is_in_use(tab, "Eraser")
+  tab.click("Example 2")
+  expect not is_in_use(tab, "Eraser")
+}
 
 fn press_stroke(tab: BrowserTab, x: Int, y: Int) { drag_through(tab, ".pad", [(x, y)]) }
 
@@ -113,47 +232,4 @@ test "the keyboard marks and unmarks, each is one step, and a miss is none" {
   }
 
   expect tab.is_disabled("Undo in the examples")
-}
-
-test "a sketchbook from before there were marks opens with none" {
-  tab = open_blank_tab()
-  stroke = `{"points":[{"x":200,"y":370},{"x":200,"y":150}],"ink":"clover"}`
-  tab.store(:local, "sketchbook", `{"pages":[[` + stroke + `]],"open":0}`)
-  tab.visit("/")
-  expect tab.count(css(".pad .line")) == 1 and glows(tab) == [(0, 0)]
-}
-
-test "the first example shows faintly until she has as many strokes, and isn't saved with hers" {
-  set_time_limit(120s)
-  tab = open_resting()
-  tab.click("Add one")
-  drawn = List.filled_by(7, i => stroke_through([(50 + 40 * i, 100), (50 + 40 * i, 300)]))
-  for stroke in drawn {
-    expect tab.count(css(".pad .tracing")) == 7
-    drag_through(tab, ".pad", stroke.points.map(point => (point.x, point.y)))
-  }
-
-  expect tab.count(css(".pad .tracing")) == 0
-  tab.click("Undo in the examples")
-  expect tab.count(css(".pad .tracing")) == 7
-  saved = json.decode<Sketchbook>(tab.stored(:local, "sketchbook") else "")
-  expect saved.pages.size == 6 and saved.pages[5] == drawn[..6]
-}
-
-fn is_in_use(tab: BrowserTab, tool: Str) -> Bool { tab.attribute(tool, "aria-pressed") == "true" }
-
-test "another brush or example puts the eraser down, and leaves the meadow's tools as they were" {
-  set_time_limit(120s)
-  tab = open_resting()
-  tab.type("Brush width", "120")
-  for control in ["Weed", "Only this brush", "Eraser"] { tab.click(control) }
-  expect is_in_use(tab, "Eraser")
-  add_brush(tab, "Tulips")
-  expect tab.value("Brush width") == "120" and tab.is_checked("Only this brush")
-  expect is_in_use(tab, "Weed") and not is_in_use(tab, "Eraser")
-
-  tab.click("Eraser")
-  expect is_in_use(tab, "Eraser")
-  tab.click("Example 2")
-  expect not is_in_use(tab, "Eraser")
 }

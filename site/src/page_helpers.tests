@@ -89,18 +89,17 @@ pub fn open_blank_page(goat: GoatState) -> BrowserTab {
   tab
 }
 
-// Damages each of these saves. If the tab hears of that, it's as though another tab had done it.
-pub fn cut_short(tab: BrowserTab, keys: [Str], is_heard: Bool = false) {
-  for key in keys {
-    text = tab.stored(:local, key) else panic("nothing is saved")
-    tab.store(:local, key, text[..text.size - 20], is_heard: is_heard)
-  }
-}
-
-pub const lost_examples = "Your saved examples couldn't be read, so these are the sample clovers."
-
 pub fn strokes_by_page(tab: BrowserTab) -> List<Int> {
   List.filled_by(tab.count(css(".page")), i => tab.count(css(".page:nth-child({i + 1}) .line")))
+}
+
+// The first meadow, with a patch of tulips and two rare ones.
+pub fn open_with_tulips() -> BrowserTab {
+  tab = open_resting()
+  add_brush(tab, "Tulips")
+  drag_through(tab, ".meadow", [(600, 400)])
+  ask_for(tab, 2)
+  tab
 }
 
 pub fn add_brush(tab: BrowserTab, choice: Str) {

@@ -1,7 +1,7 @@
-import test_tabs { BrowserTab, css, open_tab, wait }
+import test_tabs { BrowserTab, css, open_tab, role, wait }
 import ./page_helpers {
-  add_brush, ask_for, attribute_of, choose_brush, drag_through, is_in_view, number_shown,
-  open_cleared, open_resting, plant_count, saved_meadow, tallies,
+  add_brush, ask_for, choose_brush, drag_through, is_in_view, number_shown, open_cleared,
+  open_resting, plant_count, saved_meadow, tallies,
 }
 
 with test_tabs
@@ -54,18 +54,6 @@ test "the goat finds them all and eats none, and starts over when they're hidden
     and tab.count(css(".found path:nth-child(9)")) == 3
   tab.click("Hide again")
   expect tab.texts(css(".score")) == ["Found 0 of 3"] and tab.count(css(".find")) == 0
-}
-
-test "a resting goat stays put until it's woken" {
-  tab = open_tab("/")
-  tab.set_frame_rate(4)
-  tab.click("Rest goat")
-  resting_at = attribute_of(tab, ".goat", "transform")
-  wait(5s)
-  expect attribute_of(tab, ".goat", "transform") == resting_at
-  tab.click("Wake goat")
-  wait(5s)
-  expect attribute_of(tab, ".goat", "transform") != resting_at
 }
 
 test "a resting goat's finds keep their score and portraits, but glow only once it's woken" {

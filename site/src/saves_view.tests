@@ -4,8 +4,8 @@ import random
 import test_tabs { BrowserTab, css }
 import ./meadow { Meadow }
 import ./page_helpers {
-  add_brush, choose_brush, in_hand, remove_brush, brush_names, drag_through, is_in_view,
-  open_resting, plant_count, saved_meadow, start_over,
+  add_brush, brush_names, choose_brush, drag_through, in_hand, is_in_view, open_cleared,
+  open_resting, plant_count, remove_brush, saved_meadow, start_over,
 }
 
 with test_tabs
@@ -14,6 +14,29 @@ const notice = "Your changes couldn't be saved on this device."
 const sign = "Unsaved work"
 
 fn has_notice(tab: BrowserTab) -> Bool { tab.has_text(css("body"), notice) }
+
+test "a save that fails says so, and the meadow stays on the page to be downloaded" {
+  tab = open_cleared(:awake)
+  expect not has_notice(tab)
+  tab.set_storage_full(true)
+  tab.click("Scatter a patch")
+  tab.click("Save SVG")
+  expect has_notice(tab)
+  expect plant_count(tab) > 0 and tab.downloads()[0].text().lines().size == plant_count(tab) + 2
+}
+
+test "a brush that's added while storage is full is saved once there's room" {
+  set_time_limit(120s)
+  tab = open_resting()
+  tab.set_storage_full(true)
+  add_brush(tab, "Tulips")
+  expect has_notice(tab)
+  expect tab.count(css(".toast")) == 0
+  tab.set_storage_full(false)
+  tab.click("Scatter a patch")
+  tab.reload()
+  expect in_hand(tab) == "Tulips" and tab.count(css(".page")) == 4
+}
 
 test "plants that couldn't be saved have a sign, until adding a brush saves them" {
   set_time_limit(120s)

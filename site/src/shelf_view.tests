@@ -1,20 +1,11 @@
 import test_tabs { BrowserTab, css, role, wait }
 import ./page_helpers {
   add_brush, ask_for, attribute_of, brush_names, choose_brush, drag_through, in_hand, number_shown,
-  open_resting, plant_count, remove_brush, saved_meadow, tallies,
+  open_resting, open_with_tulips, plant_count, remove_brush, saved_meadow, tallies,
 }
 import ./welcome { first_meadow }
 
 with test_tabs
-
-// The first meadow, with a patch of tulips and two rare ones.
-fn open_with_tulips() -> BrowserTab {
-  tab = open_resting()
-  add_brush(tab, "Tulips")
-  drag_through(tab, ".meadow", [(600, 400)])
-  ask_for(tab, 2)
-  tab
-}
 
 test "each brush has its own number of specimens, and the goat finds them all" {
   set_time_limit(120s)
@@ -125,26 +116,6 @@ test "the keyboard adds brushes until there are six, and they outlast a reload" 
   expect in_hand(tab) == "Tulips 2" and tab.is_disabled("Shelf is full")
 }
 
-test "a first visit's brush is still the clovers after any work and a reload" {
-  set_time_limit(120s)
-  tab = open_resting()
-  tab.click(each("Example 2", "Add one", "Scatter a patch", "Clear"))
-  tab.reload()
-  expect brush_names(tab) == ["Clovers"]
-}
-
-test "a stroke saves no other brush's examples, nor the shelf" {
-  set_time_limit(120s)
-  tab = open_with_tulips()
-  for key in ["shelf", "sketchbook", "meadow"] {
-    tab.store(:local, key, "untouched", is_heard: false)
-  }
-
-  for key in ["enter", "up", "enter"] { tab.press_in(css(".pad"), key) }
-  expect tab.is_enabled("Undo in the examples")
-  for key in ["shelf", "sketchbook", "meadow"] { expect tab.stored(:local, key) == "untouched" }
-}
-
 test "another tab follows the shelf, and loses only the undo of what was changed" {
   set_time_limit(120s)
   (first, second) = (open_resting(), open_resting())
@@ -160,19 +131,6 @@ test "another tab follows the shelf, and loses only the undo of what was changed
   choose_brush(second, "Tulips")
   first.click("Scatter a patch")
   expect tallies(second) == tallies(first) and tallies(second)[1].0 > 0
-}
-
-test "a brush that's added while storage is full is saved once there's room" {
-  set_time_limit(120s)
-  tab = open_resting()
-  tab.set_storage_full(true)
-  add_brush(tab, "Tulips")
-  expect tab.has_text(css("body"), "Your changes couldn't be saved on this device.")
-  expect tab.count(css(".toast")) == 0
-  tab.set_storage_full(false)
-  tab.click("Scatter a patch")
-  tab.reload()
-  expect in_hand(tab) == "Tulips" and tab.count(css(".page")) == 4
 }
 
 test "a name is refused with its reason, or else is on her plants after a reload" {

@@ -7,6 +7,7 @@ import ./page_helpers {
   saved_meadow, start_over, tallies,
 }
 import ./plant { Plant }
+import ./shelf { BrushId }
 import ./welcome { first_meadow }
 
 with test_tabs
