@@ -1,11 +1,47 @@
 // The whole page at once.
 import random
-import test_tabs { BrowserTab, css }
+import test_tabs { BrowserTab, becomes_true, css }
+import vectors { vec2 }
 import ./helpers { square, stroke_through }
-import ./page_helpers { DrawnPlant, drawn_plants, open_with }
+import ./neat { petal }
+import ./page_helpers {
+  DrawnPlant, drag_through, draw, drawn_plants, open_blank_page, open_with, plant_count,
+}
 import ./timeline { Planting, Timeline }
 
 with test_tabs
+
+// A stem, and a ring on top of it.
+fn draw_flower(tab: BrowserTab, height: Int) {
+  drag_through(tab, ".pad", [(200, 380), (200, 380 - height)])
+  draw(tab, petal(vec2(200.0, F64(380 - height)), 0.0, 0.0, 70.0, 70.0))
+}
+
+test "README.md's example works as it's shown" {
+  set_time_limit(120s)
+  tab = open_blank_page(:awake)
+  tab.set_frame_rate(4)
+  draw_flower(tab, 170)
+  tab.click("Add one")
+  draw_flower(tab, 250)
+  expect tab.has_text(css(".difference h3"), "Height")
+  tab.click("Add one")
+  draw_flower(tab, 210)
+  draw(tab, petal(vec2(200.0, 310.0), 60.0, 0.0, 70.0, 26.0))
+  expect tab.count(css(".pad .halo")) == 1 and tab.count(css(".page .halo")) == 1
+
+  drag_through(tab, ".meadow", [(300, 450), (900, 450)])
+  flowers = plant_count(tab)
+  expect flowers > 10 and tab.count(css(".meadow .plant path")) == 2 * flowers
+  tab.click("One more rare specimen")
+  expect becomes_true(30s, () => tab.is_visible("Found 1 of 1"))
+
+  tab.click("Save SVG")
+  file = tab.downloads()[0]
+  groups = file.text().lines().filter(line => line.starts_with("<g "))
+  strokes = groups.map(group => group.split_text("<path ").list().size - 1)
+  expect file.name == "meadow.svg" and strokes.sorted() == List.filled(flowers, 2) + [3]
+}
 
 table Step | button: Str {
   brush    | ""

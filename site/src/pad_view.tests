@@ -3,8 +3,8 @@ import test_tabs { BrowserTab, css }
 import ./helpers { stroke_through }
 import ./neat { four_leaves, three_leaves }
 import ./page_helpers {
-  add_brush, attribute_of, drag_through, drawn_plants, open_blank_page, open_resting, open_with,
-  plant_count,
+  add_brush, attribute_of, drag_through, draw, drawn_plants, open_blank_page, open_resting,
+  open_with, plant_count,
 }
 import ./sketchbook { Sketchbook }
 
@@ -100,7 +100,7 @@ test "the first example shows faintly until she has as many strokes, and isn't s
   drawn = List.filled_by(7, i => stroke_through([(50 + 40 * i, 100), (50 + 40 * i, 300)]))
   for stroke in drawn {
     expect tab.count(css(".pad .tracing")) == 7
-    drag_through(tab, ".pad", stroke.points.map(point => (point.x, point.y)))
+    draw(tab, stroke)
   }
 
   expect tab.count(css(".pad .tracing")) == 0

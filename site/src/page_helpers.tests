@@ -2,7 +2,7 @@
 import json
 import test_tabs { BoundingBox, BrowserTab, css, open_blank_tab, open_tab, role }
 import ./meadow { Meadow }
-import ./sketch { Example }
+import ./sketch { Example, Stroke }
 import ./sketchbook { Sketchbook }
 
 pub fn open_with(pages: List<Example>) -> BrowserTab {
@@ -19,6 +19,10 @@ pub fn drag_through(tab: BrowserTab, selector: Str, points: [(Int, Int)]) {
   }
 
   tab.pointer_up()
+}
+
+pub fn draw(tab: BrowserTab, stroke: Stroke) {
+  drag_through(tab, ".pad", stroke.points.map(point => (point.x, point.y)))
 }
 
 pub fn attribute_of(tab: BrowserTab, selector: Str, name: Str) -> Text {
